@@ -1,0 +1,36 @@
+// What's known about one centimeter of curb, and when that makes it overdue.
+
+// A date, as a count of days from any fixed day, such as 1 January 1970.
+pub type Day = i32
+
+// The most days that may pass from one sweep to the next.
+pub type Frequency = i32 where it >= 1
+
+pub data Status {
+  // None if it has never been swept.
+  last_swept: Day? = none,
+  // None if it doesn't have to be swept.
+  every_days: Frequency? = none,
+}
+
+pub fn Status.is_swept(self) -> Bool { @last_swept is not none }
+
+pub fn Status.is_overdue(self, today: Day) -> Bool {
+  every_days = @every_days else return false
+  last_swept = @last_swept else return true
+  Int(today) - last_swept > every_days
+}
+
+pub fn Status.after_sweep(self, day: Day) -> Status {
+  // The newer date wins, whichever was reported first.
+  claim result.last_swept == if @last_swept is some(last) and last > day { last } else { day }
+  claim result.every_days == @every_days
+
+  // A sweep clears the curb on its own day, and never makes it overdue on any other.
+  claim not result.is_overdue(day)
+  claim every today: Day {
+    if result.is_overdue(today) { @is_overdue(today) }
+  }
+
+  Status { ..self, last_swept: max(@last_swept else day, day) }
+}

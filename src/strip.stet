@@ -1,0 +1,82 @@
+// The status of every centimeter along a curb, stored as runs of equal ones.
+
+import ./status { Status }
+
+pub data Run { length: Size, status: Status }
+
+pub type Strip { pub readonly runs: List<Run> = [], pub readonly length: Size = 0 }
+  claim @length == @runs.sum(run => run.length)
+
+// The strip written out, with an item for each centimeter. The claims are in terms of this.
+pub spec fn Strip.cells(self) -> [Status] {
+  claim result.size == @length
+
+  cells_of(@runs)
+}
+
+spec fn cells_of(runs: [Run]) -> [Status] {
+  claim result.size == runs.sum(run => run.length)
+
+  last = runs.last() else return []
+  cells_of(runs[..runs.size - 1]) + repeated(last.status, last.length)
+}
+
+pub spec fn repeated(status: Status, count: Int) -> [Status] {
+  claim result.size == max(count, 0)
+  claim every cell in result { cell == status }
+
+  if count <= 0 { [] } else { repeated(status, count - 1) + [status] }
+}
+
+// Returns a curb that has never been swept, and has no frequency.
+pub fn Strip.blank(length: Size) -> Strip {
+  claim result.cells() == repeated(Status {}, length)
+
+  var strip = Strip {}
+  strip.push(Status {}, length)
+  strip
+}
+
+fn Strip.push(edit self, status: Status, length: Size) {
+  claim @cells() == (old self).cells() + repeated(status, length)
+
+  if length == 0 { return }
+  @length += length
+  if @runs.last() is some(last) and last.status == status {
+    @runs[@runs.size - 1].length += length
+  } else {
+    @runs.push(Run { length, status })
+  }
+}
+
+// Returns a copy in which `change` has been applied to the centimeters in from..to.
+pub fn Strip.changed(self, from: Size, to: Size, change: pure fn(Status) -> Status) -> Strip {
+  require from <= to
+  claim result.length == @length
+  claim every at, cell in @cells() {
+    result.cells()[at] == if from <= at < to { change(cell) } else { cell }
+  }
+
+  var strip = Strip {}
+  for index, run in @runs {
+    invariant strip.length == cells_of(@runs[..index]).size
+    invariant every at, cell in cells_of(@runs[..index]) {
+      strip.cells()[at] == if from <= at < to { change(cell) } else { cell }
+    }
+
+    (start, end) = (strip.length, strip.length + run.length)
+    (inside_from, inside_to) = (from.clamp(start, end), to.clamp(start, end))
+    strip.push(run.status, inside_from - start)
+    strip.push(change(run.status), inside_to - inside_from)
+    strip.push(run.status, end - inside_to)
+  }
+
+  strip
+}
+
+// Counts the centimeters that have ever been swept.
+pub fn Strip.swept_length(self) -> Int {
+  claim result == @cells().count(cell => cell.is_swept())
+
+  @runs.sum(run => if run.status.is_swept() { run.length } else { 0 })
+}
