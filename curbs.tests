@@ -1,0 +1,81 @@
+fn left(street: StreetId, from: Int, to: Int) -> Stretch {
+  Stretch { street, side: :left, from, to }
+}
+
+fn right(street: StreetId, from: Int, to: Int) -> Stretch {
+  Stretch { street, side: :right, from, to }
+}
+
+// Street 1 runs for 100 m from junction 10 to 20, and its left curb has to be swept weekly.
+fn one_street() -> Coverage {
+  var city = Coverage()
+  city.add_street(1, 10_000, 10, 20)
+  city.set_frequency(left(1, 0, 10_000), 7)
+  city
+}
+
+// Reports a sweep on the day that it happened.
+fn Coverage.sweep(edit self, stretch: Stretch, day: Day) { @report(Report { stretch, day }, day) }
+
+fn Coverage.overdue_stretches(self, today: Day) -> List<Stretch> {
+  @overdue(today).map(section => section.stretch)
+}
+
+fn Coverage.dates(self, id: StreetId) -> List<(Stretch, Day)> {
+  @sections(id).filter_map(section => (section.stretch, try section.status.last_swept))
+}
+
+test "a skipped stretch stays overdue until its last centimeter is covered" {
+  var city = one_street()
+  city.sweep(left(1, 0, 4000), 100)
+  city.sweep(left(1, 4500, 10_000), 100)
+  city.sweep(right(1, 0, 10_000), 100)
+  expect city.overdue_stretches(100) == [left(1, 4000, 4500)]
+
+  city.sweep(left(1, 4000, 4499), 101)
+  expect city.overdue_stretches(101) == [left(1, 4499, 4500)]
+
+  city.sweep(left(1, 4499, 4500), 101)
+  expect city.overdue_stretches(107) == []
+  expect city.overdue_stretches(108) == [left(1, 0, 4000), left(1, 4500, 10_000)]
+}
+
+test "a late report only dates the curb that has no newer sweep" {
+  var city = one_street()
+  city.sweep(left(1, 200, 300), 100)
+  city.report(Report { stretch: left(1, 100, 400), day: 90 }, 101)
+  expect city.dates(1)
+    == [(left(1, 100, 200), 90), (left(1, 200, 300), 100), (left(1, 300, 400), 90)]
+  expect city.swept_length() == 300
+}
+
+test "each part of a curb follows the last frequency that was set for it" {
+  var city = one_street()
+  city.sweep(left(1, 0, 10_000), 100)
+  city.set_frequency(left(1, 1000, 3000), 1)
+  city.clear_frequency(left(1, 2000, 10_000))
+  expect city.overdue_stretches(102) == [left(1, 1000, 2000)]
+  expect city.overdue_stretches(200) == [left(1, 0, 1000), left(1, 1000, 2000)]
+  expect city.swept_length() == 10_000
+}
+
+test "distances may come in either order, and equal ones cover nothing" {
+  var city = one_street()
+  city.sweep(left(1, 300, 100), 5)
+  city.sweep(left(1, 900, 900), 5)
+  expect city.dates(1) == [(left(1, 100, 300), 5)]
+}
+
+test "bad streets, frequencies and reports are refused" {
+  var city = one_street()
+  expect city.add_street(1, 500, 1, 2) fails :street_exists
+  expect city.add_street(2, each(0, -1, max_length + 1), 1, 2) fails :bad_length
+  expect city.set_frequency(left(1, 0, 1), 0) fails :bad_frequency
+  expect city.set_frequency(left(1, 0, 10_001), 7) fails :outside_street
+  expect city.clear_frequency(left(2, 0, 1)) fails :unknown_street
+  expect city.sweep(left(2, 0, 1), 1) fails :unknown_street
+  expect city.sweep(left(1, 5, each(-1, 10_001, Int.min_value())), 1) fails :outside_street
+  expect city.report(Report { stretch: left(1, 0, 1), day: 101 }, 100) fails :future_date
+  expect city.sections(2) fails :unknown_street
+  expect city == one_street()
+}
