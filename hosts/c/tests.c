@@ -1,0 +1,88 @@
+// Calls the library as the department's program would, to test what crosses between the languages.
+#include <stdio.h>
+#include <stdlib.h>
+#include <string.h>
+
+#include "curbs.h"
+
+#define EXPECT(condition) expect(condition, #condition, __LINE__)
+#define EXPECT_OK(call) EXPECT((call).kind == curbs_NothingOrProblem_ok)
+
+static void expect(bool is_true, const char *condition, int line) {
+  if (is_true) return;
+  fprintf(stderr, "tests.c:%d: failed: %s\n", line, condition);
+  exit(1);
+}
+
+static bool is_refused(curbs_NothingOrProblem result, curbs_Problem problem) {
+  return result.kind == curbs_NothingOrProblem_failed && result.failed == problem;
+}
+
+static curbs_Stretch left(int64_t street, int64_t from, int64_t to) {
+  return (curbs_Stretch){.street = street, .side = curbs_Side_left, .from = from, .to = to};
+}
+
+static bool is_same(curbs_Stretch a, curbs_Stretch b) {
+  return a.street == b.street && a.side == b.side && a.from == b.from && a.to == b.to;
+}
+
+// Reports a sweep on the day that it happened.
+static curbs_NothingOrProblem sweep(curbs_Coverage *city, curbs_Stretch stretch, int32_t day) {
+  curbs_Report report = {.stretch = stretch, .day = day};
+  return curbs_Coverage_report(city, &report, day);
+}
+
+// Makes a street of 100 m, whose left curb was swept on day 100, apart from 5 m under a car.
+static void make_city(curbs_Coverage *city) {
+  curbs_Stretch curb = left(1, 0, 10000);
+  curbs_Coverage_new(city);
+  EXPECT_OK(curbs_Coverage_add_street(city, 1, 10000, 10, 20));
+  EXPECT_OK(curbs_Coverage_set_frequency(city, &curb, 7));
+  EXPECT_OK(sweep(city, left(1, 0, 4000), 100));
+  EXPECT_OK(sweep(city, left(1, 4500, 10000), 100));
+}
+
+static bool is_only_overdue(const curbs_Coverage *city, int32_t today, curbs_Stretch stretch) {
+  curbs_SectionList overdue = curbs_Coverage_overdue(city, today);
+  bool is_only = overdue.size == 1 && is_same(overdue.data[0].stretch, stretch);
+  curbs_drop_SectionList(&overdue);
+  return is_only;
+}
+
+static void test_sections(curbs_Coverage *city) {
+  EXPECT(is_only_overdue(city, 107, left(1, 4000, 4500)));
+  EXPECT(curbs_Coverage_swept_length(city) == 9500);
+
+  curbs_Stretch gap = left(1, 4000, 4500);
+  EXPECT_OK(curbs_Coverage_clear_frequency(city, &gap));
+
+  curbs_SectionListOrProblem sections = curbs_Coverage_sections(city, 1);
+  EXPECT(sections.kind == curbs_SectionListOrProblem_ok && sections.ok.size == 4);
+  curbs_Status swept = sections.ok.data[0].status, skipped = sections.ok.data[1].status;
+  EXPECT(swept.last_swept.is_some && swept.last_swept.value == 100);
+  EXPECT(swept.every_days.is_some && swept.every_days.value == 7);
+  EXPECT(!skipped.last_swept.is_some && !skipped.every_days.is_some);
+  curbs_drop_SectionList(&sections.ok);
+}
+
+static void test_refusals(curbs_Coverage *city) {
+  EXPECT(is_refused(sweep(city, left(9, 0, 1), 100), curbs_Problem_unknown_street));
+  EXPECT(is_refused(sweep(city, left(1, INT64_MIN, INT64_MAX), 100), curbs_Problem_outside_street));
+  EXPECT(is_refused(curbs_Coverage_add_street(city, 2, INT64_MAX, 1, 2), curbs_Problem_bad_length));
+
+  const char *expected = "there's no street with that id";
+  curbs_Str message = curbs_Problem_message(curbs_Problem_unknown_street);
+  EXPECT(message.size == strlen(expected) && memcmp(message.data, expected, message.size) == 0);
+}
+
+static void run(void (*test)(curbs_Coverage *)) {
+  curbs_Coverage city;
+  make_city(&city);
+  test(&city);
+  curbs_drop_Coverage(&city);
+}
+
+int main(void) {
+  run(test_sections);
+  run(test_refusals);
+}
