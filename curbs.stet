@@ -121,9 +121,38 @@ export fn Coverage.swept_length(self) -> Int {
 // Returns the curb that has a frequency and hasn't been swept within it, in order of street, side
 // and distance.
 export fn Coverage.overdue(self, today: Day) -> List<Section> {
-  @streets.keys().sorted().flat_map(id => {
-    @streets[id].sections(id).filter(section => section.status.is_overdue(today))
-  })
+  // No overdue centimeter is left out, and no other is listed.
+  claim every id: StreetId, side: Side, at: Int {
+    if @status_at(id, side, at) is some(status) and status.is_overdue(today) {
+      any section in result { section.stretch.covers(id, side, at) }
+    }
+  }
+
+  claim every section in result { section.status.is_overdue(today) and @agrees_with(section) }
+
+  ids = @streets.keys().sorted()
+  var overdue = List<Section>()
+  for index, id in ids {
+    invariant every section in overdue {
+      section.status.is_overdue(today) and @agrees_with(section)
+    }
+
+    invariant every done: StreetId, side: Side, at: Int {
+      if ids[..index].has(done)
+          and @status_at(done, side, at) is some(status)
+          and status.is_overdue(today) {
+        any section in overdue { section.stretch.covers(done, side, at) }
+      }
+    }
+
+    overdue.append(@streets[id].overdue(id, today))
+  }
+
+  overdue
+}
+
+spec fn Coverage.agrees_with(self, section: Section) -> Bool {
+  @streets.get(section.stretch.street) is some(street) and street.agrees_with(section)
 }
 
 fn Coverage.street(self, id: StreetId) -> read Street fails Problem {

@@ -44,17 +44,44 @@ pub fn Street.sweep(edit self, side: Side, from: Size, to: Size, day: Day) {
   curb = curb.changed(from, to, status => status.after_sweep(day))
 }
 
+// Whether all of the section lies on this street, and has the status that it gives.
+pub spec fn Street.agrees_with(self, section: Section) -> Bool {
+  Stretch { side, from, to, .. } = section.stretch
+  0 <= from <= to <= @length() and every at in from..to { @cells(side)[at] == section.status }
+}
+
 // Lists the whole of the left curb and then the right, from the street's start.
 pub fn Street.sections(self, id: StreetId) -> List<Section> {
-  var sections = List<Section>()
-  for side in Side.all {
-    var from = 0
-    for run in @curb(side).runs {
-      stretch = Stretch { street: id, side, from, to: from + run.length }
-      sections.push(Section { stretch, status: run.status })
-      from = stretch.to
+  claim every section in result { section.stretch.street == id and @agrees_with(section) }
+  claim every side: Side {
+    every at in 0..@length() {
+      any section in result { section.stretch.covers(id, side, at) }
     }
   }
 
-  sections
+  @side_sections(id, :left) + @side_sections(id, :right)
+}
+
+pub fn Street.overdue(self, id: StreetId, today: Day) -> List<Section> {
+  claim every section in result { section.stretch.street == id and @agrees_with(section) }
+  claim every section in result { section.status.is_overdue(today) }
+  claim every side: Side, at: Int {
+    if @cells(side).get(at) is some(status) and status.is_overdue(today) {
+      any section in result { section.stretch.covers(id, side, at) }
+    }
+  }
+
+  @sections(id).filter(section => section.status.is_overdue(today))
+}
+
+fn Street.side_sections(self, id: StreetId, side: Side) -> List<Section> {
+  claim every section in result { section.stretch.street == id and @agrees_with(section) }
+  claim every at in 0..@length() {
+    any section in result { section.stretch.covers(id, side, at) }
+  }
+
+  @curb(side).spans().map(span => Section {
+    stretch: Stretch { street: id, side, from: span.from, to: span.to },
+    status: span.status,
+  })
 }

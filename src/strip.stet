@@ -74,6 +74,35 @@ pub fn Strip.changed(self, from: Size, to: Size, change: pure fn(Status) -> Stat
   strip
 }
 
+pub data Span { from: Size, to: Size, status: Status }
+
+// Returns the runs, with where each begins and ends.
+pub fn Strip.spans(self) -> List<Span> {
+  claim describes(result, @cells())
+
+  var spans = List<Span>(), from: Size = 0
+  for index, run in @runs {
+    invariant from == cells_of(@runs[..index]).size and describes(spans, cells_of(@runs[..index]))
+
+    spans.push(Span { from, to: from + run.length, status: run.status })
+    from += run.length
+  }
+
+  spans
+}
+
+// Whether each span is true of the cells, and each cell is in a span.
+pub spec fn describes(spans: [Span], cells: [Status]) -> Bool {
+  are_true = every span in spans {
+    span.from <= span.to <= cells.size
+      and every at in span.from..span.to { cells[at] == span.status }
+  }
+
+  are_true and every at in 0..cells.size {
+    any span in spans { span.from <= at < span.to }
+  }
+}
+
 // Counts the centimeters that have ever been swept.
 pub fn Strip.swept_length(self) -> Int {
   claim result == @cells().count(cell => cell.is_swept())
