@@ -8,13 +8,14 @@ import ./src/street { Section, Street }
 export const max_length = 2_147_483_647
 
 // Why a call was refused. A call that's refused changes nothing.
-pub table Problem | description: Str {
-  unknown_street  | "there's no street with that id"
-  street_exists   | "there's already a street with that id"
-  bad_length      | "a street has to be from 1 to 2,147,483,647 cm long"
-  outside_street  | "that distance isn't inside the street"
-  bad_frequency   | "a frequency has to be at least one day"
-  future_date     | "the sweep is dated after today"
+pub table Problem  | description: Str {
+  unknown_street   | "there's no street with that id"
+  street_exists    | "there's already a street with that id"
+  bad_length       | "a street has to be from 1 to 2,147,483,647 cm long"
+  outside_street   | "that distance isn't inside the street"
+  bad_frequency    | "a frequency has to be at least one day"
+  future_date      | "the sweep is dated after today"
+  not_end_to_start | "the second street has to be another one that starts where the first ends"
 }
 
 // Says what the problem means, in English.
@@ -26,6 +27,11 @@ pub type Coverage { streets: Map<StreetId, Street> = Map() }
 // The status of the centimeter that begins at `at`, or none if there's no such place.
 pub spec fn Coverage.status_at(self, id: StreetId, side: Side, at: Int) -> Status? {
   (try @streets.get(id)).cells(side).get(at)
+}
+
+// How many centimeters of curb have ever been swept.
+pub spec fn Coverage.swept_cells(self) -> Int {
+  @streets.values().sum(street => street.swept_cells())
 }
 
 // Returns a record with no streets.
@@ -44,6 +50,94 @@ export fn Coverage.add_street(
 
   if @streets.has(id) { fail :street_exists }
   @streets[id] = Street(checked_length(length), start, end)
+}
+
+// Cuts a street in two at a junction. The part before the cut keeps its id, and the rest becomes
+// the street `new_id`, which is measured from the cut.
+export fn Coverage.split(edit self, id: StreetId, cut: Int, junction: JunctionId, new_id: StreetId)
+    fails Problem {
+  claim succeeds
+    == old (@streets.get(id) is some(street)
+      and 0 < cut < street.length()
+      and not @streets.has(new_id))
+  claim if fails { identical(self, old self) }
+  claim @swept_cells() == (old self).swept_cells()
+
+  // Each centimeter keeps its side and its status.
+  claim every street: StreetId, side: Side, at: Int {
+    if succeeds and (old self).status_at(street, side, at) is some(was) {
+      was
+        == if street == id and at >= cut {
+          @status_at(new_id, side, at - cut)
+        } else {
+          @status_at(street, side, at)
+        }
+    }
+  }
+
+  whole = @street(id)
+  if not 0 < cut < whole.length() { fail :outside_street }
+  if @streets.has(new_id) { fail :street_exists }
+
+  (first, second) = whole.split(cut, junction)
+  @streets[id] = first
+  @streets[new_id] = second
+}
+
+// Extends a street by the street `next_id`, which then no longer exists. That one has to start at
+// the junction where the first ends, so reverse it beforehand if it runs the other way.
+export fn Coverage.join(edit self, id: StreetId, next_id: StreetId) fails Problem {
+  claim succeeds
+    == old (id != next_id
+      and @streets.get(id) is some(first)
+      and @streets.get(next_id) is some(next)
+      and first.end == next.start
+      and first.length() + next.length() <= max_length)
+  claim if fails { identical(self, old self) }
+  claim @swept_cells() == (old self).swept_cells()
+
+  // Each centimeter keeps its side and its status.
+  claim every street: StreetId, side: Side, at: Int {
+    if succeeds and (old self).status_at(street, side, at) is some(was) {
+      was
+        == if street == next_id {
+          @status_at(id, side, (old @streets)[id].length() + at)
+        } else {
+          @status_at(street, side, at)
+        }
+    }
+  }
+
+  first = @street(id)
+  next = @street(next_id)
+
+  // Joining streets that run against each other would swap the curbs of one of them.
+  if id == next_id or first.end != next.start { fail :not_end_to_start }
+  if first.length() + next.length() > max_length { fail :bad_length }
+
+  @streets[id] = first.followed_by(next)
+  @streets.swap_remove(next_id)
+}
+
+// Measures a street from its other end. That also swaps which of its curbs is called left.
+export fn Coverage.reverse(edit self, id: StreetId) fails Problem {
+  claim succeeds == old @streets.has(id)
+  claim if fails { identical(self, old self) }
+  claim @swept_cells() == (old self).swept_cells()
+
+  // Each centimeter keeps its status, under the new name for the same physical curb.
+  claim every street: StreetId, side: Side, at: Int {
+    if succeeds and (old self).status_at(street, side, at) is some(was) {
+      was
+        == if street == id {
+          @status_at(id, side.opposite(), @streets[id].length() - 1 - at)
+        } else {
+          @status_at(street, side, at)
+        }
+    }
+  }
+
+  @streets[id] = @street(id).reversed()
 }
 
 // Requires a stretch to be swept at least once in this many days, whatever it required before.
@@ -113,6 +207,8 @@ export fn Coverage.sections(self, id: StreetId) -> List<Section> fails Problem {
 
 // Returns how many centimeters of curb have ever been swept, counting each one once.
 export fn Coverage.swept_length(self) -> Int {
+  claim result == @swept_cells()
+
   var total = 0
   for _, street in @streets { total += street.swept_length() }
   total

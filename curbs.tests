@@ -79,3 +79,50 @@ test "bad streets, frequencies and reports are refused" {
   expect city.sections(2) fails :unknown_street
   expect city == one_street()
 }
+
+test "a split through a sweep leaves part of it on each street, and a join undoes that" {
+  var city = one_street()
+  city.sweep(left(1, 1000, 5000), 100)
+  whole = city
+
+  city.split(1, 3000, 15, 2)
+  expect city.dates(1) == [(left(1, 1000, 3000), 100)]
+    and city.dates(2) == [(left(2, 0, 2000), 100)]
+  expect city.overdue_stretches(100) == [left(1, 0, 1000), left(2, 2000, 7000)]
+  expect city.swept_length() == 4000
+
+  city.join(1, 2)
+  expect city == whole
+}
+
+test "after a reversal, the curb that was swept is on the right" {
+  var city = one_street()
+  city.sweep(left(1, 0, 3000), 100)
+  city.reverse(1)
+  expect city.dates(1) == [(right(1, 7000, 10_000), 100)]
+  expect city.overdue_stretches(100) == [right(1, 0, 7000)]
+}
+
+test "streets that run against each other can only be joined once one is reversed" {
+  var city = one_street()
+  city.add_street(2, 500, 30, 20)
+  city.sweep(right(2, 0, 100), 100)
+  expect city.join(1, 2) fails :not_end_to_start
+
+  city.reverse(2)
+  city.join(1, 2)
+  expect city.dates(1) == [(left(1, 10_400, 10_500), 100)]
+  expect city.street_length(2) fails :unknown_street
+}
+
+test "impossible edits are refused" {
+  var city = one_street()
+  city.add_street(2, max_length, 20, 30)
+  city.add_street(3, 500, 30, 30)
+  expect city.split(1, each(-1, 0, 10_000), 15, 9) fails :outside_street
+  expect city.split(1, 50, 15, each(1, 2)) fails :street_exists
+  expect city.join(1, 2) fails :bad_length
+  expect city.join(3, 3) fails :not_end_to_start
+  expect city.join(1, 9) fails :unknown_street
+  expect city.reverse(9) fails :unknown_street
+}

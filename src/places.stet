@@ -9,6 +9,12 @@ pub type JunctionId = Int
 // A side of a street, as seen from its start, whichever way the sweeper drove.
 pub type Side = left | right
 
+pub fn Side.opposite(self) -> Side {
+  claim result != self
+
+  if self is :left { :right } else { :left }
+}
+
 // The curb between two distances along a street, in centimeters. They may be given in either
 // order. In a result, `from` is the smaller.
 pub data Stretch { street: StreetId, side: Side, from: Int, to: Int }

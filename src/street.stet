@@ -32,7 +32,16 @@ pub spec fn Street.cells(self, side: Side) -> [Status] {
   @curb(side).cells()
 }
 
-pub fn Street.swept_length(self) -> Int { @left.swept_length() + @right.swept_length() }
+// How many centimeters of its curbs have ever been swept.
+pub spec fn Street.swept_cells(self) -> Int {
+  @cells(:left).count(cell => cell.is_swept()) + @cells(:right).count(cell => cell.is_swept())
+}
+
+pub fn Street.swept_length(self) -> Int {
+  claim result == @swept_cells()
+
+  @left.swept_length() + @right.swept_length()
+}
 
 pub fn Street.set_frequency(edit self, side: Side, from: Size, to: Size, every_days: Frequency?) {
   edit curb = @curb(side)
@@ -42,6 +51,43 @@ pub fn Street.set_frequency(edit self, side: Side, from: Size, to: Size, every_d
 pub fn Street.sweep(edit self, side: Side, from: Size, to: Size, day: Day) {
   edit curb = @curb(side)
   curb = curb.changed(from, to, status => status.after_sweep(day))
+}
+
+// Returns the parts before and after a junction that lies `at` this distance.
+pub fn Street.split(self, at: Size, junction: JunctionId) -> (Street, Street) {
+  require at <= @length()
+  claim result.0.length() == at
+  claim every side: Side { result.0.cells(side) + result.1.cells(side) == @cells(side) }
+  claim result.0.swept_cells() + result.1.swept_cells() == @swept_cells()
+
+  (
+    Street { ..@between(0, at), end: junction },
+    Street { ..@between(at, @length()), start: junction },
+  )
+}
+
+fn Street.between(self, from: Size, to: Size) -> Street {
+  Street { ..self, left: @left.between(from, to), right: @right.between(from, to) }
+}
+
+pub fn Street.followed_by(self, next: Street) -> Street {
+  claim every side: Side { result.cells(side) == @cells(side) + next.cells(side) }
+  claim result.swept_cells() == @swept_cells() + next.swept_cells()
+
+  Street {
+    start: @start,
+    end: next.end,
+    left: @left.followed_by(next.left),
+    right: @right.followed_by(next.right),
+  }
+}
+
+// Seen from the other end, the curb that was on the left is on the right.
+pub fn Street.reversed(self) -> Street {
+  claim every side: Side { result.cells(side.opposite()) == @cells(side).reversed() }
+  claim result.swept_cells() == @swept_cells()
+
+  Street { start: @end, end: @start, left: @right.reversed(), right: @left.reversed() }
 }
 
 // Whether all of the section lies on this street, and has the status that it gives.

@@ -74,6 +74,58 @@ pub fn Strip.changed(self, from: Size, to: Size, change: pure fn(Status) -> Stat
   strip
 }
 
+// Returns the centimeters in from..to.
+pub fn Strip.between(self, from: Size, to: Size) -> Strip {
+  require from <= to <= @length
+  claim result.cells() == @cells()[from..to]
+
+  var strip = Strip {}, end = 0
+  for index, run in @runs {
+    invariant end == cells_of(@runs[..index]).size
+    invariant strip.cells() == cells_of(@runs[..index])[min(from, end)..min(to, end)]
+
+    start = end
+    end += run.length
+    strip.push(run.status, end.clamp(from, to) - start.clamp(from, to))
+  }
+
+  strip
+}
+
+pub fn Strip.followed_by(self, next: Strip) -> Strip {
+  claim result.cells() == @cells() + next.cells()
+
+  var strip = self
+  for index, run in next.runs {
+    invariant strip.cells() == @cells() + cells_of(next.runs[..index])
+
+    strip.push(run.status, run.length)
+  }
+
+  strip
+}
+
+pub fn Strip.reversed(self) -> Strip {
+  claim result.cells() == @cells().reversed()
+
+  proof cells_of_reversed(@runs)
+  Strip { runs: @runs.reversed(), length: @length }
+}
+
+proof fn cells_of_reversed(runs: [Run]) {
+  claim cells_of(runs.reversed()) == cells_of(runs).reversed()
+
+  if runs.last() is some(last) {
+    cells_of_reversed(runs[..runs.size - 1])
+    prove runs.reversed() == [last] + runs[..runs.size - 1].reversed()
+    cells_of_joined([last], runs[..runs.size - 1].reversed())
+  }
+}
+
+proof fn cells_of_joined(first: [Run], second: [Run]) {
+  claim cells_of(first + second) == cells_of(first) + cells_of(second)
+}
+
 pub data Span { from: Size, to: Size, status: Status }
 
 // Returns the runs, with where each begins and ends.
