@@ -1,6 +1,7 @@
 // A record of when each stretch of curb was last swept, which survives edits to the street map.
 
 import ./src/places { JunctionId, Side, StreetId, Stretch }
+import ./src/scale { Scale }
 import ./src/status { Day, Frequency, Status }
 import ./src/street { Section, Street }
 
@@ -138,6 +139,28 @@ export fn Coverage.reverse(edit self, id: StreetId) fails Problem {
   }
 
   @streets[id] = @street(id).reversed()
+}
+
+// Gives a street a new length, and scales everything along it in proportion. To remeasure just part
+// of one, split that off, remeasure it and join it again.
+export fn Coverage.remeasure(edit self, id: StreetId, length: Int) fails Problem {
+  claim succeeds == (old @streets.has(id) and 1 <= length <= max_length)
+  claim if fails { identical(self, old self) } else { @streets[id].length() == length }
+
+  // However short a skipped stretch is, it stays on its side, and stays overdue.
+  claim every street: StreetId, side: Side, at: Int {
+    if succeeds and (old self).status_at(street, side, at) is some(was) {
+      if street == id {
+        @status_at(id, side, at * length / (old @streets)[id].length()) is some(now)
+          and now.is_as_urgent_as(was)
+      } else {
+        @status_at(street, side, at) == was
+      }
+    }
+  }
+
+  scale = Scale { old_length: @street(id).length(), new_length: checked_length(length) }
+  @streets[id] = @streets[id].remeasured(scale)
 }
 
 // Requires a stretch to be swept at least once in this many days, whatever it required before.

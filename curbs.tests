@@ -126,3 +126,40 @@ test "impossible edits are refused" {
   expect city.join(1, 9) fails :unknown_street
   expect city.reverse(9) fails :unknown_street
 }
+
+test "a remeasurement scales sweeps and frequencies alike" {
+  var city = one_street()
+  city.clear_frequency(left(1, 5000, 10_000))
+  city.sweep(left(1, 1000, 5000), 100)
+  city.remeasure(1, 10_100)
+  expect city.dates(1) == [(left(1, 1010, 5050), 100)]
+  expect city.overdue_stretches(100) == [left(1, 0, 1010)]
+}
+
+test "one skipped centimeter survives any remeasurement" {
+  var city = one_street()
+  gap = each(0, 1, 4999, 5000, 9999)
+  city.sweep(left(1, 0, gap), 100)
+  city.sweep(left(1, gap + 1, 10_000), 100)
+
+  length = each(1, 2, 7, 9999, 10_001, max_length)
+  city.remeasure(1, length)
+  expect city.overdue_stretches(100) is [only] and only.from == gap * length / 10_000
+}
+
+test "shrinking leaves no overdue sliver where a frequency and a sweep end together" {
+  var city = one_street()
+  city.clear_frequency(left(1, 5005, 10_000))
+  city.sweep(left(1, 0, 5005), 100)
+  city.remeasure(1, 1000)
+  expect city.overdue_stretches(100) == []
+}
+
+test "the longest street can be remeasured, but not beyond the limit" {
+  var city = Coverage()
+  city.add_street(1, max_length, 10, 20)
+  city.sweep(left(1, 0, max_length), 100)
+  city.remeasure(1, max_length - 1)
+  expect city.swept_length() == max_length - 1
+  expect city.remeasure(1, each(0, max_length + 1)) fails :bad_length
+}

@@ -34,3 +34,28 @@ pub fn Status.after_sweep(self, day: Day) -> Status {
 
   Status { ..self, last_swept: max(@last_swept else day, day) }
 }
+
+// Whether it's overdue on every day that `other` is.
+pub spec fn Status.is_as_urgent_as(self, other: Status) -> Bool {
+  every today: Day {
+    if other.is_overdue(today) { @is_overdue(today) }
+  }
+}
+
+// Returns the one that's overdue first, or on a tie, the one that has gone longer without a sweep.
+pub fn more_urgent(a: Status, b: Status) -> Status {
+  claim result == a or result == b
+  claim result.is_as_urgent_as(a) and result.is_as_urgent_as(b)
+
+  if a.urgency() <= b.urgency() { a } else { b }
+}
+
+// The last day on which it isn't overdue, and the day of its last sweep.
+fn Status.urgency(self) -> (Int, Int) {
+  match (@last_swept, @every_days) {
+    (some(last), some(every_days)) => (Int(last) + every_days, Int(last))
+    (some(last), none) => (Int.max_value(), Int(last))
+    (none, some(_)) => (Int.min_value(), Int.min_value())
+    (none, none) => (Int.max_value(), Int.min_value())
+  }
+}

@@ -1,6 +1,7 @@
 // A street's two curbs, and where it lies in the map.
 
 import ./places { JunctionId, Side, StreetId, Stretch }
+import ./scale { Scale }
 import ./status { Day, Frequency, Status }
 import ./strip { Strip }
 
@@ -88,6 +89,10 @@ pub fn Street.reversed(self) -> Street {
   claim result.swept_cells() == @swept_cells()
 
   Street { start: @end, end: @start, left: @right.reversed(), right: @left.reversed() }
+}
+
+pub fn Street.remeasured(self, scale: Scale) -> Street {
+  Street { ..self, left: @left.remeasured(scale), right: @right.remeasured(scale) }
 }
 
 // Whether all of the section lies on this street, and has the status that it gives.

@@ -1,8 +1,9 @@
 // The status of every centimeter along a curb, stored as runs of equal ones.
 
-import ./status { Status }
+import ./scale { Scale }
+import ./status { Status, more_urgent }
 
-pub data Run { length: Size, status: Status }
+pub data Run { length: Size, status: Status } where length > 0
 
 pub type Strip { pub readonly runs: List<Run> = [], pub readonly length: Size = 0 }
   claim @length == @runs.sum(run => run.length)
@@ -124,6 +125,54 @@ proof fn cells_of_reversed(runs: [Run]) {
 
 proof fn cells_of_joined(first: [Run], second: [Run]) {
   claim cells_of(first + second) == cells_of(first) + cells_of(second)
+}
+
+// Stretches or shrinks the strip evenly. A centimeter that stands for several old ones gets the
+// status of the most urgent.
+pub fn Strip.remeasured(self, scale: Scale) -> Strip {
+  require scale.old_length == @length
+  claim result.length == scale.new_length
+  claim every at, cell in @cells() {
+    result.cells().get(at * scale.new_length / @length) is some(now) and now.is_as_urgent_as(cell)
+  }
+
+  var strip = Strip {}, from: Size = 0
+  for index, run in @runs {
+    invariant from == cells_of(@runs[..index]).size and strip.length == scale.up(from)
+    invariant every at, cell in cells_of(@runs[..index]) {
+      strip.cells().get(at * scale.new_length / @length) is some(now) and now.is_as_urgent_as(cell)
+    }
+
+    strip.push_overlapping(run.status, scale.down(from), scale.up(from + run.length))
+    from += run.length
+  }
+
+  strip
+}
+
+// Adds a run over from..to, which may begin on the strip's last centimeter.
+fn Strip.push_overlapping(edit self, status: Status, from: Size, to: Size) {
+  require @length - 1 <= from <= @length <= to
+  claim @length == to
+  claim every at, cell in (old self).cells() { @cells()[at].is_as_urgent_as(cell) }
+  claim every at in from..to { @cells()[at].is_as_urgent_as(status) }
+
+  if from < @length {
+    shared = more_urgent(@pop_centimeter(), status)
+    @push(shared, 1)
+  }
+
+  @push(status, to - @length)
+}
+
+fn Strip.pop_centimeter(edit self) -> Status {
+  require @length > 0
+  claim @cells() + [result] == (old self).cells()
+
+  last = @runs.pop() else panic("a strip that has a length has a run")
+  @length -= last.length
+  @push(last.status, last.length - 1)
+  last.status
 }
 
 pub data Span { from: Size, to: Size, status: Status }
