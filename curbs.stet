@@ -1,5 +1,6 @@
 // A record of when each stretch of curb was last swept, which survives edits to the street map.
 
+import ./src/edit_log { EditLog, Join, Split }
 import ./src/places { JunctionId, Side, StreetId, Stretch }
 import ./src/scale { Scale }
 import ./src/status { Day, Frequency, Status }
@@ -17,17 +18,23 @@ pub table Problem  | description: Str {
   bad_frequency    | "a frequency has to be at least one day"
   future_date      | "the sweep is dated after today"
   not_end_to_start | "the second street has to be another one that starts where the first ends"
+  unknown_version  | "there's no map version with that number"
 }
 
 // Says what the problem means, in English.
 export fn Problem.message(self) -> Str { @description }
 
 // The sweeping record of a city.
-pub type Coverage { streets: Map<StreetId, Street> = Map() }
+pub type Coverage { streets: Map<StreetId, Street> = Map(), edits: EditLog = EditLog.new() }
 
 // The status of the centimeter that begins at `at`, or none if there's no such place.
 pub spec fn Coverage.status_at(self, id: StreetId, side: Side, at: Int) -> Status? {
   (try @streets.get(id)).cells(side).get(at)
+}
+
+spec fn Coverage.has_curb(self, stretch: Stretch) -> Bool {
+  street = @streets.get(stretch.street) else return false
+  0 <= stretch.from <= street.length() and 0 <= stretch.to <= street.length()
 }
 
 // How many centimeters of curb have ever been swept.
@@ -37,6 +44,10 @@ pub spec fn Coverage.swept_cells(self) -> Int {
 
 // Returns a record with no streets.
 export fn Coverage.new() -> Coverage { Coverage {} }
+
+// Returns the number of the current map. It goes up by one whenever a street is added, split,
+// joined, reversed or remeasured.
+export fn Coverage.map_version(self) -> Int { @edits.version() }
 
 // Adds a street that runs from one junction to another. It hasn't been swept, and has no frequency.
 export fn Coverage.add_street(
@@ -51,6 +62,7 @@ export fn Coverage.add_street(
 
   if @streets.has(id) { fail :street_exists }
   @streets[id] = Street(checked_length(length), start, end)
+  @edits.push(:added(id))
 }
 
 // Cuts a street in two at a junction. The part before the cut keeps its id, and the rest becomes
@@ -81,6 +93,7 @@ export fn Coverage.split(edit self, id: StreetId, cut: Int, junction: JunctionId
   if @streets.has(new_id) { fail :street_exists }
 
   (first, second) = whole.split(cut, junction)
+  @edits.push(:split(Split { id, length: whole.length(), cut, new_id }))
   @streets[id] = first
   @streets[new_id] = second
 }
@@ -116,8 +129,10 @@ export fn Coverage.join(edit self, id: StreetId, next_id: StreetId) fails Proble
   if id == next_id or first.end != next.start { fail :not_end_to_start }
   if first.length() + next.length() > max_length { fail :bad_length }
 
+  join = Join { id, length: first.length(), next_id, next_length: next.length() }
   @streets[id] = first.followed_by(next)
   @streets.swap_remove(next_id)
+  @edits.push(:joined(join))
 }
 
 // Measures a street from its other end. That also swaps which of its curbs is called left.
@@ -139,6 +154,7 @@ export fn Coverage.reverse(edit self, id: StreetId) fails Problem {
   }
 
   @streets[id] = @street(id).reversed()
+  @edits.push(:reversed(id, @streets[id].length()))
 }
 
 // Gives a street a new length, and scales everything along it in proportion. To remeasure just part
@@ -161,6 +177,7 @@ export fn Coverage.remeasure(edit self, id: StreetId, length: Int) fails Problem
 
   scale = Scale { old_length: @street(id).length(), new_length: checked_length(length) }
   @streets[id] = @streets[id].remeasured(scale)
+  @edits.push(:remeasured(id, scale))
 }
 
 // Requires a stretch to be swept at least once in this many days, whatever it required before.
@@ -178,6 +195,8 @@ export fn Coverage.clear_frequency(edit self, stretch: Stretch) fails Problem {
 }
 
 fn Coverage.replace_frequency(edit self, stretch: Stretch, every_days: Frequency?) fails Problem {
+  claim succeeds == (old self).has_curb(stretch)
+
   // Only that stretch's frequency changes, and no sweep date does.
   claim every id: StreetId, side: Side, at: Int {
     if succeeds and (old self).status_at(id, side, at) is some(was) {
@@ -191,12 +210,20 @@ fn Coverage.replace_frequency(edit self, stretch: Stretch, every_days: Frequency
 }
 
 // One stretch that a sweeper covered.
-pub data Report { stretch: Stretch, day: Day }
+pub data Report {
+  stretch: Stretch,
+  day: Day,
+  // The version of the map that the stretch was measured on. It's carried through any later edits.
+  map_version: Int,
+}
 
 // Records a sweep. Reports may come in any order, and repeating one changes nothing.
 export fn Coverage.report(edit self, report: Report, today: Day) fails Problem {
   claim if fails { identical(self, old self) }
   claim if report.day > today { fails }
+  claim if report.day <= today and report.map_version == @map_version() {
+    succeeds == (old self).has_curb(report.stretch)
+  }
 
   // A late report never replaces a newer sweep date.
   claim every id: StreetId, side: Side, at: Int {
@@ -205,9 +232,11 @@ export fn Coverage.report(edit self, report: Report, today: Day) fails Problem {
     }
   }
 
-  // It sweeps all of its stretch, and nothing else.
+  // A report on the current map sweeps all of its stretch, and nothing else.
   claim every id: StreetId, side: Side, at: Int {
-    if succeeds and (old self).status_at(id, side, at) is some(was) {
+    if succeeds
+        and report.map_version == @map_version()
+        and (old self).status_at(id, side, at) is some(was) {
       @status_at(id, side, at)
         == if report.stretch.covers(id, side, at) { was.after_sweep(report.day) } else { was }
     }
@@ -216,8 +245,28 @@ export fn Coverage.report(edit self, report: Report, today: Day) fails Problem {
   // No later report could correct such a date, so it would hide the curb until then.
   if report.day > today { fail :future_date }
 
-  stretch = checked_stretch(report.stretch, @street_length(report.stretch.street))
-  @streets[stretch.street].sweep(stretch.side, stretch.from, stretch.to, report.day)
+  pieces = @locate(report.stretch, report.map_version)
+  for index, piece in pieces {
+    invariant every id: StreetId, side: Side, at: Int {
+      if (old self).status_at(id, side, at) is some(was) {
+        is_covered = any done in pieces[..index] { done.covers(id, side, at) }
+        @status_at(id, side, at) == if is_covered { was.after_sweep(report.day) } else { was }
+      }
+    }
+
+    @streets[piece.street].sweep(piece.side, piece.from, piece.to, report.day)
+  }
+}
+
+// Checks a stretch against the map that it was measured on, and returns where it lies now.
+fn Coverage.locate(self, stretch: Stretch, version: Int) -> List<Stretch> fails Problem {
+  claim if succeeds and version == @map_version() { result == [stretch.ascending()] }
+
+  if not 0 <= version <= @map_version() { fail :unknown_version }
+
+  length_now = @streets.get(stretch.street)?.length()
+  length = @edits.length_in(version, stretch.street, length_now) else fail :unknown_street
+  @edits.carry(checked_stretch(stretch, length), version)
 }
 
 // Returns a street's length in centimeters.

@@ -15,7 +15,13 @@ fn one_street() -> Coverage {
 }
 
 // Reports a sweep on the day that it happened.
-fn Coverage.sweep(edit self, stretch: Stretch, day: Day) { @report(Report { stretch, day }, day) }
+fn Coverage.sweep(edit self, stretch: Stretch, day: Day) {
+  @sweep_on_map(@map_version(), stretch, day)
+}
+
+fn Coverage.sweep_on_map(edit self, map_version: Int, stretch: Stretch, day: Day) {
+  @report(Report { stretch, day, map_version }, day)
+}
 
 fn Coverage.overdue_stretches(self, today: Day) -> List<Stretch> {
   @overdue(today).map(section => section.stretch)
@@ -43,7 +49,7 @@ test "a skipped stretch stays overdue until its last centimeter is covered" {
 test "a late report only dates the curb that has no newer sweep" {
   var city = one_street()
   city.sweep(left(1, 200, 300), 100)
-  city.report(Report { stretch: left(1, 100, 400), day: 90 }, 101)
+  city.report(Report { stretch: left(1, 100, 400), day: 90, map_version: 1 }, 101)
   expect city.dates(1)
     == [(left(1, 100, 200), 90), (left(1, 200, 300), 100), (left(1, 300, 400), 90)]
   expect city.swept_length() == 300
@@ -75,7 +81,10 @@ test "bad streets, frequencies and reports are refused" {
   expect city.clear_frequency(left(2, 0, 1)) fails :unknown_street
   expect city.sweep(left(2, 0, 1), 1) fails :unknown_street
   expect city.sweep(left(1, 5, each(-1, 10_001, Int.min_value())), 1) fails :outside_street
-  expect city.report(Report { stretch: left(1, 0, 1), day: 101 }, 100) fails :future_date
+  expect city.report(
+    Report { stretch: left(1, 0, 1), day: 101, map_version: 1 },
+    100,
+  ) fails :future_date
   expect city.sections(2) fails :unknown_street
   expect city == one_street()
 }
@@ -92,7 +101,7 @@ test "a split through a sweep leaves part of it on each street, and a join undoe
   expect city.swept_length() == 4000
 
   city.join(1, 2)
-  expect city == whole
+  expect city.streets == whole.streets and city.map_version() == whole.map_version() + 2
 }
 
 test "after a reversal, the curb that was swept is on the right" {
@@ -162,4 +171,48 @@ test "the longest street can be remeasured, but not beyond the limit" {
   city.remeasure(1, max_length - 1)
   expect city.swept_length() == max_length - 1
   expect city.remeasure(1, each(0, max_length + 1)) fails :bad_length
+}
+
+test "a late report on an earlier map lands on the curb that was swept" {
+  var city = one_street()
+  driven_on = city.map_version()
+  city.split(1, 3000, 15, 2)
+  city.reverse(2)
+  city.remeasure(1, 6000)
+  city.sweep(right(2, 6000, 7000), 100)
+
+  city.sweep_on_map(driven_on, left(1, 1000, 5000), 90)
+  expect city.dates(1) == [(left(1, 2000, 6000), 90)]
+  expect city.dates(2) == [(right(2, 5000, 6000), 90), (right(2, 6000, 7000), 100)]
+}
+
+test "a late report finds a street whose id now belongs to another" {
+  var city = one_street()
+  city.add_street(2, 500, 20, 30)
+  driven_on = city.map_version()
+  city.join(1, 2)
+  city.add_street(2, 9000, 40, 50)
+
+  expect city.sweep_on_map(driven_on, left(2, 0, 501), 90) fails :outside_street
+  expect city.sweep_on_map(driven_on + each(-1, 1), left(2, 0, 500), 90) fails :unknown_street
+  expect city.sweep_on_map(each(-1, driven_on + 3), left(1, 0, 500), 90) fails :unknown_version
+  city.sweep_on_map(driven_on, left(2, 0, 500), 90)
+  expect city.dates(1) == [(left(1, 10_000, 10_500), 90)] and city.dates(2) == []
+}
+
+test "late reports on both sides of a skipped centimeter don't close it on a street that shrank" {
+  var city = one_street()
+  city.remeasure(1, 1000)
+  city.sweep_on_map(1, left(1, 0, 5004), 100)
+  city.sweep_on_map(1, left(1, 5005, 10_000), 100)
+  expect city.overdue_stretches(100) == [left(1, 500, 501)]
+}
+
+test "a late report has no gap where its street was once split" {
+  var city = one_street()
+  city.split(1, 5005, 15, 2)
+  city.join(1, 2)
+  city.remeasure(1, 1000)
+  city.sweep_on_map(1, left(1, 0, 10_000), 100)
+  expect city.overdue_stretches(100) == []
 }

@@ -27,3 +27,18 @@ pub fn Stretch.ascending(self) -> Stretch {
 pub spec fn Stretch.covers(self, street: StreetId, side: Side, at: Int) -> Bool {
   @street == street and @side == side and (@from <= at < @to or @to <= at < @from)
 }
+
+// Sorts stretches that don't overlap, and makes one of any that meet end to end.
+pub fn merged(stretches: [Stretch]) -> List<Stretch> {
+  var joined = List<Stretch>()
+  for next in stretches.sorted_by(each => (each.street, each.side is :right, each.from)) {
+    if joined.last() is some(last)
+        and (last.street, last.side, last.to) == (next.street, next.side, next.from) {
+      joined[joined.size - 1].to = next.to
+    } else {
+      joined.push(next)
+    }
+  }
+
+  joined
+}

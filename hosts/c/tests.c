@@ -28,7 +28,8 @@ static bool is_same(curbs_Stretch a, curbs_Stretch b) {
 
 // Reports a sweep on the day that it happened.
 static curbs_NothingOrProblem sweep(curbs_Coverage *city, curbs_Stretch stretch, int32_t day) {
-  curbs_Report report = {.stretch = stretch, .day = day};
+  int64_t version = curbs_Coverage_map_version(city);
+  curbs_Report report = {.stretch = stretch, .day = day, .map_version = version};
   return curbs_Coverage_report(city, &report, day);
 }
 
@@ -65,6 +66,21 @@ static void test_sections(curbs_Coverage *city) {
   curbs_drop_SectionList(&sections.ok);
 }
 
+static void test_edits(curbs_Coverage *city) {
+  int64_t first_map = curbs_Coverage_map_version(city);
+  EXPECT_OK(curbs_Coverage_split(city, 1, 3000, 15, 2));
+  EXPECT(is_only_overdue(city, 100, left(2, 1000, 1500)));
+  EXPECT_OK(curbs_Coverage_join(city, 1, 2));
+  EXPECT_OK(curbs_Coverage_reverse(city, 1));
+  EXPECT(curbs_Coverage_swept_length(city) == 9500);
+  EXPECT_OK(curbs_Coverage_remeasure(city, 1, 20000));
+
+  curbs_Report late = {.stretch = left(1, 0, 4400), .day = 99, .map_version = first_map};
+  EXPECT_OK(curbs_Coverage_report(city, &late, 100));
+  curbs_Stretch rest = {.street = 1, .side = curbs_Side_right, .from = 11000, .to = 11200};
+  EXPECT(is_only_overdue(city, 100, rest));
+}
+
 static void test_refusals(curbs_Coverage *city) {
   EXPECT(is_refused(sweep(city, left(9, 0, 1), 100), curbs_Problem_unknown_street));
   EXPECT(is_refused(sweep(city, left(1, INT64_MIN, INT64_MAX), 100), curbs_Problem_outside_street));
@@ -84,5 +100,6 @@ static void run(void (*test)(curbs_Coverage *)) {
 
 int main(void) {
   run(test_sections);
+  run(test_edits);
   run(test_refusals);
 }
