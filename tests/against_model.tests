@@ -1,0 +1,156 @@
+// Takes the library and the model through the same random history, and compares all their answers.
+
+import random
+import ../curbs { Coverage, Report }
+import ../src/places { Side, Stretch }
+import ../src/status { Day, Frequency, Status }
+import ../src/street { Section }
+import ./model { Cell, Model }
+
+const day_count = 8
+
+type Trial {
+  rng: random.Rng,
+  city: Coverage = Coverage.new(),
+  model: Model = Model {},
+  // The length of each street, in each version of the map.
+  maps: List<Map<Int, Int>> = [Map()],
+}
+
+fn Trial.any_street(edit self, version: Int) -> (Int, Int) {
+  ids = @maps[version].keys()
+  id = ids[@rng.below(ids.size)]
+  (id, @maps[version][id])
+}
+
+fn Trial.any_stretch(edit self, version: Int) -> Stretch {
+  (street, length) = @any_street(version)
+  side = Side.all[@rng.below(2)]
+  Stretch { street, side, from: @rng.below(length + 1), to: @rng.below(length + 1) }
+}
+
+// It's the lowest, so that the ids of joined streets come back.
+fn Trial.unused_id(self) -> Int {
+  var id = 0
+  while @model.roads.has(id) { id += 1 }
+  id
+}
+
+fn Trial.add_street(edit self) {
+  (id, length) = (@unused_id(), 1 + @rng.below(14))
+  (start, end) = (@rng.below(4), @rng.below(4))
+  @city.add_street(id, length, start, end)
+  @model.add_street(id, length, start, end)
+  @remember_map()
+}
+
+fn Trial.edit_street(edit self) {
+  (id, length) = @any_street(@model.version)
+  match @rng.below(4) {
+    0 => {
+      if length == 1 { return }
+      (cut, junction, new_id) = (1 + @rng.below(length - 1), @rng.below(8), @unused_id())
+      @city.split(id, cut, junction, new_id)
+      @model.split(id, cut, junction, new_id)
+    }
+    1 => {
+      next_id = @model.roads.keys().first_where(other => {
+        other != id and @model.roads[other].start == @model.roads[id].end
+      }) else return
+
+      @city.join(id, next_id)
+      @model.join(id, next_id)
+    }
+    2 => {
+      @city.reverse(id)
+      @model.reverse(id)
+    }
+    else => {
+      new_length = 1 + @rng.below(14)
+      @city.remeasure(id, new_length)
+      @model.remeasure(id, new_length)
+    }
+  }
+
+  @remember_map()
+}
+
+fn Trial.remember_map(edit self) {
+  @maps.push(Map.of_pairs(@model.roads.map((id, road) => (id, road.left.size))))
+}
+
+fn Trial.set_frequency(edit self) {
+  stretch = @any_stretch(@model.version)
+  every_days = Frequency.of(i32(@rng.below(5)))
+  if every_days is some(days) {
+    @city.set_frequency(stretch, days)
+  } else {
+    @city.clear_frequency(stretch)
+  }
+
+  @model.set_frequency(stretch, every_days)
+}
+
+fn Trial.report(edit self, map_version: Int) {
+  (stretch, day) = (@any_stretch(map_version), i32(@rng.below(day_count)))
+  @city.report(Report { stretch, day, map_version }, day_count)
+  @model.report(stretch, day, map_version)
+}
+
+fn Trial.step(edit self) {
+  match @rng.below(20) {
+    0 => @add_street()
+    1..=5 => @edit_street()
+    6..=9 => @set_frequency()
+    10..=14 => @report(1 + @rng.below(@model.version))
+    else => @report(@model.version)
+  }
+}
+
+fn centimeters(stretch: Stretch) -> List<Stretch> {
+  List.filled_by(stretch.to - stretch.from, offset => {
+    Stretch { ..stretch, from: stretch.from + offset, to: stretch.from + offset + 1 }
+  })
+}
+
+fn statuses(sections: [Section]) -> List<(Stretch, Status)> {
+  sections.flat_map(section => centimeters(section.stretch).map(place => (place, section.status)))
+}
+
+// Lists the model's centimeters in the order of the library's answers.
+fn Trial.cells(self) -> List<(Stretch, Cell)> {
+  var cells = List<(Stretch, Cell)>()
+  for street in @model.roads.keys().sorted() {
+    for side in Side.all {
+      for at, cell in @model.roads[street].curb(side) {
+        cells.push((Stretch { street, side, from: at, to: at + 1 }, cell))
+      }
+    }
+  }
+
+  cells
+}
+
+fn Trial.statuses_where(self, is_wanted: fn(Cell) -> Bool) -> List<(Stretch, Status)> {
+  wanted = @cells().filter(((_, cell)) => is_wanted(cell))
+  wanted.map(
+    ((place, cell)) => (place, Status { last_swept: cell.last_swept, every_days: cell.every_days })
+  )
+}
+
+fn Trial.compare_statuses(self, today: Day) {
+  sections = @model.roads.keys().sorted().flat_map(id => @city.sections(id))
+  expect statuses(sections) == @statuses_where(_ => true)
+  expect statuses(@city.overdue(today)) == @statuses_where(cell => cell.is_overdue(today))
+  expect @city.swept_length() == @cells().count(((_, cell)) => cell.last_swept is not none)
+  expect @city.map_version() == @model.version
+}
+
+test "the library agrees with the model" (seed: u64) {
+  var trial = Trial { rng: random.new(seed) }
+  trial.add_street()
+  for step in 0..60 {
+    trial.step()
+    trial.compare_statuses(i32(step % (day_count + 5)))
+  }
+}

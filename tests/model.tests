@@ -1,0 +1,123 @@
+// A slow and plain version of the library, which has a record for each centimeter of curb.
+
+import ../src/places { Side, Stretch }
+import ../src/status { Day, Frequency }
+
+// What one version of the map calls a centimeter.
+pub data Name { version: Int, street: Int, side: Side, at: Int }
+
+// A centimeter keeps every name that it has had, so a late report needs no conversion.
+pub data Cell { last_swept: Day? = none, every_days: Frequency? = none, names: List<Name> = [] }
+
+pub data Road { start: Int, end: Int, left: List<Cell>, right: List<Cell> }
+
+pub data Model { roads: Map<Int, Road> = Map(), version: Int = 0 }
+
+pub fn Road.curb(self, side: Side) -> edit List<Cell> {
+  if side is :left { @left } else { @right }
+}
+
+pub fn Cell.is_overdue(self, today: Int) -> Bool {
+  @every_days is some(days) and not (@last_swept is some(last) and today <= last + days)
+}
+
+fn Cell.is_inside(self, stretch: Stretch, version: Int) -> Bool {
+  names = @names.filter(name => name.version == version)
+  names.all(name => {
+    name.street == stretch.street
+      and name.side == stretch.side
+      and min(stretch.from, stretch.to) <= name.at < max(stretch.from, stretch.to)
+  })
+}
+
+fn Model.publish_map(edit self) {
+  @version += 1
+  for street, edit road in @roads {
+    for side in Side.all {
+      for at, edit cell in road.curb(side) {
+        cell.names.push(Name { version: @version, street, side, at })
+      }
+    }
+  }
+}
+
+pub fn Model.add_street(edit self, id: Int, length: Int, start: Int, end: Int) {
+  // On earlier maps it has a name that no report uses, since none of those can have covered it.
+  names = List.filled_by(@version + 1, version => Name { version, street: -1, side: :left, at: 0 })
+  cells = List.filled(length, Cell { names })
+  @roads[id] = Road { start, end, left: cells, right: cells }
+  @publish_map()
+}
+
+pub fn Model.split(edit self, id: Int, cut: Int, junction: Int, new_id: Int) {
+  Road { start, end, left, right } = copy @roads[id]
+  @roads[id] = Road { start, end: junction, left: left[..cut], right: right[..cut] }
+  @roads[new_id] = Road { start: junction, end, left: left[cut..], right: right[cut..] }
+  @publish_map()
+}
+
+pub fn Model.join(edit self, id: Int, next_id: Int) {
+  next = @roads.swap_remove(next_id) else panic("the test names a real street")
+  edit road = @roads[id]
+  road.left += next.left
+  road.right += next.right
+  road.end = next.end
+  @publish_map()
+}
+
+pub fn Model.reverse(edit self, id: Int) {
+  Road { start, end, left, right } = @roads[id]
+  @roads[id] = Road { start: end, end: start, left: right.reversed(), right: left.reversed() }
+  @publish_map()
+}
+
+pub fn Model.remeasure(edit self, id: Int, length: Int) {
+  for side in Side.all {
+    cells = @roads[id].curb(side)
+    var scaled = List<Cell>()
+    for at, cell in cells {
+      if at * length / cells.size < scaled.size {
+        scaled[scaled.size - 1] = shared(scaled[scaled.size - 1], cell)
+      } else {
+        scaled.push(cell)
+      }
+
+      while scaled.size < (at + 1) * length / cells.size { scaled.push(cell) }
+    }
+
+    @roads[id].curb(side) = scaled
+  }
+
+  @publish_map()
+}
+
+// The tests' days and frequencies are small, so 100 days are enough to tell which is worse off.
+fn shared(a: Cell, b: Cell) -> Cell {
+  worst_first = [a, b].sorted_by(cell => {
+    var days_clean = 0
+    for today in 0..100 {
+      if not cell.is_overdue(today) { days_clean += 1 }
+    }
+
+    (days_clean, cell.last_swept else -1)
+  })
+
+  Cell { ..worst_first[0], names: Set.of(a.names + b.names).keys() }
+}
+
+pub fn Model.set_frequency(edit self, stretch: Stretch, every_days: Frequency?) {
+  for edit cell in @roads[stretch.street].curb(stretch.side) {
+    if cell.is_inside(stretch, @version) { cell.every_days = every_days }
+  }
+}
+
+pub fn Model.report(edit self, stretch: Stretch, day: Day, version: Int) {
+  for _, edit road in @roads {
+    for side in Side.all {
+      for edit cell in road.curb(side) {
+        if not cell.is_inside(stretch, version) { continue }
+        if not (cell.last_swept is some(last) and last > day) { cell.last_swept = day }
+      }
+    }
+  }
+}
