@@ -1,0 +1,24 @@
+fn left(day: Day, from: u32, to: u32) -> Mark { Mark { day, side: :left, from, to } }
+fn right(day: Day, from: u32, to: u32) -> Mark { Mark { day, side: :right, from, to } }
+
+test "a gap is only bridged if it's short, on the same day and side" {
+  var marks = Marks.of([left(1, 0, 10), left(1, 34, 40), right(1, 0, 12), left(2, 0, 12)])
+  marks.add(left(1, 13, 30), 3)
+  expect marks.items == [left(1, 0, 30), left(1, 34, 40), right(1, 0, 12), left(2, 0, 12)]
+
+  marks.add(left(1, 5, 31), 3)
+  expect marks.items == [left(1, 0, 40), right(1, 0, 12), left(2, 0, 12)]
+}
+
+test "marks that a cut divided become one again" {
+  marks = Marks.of([left(1, 2, 8), right(1, 0, 3), left(2, 6, 10)])
+  cut = each(0..=10)
+  expect marks.between(0, cut).followed_by(marks.between(cut, 10), cut) == marks
+}
+
+test "reversed marks change sides, and shrunken ones stay apart" {
+  marks = Marks.of([left(1, 0, 54), left(1, 55, 90)])
+  expect marks.reversed(100).items == [right(1, 10, 45), right(1, 46, 100)]
+  expect marks.remeasured(Scale { old_length: 100, new_length: 10 }).items
+    == [left(1, 0, 5), left(1, 6, 9)]
+}
