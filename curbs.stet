@@ -1,5 +1,6 @@
 // A record of when each stretch of curb was last swept, which survives edits to the street map.
 
+import ./src/diary { MissQuery, MissedSpot }
 import ./src/edit_log { EditLog, Join, Split }
 import ./src/places { JunctionId, Side, StreetId, Stretch }
 import ./src/scale { Scale }
@@ -19,17 +20,27 @@ pub table Problem  | description: Str {
   future_date      | "the sweep is dated after today"
   not_end_to_start | "the second street has to be another one that starts where the first ends"
   unknown_version  | "there's no map version with that number"
+  bad_option       | "an option is out of range"
 }
 
 // Says what the problem means, in English.
 export fn Problem.message(self) -> Str { @description }
 
 // The sweeping record of a city.
-pub type Coverage { streets: Map<StreetId, Street> = Map(), edits: EditLog = EditLog.new() }
+pub type Coverage {
+  longest_miss: Size,
+  streets: Map<StreetId, Street> = Map(),
+  edits: EditLog = EditLog.new(),
+}
 
 // The status of the centimeter that begins at `at`, or none if there's no such place.
 pub spec fn Coverage.status_at(self, id: StreetId, side: Side, at: Int) -> Status? {
   (try @streets.get(id)).cells(side).get(at)
+}
+
+// Whether a regular round missed that centimeter on that day.
+pub spec fn Coverage.has_miss(self, day: Day, id: StreetId, side: Side, at: Int) -> Bool {
+  @streets.get(id) is some(street) and street.has_miss(day, side, at)
 }
 
 spec fn Coverage.has_curb(self, stretch: Stretch) -> Bool {
@@ -42,8 +53,12 @@ pub spec fn Coverage.swept_cells(self) -> Int {
   @streets.values().sum(street => street.swept_cells())
 }
 
-// Returns a record with no streets.
-export fn Coverage.new() -> Coverage { Coverage {} }
+// Returns a record with no streets. A gap of up to `longest_miss` centimeters in one day's sweeping
+// of a curb will count as a miss. A longer one is taken to be off that day's route.
+export fn Coverage.new(longest_miss: Int) -> Coverage fails Problem {
+  if not 0 <= longest_miss <= max_length { fail :bad_option }
+  Coverage { longest_miss }
+}
 
 // Returns the number of the current map. It goes up by one whenever a street is added, split,
 // joined, reversed or remeasured.
@@ -88,6 +103,18 @@ export fn Coverage.split(edit self, id: StreetId, cut: Int, junction: JunctionId
     }
   }
 
+  // It keeps its misses too.
+  claim every day: Day, street: StreetId, side: Side, at: Int {
+    if succeeds and (old self).status_at(street, side, at) is not none {
+      (old self).has_miss(day, street, side, at)
+        == if street == id and at >= cut {
+          @has_miss(day, new_id, side, at - cut)
+        } else {
+          @has_miss(day, street, side, at)
+        }
+    }
+  }
+
   whole = @street(id)
   if not 0 < cut < whole.length() { fail :outside_street }
   if @streets.has(new_id) { fail :street_exists }
@@ -122,6 +149,18 @@ export fn Coverage.join(edit self, id: StreetId, next_id: StreetId) fails Proble
     }
   }
 
+  // It keeps its misses too.
+  claim every day: Day, street: StreetId, side: Side, at: Int {
+    if succeeds and (old self).status_at(street, side, at) is not none {
+      (old self).has_miss(day, street, side, at)
+        == if street == next_id {
+          @has_miss(day, id, side, (old @streets)[id].length() + at)
+        } else {
+          @has_miss(day, street, side, at)
+        }
+    }
+  }
+
   first = @street(id)
   next = @street(next_id)
 
@@ -149,6 +188,18 @@ export fn Coverage.reverse(edit self, id: StreetId) fails Problem {
           @status_at(id, side.opposite(), @streets[id].length() - 1 - at)
         } else {
           @status_at(street, side, at)
+        }
+    }
+  }
+
+  // It keeps its misses too.
+  claim every day: Day, street: StreetId, side: Side, at: Int {
+    if succeeds and (old self).status_at(street, side, at) is not none {
+      (old self).has_miss(day, street, side, at)
+        == if street == id {
+          @has_miss(day, id, side.opposite(), @streets[id].length() - 1 - at)
+        } else {
+          @has_miss(day, street, side, at)
         }
     }
   }
@@ -215,6 +266,8 @@ pub data Report {
   day: Day,
   // The version of the map that the stretch was measured on. It's carried through any later edits.
   map_version: Int,
+  // A return trip only aims at certain spots, so the curb that it leaves out hasn't been missed.
+  is_return_trip: Bool = false,
 }
 
 // Records a sweep. Reports may come in any order, and repeating one changes nothing.
@@ -254,7 +307,11 @@ export fn Coverage.report(edit self, report: Report, today: Day) fails Problem {
       }
     }
 
-    @streets[piece.street].sweep(piece.side, piece.from, piece.to, report.day)
+    edit street = @streets[piece.street]
+    street.sweep(piece.side, piece.from, piece.to, report.day)
+    if not report.is_return_trip {
+      street.note_round(piece.side, piece.from, piece.to, report.day, @longest_miss)
+    }
   }
 }
 
@@ -321,6 +378,15 @@ export fn Coverage.overdue(self, today: Day) -> List<Section> {
 
 spec fn Coverage.agrees_with(self, section: Section) -> Bool {
   @streets.get(section.stretch.street) is some(street) and street.agrees_with(section)
+}
+
+// Returns the spots that have a frequency and that regular rounds missed repeatedly, the worst
+// first. `min_times` has to be at least 1, and the first day can't be after the last.
+export fn Coverage.missed_spots(self, query: MissQuery) -> List<MissedSpot> fails Problem {
+  if query.min_times < 1 or query.first_day > query.last_day { fail :bad_option }
+
+  spots = @streets.keys().sorted().flat_map(id => @streets[id].missed_spots(id, query))
+  spots.sorted_by(spot => -spot.times)
 }
 
 fn Coverage.street(self, id: StreetId) -> read Street fails Problem {

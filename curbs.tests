@@ -1,3 +1,5 @@
+const longest_miss = 2000
+
 fn left(street: StreetId, from: Int, to: Int) -> Stretch {
   Stretch { street, side: :left, from, to }
 }
@@ -8,7 +10,7 @@ fn right(street: StreetId, from: Int, to: Int) -> Stretch {
 
 // Street 1 runs for 100 m from junction 10 to 20, and its left curb has to be swept weekly.
 fn one_street() -> Coverage {
-  var city = Coverage()
+  var city = Coverage(longest_miss)
   city.add_street(1, 10_000, 10, 20)
   city.set_frequency(left(1, 0, 10_000), 7)
   city
@@ -165,7 +167,7 @@ test "shrinking leaves no overdue sliver where a frequency and a sweep end toget
 }
 
 test "the longest street can be remeasured, but not beyond the limit" {
-  var city = Coverage()
+  var city = Coverage(longest_miss)
   city.add_street(1, max_length, 10, 20)
   city.sweep(left(1, 0, max_length), 100)
   city.remeasure(1, max_length - 1)
@@ -215,4 +217,70 @@ test "a late report has no gap where its street was once split" {
   city.remeasure(1, 1000)
   city.sweep_on_map(1, left(1, 0, 10_000), 100)
   expect city.overdue_stretches(100) == []
+}
+
+// Sweeps the left curb of `one_street`, apart from where a car stands.
+fn Coverage.sweep_around(edit self, car_from: Int, car_to: Int, day: Day) {
+  @sweep(left(1, 0, car_from), day)
+  @sweep(left(1, car_to, 10_000), day)
+}
+
+fn Coverage.misses(
+  self,
+  min_times: Int,
+  first_day: Day = 0,
+  last_day: Day = 999,
+) -> List<(Stretch, Int)> {
+  @missed_spots(MissQuery { first_day, last_day, min_times })
+    .map(spot => (spot.stretch, spot.times))
+}
+
+test "a car that parks in about the same place makes one spot, and the worst comes first" {
+  var city = one_street()
+  city.sweep_around(4000, 4500, 7)
+  city.sweep_around(4100, 4600, 14)
+  city.sweep_around(4200, 4700, 21)
+  city.sweep_around(0, 500, 28)
+  city.sweep_around(0, 500, 35)
+  city.sweep_around(0, 500, 35)
+  expect city.misses(2) == [(left(1, 4100, 4600), 3), (left(1, 0, 500), 2)]
+  expect city.misses(3) == [(left(1, 4200, 4500), 3)]
+  expect city.misses(2, first_day: 14, last_day: 28) == [(left(1, 4200, 4600), 2)]
+}
+
+test "a gap isn't a miss if it's long, has no frequency, or is filled by a late report" {
+  var city = one_street()
+  city.sweep_around(3000, 3001 + longest_miss, 7)
+  city.sweep_around(3000, 3000 + longest_miss, 14)
+  expect city.misses(1) == [(left(1, 3000, 5000), 1)]
+
+  city.clear_frequency(left(1, 3000, 4000))
+  city.sweep(left(1, 4500, 5000), 14)
+  expect city.misses(1) == [(left(1, 4000, 4500), 1)]
+}
+
+test "a return trip cleans a spot, and neither adds a miss nor takes one away" {
+  var city = one_street()
+  city.sweep_around(500, 1000, 7)
+  city.report(
+    Report { stretch: left(1, 500, 1000), day: each(7, 8), map_version: 1, is_return_trip: true },
+    8,
+  )
+  expect city.overdue_stretches(8) == [] and city.misses(1) == [(left(1, 500, 1000), 1)]
+}
+
+test "a missed spot survives becoming a street of its own" {
+  var city = one_street()
+  city.sweep_around(4000, 4500, 7)
+  city.split(1, 4000, 15, 2)
+  city.split(2, 500, 16, 3)
+  city.reverse(2)
+  city.remeasure(2, 490)
+  expect city.misses(1) == [(right(2, 0, 490), 1)]
+}
+
+test "options for misses that make no sense are refused" {
+  expect Coverage(each(-1, max_length + 1)) fails :bad_option
+  expect one_street().misses(0) fails :bad_option
+  expect one_street().misses(1, first_day: 5, last_day: 4) fails :bad_option
 }

@@ -23,10 +23,18 @@ pub spec fn Marks.has(self, day: Day, side: Side, at: Int) -> Bool {
   any mark in @items { mark.covers(day, side, at) }
 }
 
+pub spec fn Marks.fits(self, length: Int) -> Bool {
+  every mark in @items { mark.to <= length }
+}
+
 pub fn Marks.new() -> Marks { Marks { items: [] } }
 
 // Puts marks in order, merges those that touch and drops those that are empty.
 fn Marks.of(marks: [Mark]) -> Marks {
+  claim every item in result.items {
+    any mark in marks { item.to == mark.to }
+  }
+
   claim every day: Day, side: Side, at: Int {
     result.has(day, side, at) == any mark in marks { mark.covers(day, side, at) }
   }
@@ -55,6 +63,9 @@ fn Marks.of(marks: [Mark]) -> Marks {
 // Adds a mark, and fills any gap of up to `bridge` between it and another of its day and side.
 pub fn Marks.add(edit self, mark: Mark, bridge: Size) {
   require mark.from < mark.to
+  claim every length: Size {
+    if (old self).fits(length) and mark.to <= length { @fits(length) }
+  }
 
   first = @items.partition_point(item => item.key(item.to) < mark.key(mark.from - bridge))
   end = @items.partition_point(item => item.key(item.from) <= mark.key(mark.to + bridge))

@@ -1,6 +1,8 @@
 // A street's two curbs, and where it lies in the map.
 
-import ./places { JunctionId, Side, StreetId, Stretch }
+import ./diary { Diary, MissQuery, MissedSpot }
+import ./marks { Mark }
+import ./places { JunctionId, Side, StreetId, Stretch, merged }
 import ./scale { Scale }
 import ./status { Day, Frequency, Status }
 import ./strip { Strip }
@@ -10,8 +12,10 @@ pub type Street {
   pub readonly end: JunctionId,
   left: Strip,
   right: Strip,
+  diary: Diary = Diary.new(),
 }
   claim @left.length == @right.length
+  claim @diary.fits(@left.length)
 
 // A stretch that has the same last sweep and the same frequency all along it.
 pub data Section { stretch: Stretch, status: Status }
@@ -31,6 +35,10 @@ pub spec fn Street.cells(self, side: Side) -> [Status] {
   claim result.size == @length()
 
   @curb(side).cells()
+}
+
+pub spec fn Street.has_miss(self, day: Day, side: Side, at: Int) -> Bool {
+  @diary.has_miss(day, side, at)
 }
 
 // How many centimeters of its curbs have ever been swept.
@@ -54,6 +62,20 @@ pub fn Street.sweep(edit self, side: Side, from: Size, to: Size, day: Day) {
   curb = curb.changed(from, to, status => status.after_sweep(day))
 }
 
+// Notes a sweep on a regular round, whose short gaps count as misses.
+pub fn Street.note_round(
+  edit self,
+  side: Side,
+  from: Size,
+  to: Size,
+  day: Day,
+  longest_miss: Size,
+) {
+  require from <= to <= @length()
+
+  @diary.add(Mark { day, side, from: u32(from), to: u32(to) }, @length(), longest_miss)
+}
+
 // Returns the parts before and after a junction that lies `at` this distance.
 pub fn Street.split(self, at: Size, junction: JunctionId) -> (Street, Street) {
   require at <= @length()
@@ -68,18 +90,32 @@ pub fn Street.split(self, at: Size, junction: JunctionId) -> (Street, Street) {
 }
 
 fn Street.between(self, from: Size, to: Size) -> Street {
-  Street { ..self, left: @left.between(from, to), right: @right.between(from, to) }
+  Street {
+    ..self,
+    left: @left.between(from, to),
+    right: @right.between(from, to),
+    diary: @diary.between(from, to),
+  }
 }
 
 pub fn Street.followed_by(self, next: Street) -> Street {
   claim every side: Side { result.cells(side) == @cells(side) + next.cells(side) }
   claim result.swept_cells() == @swept_cells() + next.swept_cells()
+  claim every day: Day, side: Side, at: Size {
+    result.has_miss(day, side, at)
+      == if at < @length() {
+        @has_miss(day, side, at)
+      } else {
+        next.has_miss(day, side, at - @length())
+      }
+  }
 
   Street {
     start: @start,
     end: next.end,
     left: @left.followed_by(next.left),
     right: @right.followed_by(next.right),
+    diary: @diary.followed_by(next.diary, @length()),
   }
 }
 
@@ -88,11 +124,22 @@ pub fn Street.reversed(self) -> Street {
   claim every side: Side { result.cells(side.opposite()) == @cells(side).reversed() }
   claim result.swept_cells() == @swept_cells()
 
-  Street { start: @end, end: @start, left: @right.reversed(), right: @left.reversed() }
+  Street {
+    start: @end,
+    end: @start,
+    left: @right.reversed(),
+    right: @left.reversed(),
+    diary: @diary.reversed(@length()),
+  }
 }
 
 pub fn Street.remeasured(self, scale: Scale) -> Street {
-  Street { ..self, left: @left.remeasured(scale), right: @right.remeasured(scale) }
+  Street {
+    ..self,
+    left: @left.remeasured(scale),
+    right: @right.remeasured(scale),
+    diary: @diary.remeasured(scale),
+  }
 }
 
 // Whether all of the section lies on this street, and has the status that it gives.
@@ -135,4 +182,11 @@ fn Street.side_sections(self, id: StreetId, side: Side) -> List<Section> {
     stretch: Stretch { street: id, side, from: span.from, to: span.to },
     status: span.status,
   })
+}
+
+// Leaves out curb that has no frequency, such as a driveway, since nobody has to sweep that.
+pub fn Street.missed_spots(self, id: StreetId, query: MissQuery) -> List<MissedSpot> {
+  required = @sections(id).filter(section => section.status.every_days is not none)
+  merged(required.map(section => section.stretch))
+    .flat_map(stretch => @diary.missed_spots(stretch, query))
 }

@@ -11,7 +11,7 @@ const day_count = 8
 
 type Trial {
   rng: random.Rng,
-  city: Coverage = Coverage.new(),
+  city: Coverage,
   model: Model = Model {},
   // The length of each street, in each version of the map.
   maps: List<Map<Int, Int>> = [Map()],
@@ -147,7 +147,7 @@ fn Trial.compare_statuses(self, today: Day) {
 }
 
 test "the library agrees with the model" (seed: u64) {
-  var trial = Trial { rng: random.new(seed) }
+  var trial = Trial { rng: random.new(seed), city: Coverage(3) }
   trial.add_street()
   for step in 0..60 {
     trial.step()

@@ -36,7 +36,9 @@ static curbs_NothingOrProblem sweep(curbs_Coverage *city, curbs_Stretch stretch,
 // Makes a street of 100 m, whose left curb was swept on day 100, apart from 5 m under a car.
 static void make_city(curbs_Coverage *city) {
   curbs_Stretch curb = left(1, 0, 10000);
-  curbs_Coverage_new(city);
+  curbs_CoverageOrProblem made = curbs_Coverage_new(2000);
+  EXPECT(made.kind == curbs_CoverageOrProblem_ok);
+  *city = made.ok;
   EXPECT_OK(curbs_Coverage_add_street(city, 1, 10000, 10, 20));
   EXPECT_OK(curbs_Coverage_set_frequency(city, &curb, 7));
   EXPECT_OK(sweep(city, left(1, 0, 4000), 100));
