@@ -2,10 +2,11 @@
 
 import random
 import ../curbs { Coverage, Report }
+import ../src/diary { MissQuery }
 import ../src/places { Side, Stretch }
 import ../src/status { Day, Frequency, Status }
 import ../src/street { Section }
-import ./model { Cell, Model }
+import ./model { Cell, Model, longest_miss }
 
 const day_count = 8
 
@@ -93,8 +94,10 @@ fn Trial.set_frequency(edit self) {
 
 fn Trial.report(edit self, map_version: Int) {
   (stretch, day) = (@any_stretch(map_version), i32(@rng.below(day_count)))
-  @city.report(Report { stretch, day, map_version }, day_count)
+  is_return_trip = @rng.below(5) == 0
+  @city.report(Report { stretch, day, map_version, is_return_trip }, day_count)
   @model.report(stretch, day, map_version)
+  if not is_return_trip { @model.note_round(stretch, day, map_version) }
 }
 
 fn Trial.step(edit self) {
@@ -146,11 +149,29 @@ fn Trial.compare_statuses(self, today: Day) {
   expect @city.map_version() == @model.version
 }
 
+fn Trial.compare_misses(edit self) {
+  (first_day, last_day) = (i32(@rng.below(3)), i32(day_count - @rng.below(4)))
+  min_times = 1 + @rng.below(2)
+  var times = Map<Stretch, Int>()
+  for (place, cell) in @cells() {
+    missed = cell.times_missed(first_day, last_day)
+    if missed >= min_times and cell.every_days is not none { times[place] = missed }
+  }
+
+  spots = @city.missed_spots(MissQuery { first_day, last_day, min_times })
+  places = spots.flat_map(spot => centimeters(spot.stretch))
+  expect places.size == times.size and Set.of(places) == Set.of(times.keys())
+  for spot in spots {
+    expect centimeters(spot.stretch).map(place => times[place]).max() == spot.times
+  }
+}
+
 test "the library agrees with the model" (seed: u64) {
-  var trial = Trial { rng: random.new(seed), city: Coverage(3) }
+  var trial = Trial { rng: random.new(seed), city: Coverage(longest_miss) }
   trial.add_street()
   for step in 0..60 {
     trial.step()
     trial.compare_statuses(i32(step % (day_count + 5)))
+    trial.compare_misses()
   }
 }

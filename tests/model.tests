@@ -3,11 +3,20 @@
 import ../src/places { Side, Stretch }
 import ../src/status { Day, Frequency }
 
+pub const longest_miss = 3
+
 // What one version of the map calls a centimeter.
 pub data Name { version: Int, street: Int, side: Side, at: Int }
 
 // A centimeter keeps every name that it has had, so a late report needs no conversion.
-pub data Cell { last_swept: Day? = none, every_days: Frequency? = none, names: List<Name> = [] }
+pub data Cell {
+  last_swept: Day? = none,
+  every_days: Frequency? = none,
+  names: List<Name> = [],
+  // The days on which a regular round swept it, and those on which one swept it or went around it.
+  swept_on: Set<Day> = Set(),
+  passed_on: Set<Day> = Set(),
+}
 
 pub data Road { start: Int, end: Int, left: List<Cell>, right: List<Cell> }
 
@@ -102,7 +111,12 @@ fn shared(a: Cell, b: Cell) -> Cell {
     (days_clean, cell.last_swept else -1)
   })
 
-  Cell { ..worst_first[0], names: Set.of(a.names + b.names).keys() }
+  Cell {
+    ..worst_first[0],
+    names: Set.of(a.names + b.names).keys(),
+    swept_on: a.swept_on.intersection(b.swept_on),
+    passed_on: a.passed_on.intersection(b.passed_on),
+  }
 }
 
 pub fn Model.set_frequency(edit self, stretch: Stretch, every_days: Frequency?) {
@@ -120,4 +134,32 @@ pub fn Model.report(edit self, stretch: Stretch, day: Day, version: Int) {
       }
     }
   }
+}
+
+pub fn Model.note_round(edit self, stretch: Stretch, day: Day, version: Int) {
+  for _, edit road in @roads {
+    for side in Side.all {
+      edit cells = road.curb(side)
+      for at in 0..cells.size {
+        if cells[at].is_inside(stretch, version) { note_sweep(edit cells, at, day) }
+      }
+    }
+  }
+}
+
+// The sweeper passed all between this cell and any near one that it passed, or a near street end.
+fn note_sweep(edit cells: [Cell], at: Int, day: Day) {
+  cells[at].swept_on.add(day)
+  cells[at].passed_on.add(day)
+  for other in at - longest_miss - 1..=at + longest_miss + 1 {
+    if other == -1
+        or other == cells.size
+        or (cells.get(other) is some(cell) and cell.passed_on.has(day)) {
+      for between in min(at, other) + 1..max(at, other) { cells[between].passed_on.add(day) }
+    }
+  }
+}
+
+pub fn Cell.times_missed(self, first_day: Day, last_day: Day) -> Int {
+  @passed_on.difference(@swept_on).count(day => first_day <= day <= last_day)
 }

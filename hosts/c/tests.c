@@ -83,6 +83,17 @@ static void test_edits(curbs_Coverage *city) {
   EXPECT(is_only_overdue(city, 100, rest));
 }
 
+static void test_missed_spots(curbs_Coverage *city) {
+  EXPECT_OK(sweep(city, left(1, 0, 4100), 107));
+  EXPECT_OK(sweep(city, left(1, 4600, 10000), 107));
+
+  curbs_MissQuery query = {.first_day = 100, .last_day = 107, .min_times = 2};
+  curbs_MissedSpotListOrProblem spots = curbs_Coverage_missed_spots(city, &query);
+  EXPECT(spots.kind == curbs_MissedSpotListOrProblem_ok && spots.ok.size == 1);
+  EXPECT(is_same(spots.ok.data[0].stretch, left(1, 4100, 4500)) && spots.ok.data[0].times == 2);
+  curbs_drop_MissedSpotList(&spots.ok);
+}
+
 static void test_refusals(curbs_Coverage *city) {
   EXPECT(is_refused(sweep(city, left(9, 0, 1), 100), curbs_Problem_unknown_street));
   EXPECT(is_refused(sweep(city, left(1, INT64_MIN, INT64_MAX), 100), curbs_Problem_outside_street));
@@ -103,5 +114,6 @@ static void run(void (*test)(curbs_Coverage *)) {
 int main(void) {
   run(test_sections);
   run(test_edits);
+  run(test_missed_spots);
   run(test_refusals);
 }
