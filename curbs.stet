@@ -5,7 +5,7 @@ import ./src/edit_log { EditLog, Join, Split }
 import ./src/places { JunctionId, Side, StreetId, Stretch }
 import ./src/scale { Scale }
 import ./src/status { Day, Frequency, Status }
-import ./src/street { Section, Street }
+import ./src/street { Crossing, Section, Street }
 
 // The longest street, in centimeters. It's over 21,000 km, and lets a distance fit in 32 bits.
 export const max_length = 2_147_483_647
@@ -78,6 +78,15 @@ export fn Coverage.add_street(
   if @streets.has(id) { fail :street_exists }
   @streets[id] = Street(checked_length(length), start, end)
   @edits.push(:added(id))
+}
+
+// Says that a street passes through a junction partway along, so that a trip can turn off there.
+export fn Coverage.add_junction(edit self, id: StreetId, at: Int, junction: JunctionId)
+    fails Problem {
+  claim if fails { identical(self, old self) }
+
+  if not 0 <= at <= @street_length(id) { fail :outside_street }
+  @streets[id].add_crossing(Crossing { junction, at })
 }
 
 // Cuts a street in two at a junction. The part before the cut keeps its id, and the rest becomes

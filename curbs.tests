@@ -94,7 +94,7 @@ test "bad streets, frequencies and reports are refused" {
 test "a split through a sweep leaves part of it on each street, and a join undoes that" {
   var city = one_street()
   city.sweep(left(1, 1000, 5000), 100)
-  whole = city
+  var whole = copy city
 
   city.split(1, 3000, 15, 2)
   expect city.dates(1) == [(left(1, 1000, 3000), 100)]
@@ -103,6 +103,9 @@ test "a split through a sweep leaves part of it on each street, and a join undoe
   expect city.swept_length() == 4000
 
   city.join(1, 2)
+
+  // The joined street remembers the junction.
+  whole.add_junction(1, 3000, 15)
   expect city.streets == whole.streets and city.map_version() == whole.map_version() + 2
 }
 
@@ -283,4 +286,22 @@ test "options for misses that make no sense are refused" {
   expect Coverage(each(-1, max_length + 1)) fails :bad_option
   expect one_street().misses(0) fails :bad_option
   expect one_street().misses(1, first_day: 5, last_day: 4) fails :bad_option
+}
+
+fn Coverage.junctions(self, id: StreetId) -> List<(Int, JunctionId)> {
+  @street(id).junctions().map(crossing => (Int(crossing.at), crossing.junction)).sorted()
+}
+
+test "junctions along a street follow its edits" {
+  var city = one_street()
+  expect city.add_junction(1, each(-1, 10_001), 77) fails :outside_street
+  city.add_junction(1, 8000, 77)
+  city.split(1, 3000, 15, 2)
+  expect city.junctions(1) == [(0, 10), (3000, 15)]
+  expect city.junctions(2) == [(0, 15), (5000, 77), (7000, 20)]
+
+  city.join(1, 2)
+  city.reverse(1)
+  city.remeasure(1, 1000)
+  expect city.junctions(1) == [(0, 20), (200, 77), (700, 15), (1000, 10)]
 }

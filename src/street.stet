@@ -10,12 +10,17 @@ import ./strip { Strip }
 pub type Street {
   pub readonly start: JunctionId,
   pub readonly end: JunctionId,
+  // Its other junctions, in no order.
+  crossings: List<Crossing> = [],
   left: Strip,
   right: Strip,
   diary: Diary = Diary.new(),
 }
   claim @left.length == @right.length
   claim @diary.fits(@left.length)
+
+// A junction, and how far along a street it lies.
+pub data Crossing { junction: JunctionId, at: Size }
 
 // A stretch that has the same last sweep and the same frequency all along it.
 pub data Section { stretch: Stretch, status: Status }
@@ -50,6 +55,13 @@ pub fn Street.swept_length(self) -> Int {
   claim result == @swept_cells()
 
   @left.swept_length() + @right.swept_length()
+}
+
+pub fn Street.add_crossing(edit self, crossing: Crossing) { @crossings.push_unique(crossing) }
+
+// Lists every place at which it can meet another street, including its ends.
+pub fn Street.junctions(self) -> List<Crossing> {
+  @crossings + [Crossing { junction: @start, at: 0 }, Crossing { junction: @end, at: @length() }]
 }
 
 pub fn Street.set_frequency(edit self, side: Side, from: Size, to: Size, every_days: Frequency?) {
@@ -90,8 +102,10 @@ pub fn Street.split(self, at: Size, junction: JunctionId) -> (Street, Street) {
 }
 
 fn Street.between(self, from: Size, to: Size) -> Street {
+  inside = @crossings.filter(crossing => from <= crossing.at <= to)
   Street {
     ..self,
+    crossings: moved(inside, at => at - from),
     left: @left.between(from, to),
     right: @right.between(from, to),
     diary: @diary.between(from, to),
@@ -110,9 +124,13 @@ pub fn Street.followed_by(self, next: Street) -> Street {
       }
   }
 
+  // Other streets may still meet this one where the two were joined.
+  seam = Crossing { junction: @end, at: @length() }
+  crossings = @crossings + [seam] + moved(next.crossings, at => @length() + at)
   Street {
     start: @start,
     end: next.end,
+    crossings: Set.of(crossings).keys(),
     left: @left.followed_by(next.left),
     right: @right.followed_by(next.right),
     diary: @diary.followed_by(next.diary, @length()),
@@ -127,6 +145,7 @@ pub fn Street.reversed(self) -> Street {
   Street {
     start: @end,
     end: @start,
+    crossings: moved(@crossings, at => @length() - at),
     left: @right.reversed(),
     right: @left.reversed(),
     diary: @diary.reversed(@length()),
@@ -136,10 +155,15 @@ pub fn Street.reversed(self) -> Street {
 pub fn Street.remeasured(self, scale: Scale) -> Street {
   Street {
     ..self,
+    crossings: moved(@crossings, at => scale.down(at)),
     left: @left.remeasured(scale),
     right: @right.remeasured(scale),
     diary: @diary.remeasured(scale),
   }
+}
+
+fn moved(crossings: [Crossing], place: fn(Size) -> Int) -> List<Crossing> {
+  crossings.map(crossing => Crossing { ..crossing, at: place(crossing.at) })
 }
 
 // Whether all of the section lies on this street, and has the status that it gives.
