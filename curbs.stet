@@ -6,6 +6,7 @@ import ./src/places { JunctionId, Side, StreetId, Stretch }
 import ./src/scale { Scale }
 import ./src/status { Day, Frequency, Status }
 import ./src/street { Crossing, Section, Street }
+import ./src/trips { Trip, TripOptions, plan_trips }
 
 // The longest street, in centimeters. It's over 21,000 km, and lets a distance fit in 32 bits.
 export const max_length = 2_147_483_647
@@ -387,6 +388,14 @@ export fn Coverage.overdue(self, today: Day) -> List<Section> {
 
 spec fn Coverage.agrees_with(self, section: Section) -> Bool {
   @streets.get(section.stretch.street) is some(street) and street.agrees_with(section)
+}
+
+// Joins nearby overdue stretches into trips, and returns the worthwhile ones, the longest first.
+// Neither option can be negative. Planning a trip clears nothing, so report it once it's driven.
+export fn Coverage.return_trips(self, today: Day, options: TripOptions) -> List<Trip>
+    fails Problem {
+  if options.max_gap < 0 or options.min_length < 0 { fail :bad_option }
+  plan_trips(@overdue(today), @streets, options)
 }
 
 // Returns the spots that have a frequency and that regular rounds missed repeatedly, the worst

@@ -6,6 +6,7 @@ import ../src/diary { MissQuery }
 import ../src/places { Side, Stretch }
 import ../src/status { Day, Frequency, Status }
 import ../src/street { Section }
+import ../src/trips { TripOptions }
 import ./model { Cell, Model, longest_miss }
 
 const day_count = 8
@@ -166,12 +167,35 @@ fn Trial.compare_misses(edit self) {
   }
 }
 
+fn Trial.compare_trips(edit self, today: Day) {
+  options = TripOptions { max_gap: @rng.below(8), min_length: @rng.below(6) }
+  var groups = List<List<(Stretch, Status)>>()
+  for (place, status) in @statuses_where(cell => cell.is_overdue(today)) {
+    near = @model.points_near(place, options.max_gap)
+    reached = groups.filter(group => group.any(((other, _)) => {
+      near.has((other.street, other.from)) or near.has((other.street, other.to))
+    }))
+
+    groups.retain(group => not reached.has(group))
+    groups.push(reached.flat_map(group => group) + [(place, status)])
+  }
+
+  groups.retain(group => group.size >= options.min_length)
+  trips = @city.return_trips(today, options)
+  expect trips.map(trip => trip.length) == groups.map(group => Int(group.size)).sorted().reversed()
+  for group in groups {
+    expect trips.any(trip => Set.of(statuses(trip.sections)) == Set.of(group))
+  }
+}
+
 test "the library agrees with the model" (seed: u64) {
   var trial = Trial { rng: random.new(seed), city: Coverage(longest_miss) }
   trial.add_street()
   for step in 0..60 {
     trial.step()
-    trial.compare_statuses(i32(step % (day_count + 5)))
+    today = i32(step % (day_count + 5))
+    trial.compare_statuses(today)
+    trial.compare_trips(today)
     trial.compare_misses()
   }
 }

@@ -18,7 +18,16 @@ pub data Cell {
   passed_on: Set<Day> = Set(),
 }
 
-pub data Road { start: Int, end: Int, left: List<Cell>, right: List<Cell> }
+pub data Junction { id: Int, at: Int }
+
+// Its junctions include those at its ends.
+pub data Road {
+  start: Int,
+  end: Int,
+  junctions: List<Junction>,
+  left: List<Cell>,
+  right: List<Cell>,
+}
 
 pub data Model { roads: Map<Int, Road> = Map(), version: Int = 0 }
 
@@ -54,20 +63,39 @@ pub fn Model.add_street(edit self, id: Int, length: Int, start: Int, end: Int) {
   // On earlier maps it has a name that no report uses, since none of those can have covered it.
   names = List.filled_by(@version + 1, version => Name { version, street: -1, side: :left, at: 0 })
   cells = List.filled(length, Cell { names })
-  @roads[id] = Road { start, end, left: cells, right: cells }
+  junctions = [Junction { id: start, at: 0 }, Junction { id: end, at: length }]
+  @roads[id] = Road { start, end, junctions, left: cells, right: cells }
   @publish_map()
 }
 
 pub fn Model.split(edit self, id: Int, cut: Int, junction: Int, new_id: Int) {
-  Road { start, end, left, right } = copy @roads[id]
-  @roads[id] = Road { start, end: junction, left: left[..cut], right: right[..cut] }
-  @roads[new_id] = Road { start: junction, end, left: left[cut..], right: right[cut..] }
+  @roads[id].junctions.push(Junction { id: junction, at: cut })
+  Road { start, end, junctions, left, right } = copy @roads[id]
+  near = junctions.filter(each => each.at <= cut)
+  far = junctions.filter(each => each.at >= cut).map(each => Junction { ..each, at: each.at - cut })
+  @roads[id] = Road {
+    start,
+    end: junction,
+    junctions: near,
+    left: left[..cut],
+    right: right[..cut],
+  }
+
+  @roads[new_id] = Road {
+    start: junction,
+    end,
+    junctions: far,
+    left: left[cut..],
+    right: right[cut..],
+  }
+
   @publish_map()
 }
 
 pub fn Model.join(edit self, id: Int, next_id: Int) {
   next = @roads.swap_remove(next_id) else panic("the test names a real street")
   edit road = @roads[id]
+  road.junctions += next.junctions.map(each => Junction { ..each, at: road.left.size + each.at })
   road.left += next.left
   road.right += next.right
   road.end = next.end
@@ -75,12 +103,17 @@ pub fn Model.join(edit self, id: Int, next_id: Int) {
 }
 
 pub fn Model.reverse(edit self, id: Int) {
-  Road { start, end, left, right } = @roads[id]
-  @roads[id] = Road { start: end, end: start, left: right.reversed(), right: left.reversed() }
+  edit road = @roads[id]
+  (road.start, road.end) = (road.end, road.start)
+  (road.left, road.right) = (road.right.reversed(), road.left.reversed())
+  for edit junction in road.junctions { junction.at = road.left.size - junction.at }
   @publish_map()
 }
 
 pub fn Model.remeasure(edit self, id: Int, length: Int) {
+  old_length = @roads[id].left.size
+  for edit junction in @roads[id].junctions { junction.at = junction.at * length / old_length }
+
   for side in Side.all {
     cells = @roads[id].curb(side)
     var scaled = List<Cell>()
@@ -162,4 +195,33 @@ fn note_sweep(edit cells: [Cell], at: Int, day: Day) {
 
 pub fn Cell.times_missed(self, first_day: Day, last_day: Day) -> Int {
   @passed_on.difference(@swept_on).count(day => first_day <= day <= last_day)
+}
+
+// Walks up to this many centimeters from a stretch, and returns each street and distance reached.
+pub fn Model.points_near(self, stretch: Stretch, steps: Int) -> Set<(Int, Int)> {
+  var points = Set<(Int, Int)>()
+  for at in stretch.from..=stretch.to { @visit(edit points, stretch.street, at) }
+
+  for _ in 0..steps {
+    for (street, at) in points.keys() {
+      @visit(edit points, street, at - 1)
+      @visit(edit points, street, at + 1)
+    }
+  }
+
+  points
+}
+
+// Adds a point, and the same point on each street that meets it there.
+fn Model.visit(self, edit points: Set<(Int, Int)>, street: Int, at: Int) {
+  if not 0 <= at <= @roads[street].left.size or points.has((street, at)) { return }
+
+  points.add((street, at))
+  for here in @roads[street].junctions.filter(junction => junction.at == at) {
+    for other, road in @roads {
+      for there in road.junctions {
+        if there.id == here.id { @visit(edit points, other, there.at) }
+      }
+    }
+  }
 }

@@ -94,6 +94,20 @@ static void test_missed_spots(curbs_Coverage *city) {
   curbs_drop_MissedSpotList(&spots.ok);
 }
 
+static void test_trips(curbs_Coverage *city) {
+  curbs_Stretch side_street = left(2, 300, 1000);
+  EXPECT_OK(curbs_Coverage_add_junction(city, 1, 5000, 15));
+  EXPECT_OK(curbs_Coverage_add_street(city, 2, 1000, 15, 30));
+  EXPECT_OK(curbs_Coverage_set_frequency(city, &side_street, 7));
+
+  curbs_TripOptions options = {.max_gap = 800, .min_length = 1000};
+  curbs_TripListOrProblem trips = curbs_Coverage_return_trips(city, 100, &options);
+  EXPECT(trips.kind == curbs_TripListOrProblem_ok && trips.ok.size == 1);
+  EXPECT(trips.ok.data[0].length == 1200 && trips.ok.data[0].sections.size == 2);
+  EXPECT(is_same(trips.ok.data[0].sections.data[1].stretch, side_street));
+  curbs_drop_TripList(&trips.ok);
+}
+
 static void test_refusals(curbs_Coverage *city) {
   EXPECT(is_refused(sweep(city, left(9, 0, 1), 100), curbs_Problem_unknown_street));
   EXPECT(is_refused(sweep(city, left(1, INT64_MIN, INT64_MAX), 100), curbs_Problem_outside_street));
@@ -115,5 +129,6 @@ int main(void) {
   run(test_sections);
   run(test_edits);
   run(test_missed_spots);
+  run(test_trips);
   run(test_refusals);
 }
