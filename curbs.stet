@@ -1,5 +1,7 @@
 // A record of when each stretch of curb was last swept, which survives edits to the street map.
 
+import bytes { Bytes }
+import crc
 import ./src/diary { MissQuery, MissedSpot }
 import ./src/edit_log { EditLog, Join, Split }
 import ./src/places { JunctionId, Side, StreetId, Stretch }
@@ -22,6 +24,7 @@ pub table Problem  | description: Str {
   not_end_to_start | "the second street has to be another one that starts where the first ends"
   unknown_version  | "there's no map version with that number"
   bad_option       | "an option is out of range"
+  unreadable       | "those bytes aren't a whole saved record"
 }
 
 // Says what the problem means, in English.
@@ -33,6 +36,8 @@ pub type Coverage {
   streets: Map<StreetId, Street> = Map(),
   edits: EditLog = EditLog.new(),
 }
+
+Coverage is Bytes { is_saved = true }
 
 // The status of the centimeter that begins at `at`, or none if there's no such place.
 pub spec fn Coverage.status_at(self, id: StreetId, side: Side, at: Int) -> Status? {
@@ -405,6 +410,22 @@ export fn Coverage.missed_spots(self, query: MissQuery) -> List<MissedSpot> fail
 
   spots = @streets.keys().sorted().flat_map(id => @streets[id].missed_spots(id, query))
   spots.sorted_by(spot => -spot.times)
+}
+
+const checksum_size = 4
+
+// Returns the whole record as bytes, for the caller to store.
+export fn Coverage.save(self) -> List<u8> {
+  var saved = bytes.encode(self)
+  saved.put_le32(crc.crc32(0, saved))
+  saved
+}
+
+// Reads what `save` returned. Its checksum detects damage, but not forgery.
+export fn Coverage.load(saved: [u8]) -> Coverage fails Problem {
+  body = saved.slice(0, saved.size - checksum_size) else fail :unreadable
+  if saved.le32(body.size) != crc.crc32(0, body) { fail :unreadable }
+  bytes.try_decode<Coverage>(body) else fail :unreadable
 }
 
 fn Coverage.street(self, id: StreetId) -> read Street fails Problem {

@@ -351,3 +351,28 @@ test "a clean city needs no trips, and negative options are refused" {
   expect one_street().trips(-1) fails :bad_option
   expect one_street().trips(0, min_length: -1) fails :bad_option
 }
+
+fn city_with_history() -> Coverage {
+  var city = one_street()
+  city.sweep_around(4000, 4500, 7)
+  city.split(1, 3000, 15, 2)
+  city.remeasure(2, 6000)
+  city.join(1, 2)
+  city.reverse(1)
+  city
+}
+
+test "a saved record loads as it was" {
+  expect Coverage.load(city_with_history().save()) == city_with_history()
+}
+
+test "a saved record that's cut short or has a wrong bit is refused" {
+  saved = city_with_history().save()
+  for at in 0..saved.size {
+    expect Coverage.load(saved[..at]) fails :unreadable
+
+    var damaged = copy saved
+    damaged[at] ^= 1
+    expect Coverage.load(damaged) fails :unreadable
+  }
+}

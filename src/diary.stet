@@ -1,5 +1,6 @@
 // Where the regular sweepers went on one street each day, and so which spots they missed.
 
+import bytes { Bytes }
 import ./marks { Mark, Marks }
 import ./places { Side, Stretch }
 import ./scale { Scale }
@@ -11,6 +12,8 @@ pub type Diary {
   // judged when they're reported, so that a later split or join can't turn one into the other.
   passed: Marks,
 }
+
+pub Diary is Bytes
 
 pub spec fn Diary.has_miss(self, day: Day, side: Side, at: Int) -> Bool {
   @passed.has(day, side, at) and not @swept.has(day, side, at)

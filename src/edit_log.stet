@@ -65,6 +65,17 @@ pub type EditLog {
   by_street: Map<StreetId, List<Size>> = Map(),
 }
 
+// Only the edits are saved, since the index follows from them.
+pub EditLog is StandIn {
+  fn stand_in(self) -> List<Edit> { copy @edits }
+
+  fn from_stand_in(take edits: List<Edit>) -> EditLog? {
+    var log = EditLog.new()
+    for change in edits { log.push(change) }
+    log
+  }
+}
+
 pub fn EditLog.new() -> EditLog { EditLog {} }
 
 pub fn EditLog.version(self) -> Size { @edits.size }

@@ -1,5 +1,6 @@
 // A set of centimeters along a street's curbs, for each day.
 
+import bytes { Bytes }
 import ./places { Side }
 import ./scale { Scale }
 import ./status { Day }
@@ -18,6 +19,8 @@ fn Mark.key(self, at: Int) -> (Day, Bool, Int) { (@day, @side is :right, at) }
 
 // The marks are in order of their keys. None is empty, and no two overlap or touch.
 pub type Marks { pub readonly items: List<Mark> }
+
+pub Marks is Bytes
 
 pub spec fn Marks.has(self, day: Day, side: Side, at: Int) -> Bool {
   any mark in @items { mark.covers(day, side, at) }

@@ -1,5 +1,6 @@
 // A street's two curbs, and where it lies in the map.
 
+import bytes { Bytes }
 import ./diary { Diary, MissQuery, MissedSpot }
 import ./marks { Mark }
 import ./places { JunctionId, Side, StreetId, Stretch, merged }
@@ -18,6 +19,8 @@ pub type Street {
 }
   claim @left.length == @right.length
   claim @diary.fits(@left.length)
+
+pub Street is Bytes
 
 // A junction, and how far along a street it lies.
 pub data Crossing { junction: JunctionId, at: Size }

@@ -1,5 +1,6 @@
 // The status of every centimeter along a curb, stored as runs of equal ones.
 
+import bytes { Bytes }
 import ./scale { Scale }
 import ./status { Status, more_urgent }
 
@@ -7,6 +8,8 @@ pub data Run { length: Size, status: Status } where length > 0
 
 pub type Strip { pub readonly runs: List<Run> = [], pub readonly length: Size = 0 }
   claim @length == @runs.sum(run => run.length)
+
+pub Strip is Bytes
 
 // The strip written out, with an item for each centimeter. The claims are in terms of this.
 pub spec fn Strip.cells(self) -> [Status] {

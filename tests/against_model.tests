@@ -107,6 +107,7 @@ fn Trial.step(edit self) {
     1..=5 => @edit_street()
     6..=9 => @set_frequency()
     10..=14 => @report(1 + @rng.below(@model.version))
+    15 => @city = Coverage.load(@city.save())
     else => @report(@model.version)
   }
 }

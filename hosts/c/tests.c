@@ -108,6 +108,18 @@ static void test_trips(curbs_Coverage *city) {
   curbs_drop_TripList(&trips.ok);
 }
 
+static void test_saving(curbs_Coverage *city) {
+  curbs_U8List saved = curbs_Coverage_save(city);
+  curbs_CoverageOrProblem loaded = curbs_Coverage_load((curbs_Bytes){saved.data, saved.size});
+  curbs_CoverageOrProblem cut = curbs_Coverage_load((curbs_Bytes){saved.data, saved.size - 1});
+  curbs_drop_U8List(&saved);
+
+  EXPECT(cut.kind == curbs_CoverageOrProblem_failed && cut.failed == curbs_Problem_unreadable);
+  EXPECT(loaded.kind == curbs_CoverageOrProblem_ok);
+  EXPECT(is_only_overdue(&loaded.ok, 100, left(1, 4000, 4500)));
+  curbs_drop_Coverage(&loaded.ok);
+}
+
 static void test_refusals(curbs_Coverage *city) {
   EXPECT(is_refused(sweep(city, left(9, 0, 1), 100), curbs_Problem_unknown_street));
   EXPECT(is_refused(sweep(city, left(1, INT64_MIN, INT64_MAX), 100), curbs_Problem_outside_street));
@@ -130,5 +142,6 @@ int main(void) {
   run(test_edits);
   run(test_missed_spots);
   run(test_trips);
+  run(test_saving);
   run(test_refusals);
 }
