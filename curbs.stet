@@ -412,6 +412,16 @@ export fn Coverage.missed_spots(self, query: MissQuery) -> List<MissedSpot> fail
   spots.sorted_by(spot => -spot.times)
 }
 
+// Drops the day-by-day history that `missed_spots` reads, which otherwise grows with every round.
+export fn Coverage.forget_misses_before(edit self, day: Day) {
+  // Every sweep date and frequency is kept.
+  claim every id: StreetId, side: Side, at: Int {
+    @status_at(id, side, at) == (old self).status_at(id, side, at)
+  }
+
+  for _, edit street in @streets { street.forget_misses_before(day) }
+}
+
 const checksum_size = 4
 
 // Returns the whole record as bytes, for the caller to store.

@@ -376,3 +376,12 @@ test "a saved record that's cut short or has a wrong bit is refused" {
     expect Coverage.load(damaged) fails :unreadable
   }
 }
+
+test "forgetting old misses keeps the later ones, and every sweep date" {
+  var city = one_street()
+  city.sweep_around(4000, 4500, 7)
+  city.sweep_around(6000, 6500, 8)
+  dates = city.dates(1)
+  city.forget_misses_before(8)
+  expect city.misses(1) == [(left(1, 6000, 6500), 1)] and city.dates(1) == dates
+}

@@ -35,6 +35,11 @@ pub fn Diary.add(edit self, sweep: Mark, street_length: Size, longest_miss: Size
   @swept.add(sweep, 0)
 }
 
+pub fn Diary.forget_before(edit self, day: Day) {
+  @swept.forget_before(day)
+  @passed.forget_before(day)
+}
+
 pub fn Diary.between(self, from: Size, to: Size) -> Diary {
   Diary { swept: @swept.between(from, to), passed: @passed.between(from, to) }
 }

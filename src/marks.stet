@@ -81,6 +81,8 @@ pub fn Marks.add(edit self, mark: Mark, bridge: Size) {
   @items.insert(first, whole)
 }
 
+pub fn Marks.forget_before(edit self, day: Day) { @items.retain(mark => mark.day >= day) }
+
 // Returns what lies in from..to, measured from `from`.
 pub fn Marks.between(self, from: Size, to: Size) -> Marks {
   require from <= to

@@ -91,6 +91,8 @@ pub fn Street.note_round(
   @diary.add(Mark { day, side, from: u32(from), to: u32(to) }, @length(), longest_miss)
 }
 
+pub fn Street.forget_misses_before(edit self, day: Day) { @diary.forget_before(day) }
+
 // Returns the parts before and after a junction that lies `at` this distance.
 pub fn Street.split(self, at: Size, junction: JunctionId) -> (Street, Street) {
   require at <= @length()
