@@ -14,3 +14,6 @@ stet build --lib c curbs.stet -o dist/c
 
 compile tests -fsanitize=address,undefined -fno-sanitize-recover=all
 dist/tests
+
+compile large_city
+dist/large_city

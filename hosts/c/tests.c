@@ -1,18 +1,8 @@
 // Calls the library as the department's program would, to test what crosses between the languages.
-#include <stdio.h>
-#include <stdlib.h>
 #include <string.h>
 
 #include "curbs.h"
-
-#define EXPECT(condition) expect(condition, #condition, __LINE__)
-#define EXPECT_OK(call) EXPECT((call).kind == curbs_NothingOrProblem_ok)
-
-static void expect(bool is_true, const char *condition, int line) {
-  if (is_true) return;
-  fprintf(stderr, "tests.c:%d: failed: %s\n", line, condition);
-  exit(1);
-}
+#include "expect.h"
 
 static bool is_refused(curbs_NothingOrProblem result, curbs_Problem problem) {
   return result.kind == curbs_NothingOrProblem_failed && result.failed == problem;
