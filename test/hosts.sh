@@ -17,3 +17,7 @@ dist/tests
 
 compile large_city
 dist/large_city
+
+compile demo
+dist/demo > dist/demo.out
+diff test/demo.expected dist/demo.out
