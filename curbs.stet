@@ -373,10 +373,6 @@ export fn Coverage.overdue(self, today: Day) -> List<Section> {
   ids = @streets.keys().sorted()
   var overdue = List<Section>()
   for index, id in ids {
-    invariant every section in overdue {
-      section.status.is_overdue(today) and @agrees_with(section)
-    }
-
     invariant every done: StreetId, side: Side, at: Int {
       if ids[..index].has(done)
           and @status_at(done, side, at) is some(status)

@@ -100,11 +100,7 @@ pub fn Strip.followed_by(self, next: Strip) -> Strip {
   claim result.cells() == @cells() + next.cells()
 
   var strip = self
-  for index, run in next.runs {
-    invariant strip.cells() == @cells() + cells_of(next.runs[..index])
-
-    strip.push(run.status, run.length)
-  }
+  for run in next.runs { strip.push(run.status, run.length) }
 
   strip
 }
