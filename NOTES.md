@@ -18,3 +18,19 @@
 4. A skipped stretch stays overdue until it's actually covered. Neither a sweep next to it nor the
    rounding in a remeasurement clears it.
 5. A call that's refused changes nothing.
+
+## Other rules
+- A report is refused whole if it's dated after today, or runs past the end of its street on the
+  map that it names. One whose distances are equal is accepted, and covers nothing.
+- A report can't be taken back.
+- A gap between a sweep and the end of its street is a miss too, if it's short enough.
+- Gaps are judged on the map that's current when the report arrives, and never across two streets.
+  A curb that got no sweep at all that day wasn't missed, though it does become overdue.
+- A spot is missed at most once a day. A late report of that day's round takes the miss away, and
+  a return trip doesn't.
+- Curb with no frequency is never overdue or listed as missed, but its history is kept.
+- When a street shrinks, a centimeter that stands for several old ones takes the date and frequency
+  of the one that's overdue first. A late report has to cover all of them to sweep it, so two late
+  reports that only touch can leave one centimeter overdue between them.
+- A street that's been joined keeps the junction at its seam, so trips can still turn off there.
+- The id of a street that was joined onto another may be used again.

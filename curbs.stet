@@ -285,7 +285,7 @@ pub data Report {
   is_return_trip: Bool = false,
 }
 
-// Records a sweep. Reports may come in any order, and repeating one changes nothing.
+// Records a sweep. Reports may come in any order, and one that's repeated doesn't count twice.
 export fn Coverage.report(edit self, report: Report, today: Day) fails Problem {
   claim if fails { identical(self, old self) }
   claim if report.day > today { fails }
