@@ -1,7 +1,7 @@
 // Takes the library and the model through the same random history, and compares all their answers.
 
 import random
-import ../curbs { Coverage, Report }
+import ../curbs { Coverage, Report, max_length }
 import ../src/diary { MissQuery }
 import ../src/places { Side, Stretch }
 import ../src/status { Day, Frequency, Status }
@@ -44,6 +44,13 @@ fn Trial.add_street(edit self) {
   @city.add_street(id, length, start, end)
   @model.add_street(id, length, start, end)
   @remember_map()
+}
+
+fn Trial.add_junction(edit self) {
+  (id, length) = @any_street(@model.version)
+  (at, junction) = (@rng.below(length + 1), @rng.below(8))
+  @city.add_junction(id, at, junction)
+  @model.add_junction(id, at, junction)
 }
 
 fn Trial.edit_street(edit self) {
@@ -101,13 +108,99 @@ fn Trial.report(edit self, map_version: Int) {
   if not is_return_trip { @model.note_round(stretch, day, map_version) }
 }
 
+fn Trial.forget_misses(edit self) {
+  day = i32(@rng.below(day_count + 2))
+  @city.forget_misses_before(day)
+  @model.forget_misses_before(day)
+}
+
+// Returns a number that's just outside low..=high, or as far outside as it can be.
+fn Trial.outside(edit self, low: Int, high: Int) -> Int {
+  [low - 1, high + 1, Int.min_value(), Int.max_value()][@rng.below(4)]
+}
+
+// Returns an id that isn't on a version of the map, though it may be on an earlier or later one.
+fn Trial.absent_street(edit self, version: Int) -> Int {
+  var id = @rng.below(4)
+  while @maps[version].has(id) { id += 1 }
+  id
+}
+
+fn Trial.overlong_stretch(edit self, version: Int) -> Stretch {
+  stretch = @any_stretch(version)
+  at = @outside(0, @maps[version][stretch.street])
+  if @rng.below(2) == 0 { Stretch { ..stretch, from: at } } else { Stretch { ..stretch, to: at } }
+}
+
+fn Trial.try_bad_edits(edit self) {
+  (id, length) = @any_street(@model.version)
+  (other, _) = @any_street(@model.version)
+  absent = @absent_street(@model.version)
+  expect @city.add_street(id, 5, 0, 1) fails :street_exists
+  expect @city.add_street(absent, @outside(1, max_length), 0, 1) fails :bad_length
+  expect @city.add_junction(absent, 0, 1) fails :unknown_street
+  expect @city.add_junction(id, @outside(0, length), 1) fails :outside_street
+  expect @city.split(absent, 1, 1, @unused_id()) fails :unknown_street
+  expect @city.split(id, @outside(1, length - 1), 1, absent) fails :outside_street
+  if length > 1 { expect @city.split(id, 1, 1, other) fails :street_exists }
+
+  expect @city.join(id, absent) fails :unknown_street
+  expect @city.join(absent, id) fails :unknown_street
+  if other == id or @model.roads[other].start != @model.roads[id].end {
+    expect @city.join(id, other) fails :not_end_to_start
+  }
+
+  expect @city.reverse(absent) fails :unknown_street
+  expect @city.remeasure(absent, 5) fails :unknown_street
+  expect @city.remeasure(id, @outside(1, max_length)) fails :bad_length
+}
+
+fn Trial.try_bad_frequencies(edit self) {
+  (stretch, overlong) = (@any_stretch(@model.version), @overlong_stretch(@model.version))
+  absent = Stretch { ..stretch, street: @absent_street(@model.version) }
+  expect @city.set_frequency(stretch, i32(-@rng.below(2))) fails :bad_frequency
+  expect @city.set_frequency(overlong, 1) fails :outside_street
+  expect @city.set_frequency(absent, 1) fails :unknown_street
+  expect @city.clear_frequency(overlong) fails :outside_street
+  expect @city.clear_frequency(absent) fails :unknown_street
+}
+
+// Each of these is judged on the map that it names, and may fit the current one.
+fn Trial.try_bad_reports(edit self) {
+  map_version = 1 + @rng.below(@model.version)
+  good = Report { stretch: @any_stretch(map_version), day: day_count, map_version }
+  overlong = Report { ..good, stretch: @overlong_stretch(map_version) }
+  absent = Report {
+    ..good,
+    stretch: Stretch { ..good.stretch, street: @absent_street(map_version) },
+  }
+
+  unmapped = Report { ..good, map_version: @outside(0, @model.version) }
+  expect @city.report(good, day_count - 1) fails :future_date
+  expect @city.report(overlong, day_count) fails :outside_street
+  expect @city.report(absent, day_count) fails :unknown_street
+  expect @city.report(Report { ..good, map_version: 0 }, day_count) fails :unknown_street
+  expect @city.report(unmapped, day_count) fails :unknown_version
+}
+
+fn Trial.try_bad_calls(edit self) {
+  saved = @city.save()
+  @try_bad_edits()
+  @try_bad_frequencies()
+  @try_bad_reports()
+  expect @city.save() == saved
+}
+
 fn Trial.step(edit self) {
-  match @rng.below(20) {
+  match @rng.below(24) {
     0 => @add_street()
     1..=5 => @edit_street()
     6..=9 => @set_frequency()
     10..=14 => @report(1 + @rng.below(@model.version))
     15 => @city = Coverage.load(@city.save())
+    16 => @add_junction()
+    17 => @forget_misses()
+    18..=19 => @try_bad_calls()
     else => @report(@model.version)
   }
 }
@@ -163,8 +256,12 @@ fn Trial.compare_misses(edit self) {
   spots = @city.missed_spots(MissQuery { first_day, last_day, min_times })
   places = spots.flat_map(spot => centimeters(spot.stretch))
   expect places.size == times.size and Set.of(places) == Set.of(times.keys())
+  expect spots.map(spot => -spot.times).is_sorted()
   for spot in spots {
     expect centimeters(spot.stretch).map(place => times[place]).max() == spot.times
+
+    // A spot that stopped short of its neighbor would be listed in pieces.
+    expect not times.has(Stretch { ..spot.stretch, from: spot.stretch.to, to: spot.stretch.to + 1 })
   }
 }
 
@@ -192,7 +289,7 @@ fn Trial.compare_trips(edit self, today: Day) {
 test "the library agrees with the model" (seed: u64) {
   var trial = Trial { rng: random.new(seed), city: Coverage(longest_miss) }
   trial.add_street()
-  for step in 0..60 {
+  for step in 0..72 {
     trial.step()
     today = i32(step % (day_count + 5))
     trial.compare_statuses(today)

@@ -68,6 +68,10 @@ pub fn Model.add_street(edit self, id: Int, length: Int, start: Int, end: Int) {
   @publish_map()
 }
 
+pub fn Model.add_junction(edit self, id: Int, at: Int, junction: Int) {
+  @roads[id].junctions.push(Junction { id: junction, at })
+}
+
 pub fn Model.split(edit self, id: Int, cut: Int, junction: Int, new_id: Int) {
   @roads[id].junctions.push(Junction { id: junction, at: cut })
   Road { start, end, junctions, left, right } = copy @roads[id]
@@ -189,6 +193,17 @@ fn note_sweep(edit cells: [Cell], at: Int, day: Day) {
         or other == cells.size
         or (cells.get(other) is some(cell) and cell.passed_on.has(day)) {
       for between in min(at, other) + 1..max(at, other) { cells[between].passed_on.add(day) }
+    }
+  }
+}
+
+pub fn Model.forget_misses_before(edit self, first_kept: Day) {
+  for _, edit road in @roads {
+    for side in Side.all {
+      for edit cell in road.curb(side) {
+        cell.swept_on.retain(day => day >= first_kept)
+        cell.passed_on.retain(day => day >= first_kept)
+      }
     }
   }
 }
