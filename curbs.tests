@@ -1,3 +1,5 @@
+import codec
+
 const longest_miss = 2000
 
 fn left(street: StreetId, from: Int, to: Int) -> Stretch {
@@ -364,6 +366,21 @@ fn city_with_history() -> Coverage {
 
 test "a saved record loads as it was" {
   expect Coverage.load(city_with_history().save()) == city_with_history()
+}
+
+// What the first version of the library saved for `city_with_history`.
+const first_saved: List<Text> = [
+  "83333d326bbc9965c1c35d01c15baa848c5ad85dc5b595db020119102719b80bc2b7a70282413607711970171958",
+  "1bc14d1984c80b0b3cd85dc5b5197017020119b80bc2294e01192823620186241f0655f461877bdb9c3afe0a82c5",
+  "b509f7192823a302c5b5a4cd196b128230af71d0070719ac018230af71d0e00719110f8230af71d0070714a102ad",
+  "42eb711970170f82be66a5e681f609a204610ab815e449b2c5196b1200c0065507192823191714c006550781f609",
+  "a104610ab815e449b2c519282300c006550782c5b509f7192823a102c5b5a4cd1928238230af71d0e0e019d007b1",
+  "a5f899",
+]
+
+test "a record that the first version saved still loads" {
+  saved = codec.from_hex(first_saved.join("")) else panic("it's written in hex")
+  expect Coverage.load(saved) == city_with_history()
 }
 
 test "a saved record that's cut short or has a wrong bit is refused" {
