@@ -35,6 +35,8 @@ pub type Coverage {
   longest_miss: Size,
   streets: Map<StreetId, Street> = Map(),
   edits: EditLog = EditLog.new(),
+  // The day of the latest round that was dropped from the history of misses.
+  last_forgotten: Day? = none,
 }
 
 Coverage is Bytes { is_saved = true }
@@ -313,6 +315,9 @@ export fn Coverage.report(edit self, report: Report, today: Day) fails Problem {
   // No later report could correct such a date, so it would hide the curb until then.
   if report.day > today { fail :future_date }
 
+  // Without the rest of its day's round, curb that was swept beside this would look missed.
+  is_forgotten = @last_forgotten is some(last) and report.day <= last
+
   pieces = @locate(report.stretch, report.map_version)
   for index, piece in pieces {
     invariant every id: StreetId, side: Side, at: Int {
@@ -324,7 +329,7 @@ export fn Coverage.report(edit self, report: Report, today: Day) fails Problem {
 
     edit street = @streets[piece.street]
     street.sweep(piece.side, piece.from, piece.to, report.day)
-    if not report.is_return_trip {
+    if not report.is_return_trip and not is_forgotten {
       street.note_round(piece.side, piece.from, piece.to, report.day, @longest_miss)
     }
   }
@@ -409,13 +414,20 @@ export fn Coverage.missed_spots(self, query: MissQuery) -> List<MissedSpot> fail
 }
 
 // Drops the day-by-day history that `missed_spots` reads, which otherwise grows with every round.
+// From then on, a report that's no newer than a dropped round only dates its curb.
 export fn Coverage.forget_misses_before(edit self, day: Day) {
   // Every sweep date and frequency is kept.
   claim every id: StreetId, side: Side, at: Int {
     @status_at(id, side, at) == (old self).status_at(id, side, at)
   }
 
-  for _, edit street in @streets { street.forget_misses_before(day) }
+  for _, edit street in @streets {
+    if street.last_round_before(day) is some(last) {
+      @last_forgotten = max(@last_forgotten else last, last)
+    }
+
+    street.forget_misses_before(day)
+  }
 }
 
 const checksum_size = 4

@@ -402,3 +402,29 @@ test "forgetting old misses keeps the later ones, and every sweep date" {
   city.forget_misses_before(8)
   expect city.misses(1) == [(left(1, 6000, 6500), 1)] and city.dates(1) == dates
 }
+
+test "a report that's repeated after its day was forgotten doesn't invent a miss" {
+  var city = one_street()
+  city.sweep(left(1, 0, 500), 7)
+  city.sweep(left(1, 500, 10_000), 7)
+  city.forget_misses_before(8)
+  city = Coverage.load(city.save())
+  city.sweep(left(1, 500, 10_000), 7)
+  expect city.misses(1) == []
+}
+
+test "a report of a forgotten day still dates its curb" {
+  var city = one_street()
+  city.sweep(left(1, 0, 500), 7)
+  city.forget_misses_before(8)
+  city.sweep(left(1, 500, 10_000), 7)
+  expect city.dates(1) == [(left(1, 0, 10_000), 7)]
+}
+
+test "forgetting up to a date far in the future doesn't hide the misses to come" {
+  var city = one_street()
+  city.sweep_around(4000, 4500, 7)
+  city.forget_misses_before(i32.max_value())
+  city.sweep_around(6000, 6500, 8)
+  expect city.misses(1) == [(left(1, 6000, 6500), 1)]
+}

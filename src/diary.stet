@@ -35,6 +35,10 @@ pub fn Diary.add(edit self, sweep: Mark, street_length: Size, longest_miss: Size
   @swept.add(sweep, 0)
 }
 
+pub fn Diary.last_round_before(self, day: Day) -> Day? {
+  @passed.items.last_where(mark => mark.day < day)?.day
+}
+
 pub fn Diary.forget_before(edit self, day: Day) {
   @swept.forget_before(day)
   @passed.forget_before(day)

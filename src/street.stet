@@ -91,6 +91,8 @@ pub fn Street.note_round(
   @diary.add(Mark { day, side, from: u32(from), to: u32(to) }, @length(), longest_miss)
 }
 
+pub fn Street.last_round_before(self, day: Day) -> Day? { @diary.last_round_before(day) }
+
 pub fn Street.forget_misses_before(edit self, day: Day) { @diary.forget_before(day) }
 
 // Returns the parts before and after a junction that lies `at` this distance.

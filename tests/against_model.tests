@@ -108,8 +108,9 @@ fn Trial.report(edit self, map_version: Int) {
   if not is_return_trip { @model.note_round(stretch, day, map_version) }
 }
 
+// Early days are likelier, so that most histories go on to have misses.
 fn Trial.forget_misses(edit self) {
-  day = i32(@rng.below(day_count + 2))
+  day = i32(@rng.below(1 + @rng.below(day_count + 2)))
   @city.forget_misses_before(day)
   @model.forget_misses_before(day)
 }

@@ -29,7 +29,7 @@ pub data Road {
   right: List<Cell>,
 }
 
-pub data Model { roads: Map<Int, Road> = Map(), version: Int = 0 }
+pub data Model { roads: Map<Int, Road> = Map(), version: Int = 0, forgotten_days: Set<Day> = Set() }
 
 pub fn Road.curb(self, side: Side) -> edit List<Cell> {
   if side is :left { @left } else { @right }
@@ -174,6 +174,8 @@ pub fn Model.report(edit self, stretch: Stretch, day: Day, version: Int) {
 }
 
 pub fn Model.note_round(edit self, stretch: Stretch, day: Day, version: Int) {
+  if @forgotten_days.any(forgotten => forgotten >= day) { return }
+
   for _, edit road in @roads {
     for side in Side.all {
       edit cells = road.curb(side)
@@ -201,6 +203,7 @@ pub fn Model.forget_misses_before(edit self, first_kept: Day) {
   for _, edit road in @roads {
     for side in Side.all {
       for edit cell in road.curb(side) {
+        @forgotten_days.extend(cell.passed_on.keys().filter(day => day < first_kept))
         cell.swept_on.retain(day => day >= first_kept)
         cell.passed_on.retain(day => day >= first_kept)
       }
