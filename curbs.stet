@@ -38,6 +38,18 @@ pub type Coverage {
   // The day of the latest round that was dropped from the history of misses.
   last_forgotten: Day? = none,
 }
+  // Only a report or an edit of a street can give curb a sweep date, change one or take one away.
+  claim every method except [report, split, join, reverse, remeasure] {
+    every id: StreetId, side: Side, at: Int {
+      @status_at(id, side, at)?.last_swept == (old self).status_at(id, side, at)?.last_swept
+    }
+  }
+  // The same goes for misses, which can also be forgotten.
+  claim every method except [report, split, join, reverse, remeasure, forget_misses_before] {
+    every day: Day, id: StreetId, side: Side, at: Int {
+      @has_miss(day, id, side, at) == (old self).has_miss(day, id, side, at)
+    }
+  }
 
 Coverage is Bytes { is_saved = true }
 
@@ -83,6 +95,16 @@ export fn Coverage.add_street(
   claim fails == (old @streets.has(id) or not 1 <= length <= max_length)
   claim if fails { identical(self, old self) }
 
+  // The new curbs are blank, and all others are as they were.
+  claim every street: StreetId, side: Side, at: Int {
+    @status_at(street, side, at)
+      == if succeeds and street == id and 0 <= at < length {
+        Status {}
+      } else {
+        (old self).status_at(street, side, at)
+      }
+  }
+
   if @streets.has(id) { fail :street_exists }
   @streets[id] = Street(checked_length(length), start, end)
   @edits.push(:added(id))
@@ -91,7 +113,11 @@ export fn Coverage.add_street(
 // Says that a street passes through a junction partway along, so that a trip can turn off there.
 export fn Coverage.add_junction(edit self, id: StreetId, at: Int, junction: JunctionId)
     fails Problem {
+  claim succeeds == old (@streets.get(id) is some(street) and 0 <= at <= street.length())
   claim if fails { identical(self, old self) }
+  claim every street: StreetId, side: Side, place: Int {
+    @status_at(street, side, place) == (old self).status_at(street, side, place)
+  }
 
   if not 0 <= at <= @street_length(id) { fail :outside_street }
   @streets[id].add_crossing(Crossing { junction, at })
@@ -250,28 +276,42 @@ export fn Coverage.remeasure(edit self, id: StreetId, length: Int) fails Problem
 
 // Requires a stretch to be swept at least once in this many days, whatever it required before.
 export fn Coverage.set_frequency(edit self, stretch: Stretch, every_days: i32) fails Problem {
+  claim succeeds == (every_days >= 1 and (old self).has_curb(stretch))
   claim if fails { identical(self, old self) }
+  claim if succeeds { @has_new_frequency(old self, stretch, every_days) }
 
   @replace_frequency(stretch, Frequency.of(every_days) else fail :bad_frequency)
 }
 
 // Stops requiring a stretch to be swept. It keeps its history.
 export fn Coverage.clear_frequency(edit self, stretch: Stretch) fails Problem {
+  claim succeeds == (old self).has_curb(stretch)
   claim if fails { identical(self, old self) }
+  claim if succeeds { @has_new_frequency(old self, stretch, none) }
 
   @replace_frequency(stretch, none)
 }
 
+// Whether the stretch now has this frequency, and no other frequency or any sweep date has changed.
+spec fn Coverage.has_new_frequency(
+  self,
+  earlier: Coverage,
+  stretch: Stretch,
+  every_days: Frequency?,
+) -> Bool {
+  every id: StreetId, side: Side, at: Int {
+    @status_at(id, side, at)
+      == if earlier.status_at(id, side, at) is some(was) and stretch.covers(id, side, at) {
+        Status { ..was, every_days }
+      } else {
+        earlier.status_at(id, side, at)
+      }
+  }
+}
+
 fn Coverage.replace_frequency(edit self, stretch: Stretch, every_days: Frequency?) fails Problem {
   claim succeeds == (old self).has_curb(stretch)
-
-  // Only that stretch's frequency changes, and no sweep date does.
-  claim every id: StreetId, side: Side, at: Int {
-    if succeeds and (old self).status_at(id, side, at) is some(was) {
-      @status_at(id, side, at)
-        == if stretch.covers(id, side, at) { Status { ..was, every_days } } else { was }
-    }
-  }
+  claim if succeeds { @has_new_frequency(old self, stretch, every_days) }
 
   Stretch { street, side, from, to } = checked_stretch(stretch, @street_length(stretch.street))
   @streets[street].set_frequency(side, from, to, every_days)
@@ -419,6 +459,12 @@ export fn Coverage.forget_misses_before(edit self, day: Day) {
   // Every sweep date and frequency is kept.
   claim every id: StreetId, side: Side, at: Int {
     @status_at(id, side, at) == (old self).status_at(id, side, at)
+  }
+
+  // So is every miss from that day on, and no other.
+  claim every missed_on: Day, id: StreetId, side: Side, at: Int {
+    @has_miss(missed_on, id, side, at)
+      == (missed_on >= day and (old self).has_miss(missed_on, id, side, at))
   }
 
   for _, edit street in @streets {

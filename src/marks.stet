@@ -81,7 +81,13 @@ pub fn Marks.add(edit self, mark: Mark, bridge: Size) {
   @items.insert(first, whole)
 }
 
-pub fn Marks.forget_before(edit self, day: Day) { @items.retain(mark => mark.day >= day) }
+pub fn Marks.forget_before(edit self, first_kept: Day) {
+  claim every day: Day, side: Side, at: Int {
+    @has(day, side, at) == (day >= first_kept and (old self).has(day, side, at))
+  }
+
+  @items.retain(mark => mark.day >= first_kept)
+}
 
 // Returns what lies in from..to, measured from `from`.
 pub fn Marks.between(self, from: Size, to: Size) -> Marks {

@@ -16,9 +16,22 @@ pub data Status {
 pub fn Status.is_swept(self) -> Bool { @last_swept is not none }
 
 pub fn Status.is_overdue(self, today: Day) -> Bool {
+  // Curb that has to be swept every n days is overdue unless it was swept in the last n.
+  claim result
+    == (@every_days is some(days) and not (@last_swept is some(last) and last >= today - days))
+
+  // Nobody is sent back to curb that was swept today or yesterday.
+  claim if result and @last_swept is some(last) { last < today - 1 }
+
   every_days = @every_days else return false
   last_swept = @last_swept else return true
   Int(today) - last_swept > every_days
+}
+
+// Waiting never clears overdue curb.
+pub proof fn stays_overdue(status: Status, today: Day, later: Day) {
+  require today <= later
+  claim if status.is_overdue(today) { status.is_overdue(later) }
 }
 
 pub fn Status.after_sweep(self, day: Day) -> Status {
@@ -30,6 +43,13 @@ pub fn Status.after_sweep(self, day: Day) -> Status {
   claim not result.is_overdue(day)
   claim every today: Day {
     if result.is_overdue(today) { @is_overdue(today) }
+  }
+
+  // A sweep that's too old to count leaves overdue curb overdue.
+  claim every today: Day {
+    if @is_overdue(today) and @every_days is some(days) and day < today - days {
+      result.is_overdue(today)
+    }
   }
 
   Status { ..self, last_swept: max(@last_swept else day, day) }

@@ -93,7 +93,13 @@ pub fn Street.note_round(
 
 pub fn Street.last_round_before(self, day: Day) -> Day? { @diary.last_round_before(day) }
 
-pub fn Street.forget_misses_before(edit self, day: Day) { @diary.forget_before(day) }
+pub fn Street.forget_misses_before(edit self, first_kept: Day) {
+  claim every day: Day, side: Side, at: Int {
+    @has_miss(day, side, at) == (day >= first_kept and (old self).has_miss(day, side, at))
+  }
+
+  @diary.forget_before(first_kept)
+}
 
 // Returns the parts before and after a junction that lies `at` this distance.
 pub fn Street.split(self, at: Size, junction: JunctionId) -> (Street, Street) {
