@@ -7,8 +7,8 @@ import ./src/edit_log { EditLog, Join, Split }
 import ./src/places { JunctionId, Side, StreetId, Stretch }
 import ./src/scale { Scale }
 import ./src/status { Day, Frequency, Status }
-import ./src/street { Crossing, Section, Street }
-import ./src/trips { Trip, TripOptions, plan_trips }
+import ./src/street { Crossing, Section, Street, times_listed }
+import ./src/trips { Trip, TripOptions, plan_trips, times_visited }
 
 // The longest street, in centimeters. It's over 21,000 km, and lets a distance fit in 32 bits.
 export const max_length = 2_147_483_647
@@ -415,6 +415,9 @@ export fn Coverage.overdue(self, today: Day) -> List<Section> {
 
   claim every section in result { section.status.is_overdue(today) and @agrees_with(section) }
 
+  // None is listed twice.
+  claim every id: StreetId, side: Side, at: Int { times_listed(result, id, side, at) <= 1 }
+
   ids = @streets.keys().sorted()
   var overdue = List<Section>()
   for index, id in ids {
@@ -424,6 +427,10 @@ export fn Coverage.overdue(self, today: Day) -> List<Section> {
           and status.is_overdue(today) {
         any section in overdue { section.stretch.covers(done, side, at) }
       }
+    }
+
+    invariant every done: StreetId, side: Side, at: Int {
+      times_listed(overdue, done, side, at) <= Int(ids[..index].has(done))
     }
 
     overdue.append(@streets[id].overdue(id, today))
@@ -440,6 +447,32 @@ spec fn Coverage.agrees_with(self, section: Section) -> Bool {
 // Neither option can be negative. Planning a trip clears nothing, so report it once it's driven.
 export fn Coverage.return_trips(self, today: Day, options: TripOptions) -> List<Trip>
     fails Problem {
+  claim succeeds == (options.max_gap >= 0 and options.min_length >= 0)
+
+  // A trip has only overdue curb, its length is that curb's, and there's enough of it.
+  claim if succeeds {
+    every trip in result {
+      trip.adds_up() and trip.length >= options.min_length and every section in trip.sections {
+        section.status.is_overdue(today) and @agrees_with(section)
+      }
+    }
+  }
+
+  // No centimeter is counted twice, whether in one trip or in two.
+  claim every id: StreetId, side: Side, at: Int {
+    if succeeds { times_visited(result, id, side, at) <= 1 }
+  }
+
+  // Overdue curb is only left out because its trip is too short.
+  claim every id: StreetId, side: Side, at: Int {
+    if succeeds
+        and options.min_length == 0
+        and @status_at(id, side, at) is some(status)
+        and status.is_overdue(today) {
+      times_visited(result, id, side, at) == 1
+    }
+  }
+
   if options.max_gap < 0 or options.min_length < 0 { fail :bad_option }
   plan_trips(@overdue(today), @streets, options)
 }

@@ -28,6 +28,11 @@ pub data Crossing { junction: JunctionId, at: Size }
 // A stretch that has the same last sweep and the same frequency all along it.
 pub data Section { stretch: Stretch, status: Status }
 
+// How many of the sections include a centimeter.
+pub spec fn times_listed(sections: [Section], id: StreetId, side: Side, at: Int) -> Int {
+  sections.count(section => section.stretch.covers(id, side, at))
+}
+
 pub fn Street.new(length: Size, start: JunctionId, end: JunctionId) -> Street {
   Street { start, end, left: Strip.blank(length), right: Strip.blank(length) }
 }
@@ -194,6 +199,10 @@ pub fn Street.sections(self, id: StreetId) -> List<Section> {
     }
   }
 
+  claim every street: StreetId, side: Side, at: Int {
+    times_listed(result, street, side, at) <= Int(street == id)
+  }
+
   @side_sections(id, :left) + @side_sections(id, :right)
 }
 
@@ -206,6 +215,10 @@ pub fn Street.overdue(self, id: StreetId, today: Day) -> List<Section> {
     }
   }
 
+  claim every street: StreetId, side: Side, at: Int {
+    times_listed(result, street, side, at) <= Int(street == id)
+  }
+
   @sections(id).filter(section => section.status.is_overdue(today))
 }
 
@@ -213,6 +226,10 @@ fn Street.side_sections(self, id: StreetId, side: Side) -> List<Section> {
   claim every section in result { section.stretch.street == id and @agrees_with(section) }
   claim every at in 0..@length() {
     any section in result { section.stretch.covers(id, side, at) }
+  }
+
+  claim every street: StreetId, other: Side, at: Int {
+    times_listed(result, street, other, at) <= Int(street == id and other == side)
   }
 
   @curb(side).spans().map(span => Section {

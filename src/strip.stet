@@ -179,10 +179,14 @@ pub data Span { from: Size, to: Size, status: Status }
 // Returns the runs, with where each begins and ends.
 pub fn Strip.spans(self) -> List<Span> {
   claim describes(result, @cells())
+  claim every at: Int { result.count(span => span.from <= at < span.to) <= 1 }
 
   var spans = List<Span>(), from: Size = 0
   for index, run in @runs {
     invariant from == cells_of(@runs[..index]).size and describes(spans, cells_of(@runs[..index]))
+    invariant every at: Int {
+      spans.count(span => span.from <= at < span.to) <= Int(at < from)
+    }
 
     spans.push(Span { from, to: from + run.length, status: run.status })
     from += run.length

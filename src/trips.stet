@@ -1,8 +1,8 @@
 // Groups overdue curb into return trips, by distance along the streets.
 
 import graph { Network, UnionFind }
-import ./places { JunctionId, StreetId }
-import ./street { Section, Street }
+import ./places { JunctionId, Side, StreetId }
+import ./street { Section, Street, times_listed }
 
 pub data TripOptions {
   // Stretches share a trip if they're at most this many centimeters apart along the streets.
@@ -19,24 +19,71 @@ pub data Trip {
   length: Int,
 }
 
+pub spec fn Trip.adds_up(self) -> Bool {
+  @length == @sections.sum(section => section.stretch.to - section.stretch.from)
+}
+
+// How many of the trips' sections include a centimeter.
+pub spec fn times_visited(trips: [Trip], id: StreetId, side: Side, at: Int) -> Int {
+  trips.sum(trip => times_listed(trip.sections, id, side, at))
+}
+
 // Returns the worthwhile trips, the longest first.
 pub fn plan_trips(
   overdue: [Section],
   streets: Map<StreetId, Street>,
   options: TripOptions,
 ) -> List<Trip> {
+  claim every trip in result {
+    trip.adds_up()
+      and trip.length >= options.min_length
+      and every section in trip.sections { overdue.has(section) }
+  }
+
+  claim every id: StreetId, side: Side, at: Int {
+    times_visited(result, id, side, at) <= times_listed(overdue, id, side, at)
+  }
+
+  claim every id: StreetId, side: Side, at: Int {
+    if options.min_length == 0
+        and every section in overdue { section.stretch.from <= section.stretch.to } {
+      times_visited(result, id, side, at) == times_listed(overdue, id, side, at)
+    }
+  }
+
   labels = RoadGraph.of(overdue, streets).group_sections(options.max_gap)
+  var worthwhile = grouped(overdue, labels)
+  worthwhile.retain(trip => trip.length >= options.min_length)
+  worthwhile.sort_by(trip => -trip.length)
+  worthwhile
+}
+
+// Makes a trip of the sections that have each label.
+fn grouped(sections: [Section], labels: [Size]) -> List<Trip> {
+  claim every trip in result {
+    trip.adds_up() and every section in trip.sections { sections.has(section) }
+  }
+
+  claim every id: StreetId, side: Side, at: Int {
+    times_visited(result, id, side, at) == times_listed(sections, id, side, at)
+  }
+
   var trips = Map<Size, Trip>()
-  for index, section in overdue {
+  for index, section in sections {
+    invariant every _, trip in trips {
+      trip.adds_up() and every member in trip.sections { sections.has(member) }
+    }
+
+    invariant every id: StreetId, side: Side, at: Int {
+      times_visited(trips.values(), id, side, at) == times_listed(sections[..index], id, side, at)
+    }
+
     edit trip = trips.get_or_insert(labels[index], Trip { sections: [], length: 0 })
     trip.sections.push(section)
     trip.length += section.stretch.to - section.stretch.from
   }
 
-  var worthwhile = trips.values()
-  worthwhile.retain(trip => trip.length >= options.min_length)
-  worthwhile.sort_by(trip => -trip.length)
-  worthwhile
+  trips.values()
 }
 
 // The first nodes are the overdue sections, and the rest are junctions.
