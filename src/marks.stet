@@ -17,8 +17,20 @@ fn Mark.moved_to(self, from: Int, to: Int) -> Mark { Mark { ..self, from: u32(fr
 // The key that sorts a distance on this mark's day and side.
 fn Mark.key(self, at: Int) -> (Day, Bool, Int) { (@day, @side is :right, at) }
 
+// Whether it's on an earlier day or side than `other`, or ends with a gap before that begins.
+spec fn Mark.is_before(self, other: Mark) -> Bool { @key(@to) < other.key(other.from) }
+
 // The marks are in order of their keys. None is empty, and no two overlap or touch.
 pub type Marks { pub readonly items: List<Mark> }
+  claim every mark in @items { mark.from < mark.to }
+  claim every index in 1..@items.size { @items[index - 1].is_before(@items[index]) }
+
+// The type only compares neighbors, since its claims are tested whenever a record is loaded.
+proof fn Marks.all_are_apart(self) {
+  claim every later in 0..@items.size {
+    every earlier in 0..later { @items[earlier].is_before(@items[later]) }
+  }
+}
 
 pub Marks is Bytes
 
@@ -32,7 +44,7 @@ pub spec fn Marks.fits(self, length: Int) -> Bool {
 
 pub fn Marks.new() -> Marks { Marks { items: [] } }
 
-// Puts marks in order, merges those that touch and drops those that are empty.
+// Puts marks in order, merges those that overlap or touch, and drops those that are empty.
 fn Marks.of(marks: [Mark]) -> Marks {
   claim every item in result.items {
     any mark in marks { item.to == mark.to }
@@ -51,10 +63,14 @@ fn Marks.of(marks: [Mark]) -> Marks {
     }
 
     invariant every item in items { item.from < item.to }
+    invariant every later in 1..items.size { items[later - 1].is_before(items[later]) }
+    invariant if items.last() is some(last) {
+      every next in in_order[index..] { last.key(last.from) <= next.key(next.from) }
+    }
 
     if mark.from >= mark.to { continue }
-    if items.last() is some(last) and last.key(last.to) == mark.key(mark.from) {
-      items[items.size - 1].to = mark.to
+    if items.last() is some(last) and last.key(last.to) >= mark.key(mark.from) {
+      items[items.size - 1].to = max(last.to, mark.to)
     } else {
       items.push(mark)
     }
@@ -70,15 +86,50 @@ pub fn Marks.add(edit self, mark: Mark, bridge: Size) {
     if (old self).fits(length) and mark.to <= length { @fits(length) }
   }
 
+  // All of the mark is added, and nothing is lost.
+  claim every day: Day, side: Side, at: Int {
+    if mark.covers(day, side, at) or (old self).has(day, side, at) { @has(day, side, at) }
+  }
+
+  // Anything else that's added is on its day and side, and within `bridge` of it.
+  claim every day: Day, side: Side, at: Int {
+    if @has(day, side, at) and not (old self).has(day, side, at) {
+      day == mark.day and side == mark.side and mark.from - bridge <= at < mark.to + bridge
+    }
+  }
+
+  proof @all_are_apart()
   first = @items.partition_point(item => item.key(item.to) < mark.key(mark.from - bridge))
   end = @items.partition_point(item => item.key(item.from) <= mark.key(mark.to + bridge))
+  prove every item in @items[..first] { item.key(item.to) < mark.key(mark.from - bridge) }
+  prove every item in @items[first..] { item.key(item.to) >= mark.key(mark.from - bridge) }
+  prove every item in @items[..end] { item.key(item.from) <= mark.key(mark.to + bridge) }
+  prove every item in @items[end..] { item.key(item.from) > mark.key(mark.to + bridge) }
   var whole = mark
-  for near in @items[first..end] {
+  for index, near in @items[first..end] {
+    invariant whole.day == mark.day and whole.side == mark.side
+    invariant whole.from == if index == 0 { mark.from } else { min(mark.from, @items[first].from) }
+    invariant whole.to
+      == if index == 0 { mark.to } else { max(mark.to, @items[first + index - 1].to) }
+
     whole = whole.moved_to(min(whole.from, near.from), max(whole.to, near.to))
+  }
+
+  prove every near in @items[first..end] {
+    near.day == whole.day
+      and near.side == whole.side
+      and whole.from <= near.from
+      and near.to <= whole.to
   }
 
   @items.remove_range(first, end)
   @items.insert(first, whole)
+  prove @items == (old @items)[..first] + [whole] + (old @items)[end..]
+  prove @items[first] == whole
+  prove every index in 0..first { @items[index] == (old @items)[index] }
+  prove every index in end..(old @items).size {
+    @items[index - end + first + 1] == (old @items)[index]
+  }
 }
 
 pub fn Marks.forget_before(edit self, first_kept: Day) {

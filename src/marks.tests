@@ -22,3 +22,18 @@ test "reversed marks change sides, and shrunken ones stay apart" {
   expect marks.remeasured(Scale { old_length: 100, new_length: 10 }).items
     == [left(1, 0, 5), left(1, 6, 9)]
 }
+
+test "marks that overlap, touch or lie inside another become one" {
+  marks =
+    Marks.of([left(1, 8, 12), left(1, 0, 10), left(1, 2, 4), left(1, 12, 13), left(1, 20, 20)])
+  expect marks.items == [left(1, 0, 13)]
+}
+
+test "saved marks that are empty, touch or are out of order are refused" {
+  items: List<Mark> =
+    each([left(1, 5, 5)], [left(1, 0, 5), left(1, 5, 9)], [left(2, 0, 5), left(1, 7, 9)])
+  expect bytes.try_decode<Marks>(bytes.encode(Unchecked { items })) is none
+  expect bytes.try_decode<Marks>(bytes.encode(Unchecked { items: [left(1, 0, 5)] })) is not none
+}
+
+data Unchecked is Bytes { items: List<Mark> }
