@@ -8,6 +8,7 @@ import ./src/places { JunctionId, Side, StreetId, Stretch }
 import ./src/scale { Scale }
 import ./src/status { Day, Frequency, Status }
 import ./src/street { Crossing, Section, Street, times_listed }
+import ./src/strip { is_worst_of }
 import ./src/trips { Trip, TripOptions, plan_trips, times_visited }
 
 // The longest street, in centimeters. It's over 21,000 km, and lets a distance fit in 32 bits.
@@ -254,6 +255,9 @@ export fn Coverage.reverse(edit self, id: StreetId) fails Problem {
 // Gives a street a new length, and scales everything along it in proportion. To remeasure just part
 // of one, split that off, remeasure it and join it again.
 export fn Coverage.remeasure(edit self, id: StreetId, length: Int) fails Problem {
+  spec was_street = (old @streets)[id]
+  spec scaling = Scale { old_length: was_street.length(), new_length: length }
+
   claim succeeds == (old @streets.has(id) and 1 <= length <= max_length)
   claim if fails { identical(self, old self) } else { @streets[id].length() == length }
 
@@ -267,6 +271,27 @@ export fn Coverage.remeasure(edit self, id: StreetId, length: Int) fails Problem
         @status_at(street, side, at) == was
       }
     }
+  }
+
+  // Each new centimeter has the date and frequency of an old one at the same place on the same
+  // curb, and none of the others there was overdue sooner.
+  claim every side: Side, at: Int {
+    if succeeds and @status_at(id, side, at) is some(now) {
+      is_worst_of(now, was_street.cells(side), scaling.source_from(at), scaling.source_to(at))
+    }
+  }
+
+  // It has a miss if all of those had it, and not if none did.
+  claim every day: Day, side: Side, at: Int {
+    if succeeds and 0 <= at < length {
+      any old_at in scaling.source_from(at)..scaling.source_to(at) {
+        @has_miss(day, id, side, at) == (old self).has_miss(day, id, side, old_at)
+      }
+    }
+  }
+
+  claim every other: StreetId {
+    other == id or identical(@streets.get(other), (old @streets).get(other))
   }
 
   scale = Scale { old_length: @street(id).length(), new_length: checked_length(length) }

@@ -12,6 +12,10 @@ pub spec fn Mark.covers(self, day: Day, side: Side, at: Int) -> Bool {
   @day == day and @side == side and @from <= at < @to
 }
 
+spec fn Mark.covers_all(self, day: Day, side: Side, from: Int, to: Int) -> Bool {
+  @day == day and @side == side and @from <= from and to <= @to
+}
+
 fn Mark.moved_to(self, from: Int, to: Int) -> Mark { Mark { ..self, from: u32(from), to: u32(to) } }
 
 // The key that sorts a distance on this mark's day and side.
@@ -36,6 +40,23 @@ pub Marks is Bytes
 
 pub spec fn Marks.has(self, day: Day, side: Side, at: Int) -> Bool {
   any mark in @items { mark.covers(day, side, at) }
+}
+
+pub spec fn Marks.has_all(self, day: Day, side: Side, from: Int, to: Int) -> Bool {
+  every at in from..to { @has(day, side, at) }
+}
+
+// Since no two marks touch, an unbroken stretch lies in just one.
+proof fn Marks.one_mark_has_all(self, day: Day, side: Side, from: Int, to: Int) {
+  require from < to
+  claim @has_all(day, side, from, to) == any mark in @items { mark.covers_all(day, side, from, to) }
+
+  @all_are_apart()
+  if @items.first_where(mark => mark.covers(day, side, from)) is some(first) {
+    prove not @has(day, side, first.to)
+  } else {
+    prove not @has(day, side, from)
+  }
 }
 
 pub spec fn Marks.fits(self, length: Int) -> Bool {
@@ -179,5 +200,17 @@ pub fn Marks.reversed(self, length: Size) -> Marks {
 
 // Rounds inward, so that no gap closes.
 pub fn Marks.remeasured(self, scale: Scale) -> Marks {
+  claim every day: Day, side: Side, at: Size {
+    result.has(day, side, at) == @has_all(day, side, scale.source_from(at), scale.source_to(at))
+  }
+
+  prove every day: Day, side: Side, at: Size {
+    @has_all(day, side, scale.source_from(at), scale.source_to(at)) == any mark in @items {
+      mark.covers_all(day, side, scale.source_from(at), scale.source_to(at))
+    }
+  } by {
+    @one_mark_has_all(day, side, scale.source_from(at), scale.source_to(at))
+  }
+
   Marks.of(@items.map(mark => mark.moved_to(scale.up(mark.from), scale.down(mark.to))))
 }

@@ -6,10 +6,47 @@
 
 pub data Scale { old_length: Size, new_length: Size } where old_length > 0 and new_length > 0
 
+// The new centimeter at `at` stands for the old ones in source_from(at)..source_to(at).
+pub spec fn Scale.source_from(self, at: Int) -> Int {
+  opaque
+
+  claim result < @source_to(at)
+  claim if at >= 0 { result >= 0 }
+
+  // They reach into that centimeter, when the street is scaled without rounding.
+  claim (result + 1) * @new_length > at * @old_length
+
+  min(@source_to(at - 1), @source_to(at) - 1)
+}
+
+pub spec fn Scale.source_to(self, at: Int) -> Int {
+  opaque
+
+  claim (result - 1) * @new_length < (at + 1) * @old_length <= result * @new_length
+  claim if at < @new_length { result <= @old_length }
+
+  ((at + 1) * @old_length).ceil_div(@new_length)
+}
+
+// No old centimeter disappears.
+pub proof fn Scale.has_a_new_centimeter(self, at: Size) {
+  spec new_at = at * @new_length / @old_length
+
+  claim @source_from(new_at) <= at < @source_to(new_at)
+  claim if at < @old_length { 0 <= new_at < @new_length }
+}
+
 // Where the new curb begins that stands for the old curb after `at`.
-pub fn Scale.down(self, at: Size) -> Size { at * @new_length / @old_length }
+pub fn Scale.down(self, at: Size) -> Size {
+  claim every new_at: Int { (new_at < result) == (@source_to(new_at) <= at) }
+
+  at * @new_length / @old_length
+}
 
 // Where the new curb ends that stands for the old curb before `at`.
 pub fn Scale.up(self, at: Size) -> Size {
+  claim every new_at: Size { (new_at < result) == (@source_from(new_at) < at) }
+  claim if at == @old_length { result == @new_length }
+
   if at == 0 { 0 } else { max(@down(at), @down(at - 1) + 1) }
 }

@@ -6,7 +6,7 @@ import ./marks { Mark }
 import ./places { JunctionId, Side, StreetId, Stretch, merged }
 import ./scale { Scale }
 import ./status { Day, Frequency, Status }
-import ./strip { Strip }
+import ./strip { Strip, is_worst_of }
 
 pub type Street {
   pub readonly start: JunctionId,
@@ -171,6 +171,18 @@ pub fn Street.reversed(self) -> Street {
 }
 
 pub fn Street.remeasured(self, scale: Scale) -> Street {
+  claim every side: Side {
+    every at, now in result.cells(side) {
+      is_worst_of(now, @cells(side), scale.source_from(at), scale.source_to(at))
+    }
+  }
+
+  claim every day: Day, side: Side, at: Size {
+    (any was in scale.source_from(at)..scale.source_to(at) {
+      @has_miss(day, side, was) == result.has_miss(day, side, at)
+    })
+  }
+
   Street {
     ..self,
     crossings: moved(@crossings, at => scale.down(at)),

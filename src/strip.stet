@@ -135,18 +135,56 @@ pub fn Strip.remeasured(self, scale: Scale) -> Strip {
     result.cells().get(at * scale.new_length / @length) is some(now) and now.is_as_urgent_as(cell)
   }
 
+  claim every at, now in result.cells() {
+    is_worst_of(now, @cells(), scale.source_from(at), scale.source_to(at))
+  }
+
   var strip = Strip {}, from: Size = 0
   for index, run in @runs {
     invariant from == cells_of(@runs[..index]).size and strip.length == scale.up(from)
-    invariant every at, cell in cells_of(@runs[..index]) {
-      strip.cells().get(at * scale.new_length / @length) is some(now) and now.is_as_urgent_as(cell)
+    invariant every at, now in strip.cells() {
+      is_worst_of(now, @cells(), scale.source_from(at), min(scale.source_to(at), from))
     }
 
+    proof cells_of_joined(@runs[..index + 1], @runs[index + 1..])
+    prove every at in from..from + run.length { @cells()[at] == run.status }
+    spec before = strip.cells()
     strip.push_overlapping(run.status, scale.down(from), scale.up(from + run.length))
+    prove every at, now in strip.cells() {
+      is_worst_of(now, @cells(), scale.source_from(at), min(scale.source_to(at), from + run.length))
+    } by {
+      if at >= scale.down(from) {
+        prove @cells()[max(from, scale.source_from(at))] == run.status
+      }
+
+      cases before.get(at) == now
+    }
+
     from += run.length
   }
 
+  prove every at, cell in @cells() {
+    strip.cells().get(at * scale.new_length / @length) is some(now) and now.is_as_urgent_as(cell)
+  } by {
+    scale.has_a_new_centimeter(at)
+    new_at = at * scale.new_length / scale.old_length
+    prove strip.length == scale.new_length
+    prove is_worst_of(
+      strip.cells()[new_at],
+      @cells(),
+      scale.source_from(new_at),
+      scale.source_to(new_at),
+    )
+  }
+
   strip
+}
+
+// Whether `status` is that of one of the cells in from..to, and none of those is more urgent.
+pub spec fn is_worst_of(status: Status, cells: [Status], from: Int, to: Int) -> Bool {
+  0 <= from < to <= cells.size
+    and (any at in from..to { cells[at] == status })
+    and every at in from..to { status.is_as_urgent_as(cells[at]) }
 }
 
 // Adds a run over from..to, which may begin on the strip's last centimeter.
@@ -155,6 +193,9 @@ fn Strip.push_overlapping(edit self, status: Status, from: Size, to: Size) {
   claim @length == to
   claim every at, cell in (old self).cells() { @cells()[at].is_as_urgent_as(cell) }
   claim every at in from..to { @cells()[at].is_as_urgent_as(status) }
+  claim every at, cell in @cells() {
+    (old self).cells().get(at) == cell or (at >= from and cell == status)
+  }
 
   if from < @length {
     shared = more_urgent(@pop_centimeter(), status)
