@@ -12,6 +12,8 @@ pub type Diary {
   // judged when they're reported, so that a later split or join can't turn one into the other.
   passed: Marks,
 }
+  // Misses are counted as passes minus sweeps, which relies on this.
+  claim @passed.includes(@swept)
 
 pub Diary is Bytes
 
@@ -24,7 +26,29 @@ pub spec fn Diary.fits(self, length: Int) -> Bool { @swept.fits(length) and @pas
 pub fn Diary.new() -> Diary { Diary { swept: Marks.new(), passed: Marks.new() } }
 
 pub fn Diary.add(edit self, sweep: Mark, street_length: Size, longest_miss: Size) {
-  claim if (old self).fits(street_length) and sweep.to <= street_length { @fits(street_length) }
+  require sweep.from <= sweep.to <= street_length
+  claim if (old self).fits(street_length) { @fits(street_length) }
+
+  // What's swept wasn't missed, and no other miss is taken away.
+  claim every day: Day, side: Side, at: Int {
+    if sweep.covers(day, side, at) {
+      not @has_miss(day, side, at)
+    } else {
+      @has_miss(day, side, at) or not (old self).has_miss(day, side, at)
+    }
+  }
+
+  // A new miss is on the sweep's own day and side, and near it.
+  claim every day: Day, side: Side, at: Int {
+    if 0 <= at < street_length
+        and @has_miss(day, side, at)
+        and not (old self).has_miss(day, side, at) {
+      sweep.from < sweep.to
+        and day == sweep.day
+        and side == sweep.side
+        and sweep.from - longest_miss <= at < sweep.to + longest_miss
+    }
+  }
 
   if sweep.from == sweep.to { return }
 
@@ -60,6 +84,17 @@ pub fn Diary.reversed(self, length: Size) -> Diary {
 }
 
 pub fn Diary.remeasured(self, scale: Scale) -> Diary {
+  claim every day: Day, side: Side, at: Size {
+    any was in scale.source_from(at)..scale.source_to(at) {
+      @has_miss(day, side, was) == result.has_miss(day, side, at)
+    }
+  } by {
+    (from, to) = (scale.source_from(at), scale.source_to(at))
+    prove result.has_miss(day, side, at)
+      == (@passed.has_all(day, side, from, to) and not @swept.has_all(day, side, from, to))
+    prove if @swept.has_all(day, side, from, to) { not @has_miss(day, side, from) }
+  }
+
   Diary { swept: @swept.remeasured(scale), passed: @passed.remeasured(scale) }
 }
 

@@ -63,6 +63,45 @@ pub spec fn Marks.fits(self, length: Int) -> Bool {
   every mark in @items { mark.to <= length }
 }
 
+// Whether it has every centimeter that `other` has.
+pub fn Marks.includes(self, other: Marks) -> Bool {
+  claim never panics
+  claim terminates
+  claim result == every day: Day, side: Side, at: Int {
+    if other.has(day, side, at) { @has(day, side, at) }
+  }
+
+  proof @all_are_apart()
+  proof other.all_are_apart()
+  var next: Size = 0
+  for index, mark in other.items {
+    invariant next <= @items.size
+    invariant every done in other.items[..index] {
+      @has_all(done.day, done.side, done.from, done.to)
+    }
+
+    invariant every later in other.items[index..] {
+      every item in @items[..next] { item.key(item.to) < later.key(later.to) }
+    }
+
+    while @items.get(next) is some(item) and item.key(item.to) < mark.key(mark.to) {
+      invariant every skipped in @items[..next] { skipped.key(skipped.to) < mark.key(mark.to) }
+      decreases @items.size - next
+
+      next += 1
+    }
+
+    proof @one_mark_has_all(mark.day, mark.side, mark.from, mark.to)
+    if not (@items.get(next) is some(item) and item.key(item.from) <= mark.key(mark.from)) {
+      prove not @has_all(mark.day, mark.side, mark.from, mark.to)
+      prove other.has_all(mark.day, mark.side, mark.from, mark.to)
+      return false
+    }
+  }
+
+  true
+}
+
 pub fn Marks.new() -> Marks { Marks { items: [] } }
 
 // Puts marks in order, merges those that overlap or touch, and drops those that are empty.

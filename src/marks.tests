@@ -37,3 +37,12 @@ test "saved marks that are empty, touch or are out of order are refused" {
 }
 
 data Unchecked is Bytes { items: List<Mark> }
+
+test "one set includes another only if it has each of its centimeters" {
+  marks = Marks.of([left(1, 0, 10), left(1, 11, 20), right(2, 5, 9)])
+  expect marks.includes(Marks.of([left(1, 0, 3), left(1, 4, 10), right(2, 5, 9)]))
+  expect marks.includes(Marks.new())
+  expect not marks.includes(Marks.of([
+    each(left(1, 9, 12), right(1, 0, 1), left(2, 5, 9), right(2, 5, 10)),
+  ]))
+}
