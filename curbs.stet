@@ -2,7 +2,7 @@
 
 import bytes { Bytes }
 import crc
-import ./src/diary { MissQuery, MissedSpot }
+import ./src/diary { MissQuery, MissedSpot, times_spotted }
 import ./src/edit_log { EditLog, Join, Split }
 import ./src/places { JunctionId, Side, StreetId, Stretch }
 import ./src/scale { Scale }
@@ -62,6 +62,17 @@ pub spec fn Coverage.status_at(self, id: StreetId, side: Side, at: Int) -> Statu
 // Whether a regular round missed that centimeter on that day.
 pub spec fn Coverage.has_miss(self, day: Day, id: StreetId, side: Side, at: Int) -> Bool {
   @streets.get(id) is some(street) and street.has_miss(day, side, at)
+}
+
+// On how many of a query's days a regular round missed that centimeter.
+pub spec fn Coverage.times_missed(
+  self,
+  query: MissQuery,
+  id: StreetId,
+  side: Side,
+  at: Int,
+) -> Int {
+  range_list(query.first_day, query.last_day + 1).count(day => @has_miss(i32(day), id, side, at))
 }
 
 spec fn Coverage.has_curb(self, stretch: Stretch) -> Bool {
@@ -505,9 +516,51 @@ export fn Coverage.return_trips(self, today: Day, options: TripOptions) -> List<
 // Returns the spots that have a frequency and that regular rounds missed repeatedly, the worst
 // first. `min_times` has to be at least 1, and the first day can't be after the last.
 export fn Coverage.missed_spots(self, query: MissQuery) -> List<MissedSpot> fails Problem {
+  claim succeeds == (query.min_times >= 1 and query.first_day <= query.last_day)
+
+  // Each centimeter that has a frequency and was missed often enough is listed once, and no other
+  // is.
+  claim every id: StreetId, side: Side, at: Int {
+    if succeeds {
+      times_spotted(result, id, side, at) == Int(
+        @status_at(id, side, at)?.every_days is not none
+          and @times_missed(query, id, side, at) >= query.min_times
+      )
+    }
+  }
+
+  // A spot's number is that of its worst centimeter.
+  claim if succeeds {
+    every spot in result {
+      Stretch { street, side, from, to } = spot.stretch
+      (any at in from..to { @times_missed(query, street, side, at) == spot.times })
+        and every at in from..to { @times_missed(query, street, side, at) <= spot.times }
+    }
+  }
+
   if query.min_times < 1 or query.first_day > query.last_day { fail :bad_option }
 
-  spots = @streets.keys().sorted().flat_map(id => @streets[id].missed_spots(id, query))
+  prove every id: StreetId, side: Side, at: Int {
+    if @streets.get(id) is some(street) {
+      @times_missed(query, id, side, at) == street.times_missed(query, side, at)
+    }
+  }
+
+  ids = @streets.keys().sorted()
+  var spots = List<MissedSpot>()
+  for index, id in ids {
+    invariant every spot in spots {
+      @streets.get(spot.stretch.street) is some(street) and street.agrees_with_spot(spot, query)
+    }
+
+    invariant every done: StreetId, side: Side, at: Int {
+      times_spotted(spots, done, side, at)
+        == Int(ids[..index].has(done) and @streets[done].is_often_missed(query, side, at))
+    }
+
+    spots.append(@streets[id].missed_spots(id, query))
+  }
+
   spots.sorted_by(spot => -spot.times)
 }
 

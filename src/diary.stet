@@ -2,7 +2,7 @@
 
 import bytes { Bytes }
 import ./marks { Mark, Marks }
-import ./places { Side, Stretch }
+import ./places { Side, StreetId, Stretch }
 import ./scale { Scale }
 import ./status { Day }
 
@@ -19,6 +19,11 @@ pub Diary is Bytes
 
 pub spec fn Diary.has_miss(self, day: Day, side: Side, at: Int) -> Bool {
   @passed.has(day, side, at) and not @swept.has(day, side, at)
+}
+
+// On how many of the days from `first` to `last` a centimeter was missed.
+pub spec fn Diary.times_missed(self, first: Day, last: Day, side: Side, at: Int) -> Int {
+  range_list(first, last + 1).count(day => @has_miss(i32(day), side, at))
 }
 
 pub spec fn Diary.fits(self, length: Int) -> Bool { @swept.fits(length) and @passed.fits(length) }
@@ -108,19 +113,74 @@ pub data MissedSpot {
   times: Int,
 }
 
+// How many of the spots include a centimeter.
+pub spec fn times_spotted(spots: [MissedSpot], id: StreetId, side: Side, at: Int) -> Int {
+  spots.count(spot => spot.stretch.covers(id, side, at))
+}
+
+pub spec fn Diary.meets(self, query: MissQuery, side: Side, at: Int) -> Bool {
+  @times_missed(query.first_day, query.last_day, side, at) >= query.min_times
+}
+
+// Whether the spot's number is the most times that any of its centimeters was missed.
+pub spec fn Diary.agrees_with(self, spot: MissedSpot, query: MissQuery) -> Bool {
+  Stretch { side, from, to, .. } = spot.stretch
+  (any at in from..to {
+    @times_missed(query.first_day, query.last_day, side, at) == spot.times
+  })
+    and every at in from..to {
+      @times_missed(query.first_day, query.last_day, side, at) <= spot.times
+    }
+}
+
 // Returns the spots inside a stretch of this street that meet the query, in order.
 pub fn Diary.missed_spots(self, within: Stretch, query: MissQuery) -> List<MissedSpot> {
   require query.min_times > 0
+  require within.from <= within.to
+  claim every spot in result {
+    spot.stretch.street == within.street and @agrees_with(spot, query)
+  }
 
+  claim every id: StreetId, side: Side, at: Int {
+    times_spotted(result, id, side, at)
+      == Int(within.covers(id, side, at) and @meets(query, side, at))
+  }
+
+  steps = @steps(within.side, query)
   var spots = List<MissedSpot>(), from = within.from, times = 0
-  for step in @steps(within.side, query) {
+  for index, step in steps {
+    invariant from
+      == if index == 0 { within.from } else { steps[index - 1].at.clamp(within.from, within.to) }
+    invariant times == steps[..index].sum(done => done.change)
+    invariant every spot in spots {
+      spot.stretch.street == within.street
+        and spot.stretch.side == within.side
+        and @agrees_with(spot, query)
+    }
+
+    invariant every id: StreetId, side: Side, at: Int {
+      times_spotted(spots, id, side, at)
+        == Int(within.covers(id, side, at) and at < from and @meets(query, side, at))
+    }
+
     to = step.at.clamp(within.from, within.to)
+    prove every at in from..to {
+      @times_missed(query.first_day, query.last_day, within.side, at) == times
+    } by {
+      level_between(steps, index, at)
+    }
+
     if from < to and times >= query.min_times {
+      prove @times_missed(query.first_day, query.last_day, within.side, from) == times
       add_spot(edit spots, MissedSpot { stretch: Stretch { ..within, from, to }, times })
     }
 
     from = to
     times += step.change
+  }
+
+  prove every at in from..within.to { not @meets(query, within.side, at) } by {
+    level_between(steps, steps.size, at)
   }
 
   spots
@@ -129,20 +189,95 @@ pub fn Diary.missed_spots(self, within: Stretch, query: MissQuery) -> List<Misse
 // A point at which the number of misses changes.
 data Step { at: Int, change: Int }
 
+// How much the steps have added by the centimeter at `at`.
+spec fn level(steps: [Step], at: Int) -> Int {
+  steps.sum(step => if step.at <= at { step.change } else { 0 })
+}
+
+// Between two steps, the level is what those before have added.
+proof fn level_between(steps: [Step], count: Size, at: Int) {
+  require count <= steps.size
+  require every step in steps[..count] { step.at <= at }
+  require every step in steps[count..] { step.at > at }
+  claim level(steps, at) == steps[..count].sum(step => step.change)
+
+  prove level(steps, at) == level(steps[..count], at) + level(steps[count..], at)
+  prove level(steps[count..], at) == 0
+}
+
 // A centimeter's misses are its passes minus its sweeps.
 fn Diary.steps(self, side: Side, query: MissQuery) -> List<Step> {
+  claim result.sum(step => step.change) == 0
+  claim every later, next in result {
+    every step in result[..later] { step.at <= next.at }
+  }
+
+  claim every at: Int {
+    level(result, at) == @times_missed(query.first_day, query.last_day, side, at)
+  } by {
+    @misses_are_passes_minus_sweeps(query.first_day, query.last_day, side, at)
+  }
+
   steps = steps_of(@passed, 1, side, query) + steps_of(@swept, -1, side, query)
   steps.sorted_by(step => step.at)
 }
 
+proof fn Diary.misses_are_passes_minus_sweeps(self, first: Day, last: Day, side: Side, at: Int) {
+  decreases last - first
+  claim @times_missed(first, last, side, at)
+    == @passed.depth(first, last, side, at) - @swept.depth(first, last, side, at)
+
+  @passed.depth_of_one_day(last, side, at)
+  @swept.depth_of_one_day(last, side, at)
+  if first < last {
+    @misses_are_passes_minus_sweeps(first, last - 1, side, at)
+    prove @passed.depth(first, last, side, at)
+      == @passed.depth(first, last - 1, side, at) + @passed.depth(last, last, side, at)
+    prove @swept.depth(first, last, side, at)
+      == @swept.depth(first, last - 1, side, at) + @swept.depth(last, last, side, at)
+  }
+}
+
 fn steps_of(marks: Marks, change: Int, side: Side, query: MissQuery) -> List<Step> {
-  wanted =
-    marks.items.filter(mark => mark.side == side and query.first_day <= mark.day <= query.last_day)
-  wanted.flat_map(mark => [Step { at: mark.from, change }, Step { at: mark.to, change: -change }])
+  claim result.sum(step => step.change) == 0
+  claim every at: Int {
+    level(result, at) == change * marks.depth(query.first_day, query.last_day, side, at)
+  }
+
+  var steps = List<Step>()
+  for index, mark in marks.items {
+    invariant every at: Int {
+      level(steps, at)
+        == change * marks.items[..index].count(
+          done => done.side == side
+            and query.first_day <= done.day <= query.last_day
+            and done.from <= at < done.to
+        )
+    }
+
+    if mark.side == side and query.first_day <= mark.day <= query.last_day {
+      steps.push(Step { at: mark.from, change })
+      steps.push(Step { at: mark.to, change: -change })
+    }
+  }
+
+  steps
 }
 
 // A car never parks in just the same place twice, so neighbors with different counts are one spot.
 fn add_spot(edit spots: List<MissedSpot>, spot: MissedSpot) {
+  proved require spot.stretch.from < spot.stretch.to
+  proved require every other in spots {
+    other.stretch.street == spot.stretch.street
+      and other.stretch.side == spot.stretch.side
+      and other.stretch.from < other.stretch.to
+  }
+
+  claim every id: StreetId, side: Side, at: Int {
+    times_spotted(spots, id, side, at)
+      == times_spotted(old spots, id, side, at) + Int(spot.stretch.covers(id, side, at))
+  }
+
   if edit spots.last() is some(last) and last.stretch.to == spot.stretch.from {
     last.stretch.to = spot.stretch.to
     last.times = max(last.times, spot.times)

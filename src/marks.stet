@@ -59,6 +59,23 @@ proof fn Marks.one_mark_has_all(self, day: Day, side: Side, from: Int, to: Int) 
   }
 }
 
+// How many of the marks that are dated from `first` to `last` cover a centimeter.
+pub spec fn Marks.depth(self, first: Int, last: Int, side: Side, at: Int) -> Int {
+  @items.count(
+    mark => mark.side == side and first <= mark.day <= last and mark.from <= at < mark.to
+  )
+}
+
+// No centimeter is marked twice on one day.
+pub proof fn Marks.depth_of_one_day(self, day: Day, side: Side, at: Int) {
+  claim @depth(day, day, side, at) == Int(@has(day, side, at))
+
+  @all_are_apart()
+  prove every size in 0..=@items.size {
+    @items[..size].count(mark => mark.covers(day, side, at)) <= 1
+  }
+}
+
 pub spec fn Marks.fits(self, length: Int) -> Bool {
   every mark in @items { mark.to <= length }
 }

@@ -28,13 +28,54 @@ pub spec fn Stretch.covers(self, street: StreetId, side: Side, at: Int) -> Bool 
   @street == street and @side == side and (@from <= at < @to or @to <= at < @from)
 }
 
-// Sorts stretches that don't overlap, and makes one of any that meet end to end.
+// Whether any of the stretches includes that centimeter.
+pub spec fn is_covered(stretches: [Stretch], street: StreetId, side: Side, at: Int) -> Bool {
+  any stretch in stretches { stretch.covers(street, side, at) }
+}
+
+// The key that sorts a distance on this stretch's street and side.
+fn Stretch.key(self, at: Int) -> (StreetId, Bool, Int) { (@street, @side is :right, at) }
+
+// Whether the stretches are in order, and no two overlap or touch.
+pub spec fn are_apart(stretches: [Stretch]) -> Bool {
+  every later, next in stretches {
+    next.from <= next.to
+      and every earlier in stretches[..later] { earlier.key(earlier.to) < next.key(next.from) }
+  }
+}
+
+// Sorts stretches, and makes one of any that overlap or meet end to end.
 pub fn merged(stretches: [Stretch]) -> List<Stretch> {
+  proved require every stretch in stretches { stretch.from <= stretch.to }
+  claim are_apart(result)
+  claim every street: StreetId, side: Side, at: Int {
+    is_covered(result, street, side, at) == is_covered(stretches, street, side, at)
+  }
+
+  claim every whole in result {
+    (any part in stretches { part.street == whole.street and part.from == whole.from })
+      and any part in stretches { part.street == whole.street and part.to == whole.to }
+  }
+
+  in_order = stretches.sorted_by(each => each.key(each.from))
   var joined = List<Stretch>()
-  for next in stretches.sorted_by(each => (each.street, each.side is :right, each.from)) {
-    if joined.last() is some(last)
-        and (last.street, last.side, last.to) == (next.street, next.side, next.from) {
-      joined[joined.size - 1].to = next.to
+  for index, next in in_order {
+    invariant are_apart(joined)
+    invariant every street: StreetId, side: Side, at: Int {
+      is_covered(joined, street, side, at) == is_covered(in_order[..index], street, side, at)
+    }
+
+    invariant every whole in joined {
+      (any part in stretches { part.street == whole.street and part.from == whole.from })
+        and any part in stretches { part.street == whole.street and part.to == whole.to }
+    }
+
+    invariant if joined.last() is some(last) {
+      every later in in_order[index..] { last.key(last.from) <= later.key(later.from) }
+    }
+
+    if joined.last() is some(last) and last.key(last.to) >= next.key(next.from) {
+      joined[joined.size - 1].to = max(last.to, next.to)
     } else {
       joined.push(next)
     }

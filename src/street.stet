@@ -1,9 +1,9 @@
 // A street's two curbs, and where it lies in the map.
 
 import bytes { Bytes }
-import ./diary { Diary, MissQuery, MissedSpot }
+import ./diary { Diary, MissQuery, MissedSpot, times_spotted }
 import ./marks { Mark }
-import ./places { JunctionId, Side, StreetId, Stretch, merged }
+import ./places { JunctionId, Side, StreetId, Stretch, are_apart, is_covered, merged }
 import ./scale { Scale }
 import ./status { Day, Frequency, Status }
 import ./strip { Strip, is_worst_of }
@@ -250,9 +250,61 @@ fn Street.side_sections(self, id: StreetId, side: Side) -> List<Section> {
   })
 }
 
+pub spec fn Street.times_missed(self, query: MissQuery, side: Side, at: Int) -> Int {
+  @diary.times_missed(query.first_day, query.last_day, side, at)
+}
+
+// Whether a centimeter has a frequency, and was missed often enough for the query.
+pub spec fn Street.is_often_missed(self, query: MissQuery, side: Side, at: Int) -> Bool {
+  @cells(side).get(at)?.every_days is not none and @diary.meets(query, side, at)
+}
+
+pub spec fn Street.agrees_with_spot(self, spot: MissedSpot, query: MissQuery) -> Bool {
+  @diary.agrees_with(spot, query)
+}
+
 // Leaves out curb that has no frequency, such as a driveway, since nobody has to sweep that.
 pub fn Street.missed_spots(self, id: StreetId, query: MissQuery) -> List<MissedSpot> {
-  required = @sections(id).filter(section => section.status.every_days is not none)
-  merged(required.map(section => section.stretch))
-    .flat_map(stretch => @diary.missed_spots(stretch, query))
+  claim every spot in result { spot.stretch.street == id and @agrees_with_spot(spot, query) }
+  claim every street: StreetId, side: Side, at: Int {
+    times_spotted(result, street, side, at)
+      == Int(street == id and @is_often_missed(query, side, at))
+  }
+
+  required = @required_stretches(id)
+  var spots = List<MissedSpot>()
+  for index, stretch in required {
+    invariant every spot in spots { spot.stretch.street == id and @agrees_with_spot(spot, query) }
+    invariant every street: StreetId, side: Side, at: Int {
+      times_spotted(spots, street, side, at)
+        == Int(is_covered(required[..index], street, side, at) and @diary.meets(query, side, at))
+    }
+
+    spots.append(@diary.missed_spots(stretch, query))
+  }
+
+  spots
+}
+
+// Returns the curb that has a frequency.
+fn Street.required_stretches(self, id: StreetId) -> List<Stretch> {
+  claim are_apart(result) and every stretch in result { stretch.street == id }
+  claim every side: Side, at: Int {
+    is_covered(result, id, side, at) == (@cells(side).get(at)?.every_days is not none)
+  }
+
+  sections = @sections(id)
+  required = sections.filter(section => section.status.every_days is not none)
+  stretches = required.map(section => section.stretch)
+  prove every side: Side, at: Int {
+    is_covered(stretches, id, side, at) == (@cells(side).get(at)?.every_days is not none)
+  } by {
+    prove is_covered(stretches, id, side, at)
+      == any section in required { section.stretch.covers(id, side, at) }
+    prove every section in sections {
+      if section.stretch.covers(id, side, at) { @cells(side).get(at) == section.status }
+    }
+  }
+
+  merged(stretches)
 }
