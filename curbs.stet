@@ -3,7 +3,7 @@
 import bytes { Bytes }
 import crc
 import ./src/diary { MissQuery, MissedSpot, times_spotted }
-import ./src/edit_log { EditLog, Join, Split }
+import ./src/edit_log { EditLog, Join, Split, length_before }
 import ./src/places { JunctionId, Side, StreetId, Stretch }
 import ./src/scale { Scale }
 import ./src/status { Day, Frequency, Status }
@@ -51,6 +51,14 @@ pub type Coverage {
       @has_miss(day, id, side, at) == (old self).has_miss(day, id, side, at)
     }
   }
+  // Once a version of the map exists, no call changes which streets it had, or their lengths.
+  claim every method {
+    @map_version() >= (old self).map_version() and every version in 0..=(old self).map_version() {
+      every id: StreetId {
+        @length_on_map(version, id) == (old self).length_on_map(version, id)
+      }
+    }
+  }
 
 Coverage is Bytes { is_saved = true }
 
@@ -73,6 +81,19 @@ pub spec fn Coverage.times_missed(
   at: Int,
 ) -> Int {
   range_list(query.first_day, query.last_day + 1).count(day => @has_miss(i32(day), id, side, at))
+}
+
+// A street's length on a version of the map, or none if there's no such version or street.
+pub spec fn Coverage.length_on_map(self, version: Int, id: StreetId) -> Size? {
+  claim if version == @map_version() { result == @streets.get(id)?.length() }
+
+  if not 0 <= version <= @map_version() { return none }
+  length_before(@edits.edits[version..], id, @streets.get(id)?.length())
+}
+
+spec fn Coverage.had_curb(self, version: Int, stretch: Stretch) -> Bool {
+  length = @length_on_map(version, stretch.street) else return false
+  0 <= stretch.from <= length and 0 <= stretch.to <= length
 }
 
 spec fn Coverage.has_curb(self, stretch: Stretch) -> Bool {
@@ -366,7 +387,10 @@ pub data Report {
 // Records a sweep. Reports may come in any order, and one that's repeated doesn't count twice.
 export fn Coverage.report(edit self, report: Report, today: Day) fails Problem {
   claim if fails { identical(self, old self) }
-  claim if report.day > today { fails }
+
+  // It's accepted if it fits the map that it names, whatever has been edited since.
+  claim succeeds
+    == (report.day <= today and (old self).had_curb(report.map_version, report.stretch))
   claim if report.day <= today and report.map_version == @map_version() {
     succeeds == (old self).has_curb(report.stretch)
   }
@@ -413,6 +437,7 @@ export fn Coverage.report(edit self, report: Report, today: Day) fails Problem {
 
 // Checks a stretch against the map that it was measured on, and returns where it lies now.
 fn Coverage.locate(self, stretch: Stretch, version: Int) -> List<Stretch> fails Problem {
+  claim succeeds == @had_curb(version, stretch)
   claim if succeeds and version == @map_version() { result == [stretch.ascending()] }
 
   if not 0 <= version <= @map_version() { fail :unknown_version }

@@ -15,14 +15,31 @@ pub type Edit =
   | reversed(StreetId, Size)
   | remeasured(StreetId, Scale)
 
-// Lists the streets that the edit affects, each with its length before, or none if it's new.
-fn Edit.old_lengths(self) -> List<(StreetId, Size?)> {
+// Lists the streets that the edit affects.
+fn Edit.streets(self) -> List<StreetId> {
   match self {
-    :added(id) => [(id, none)]
-    :split(split) => [(split.id, split.length), (split.new_id, none)]
-    :joined(join) => [(join.id, join.length), (join.next_id, join.next_length)]
-    :reversed(id, length) => [(id, length)]
-    :remeasured(id, scale) => [(id, scale.old_length)]
+    :split(split) => [split.id, split.new_id]
+    :joined(join) => [join.id, join.next_id]
+    :added(id) | :reversed(id, _) | :remeasured(id, _) => [id]
+  }
+}
+
+spec fn Edit.affects(self, id: StreetId) -> Bool {
+  match self {
+    :split(split) => id == split.id or id == split.new_id
+    :joined(join) => id == join.id or id == join.next_id
+    :added(street) | :reversed(street, _) | :remeasured(street, _) => id == street
+  }
+}
+
+// The length that one of its streets had before, or none if that street is new.
+fn Edit.old_length(self, id: StreetId) -> Size? {
+  match self {
+    :added(_) => none
+    :split(split) => if id == split.id { split.length } else { none }
+    :joined(join) => if id == join.id { join.length } else { join.next_length }
+    :reversed(_, length) => length
+    :remeasured(_, scale) => scale.old_length
   }
 }
 
@@ -60,10 +77,24 @@ fn Edit.carry(self, stretch: Stretch) -> List<Stretch> {
 
 // Map version n is the map as it was after the first n edits.
 pub type EditLog {
-  edits: List<Edit> = [],
+  pub readonly edits: List<Edit> = [],
   // The positions in `edits` of those that affect each street, in order.
   by_street: Map<StreetId, List<Size>> = Map(),
 }
+  claim every id, positions in @by_street {
+    every later, position in positions {
+      position < @edits.size
+        and @edits[position].affects(id)
+        and every earlier in positions[..later] { earlier <= position }
+    }
+  }
+  claim every position, change in @edits {
+    every id: StreetId {
+      if change.affects(id) {
+        @by_street.get(id) is some(positions) and positions.has(position)
+      }
+    }
+  }
 
 // Only the edits are saved, since the index follows from them.
 pub EditLog is StandIn {
@@ -81,24 +112,39 @@ pub fn EditLog.new() -> EditLog { EditLog {} }
 pub fn EditLog.version(self) -> Size { @edits.size }
 
 pub fn EditLog.push(edit self, change: Edit) {
-  for (id, _) in change.old_lengths() { @by_street.get_or_insert(id, []).push(@edits.size) }
+  claim @edits == old @edits + [change]
+
+  for id in change.streets() { @by_street.get_or_insert(id, []).push(@edits.size) }
   @edits.push(change)
 }
 
 // Finds the first edit of a street since a version.
 fn EditLog.next_edit(self, id: StreetId, version: Size) -> Size? {
+  claim if result is some(position) {
+    version <= position < @version() and @edits[position].affects(id)
+  }
+
+  claim every position in version..(result else @version()) { not @edits[position].affects(id) }
+
   if version == @version() { return none }
 
   positions = try @by_street.get(id)
   positions.get(positions.partition_point(position => position < version))
 }
 
+// A street's length before some edits, given what it is after them.
+pub spec fn length_before(edits: [Edit], id: StreetId, length_after: Size?) -> Size? {
+  first = edits.first_where(change => change.affects(id)) else return length_after
+  first.old_length(id)
+}
+
 // Returns a street's length in a version, or none if it wasn't on that map.
 pub fn EditLog.length_in(self, version: Size, id: StreetId, length_now: Size?) -> Size? {
+  require version <= @version()
+  claim result == length_before(@edits[version..], id, length_now)
+
   position = @next_edit(id, version) else return length_now
-  (_, length) = @edits[position].old_lengths().first_where(((street, _)) => street == id)
-    else panic("an edit is indexed by the streets that it affects")
-  length
+  @edits[position].old_length(id)
 }
 
 // Returns where a swept stretch of an earlier version lies on the current map.
