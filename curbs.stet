@@ -39,6 +39,8 @@ pub type Coverage {
   // The day of the latest round that was dropped from the history of misses.
   last_forgotten: Day? = none,
 }
+  // Late reports are carried through the log, so it has to end at the map that's here.
+  claim @edits.leads_to(@streets)
   // Only a report or an edit of a street can give curb a sweep date, change one or take one away.
   claim every method except [report, split, join, reverse, remeasure] {
     every id: StreetId, side: Side, at: Int {

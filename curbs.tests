@@ -394,6 +394,23 @@ test "a saved record that's cut short or has a wrong bit is refused" {
   }
 }
 
+// The fields of a saved record, with nothing to keep them in agreement.
+data Parts is Bytes { longest_miss: Size, streets: Map<StreetId, Street>, edits: EditLog }
+
+fn Parts.saved(self) -> List<u8> {
+  var saved = bytes.encode(self)
+  saved.put_le32(crc.crc32(0, saved))
+  saved
+}
+
+test "a saved record whose edits don't lead to its streets is refused" {
+  city = city_with_history()
+  parts = Parts { longest_miss, streets: city.streets, edits: city.edits }
+  expect Coverage.load(parts.saved()) == city
+  expect Coverage.load(Parts { ..parts, streets: one_street().streets }.saved()) fails :unreadable
+  expect Coverage.load(Parts { ..parts, streets: Map() }.saved()) fails :unreadable
+}
+
 test "forgetting old misses keeps the later ones, and every sweep date" {
   var city = one_street()
   city.sweep_around(4000, 4500, 7)

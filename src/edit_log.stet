@@ -3,6 +3,7 @@
 
 import ./places { StreetId, Stretch, merged }
 import ./scale { Scale }
+import ./street { Street }
 
 // Each length is the street's from before the edit.
 pub data Split { id: StreetId, length: Size, cut: Size, new_id: StreetId }
@@ -40,6 +41,25 @@ fn Edit.old_length(self, id: StreetId) -> Size? {
     :joined(join) => if id == join.id { join.length } else { join.next_length }
     :reversed(_, length) => length
     :remeasured(_, scale) => scale.old_length
+  }
+}
+
+// Whether one of its streets has this length afterward, where none means that it's gone.
+fn Edit.leaves(self, id: StreetId, length: Size?) -> Bool {
+  match self {
+    :added(_) => length is not none
+    :split(split) => split.id != split.new_id
+      and split.cut <= split.length
+      and length is some(part)
+      and part == if id == split.id { split.cut } else { split.length - split.cut }
+    :joined(join) => join.id != join.next_id
+      and if id == join.id {
+        length is some(whole) and whole == join.length + join.next_length
+      } else {
+        length is none
+      }
+    :reversed(_, old_length) => length == old_length
+    :remeasured(_, scale) => length == scale.new_length
   }
 }
 
@@ -141,10 +161,42 @@ pub spec fn length_before(edits: [Edit], id: StreetId, length_after: Size?) -> S
 // Returns a street's length in a version, or none if it wasn't on that map.
 pub fn EditLog.length_in(self, version: Size, id: StreetId, length_now: Size?) -> Size? {
   require version <= @version()
+  claim never panics
   claim result == length_before(@edits[version..], id, length_now)
 
   position = @next_edit(id, version) else return length_now
   @edits[position].old_length(id)
+}
+
+// Whether each edit leaves its streets as the next edit finds them, or as they are now.
+pub fn EditLog.leads_to(self, streets: Map<StreetId, Street>) -> Bool {
+  claim never panics
+  claim terminates
+  claim result == is_history_of(@edits, streets)
+
+  for position, change in @edits {
+    invariant every done in 0..position { is_step_of(@edits, done, streets) }
+
+    leaves_all = change.streets()
+      .all(id => change.leaves(id, @length_in(position + 1, id, streets.get(id)?.length())))
+    prove leaves_all == is_step_of(@edits, position, streets)
+    if not leaves_all { return false }
+  }
+
+  true
+}
+
+pub spec fn is_history_of(edits: [Edit], streets: Map<StreetId, Street>) -> Bool {
+  every position in 0..edits.size { is_step_of(edits, position, streets) }
+}
+
+spec fn is_step_of(edits: [Edit], position: Int, streets: Map<StreetId, Street>) -> Bool {
+  change = edits.get(position) else return false
+  every id: StreetId {
+    if change.affects(id) {
+      change.leaves(id, length_before(edits[position + 1..], id, streets.get(id)?.length()))
+    }
+  }
 }
 
 // Returns where a swept stretch of an earlier version lies on the current map.
