@@ -3,8 +3,8 @@
 import bytes { Bytes }
 import crc
 import ./src/diary { MissQuery, MissedSpot, times_spotted }
-import ./src/edit_log { EditLog, Join, Split, length_before }
-import ./src/places { JunctionId, Side, StreetId, Stretch }
+import ./src/edit_log { EditLog, Join, Split, length_before, reaches }
+import ./src/places { JunctionId, Side, StreetId, Stretch, is_covered }
 import ./src/scale { Scale }
 import ./src/status { Day, Frequency, Status }
 import ./src/street { Crossing, Section, Street, times_listed }
@@ -446,7 +446,7 @@ fn Coverage.locate(self, stretch: Stretch, version: Int) -> List<Stretch> fails 
 
   length_now = @streets.get(stretch.street)?.length()
   length = @edits.length_in(version, stretch.street, length_now) else fail :unknown_street
-  @edits.carry(checked_stretch(stretch, length), version)
+  @edits.carry(checked_stretch(stretch, length), version, proof_only(@streets))
 }
 
 // Returns a street's length in centimeters.

@@ -1,7 +1,7 @@
 // Remembers each edit to the map, so that a stretch that was measured on an earlier map can be
 // found on the current one.
 
-import ./places { StreetId, Stretch, merged }
+import ./places { Side, StreetId, Stretch, are_apart, is_covered, merged, one_stretch_covers_all }
 import ./scale { Scale }
 import ./street { Street }
 
@@ -63,6 +63,68 @@ fn Edit.leaves(self, id: StreetId, length: Size?) -> Bool {
   }
 }
 
+// Some centimeters of one curb.
+pub spec data Origin { street: StreetId, side: Side, from: Int, to: Int }
+
+spec fn centimeter(street: StreetId, side: Side, at: Int) -> Origin {
+  Origin { street, side, from: at, to: at + 1 }
+}
+
+// Where a centimeter lay before the edit, or none if it's on a new street or on none at all.
+pub spec fn Edit.origin(self, street: StreetId, side: Side, at: Int) -> Origin? {
+  claim if result is some(origin) {
+    origin.from < origin.to and @affects(origin.street) == @affects(street)
+  }
+
+  if not @affects(street) { return centimeter(street, side, at) }
+  if at < 0 { return none }
+
+  match self {
+    :split(split) if street == split.id and at < split.cut => centimeter(street, side, at)
+    :split(split) if street != split.id and split.cut + at < split.length =>
+      centimeter(split.id, side, split.cut + at)
+    :joined(join) if street == join.id and at < join.length => centimeter(street, side, at)
+    :joined(join) if street == join.id and at - join.length < join.next_length =>
+      centimeter(join.next_id, side, at - join.length)
+    :reversed(_, length) if at < length => centimeter(street, side.opposite(), length - 1 - at)
+    :remeasured(_, scale) if at < scale.new_length => Origin {
+      street,
+      side,
+      from: scale.source_from(at),
+      to: scale.source_to(at),
+    }
+    else => none
+  }
+}
+
+// Whether all that became a centimeter, over these edits, lay in a stretch from before them.
+pub spec fn reaches(
+  edits: [Edit],
+  stretch: Stretch,
+  street: StreetId,
+  side: Side,
+  at: Int,
+) -> Bool {
+  last = edits.last() else return stretch.covers(street, side, at)
+  origin = last.origin(street, side, at) else return false
+  every was in origin.from..origin.to {
+    reaches(edits[..edits.size - 1], stretch, origin.street, origin.side, was)
+  }
+}
+
+// Whether the edit can be made to a map that has this stretch.
+spec fn Edit.allows(self, stretch: Stretch) -> Bool {
+  is_possible = match self {
+    :split(split) => split.id != split.new_id and split.cut <= split.length
+    :joined(join) => join.id != join.next_id
+    else => true
+  }
+
+  is_possible
+    and 0 <= stretch.from <= stretch.to
+    and (not @affects(stretch.street) or stretch.fits(@old_length(stretch.street)))
+}
+
 // Returns where a swept stretch lies after the edit.
 fn Edit.carry(self, stretch: Stretch) -> List<Stretch> {
   claim every piece in result {
@@ -71,6 +133,26 @@ fn Edit.carry(self, stretch: Stretch) -> List<Stretch> {
 
   claim if self is not :remeasured(_, _) and stretch.from <= stretch.to {
     result.sum(piece => piece.to - piece.from) == stretch.to - stretch.from
+  }
+
+  claim every piece in result { piece.from < piece.to }
+  claim every id: StreetId, curb: Side, at: Int {
+    if @allows(stretch) {
+      is_covered(result, id, curb, at)
+        == (@origin(id, curb, at) is some(origin)
+          and stretch.covers(origin.street, origin.side, origin.from)
+          and stretch.covers(origin.street, origin.side, origin.to - 1))
+    }
+  }
+
+  claim every piece in result {
+    if @affects(piece.street) {
+      every length: Size? {
+        if @allows(stretch) and @leaves(piece.street, length) { piece.fits(length) }
+      }
+    } else {
+      piece == stretch
+    }
   }
 
   Stretch { street, side, from, to } = stretch
@@ -93,6 +175,44 @@ fn Edit.carry(self, stretch: Stretch) -> List<Stretch> {
   }
 
   pieces.filter(piece => piece.from < piece.to)
+}
+
+// Pieces that meet again are merged, or a remeasurement could round a gap between them.
+fn Edit.carry_all(self, pieces: [Stretch]) -> List<Stretch> {
+  proved require are_apart(pieces) and every piece in pieces { @allows(piece) }
+  claim are_apart(result)
+  claim every id: StreetId, side: Side, at: Int {
+    is_covered(result, id, side, at) == @lands_on(pieces, id, side, at)
+  }
+
+  claim every piece in result {
+    if @affects(piece.street) {
+      every length: Size? {
+        if @leaves(piece.street, length) { piece.fits(length) }
+      }
+    } else {
+      piece.from >= 0 and any was in pieces { was.street == piece.street and was.to == piece.to }
+    }
+  }
+
+  carried = pieces.flat_map(piece => @carry(piece))
+  prove every id: StreetId, side: Side, at: Int {
+    is_covered(carried, id, side, at) == @lands_on(pieces, id, side, at)
+  } by {
+    prove is_covered(carried, id, side, at)
+      == any piece in pieces { is_covered(@carry(piece), id, side, at) }
+    if @origin(id, side, at) is some(origin) {
+      one_stretch_covers_all(pieces, origin.street, origin.side, origin.from, origin.to)
+    }
+  }
+
+  merged(carried)
+}
+
+// Whether the pieces cover all that the edit turns into a centimeter.
+spec fn Edit.lands_on(self, pieces: [Stretch], street: StreetId, side: Side, at: Int) -> Bool {
+  origin = @origin(street, side, at) else return false
+  every was in origin.from..origin.to { is_covered(pieces, origin.street, origin.side, was) }
 }
 
 // Map version n is the map as it was after the first n edits.
@@ -200,17 +320,113 @@ spec fn is_step_of(edits: [Edit], position: Int, streets: Map<StreetId, Street>)
 }
 
 // Returns where a swept stretch of an earlier version lies on the current map.
-pub fn EditLog.carry(self, stretch: Stretch, measured_in: Size) -> List<Stretch> {
+pub fn EditLog.carry(
+  self,
+  stretch: Stretch,
+  measured_in: Size,
+  streets: ProofOnly<Map<StreetId, Street>>,
+) -> List<Stretch> {
+  proved require measured_in <= @version() and is_history_of(@edits, streets)
+  proved require lie_on_map([stretch], @edits[measured_in..], streets)
   claim if measured_in == @version() { result == [stretch] }
+  claim every piece in result { piece.fits(streets.get(piece.street)?.length()) }
+  claim is_reach_of(result, @edits[measured_in..], stretch)
 
   var pieces: List<Stretch> = [stretch], version = measured_in
   while pieces.filter_map(piece => @next_edit(piece.street, version)).min() is some(position) {
     invariant if measured_in == @version() { version == measured_in and pieces == [stretch] }
+    invariant measured_in <= version <= @version() and are_apart(pieces)
+    invariant lie_on_map(pieces, @edits[version..], streets)
+    invariant is_reach_of(pieces, @edits[measured_in..version], stretch)
 
-    // Pieces that meet again are merged, or a remeasurement could round a gap between them.
-    pieces = merged(pieces.flat_map(piece => @edits[position].carry(piece)))
+    proof skipped_edits(@edits, streets, stretch, pieces, measured_in, version, position)
+    proof edit_finds_pieces(@edits, streets, pieces, position)
+    spec before = pieces
+    pieces = @edits[position].carry_all(pieces)
+    proof one_more_edit(@edits[measured_in..position + 1], stretch, before, pieces)
+    prove @edits[measured_in..position + 1][..position - measured_in]
+      == @edits[measured_in..position]
     version = position + 1
   }
 
+  proof skipped_edits(@edits, streets, stretch, pieces, measured_in, version, @version())
   pieces
+}
+
+// Whether the pieces fit the map that these edits turn into `streets`.
+pub spec fn lie_on_map(pieces: [Stretch], edits: [Edit], streets: Map<StreetId, Street>) -> Bool {
+  every piece in pieces {
+    piece.fits(length_before(edits, piece.street, streets.get(piece.street)?.length()))
+  }
+}
+
+// Whether the pieces cover just what the stretch reaches after these edits.
+pub spec fn is_reach_of(pieces: [Stretch], edits: [Edit], stretch: Stretch) -> Bool {
+  every id: StreetId, side: Side, at: Int {
+    is_covered(pieces, id, side, at) == reaches(edits, stretch, id, side, at)
+  }
+}
+
+proof fn edit_finds_pieces(
+  edits: [Edit],
+  streets: Map<StreetId, Street>,
+  pieces: [Stretch],
+  position: Size,
+) {
+  require position < edits.size, is_step_of(edits, position, streets)
+  require lie_on_map(pieces, edits[position..], streets)
+  claim every piece in pieces { edits[position].allows(piece) }
+  claim every piece in pieces {
+    edits[position].affects(piece.street)
+      or piece.fits(
+        length_before(edits[position + 1..], piece.street, streets.get(piece.street)?.length())
+      )
+  }
+
+  prove edits[position].affects(edits[position].streets()[0])
+}
+
+proof fn one_more_edit(edits: [Edit], stretch: Stretch, before: [Stretch], after: [Stretch]) {
+  require edits.size > 0, is_reach_of(before, edits[..edits.size - 1], stretch)
+  require every id: StreetId, side: Side, at: Int {
+    is_covered(after, id, side, at) == edits[edits.size - 1].lands_on(before, id, side, at)
+  }
+
+  claim is_reach_of(after, edits, stretch)
+}
+
+// Edits of other streets don't move the pieces.
+proof fn skipped_edits(
+  edits: [Edit],
+  streets: Map<StreetId, Street>,
+  stretch: Stretch,
+  pieces: [Stretch],
+  first: Size,
+  from: Size,
+  to: Size,
+) {
+  require first <= from <= to <= edits.size
+  require every piece in pieces {
+    every position in from..to { not edits[position].affects(piece.street) }
+  }
+
+  require lie_on_map(pieces, edits[from..], streets),
+    is_reach_of(pieces, edits[first..from], stretch)
+  decreases to - from
+  claim lie_on_map(pieces, edits[to..], streets) and is_reach_of(pieces, edits[first..to], stretch)
+
+  if from < to {
+    skipped_edits(edits, streets, stretch, pieces, first, from, to - 1)
+    prove edits[first..to][..to - 1 - first] == edits[first..to - 1]
+    prove every id: StreetId, side: Side, at: Int {
+      is_covered(pieces, id, side, at) == edits[to - 1].lands_on(pieces, id, side, at)
+    } by {
+      if edits[to - 1].origin(id, side, at) is some(origin) {
+        prove is_covered(pieces, origin.street, origin.side, origin.from)
+          == is_covered(pieces, id, side, at)
+      }
+    }
+
+    one_more_edit(edits[first..to], stretch, pieces, pieces)
+  }
 }

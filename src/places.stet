@@ -28,6 +28,11 @@ pub spec fn Stretch.covers(self, street: StreetId, side: Side, at: Int) -> Bool 
   @street == street and @side == side and (@from <= at < @to or @to <= at < @from)
 }
 
+// Whether it runs forward, and lies on a street of this length.
+pub spec fn Stretch.fits(self, length: Size?) -> Bool {
+  length is some(end) and 0 <= @from <= @to <= end
+}
+
 // Whether any of the stretches includes that centimeter.
 pub spec fn is_covered(stretches: [Stretch], street: StreetId, side: Side, at: Int) -> Bool {
   any stretch in stretches { stretch.covers(street, side, at) }
@@ -41,6 +46,27 @@ pub spec fn are_apart(stretches: [Stretch]) -> Bool {
   every later, next in stretches {
     next.from <= next.to
       and every earlier in stretches[..later] { earlier.key(earlier.to) < next.key(next.from) }
+  }
+}
+
+// If none of the stretches touch, an unbroken part of them lies in just one.
+pub proof fn one_stretch_covers_all(
+  stretches: [Stretch],
+  street: StreetId,
+  side: Side,
+  from: Int,
+  to: Int,
+) {
+  require are_apart(stretches), from < to
+  claim (every at in from..to { is_covered(stretches, street, side, at) })
+    == any stretch in stretches {
+      stretch.covers(street, side, from) and stretch.covers(street, side, to - 1)
+    }
+
+  if stretches.first_where(stretch => stretch.covers(street, side, from)) is some(first) {
+    prove not is_covered(stretches, street, side, first.to)
+  } else {
+    prove not is_covered(stretches, street, side, from)
   }
 }
 
