@@ -3,7 +3,7 @@
 import bytes { Bytes }
 import crc
 import ./src/diary { MissQuery, MissedSpot, times_spotted }
-import ./src/edit_log { EditLog, Join, Split, length_before, reaches }
+import ./src/edit_log { EditLog, Join, Split, is_reach_of, length_before, reaches }
 import ./src/places { JunctionId, Side, StreetId, Stretch, is_covered }
 import ./src/scale { Scale }
 import ./src/status { Day, Frequency, Status }
@@ -53,6 +53,10 @@ pub type Coverage {
       @has_miss(day, id, side, at) == (old self).has_miss(day, id, side, at)
     }
   }
+  // Only an edit of the map can change where a report lands.
+  claim every method except [add_street, split, join, reverse, remeasure] {
+    identical(@edits, old @edits)
+  }
   // Once a version of the map exists, no call changes which streets it had, or their lengths.
   claim every method {
     @map_version() >= (old self).map_version() and every version in 0..=(old self).map_version() {
@@ -85,12 +89,23 @@ pub spec fn Coverage.times_missed(
   range_list(query.first_day, query.last_day + 1).count(day => @has_miss(i32(day), id, side, at))
 }
 
+spec fn Coverage.length_of(self, id: StreetId) -> Int? { @streets.get(id)?.length() }
+
 // A street's length on a version of the map, or none if there's no such version or street.
 pub spec fn Coverage.length_on_map(self, version: Int, id: StreetId) -> Size? {
   claim if version == @map_version() { result == @streets.get(id)?.length() }
 
   if not 0 <= version <= @map_version() { return none }
   length_before(@edits.edits[version..], id, @streets.get(id)?.length())
+}
+
+// Whether a report is about that centimeter of the current map. Each edit has a claim that this
+// follows the physical curb.
+pub spec fn Coverage.is_reported(self, report: Report, id: StreetId, side: Side, at: Int) -> Bool {
+  claim if report.map_version == @map_version() { result == report.stretch.covers(id, side, at) }
+
+  0 <= report.map_version <= @map_version()
+    and reaches(@edits.edits[report.map_version..], report.stretch.ascending(), id, side, at)
 }
 
 spec fn Coverage.had_curb(self, version: Int, stretch: Stretch) -> Bool {
@@ -138,6 +153,14 @@ export fn Coverage.add_street(
       } else {
         (old self).status_at(street, side, at)
       }
+  }
+
+  // No report on an earlier map lands on it, even if it has a former street's id.
+  claim every report: Report, street: StreetId, side: Side, at: Int {
+    if succeeds and report.map_version <= (old self).map_version() {
+      @is_reported(report, street, side, at)
+        == (street != id and (old self).is_reported(report, street, side, at))
+    }
   }
 
   if @streets.has(id) { fail :street_exists }
@@ -193,6 +216,34 @@ export fn Coverage.split(edit self, id: StreetId, cut: Int, junction: JunctionId
     }
   }
 
+  // The same late reports land on it.
+  claim every report: Report, street: StreetId, side: Side, at: Int {
+    if succeeds
+        and report.map_version <= (old self).map_version()
+        and (old self).status_at(street, side, at) is not none {
+      (old self).is_reported(report, street, side, at)
+        == if street == id and at >= cut {
+          @is_reported(report, new_id, side, at - cut)
+        } else {
+          @is_reported(report, street, side, at)
+        }
+    }
+  }
+
+  // There's no other curb than that.
+  claim every street: StreetId {
+    if succeeds {
+      @length_of(street)
+        == if street == id {
+          cut
+        } else if street == new_id {
+          (old @streets)[id].length() - cut
+        } else {
+          (old self).length_of(street)
+        }
+    }
+  }
+
   whole = @street(id)
   if not 0 < cut < whole.length() { fail :outside_street }
   if @streets.has(new_id) { fail :street_exists }
@@ -235,6 +286,34 @@ export fn Coverage.join(edit self, id: StreetId, next_id: StreetId) fails Proble
           @has_miss(day, id, side, (old @streets)[id].length() + at)
         } else {
           @has_miss(day, street, side, at)
+        }
+    }
+  }
+
+  // The same late reports land on it.
+  claim every report: Report, street: StreetId, side: Side, at: Int {
+    if succeeds
+        and report.map_version <= (old self).map_version()
+        and (old self).status_at(street, side, at) is not none {
+      (old self).is_reported(report, street, side, at)
+        == if street == next_id {
+          @is_reported(report, id, side, (old @streets)[id].length() + at)
+        } else {
+          @is_reported(report, street, side, at)
+        }
+    }
+  }
+
+  // There's no other curb than that.
+  claim every street: StreetId {
+    if succeeds {
+      @length_of(street)
+        == if street == next_id {
+          none
+        } else if street == id {
+          (old @streets)[id].length() + (old @streets)[next_id].length()
+        } else {
+          (old self).length_of(street)
         }
     }
   }
@@ -282,6 +361,23 @@ export fn Coverage.reverse(edit self, id: StreetId) fails Problem {
     }
   }
 
+  // The same late reports land on it.
+  claim every report: Report, street: StreetId, side: Side, at: Int {
+    if succeeds
+        and report.map_version <= (old self).map_version()
+        and (old self).status_at(street, side, at) is not none {
+      (old self).is_reported(report, street, side, at)
+        == if street == id {
+          @is_reported(report, id, side.opposite(), @streets[id].length() - 1 - at)
+        } else {
+          @is_reported(report, street, side, at)
+        }
+    }
+  }
+
+  // There's no other curb than that.
+  claim every street: StreetId { @length_of(street) == (old self).length_of(street) }
+
   @streets[id] = @street(id).reversed()
   @edits.push(:reversed(id, @streets[id].length()))
 }
@@ -324,6 +420,23 @@ export fn Coverage.remeasure(edit self, id: StreetId, length: Int) fails Problem
     }
   }
 
+  // A late report only lands on it if it covered all of them, so none that was skipped is cleared.
+  claim every report: Report, street: StreetId, side: Side, at: Int {
+    if succeeds
+        and report.map_version <= (old self).map_version()
+        and @status_at(street, side, at) is not none {
+      @is_reported(report, street, side, at)
+        == if street == id {
+          every old_at in scaling.source_from(at)..scaling.source_to(at) {
+            (old self).is_reported(report, id, side, old_at)
+          }
+        } else {
+          (old self).is_reported(report, street, side, at)
+        }
+    }
+  }
+
+  // The other streets are as they were.
   claim every other: StreetId {
     other == id or identical(@streets.get(other), (old @streets).get(other))
   }
@@ -414,6 +527,18 @@ export fn Coverage.report(edit self, report: Report, today: Day) fails Problem {
     }
   }
 
+  // On any map, it sweeps all of the curb that it's about, and nothing else.
+  claim every id: StreetId, side: Side, at: Int {
+    @status_at(id, side, at)
+      == if succeeds
+          and (old self).status_at(id, side, at) is some(was)
+          and (old self).is_reported(report, id, side, at) {
+            was.after_sweep(report.day)
+          } else {
+            (old self).status_at(id, side, at)
+          }
+  }
+
   // No later report could correct such a date, so it would hide the curb until then.
   if report.day > today { fail :future_date }
 
@@ -429,6 +554,8 @@ export fn Coverage.report(edit self, report: Report, today: Day) fails Problem {
       }
     }
 
+    invariant every id: StreetId { @length_of(id) == (old self).length_of(id) }
+
     edit street = @streets[piece.street]
     street.sweep(piece.side, piece.from, piece.to, report.day)
     if not report.is_return_trip and not is_forgotten {
@@ -440,6 +567,14 @@ export fn Coverage.report(edit self, report: Report, today: Day) fails Problem {
 // Checks a stretch against the map that it was measured on, and returns where it lies now.
 fn Coverage.locate(self, stretch: Stretch, version: Int) -> List<Stretch> fails Problem {
   claim succeeds == @had_curb(version, stretch)
+  claim if succeeds {
+    is_reach_of(result, @edits.edits[version..], stretch.ascending())
+  }
+
+  claim if succeeds {
+    every piece in result { @has_curb(piece) and piece.from <= piece.to }
+  }
+
   claim if succeeds and version == @map_version() { result == [stretch.ascending()] }
 
   if not 0 <= version <= @map_version() { fail :unknown_version }
