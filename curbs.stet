@@ -539,6 +539,28 @@ export fn Coverage.report(edit self, report: Report, today: Day) fails Problem {
           }
   }
 
+  // A miss is only taken away by a late report of that day's round, which covered it.
+  claim every day: Day, id: StreetId, side: Side, at: Int {
+    if succeeds
+        and (old self).is_round(report, day)
+        and (old self).is_reported(report, id, side, at) {
+      not @has_miss(day, id, side, at)
+    } else {
+      @has_miss(day, id, side, at) or not (old self).has_miss(day, id, side, at)
+    }
+  }
+
+  // A miss is only added by that day's round, near what it swept on the same curb.
+  claim every day: Day, id: StreetId, side: Side, at: Int {
+    if @status_at(id, side, at) is not none
+        and @has_miss(day, id, side, at)
+        and not (old self).has_miss(day, id, side, at) {
+      (old self).is_round(report, day) and any near in at - @longest_miss..=at + @longest_miss {
+        (old self).is_reported(report, id, side, near)
+      }
+    }
+  }
+
   // No later report could correct such a date, so it would hide the curb until then.
   if report.day > today { fail :future_date }
 
@@ -549,12 +571,33 @@ export fn Coverage.report(edit self, report: Report, today: Day) fails Problem {
   for index, piece in pieces {
     invariant every id: StreetId, side: Side, at: Int {
       if (old self).status_at(id, side, at) is some(was) {
-        is_covered = any done in pieces[..index] { done.covers(id, side, at) }
-        @status_at(id, side, at) == if is_covered { was.after_sweep(report.day) } else { was }
+        @status_at(id, side, at)
+          == if is_covered(pieces[..index], id, side, at) {
+            was.after_sweep(report.day)
+          } else {
+            was
+          }
       }
     }
 
     invariant every id: StreetId { @length_of(id) == (old self).length_of(id) }
+
+    invariant every day: Day, id: StreetId, side: Side, at: Int {
+      if (old self).is_round(report, day) and is_covered(pieces[..index], id, side, at) {
+        @streets[id].has_sweep(day, side, at)
+      } else {
+        @has_miss(day, id, side, at) or not (old self).has_miss(day, id, side, at)
+      }
+    }
+
+    invariant every day: Day, id: StreetId, side: Side, at: Int {
+      if @status_at(id, side, at) is not none
+          and @has_miss(day, id, side, at)
+          and not (old self).has_miss(day, id, side, at) {
+        (old self).is_round(report, day)
+          and any done in pieces { done.is_near(id, side, at, @longest_miss) }
+      }
+    }
 
     edit street = @streets[piece.street]
     street.sweep(piece.side, piece.from, piece.to, report.day)
@@ -562,6 +605,27 @@ export fn Coverage.report(edit self, report: Report, today: Day) fails Problem {
       street.note_round(piece.side, piece.from, piece.to, report.day, @longest_miss)
     }
   }
+
+  prove every id: StreetId, side: Side, at: Int {
+    every piece in pieces {
+      if piece.is_near(id, side, at, @longest_miss) {
+        any near in at - @longest_miss..=at + @longest_miss {
+          (old self).is_reported(report, id, side, near)
+        }
+      }
+    }
+  } by {
+    prove if piece.is_near(id, side, at, @longest_miss) {
+      is_covered(pieces, id, side, at.clamp(piece.from, piece.to - 1))
+    }
+  }
+}
+
+// Whether a report is part of a day's regular round, and that day hasn't been forgotten.
+spec fn Coverage.is_round(self, report: Report, day: Day) -> Bool {
+  report.day == day
+    and not report.is_return_trip
+    and not (@last_forgotten is some(last) and day <= last)
 }
 
 // Checks a stretch against the map that it was measured on, and returns where it lies now.

@@ -17,6 +17,10 @@ pub type Diary {
 
 pub Diary is Bytes
 
+pub spec fn Diary.has_sweep(self, day: Day, side: Side, at: Int) -> Bool {
+  @swept.has(day, side, at)
+}
+
 pub spec fn Diary.has_miss(self, day: Day, side: Side, at: Int) -> Bool {
   @passed.has(day, side, at) and not @swept.has(day, side, at)
 }
@@ -33,6 +37,11 @@ pub fn Diary.new() -> Diary { Diary { swept: Marks.new(), passed: Marks.new() } 
 pub fn Diary.add(edit self, sweep: Mark, street_length: Size, longest_miss: Size) {
   require sweep.from <= sweep.to <= street_length
   claim if (old self).fits(street_length) { @fits(street_length) }
+
+  claim every day: Day, side: Side, at: Int {
+    @has_sweep(day, side, at)
+      == (sweep.covers(day, side, at) or (old self).has_sweep(day, side, at))
+  }
 
   // What's swept wasn't missed, and no other miss is taken away.
   claim every day: Day, side: Side, at: Int {

@@ -28,6 +28,11 @@ pub spec fn Stretch.covers(self, street: StreetId, side: Side, at: Int) -> Bool 
   @street == street and @side == side and (@from <= at < @to or @to <= at < @from)
 }
 
+// Whether that centimeter is within `reach` of one that the stretch includes.
+pub spec fn Stretch.is_near(self, street: StreetId, side: Side, at: Int, reach: Int) -> Bool {
+  @street == street and @side == side and @from < @to and @from - reach <= at < @to + reach
+}
+
 // Whether it runs forward, and lies on a street of this length.
 pub spec fn Stretch.fits(self, length: Size?) -> Bool {
   length is some(end) and 0 <= @from <= @to <= end

@@ -54,6 +54,10 @@ pub spec fn Street.has_miss(self, day: Day, side: Side, at: Int) -> Bool {
   @diary.has_miss(day, side, at)
 }
 
+pub spec fn Street.has_sweep(self, day: Day, side: Side, at: Int) -> Bool {
+  @diary.has_sweep(day, side, at)
+}
+
 // How many centimeters of its curbs have ever been swept.
 pub spec fn Street.swept_cells(self) -> Int {
   @cells(:left).count(cell => cell.is_swept()) + @cells(:right).count(cell => cell.is_swept())
