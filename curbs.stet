@@ -649,10 +649,27 @@ fn Coverage.locate(self, stretch: Stretch, version: Int) -> List<Stretch> fails 
 }
 
 // Returns a street's length in centimeters.
-export fn Coverage.street_length(self, id: StreetId) -> Int fails Problem { @street(id).length() }
+export fn Coverage.street_length(self, id: StreetId) -> Int fails Problem {
+  claim @length_of(id) == if succeeds { result } else { none }
+
+  @street(id).length()
+}
 
 // Returns the last sweep and the frequency of all of a street's left curb, and then of its right.
 export fn Coverage.sections(self, id: StreetId) -> List<Section> fails Problem {
+  claim succeeds == @streets.has(id)
+  claim if succeeds {
+    every section in result { @agrees_with(section) }
+  }
+
+  // Each of its centimeters is listed once.
+  claim every street: StreetId, side: Side, at: Int {
+    if succeeds {
+      times_listed(result, street, side, at)
+        == Int(street == id and @status_at(id, side, at) is not none)
+    }
+  }
+
   @street(id).sections(id)
 }
 

@@ -224,6 +224,25 @@ test "a late report has no gap where its street was once split" {
   expect city.overdue_stretches(100) == []
 }
 
+// The proofs leave out calls that panic, so this takes the arithmetic to its limits.
+test "a late report crosses every kind of edit on the longest street" {
+  var city = Coverage(max_length)
+  city.add_street(1, max_length, 10, 20)
+  city.split(1, each(1, max_length - 1), 15, 2)
+  city.join(1, 2)
+  city.reverse(1)
+  city.remeasure(1, max_length - 1)
+  city.remeasure(1, max_length)
+  city.set_frequency(right(1, 0, max_length), i32.max_value())
+
+  day = each(i32.min_value(), i32.max_value())
+  city.sweep_on_map(1, left(1, 10, max_length), day)
+  expect city.dates(1) == [(right(1, 0, max_length - 11), day)]
+  expect city.misses(1, i32.min_value(), i32.max_value())
+    == [(right(1, max_length - 11, max_length), 1)]
+  expect Coverage.load(city.save()) == city
+}
+
 // Sweeps the left curb of `one_street`, apart from where a car stands.
 fn Coverage.sweep_around(edit self, car_from: Int, car_to: Int, day: Day) {
   @sweep(left(1, 0, car_from), day)
