@@ -188,9 +188,7 @@ pub fn Diary.missed_spots(self, within: Stretch, query: MissQuery) -> List<Misse
     times += step.change
   }
 
-  prove every at in from..within.to { not @meets(query, within.side, at) } by {
-    level_between(steps, steps.size, at)
-  }
+  prove every at in from..within.to { not @meets(query, within.side, at) }
 
   spots
 }
@@ -209,9 +207,6 @@ proof fn level_between(steps: [Step], count: Size, at: Int) {
   require every step in steps[..count] { step.at <= at }
   require every step in steps[count..] { step.at > at }
   claim level(steps, at) == steps[..count].sum(step => step.change)
-
-  prove level(steps, at) == level(steps[..count], at) + level(steps[count..], at)
-  prove level(steps[count..], at) == 0
 }
 
 // A centimeter's misses are its passes minus its sweeps.

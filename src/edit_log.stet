@@ -334,18 +334,15 @@ pub fn EditLog.carry(
 
   var pieces: List<Stretch> = [stretch], version = measured_in
   while pieces.filter_map(piece => @next_edit(piece.street, version)).min() is some(position) {
-    invariant if measured_in == @version() { version == measured_in and pieces == [stretch] }
-    invariant measured_in <= version <= @version() and are_apart(pieces)
+    // The pieces are where the stretch lies on the map of `version`.
     invariant lie_on_map(pieces, @edits[version..], streets)
-    invariant is_reach_of(pieces, @edits[measured_in..version], stretch)
+      and is_reach_of(pieces, @edits[measured_in..version], stretch)
 
     proof skipped_edits(@edits, streets, stretch, pieces, measured_in, version, position)
     proof edit_finds_pieces(@edits, streets, pieces, position)
     spec before = pieces
     pieces = @edits[position].carry_all(pieces)
     proof one_more_edit(@edits[measured_in..position + 1], stretch, before, pieces)
-    prove @edits[measured_in..position + 1][..position - measured_in]
-      == @edits[measured_in..position]
     version = position + 1
   }
 
@@ -417,14 +414,8 @@ proof fn skipped_edits(
 
   if from < to {
     skipped_edits(edits, streets, stretch, pieces, first, from, to - 1)
-    prove edits[first..to][..to - 1 - first] == edits[first..to - 1]
     prove every id: StreetId, side: Side, at: Int {
       is_covered(pieces, id, side, at) == edits[to - 1].lands_on(pieces, id, side, at)
-    } by {
-      if edits[to - 1].origin(id, side, at) is some(origin) {
-        prove is_covered(pieces, origin.street, origin.side, origin.from)
-          == is_covered(pieces, id, side, at)
-      }
     }
 
     one_more_edit(edits[first..to], stretch, pieces, pieces)

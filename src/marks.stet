@@ -51,11 +51,8 @@ proof fn Marks.one_mark_has_all(self, day: Day, side: Side, from: Int, to: Int) 
   require from < to
   claim @has_all(day, side, from, to) == any mark in @items { mark.covers_all(day, side, from, to) }
 
-  @all_are_apart()
   if @items.first_where(mark => mark.covers(day, side, from)) is some(first) {
     prove not @has(day, side, first.to)
-  } else {
-    prove not @has(day, side, from)
   }
 }
 
@@ -70,7 +67,6 @@ pub spec fn Marks.depth(self, first: Int, last: Int, side: Side, at: Int) -> Int
 pub proof fn Marks.depth_of_one_day(self, day: Day, side: Side, at: Int) {
   claim @depth(day, day, side, at) == Int(@has(day, side, at))
 
-  @all_are_apart()
   prove every size in 0..=@items.size {
     @items[..size].count(mark => mark.covers(day, side, at)) <= 1
   }
@@ -89,20 +85,13 @@ pub fn Marks.includes(self, other: Marks) -> Bool {
   }
 
   proof @all_are_apart()
-  proof other.all_are_apart()
   var next: Size = 0
   for index, mark in other.items {
-    invariant next <= @items.size
-    invariant every done in other.items[..index] {
-      @has_all(done.day, done.side, done.from, done.to)
-    }
-
     invariant every later in other.items[index..] {
       every item in @items[..next] { item.key(item.to) < later.key(later.to) }
     }
 
     while @items.get(next) is some(item) and item.key(item.to) < mark.key(mark.to) {
-      invariant every skipped in @items[..next] { skipped.key(skipped.to) < mark.key(mark.to) }
       decreases @items.size - next
 
       next += 1
@@ -110,8 +99,6 @@ pub fn Marks.includes(self, other: Marks) -> Bool {
 
     proof @one_mark_has_all(mark.day, mark.side, mark.from, mark.to)
     if not (@items.get(next) is some(item) and item.key(item.from) <= mark.key(mark.from)) {
-      prove not @has_all(mark.day, mark.side, mark.from, mark.to)
-      prove other.has_all(mark.day, mark.side, mark.from, mark.to)
       return false
     }
   }
@@ -139,8 +126,6 @@ fn Marks.of(marks: [Mark]) -> Marks {
         == any done in in_order[..index] { done.covers(day, side, at) }
     }
 
-    invariant every item in items { item.from < item.to }
-    invariant every later in 1..items.size { items[later - 1].is_before(items[later]) }
     invariant if items.last() is some(last) {
       every next in in_order[index..] { last.key(last.from) <= next.key(next.from) }
     }

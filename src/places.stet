@@ -70,8 +70,6 @@ pub proof fn one_stretch_covers_all(
 
   if stretches.first_where(stretch => stretch.covers(street, side, from)) is some(first) {
     prove not is_covered(stretches, street, side, first.to)
-  } else {
-    prove not is_covered(stretches, street, side, from)
   }
 }
 
@@ -91,14 +89,8 @@ pub fn merged(stretches: [Stretch]) -> List<Stretch> {
   in_order = stretches.sorted_by(each => each.key(each.from))
   var joined = List<Stretch>()
   for index, next in in_order {
-    invariant are_apart(joined)
     invariant every street: StreetId, side: Side, at: Int {
       is_covered(joined, street, side, at) == is_covered(in_order[..index], street, side, at)
-    }
-
-    invariant every whole in joined {
-      (any part in stretches { part.street == whole.street and part.from == whole.from })
-        and any part in stretches { part.street == whole.street and part.to == whole.to }
     }
 
     invariant if joined.last() is some(last) {

@@ -148,7 +148,6 @@ pub fn Strip.remeasured(self, scale: Scale) -> Strip {
 
     proof cells_of_joined(@runs[..index + 1], @runs[index + 1..])
     prove every at in from..from + run.length { @cells()[at] == run.status }
-    spec before = strip.cells()
     strip.push_overlapping(run.status, scale.down(from), scale.up(from + run.length))
     prove every at, now in strip.cells() {
       is_worst_of(now, @cells(), scale.source_from(at), min(scale.source_to(at), from + run.length))
@@ -156,8 +155,6 @@ pub fn Strip.remeasured(self, scale: Scale) -> Strip {
       if at >= scale.down(from) {
         prove @cells()[max(from, scale.source_from(at))] == run.status
       }
-
-      cases before.get(at) == now
     }
 
     from += run.length
@@ -167,14 +164,7 @@ pub fn Strip.remeasured(self, scale: Scale) -> Strip {
     strip.cells().get(at * scale.new_length / @length) is some(now) and now.is_as_urgent_as(cell)
   } by {
     scale.has_a_new_centimeter(at)
-    new_at = at * scale.new_length / scale.old_length
     prove strip.length == scale.new_length
-    prove is_worst_of(
-      strip.cells()[new_at],
-      @cells(),
-      scale.source_from(new_at),
-      scale.source_to(new_at),
-    )
   }
 
   strip
@@ -225,9 +215,6 @@ pub fn Strip.spans(self) -> List<Span> {
   var spans = List<Span>(), from: Size = 0
   for index, run in @runs {
     invariant from == cells_of(@runs[..index]).size and describes(spans, cells_of(@runs[..index]))
-    invariant every at: Int {
-      spans.count(span => span.from <= at < span.to) <= Int(at < from)
-    }
 
     spans.push(Span { from, to: from + run.length, status: run.status })
     from += run.length
