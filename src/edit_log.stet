@@ -1,6 +1,8 @@
 // Remembers each edit to the map, so that a stretch that was measured on an earlier map can be
 // found on the current one.
 
+part edit_log_lemmas
+
 import ./places { Side, StreetId, Stretch, are_apart, is_covered, merged, one_stretch_covers_all }
 import ./scale { Scale }
 import ./street { Street }
@@ -177,7 +179,8 @@ fn Edit.carry(self, stretch: Stretch) -> List<Stretch> {
   pieces.filter(piece => piece.from < piece.to)
 }
 
-// Pieces that meet again are merged, or a remeasurement could round a gap between them.
+// Returns where the pieces lie after the edit. Those that meet again are merged, or a remeasurement
+// could round a gap between them.
 fn Edit.carry_all(self, pieces: [Stretch]) -> List<Stretch> {
   proved require are_apart(pieces) and every piece in pieces { @allows(piece) }
   claim are_apart(result)
@@ -221,6 +224,7 @@ pub type EditLog {
   // The positions in `edits` of those that affect each street, in order.
   by_street: Map<StreetId, List<Size>> = Map(),
 }
+  // The index is in order, and has only the edits of each street.
   claim every id, positions in @by_street {
     every later, position in positions {
       position < @edits.size
@@ -228,6 +232,7 @@ pub type EditLog {
         and every earlier in positions[..later] { earlier <= position }
     }
   }
+  // It leaves none out.
   claim every position, change in @edits {
     every id: StreetId {
       if change.affects(id) {
@@ -319,7 +324,7 @@ spec fn is_step_of(edits: [Edit], position: Int, streets: Map<StreetId, Street>)
   }
 }
 
-// Returns where a swept stretch of an earlier version lies on the current map.
+// Returns where a swept stretch of an earlier version lies on the current map, which is `streets`.
 pub fn EditLog.carry(
   self,
   stretch: Stretch,
@@ -361,63 +366,5 @@ pub spec fn lie_on_map(pieces: [Stretch], edits: [Edit], streets: Map<StreetId, 
 pub spec fn is_reach_of(pieces: [Stretch], edits: [Edit], stretch: Stretch) -> Bool {
   every id: StreetId, side: Side, at: Int {
     is_covered(pieces, id, side, at) == reaches(edits, stretch, id, side, at)
-  }
-}
-
-proof fn edit_finds_pieces(
-  edits: [Edit],
-  streets: Map<StreetId, Street>,
-  pieces: [Stretch],
-  position: Size,
-) {
-  require position < edits.size, is_step_of(edits, position, streets)
-  require lie_on_map(pieces, edits[position..], streets)
-  claim every piece in pieces { edits[position].allows(piece) }
-  claim every piece in pieces {
-    edits[position].affects(piece.street)
-      or piece.fits(
-        length_before(edits[position + 1..], piece.street, streets.get(piece.street)?.length())
-      )
-  }
-
-  prove edits[position].affects(edits[position].streets()[0])
-}
-
-proof fn one_more_edit(edits: [Edit], stretch: Stretch, before: [Stretch], after: [Stretch]) {
-  require edits.size > 0, is_reach_of(before, edits[..edits.size - 1], stretch)
-  require every id: StreetId, side: Side, at: Int {
-    is_covered(after, id, side, at) == edits[edits.size - 1].lands_on(before, id, side, at)
-  }
-
-  claim is_reach_of(after, edits, stretch)
-}
-
-// Edits of other streets don't move the pieces.
-proof fn skipped_edits(
-  edits: [Edit],
-  streets: Map<StreetId, Street>,
-  stretch: Stretch,
-  pieces: [Stretch],
-  first: Size,
-  from: Size,
-  to: Size,
-) {
-  require first <= from <= to <= edits.size
-  require every piece in pieces {
-    every position in from..to { not edits[position].affects(piece.street) }
-  }
-
-  require lie_on_map(pieces, edits[from..], streets),
-    is_reach_of(pieces, edits[first..from], stretch)
-  decreases to - from
-  claim lie_on_map(pieces, edits[to..], streets) and is_reach_of(pieces, edits[first..to], stretch)
-
-  if from < to {
-    skipped_edits(edits, streets, stretch, pieces, first, from, to - 1)
-    prove every id: StreetId, side: Side, at: Int {
-      is_covered(pieces, id, side, at) == edits[to - 1].lands_on(pieces, id, side, at)
-    }
-
-    one_more_edit(edits[first..to], stretch, pieces, pieces)
   }
 }

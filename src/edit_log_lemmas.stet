@@ -1,0 +1,63 @@
+// The lemmas for `EditLog.carry`.
+
+part of edit_log
+
+// Pieces on the map before an edit suit that edit, and those that it doesn't affect still fit.
+proof fn edit_finds_pieces(
+  edits: [Edit],
+  streets: Map<StreetId, Street>,
+  pieces: [Stretch],
+  position: Size,
+) {
+  require position < edits.size, is_step_of(edits, position, streets)
+  require lie_on_map(pieces, edits[position..], streets)
+  claim every piece in pieces { edits[position].allows(piece) }
+  claim every piece in pieces {
+    edits[position].affects(piece.street)
+      or piece.fits(
+        length_before(edits[position + 1..], piece.street, streets.get(piece.street)?.length())
+      )
+  }
+
+  prove edits[position].affects(edits[position].streets()[0])
+}
+
+// Carrying the pieces through one more edit keeps them equal to what the stretch reaches.
+proof fn one_more_edit(edits: [Edit], stretch: Stretch, before: [Stretch], after: [Stretch]) {
+  require edits.size > 0, is_reach_of(before, edits[..edits.size - 1], stretch)
+  require every id: StreetId, side: Side, at: Int {
+    is_covered(after, id, side, at) == edits[edits.size - 1].lands_on(before, id, side, at)
+  }
+
+  claim is_reach_of(after, edits, stretch)
+}
+
+// Edits of other streets don't move the pieces.
+proof fn skipped_edits(
+  edits: [Edit],
+  streets: Map<StreetId, Street>,
+  stretch: Stretch,
+  pieces: [Stretch],
+  first: Size,
+  from: Size,
+  to: Size,
+) {
+  require first <= from <= to <= edits.size
+  require every piece in pieces {
+    every position in from..to { not edits[position].affects(piece.street) }
+  }
+
+  require lie_on_map(pieces, edits[from..], streets),
+    is_reach_of(pieces, edits[first..from], stretch)
+  decreases to - from
+  claim lie_on_map(pieces, edits[to..], streets) and is_reach_of(pieces, edits[first..to], stretch)
+
+  if from < to {
+    skipped_edits(edits, streets, stretch, pieces, first, from, to - 1)
+    prove every id: StreetId, side: Side, at: Int {
+      is_covered(pieces, id, side, at) == edits[to - 1].lands_on(pieces, id, side, at)
+    }
+
+    one_more_edit(edits[first..to], stretch, pieces, pieces)
+  }
+}
