@@ -53,6 +53,10 @@ pub type Coverage {
       @has_miss(day, id, side, at) == (old self).has_miss(day, id, side, at)
     }
   }
+  // No other call changes which gaps can be misses.
+  claim every method except [forget_misses_before] {
+    @longest_miss == old @longest_miss and @last_forgotten == old @last_forgotten
+  }
   // Only an edit of the map can change where a report lands.
   claim every method except [add_street, split, join, reverse, remeasure] {
     identical(@edits, old @edits)
@@ -126,6 +130,13 @@ pub spec fn Coverage.swept_cells(self) -> Int {
 // Returns a record with no streets. A gap of up to `longest_miss` centimeters in one day's sweeping
 // of a curb will count as a miss. A longer one is taken to be off that day's route.
 export fn Coverage.new(longest_miss: Int) -> Coverage fails Problem {
+  claim succeeds == (0 <= longest_miss <= max_length)
+  claim if succeeds {
+    result.streets.is_empty()
+      and result.longest_miss == longest_miss
+      and result.last_forgotten is none
+  }
+
   if not 0 <= longest_miss <= max_length { fail :bad_option }
   Coverage { longest_miss }
 }
@@ -820,6 +831,10 @@ export fn Coverage.forget_misses_before(edit self, day: Day) {
     @has_miss(missed_on, id, side, at)
       == (missed_on >= day and (old self).has_miss(missed_on, id, side, at))
   }
+
+  // Rounds from that day on still count, unless they were forgotten already.
+  claim @last_forgotten == old @last_forgotten or (@last_forgotten is some(last) and last < day)
+  claim @longest_miss == old @longest_miss
 
   for _, edit street in @streets {
     if street.last_round_before(day) is some(last) {
