@@ -28,8 +28,8 @@
   A curb that got no sweep at all that day wasn't missed, though it does become overdue.
 - A spot is missed at most once a day. A late report of that day's round takes the miss away, and
   a return trip doesn't.
-- Once a day's round has been forgotten, a report of that day or an earlier one still dates its curb,
-  but adds no misses. Otherwise the forgotten sweeps beside it would look like gaps.
+- Once a day's round has been forgotten, a report of that day or an earlier one still dates its
+  curb, but adds no misses. Otherwise the forgotten sweeps beside it would look like gaps.
 - Curb with no frequency is never overdue or listed as missed, but its history is kept.
 - When a street shrinks, a centimeter that stands for several old ones takes the date and frequency
   of the one that's overdue first. A late report has to cover all of them to sweep it, so two late

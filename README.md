@@ -55,25 +55,58 @@ run peaks at about 320 MB, including a save and a load.
 
 ## What's proved
 
-These hold for every call that returns.
+These hold for every call that returns, on any record that was built by these calls or loaded.
 
+**Edits**
 - Splitting, joining or reversing never changes the total swept length. Every centimeter keeps its
-  sweep date, its frequency and its misses, on the same physical curb.
-- No report replaces a newer sweep date, whichever map it was measured on.
-- A valid report on the current map is accepted, and sweeps all of its stretch and nothing else.
-- `overdue` lists every centimeter that's overdue, and no other. The comparison of dates that
-  defines "overdue" is only tested.
-- After a remeasurement, each old centimeter's scaled position on the same side is overdue no later
-  than it would have been. So rounding can't clear a skipped stretch.
-- Changing a frequency or forgetting misses changes no sweep date.
+  sweep date, its frequency and its misses, on the same physical curb, and no curb is added.
+- After a remeasurement, each centimeter has the date and frequency of an old one at the same place
+  on the same side, and none of the others there was overdue sooner. So rounding can't clear a
+  skipped stretch. It has a miss if all of those had it, and not if none did. Other streets don't
+  change.
+- A new street is blank, and no earlier report lands on it. Adding a street or a junction changes
+  no other date, frequency or miss.
+
+**Reports and frequencies**
+- A report is accepted exactly when it fits the map that it names and isn't dated after today.
+- It sweeps all of the physical curb that it was measured on and nothing else, whatever has been
+  edited since. Where a street has shrunk, it only sweeps a centimeter if it covered all of the old
+  ones that went into it.
+- No report replaces a newer sweep date.
+- A report only adds or takes away misses of its own day, and a return trip does neither. It only
+  takes them from the curb that it swept, and only adds them near that, on the same side.
+- Setting or clearing a frequency changes just that stretch's frequency, and no date or miss.
+- Forgetting misses drops just those before the given day, and no date or frequency.
 - A call that's refused changes nothing.
+
+**Answers**
+- Curb with a frequency of n days is overdue unless it was swept in the last n. Waiting never clears
+  it, and nor does a sweep that's older than that.
+- `overdue` lists each overdue centimeter once, and no other. `sections` lists each centimeter of a
+  street once. Both give its true date and frequency.
+- `missed_spots` lists each centimeter that has a frequency and enough recorded misses once, and no
+  other. A spot's number is that of its worst centimeter.
+- A trip has only overdue curb, no centimeter is counted twice, and its length is right and is at
+  least `min_length`. If that's 0, no overdue curb is left out.
 
 ## What's only tested
 
-Where a report on an earlier map lands, the rest of what remeasuring does, which gaps are misses and
-how they're counted, return trips, and saving and loading. Each has examples, and is compared on
-random histories with a plain model that keeps a record for every centimeter. That calls don't
-panic is only tested too, and so is the C interface.
+These have examples, and are compared on random histories with a plain model that keeps a record for
+every centimeter. The histories have every call that changes a record, and refusals of them.
+
+- Which gaps become misses. The proofs would allow a round to add none.
+- Which stretches share a trip, where junctions lie, and that a trip that's long enough is kept.
+- The order of each list, and that neighboring missed centimeters make one spot.
+- What a remeasurement does where the old centimeters tie, or only some of them had a miss.
+- Which `Problem` a refused call returns.
+- That a record loads as it was saved. An example also loads one from the library's first version.
+
+That calls don't panic or run forever is only tested too, and so is the C interface.
+
+## What's checked at run time
+
+`load` checks the checksum, and the rules that the proofs rely on, such as that the logged edits
+lead to the saved streets. It refuses a record that breaks one.
 
 ## What's where
 
@@ -82,7 +115,8 @@ panic is only tested too, and so is the C interface.
 | curbs.stet, curbs.tests | The calls, their claims, and examples of each |
 | src/street.stet, strip.stet, status.stet | Sweep dates and frequencies along a street's curbs |
 | src/diary.stet, marks.stet | Each day's sweeping, and the misses in it |
-| src/edit_log.stet, scale.stet, places.stet | Stretches, and carrying them from one map to another |
+| src/edit_log.stet, scale.stet, places.stet | Stretches, and carrying them between maps |
+| src/edit_log_lemmas.stet, proofs/ | Lemmas about that, and proofs that took a long search |
 | src/trips.stet | Return trips |
 | tests/ | The model, and the comparison with it |
 | hosts/c/, test/hosts.sh | The demo, the tests in C, and the script that runs them |
