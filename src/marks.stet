@@ -84,7 +84,6 @@ pub fn Marks.includes(self, other: Marks) -> Bool {
     if other.has(day, side, at) { @has(day, side, at) }
   }
 
-  proof @all_are_apart()
   var next: Size = 0
   for index, mark in other.items {
     invariant every later in other.items[index..] {
