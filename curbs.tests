@@ -303,6 +303,25 @@ test "a missed spot survives becoming a street of its own" {
   expect city.misses(1) == [(right(2, 0, 490), 1)]
 }
 
+test "late reports that touch leave no missed spot between them on a street that shrank" {
+  var city = one_street()
+  city.remeasure(1, 9900)
+  for day in [i32(7), 14, 21] {
+    city.sweep_on_map(1, left(1, 0, 5001), day)
+    city.sweep_on_map(1, left(1, 5001, 10_000), day)
+  }
+
+  expect city.misses(1) == []
+}
+
+test "a late report that fills a gap takes all of its miss away on a street that shrank" {
+  var city = one_street()
+  city.sweep_around(4001, 4501, 7)
+  city.remeasure(1, 9900)
+  city.sweep_on_map(1, left(1, 4001, 4501), 7)
+  expect city.misses(1) == []
+}
+
 test "options for misses that make no sense are refused" {
   expect Coverage(each(-1, max_length + 1)) fails :bad_option
   expect one_street().misses(0) fails :bad_option
