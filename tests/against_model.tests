@@ -298,3 +298,30 @@ test "the library agrees with the model" (seed: u64) {
     trial.compare_misses()
   }
 }
+
+// This doesn't ask the model, which could share a mistake in how distances are rounded.
+test "a round that skipped nothing has no misses, however it's reported and edited" (seed: u64) {
+  var trial = Trial { rng: random.new(seed), city: Coverage(longest_miss) }
+  trial.add_street()
+  length = trial.city.street_length(0)
+  curb = Stretch { street: 0, side: :left, from: 0, to: length }
+  trial.city.set_frequency(curb, 1)
+
+  var reports = List<Report>()
+  for day in 0..day_count {
+    stops = (List.filled_by(3, _ => Int(trial.rng.below(length))) + [0, length]).sorted()
+    for index in 1..stops.size {
+      stretch = Stretch { ..curb, from: stops[index - 1], to: stops[index] }
+      reports.push(Report { stretch, day: i32(day), map_version: 1 })
+    }
+  }
+
+  trial.rng.shuffle(edit reports)
+  for report in reports {
+    if trial.rng.below(3) == 0 { trial.edit_street() }
+    trial.city.report(report, day_count)
+  }
+
+  expect trial.city.missed_spots(MissQuery { first_day: 0, last_day: day_count, min_times: 1 })
+    == []
+}
