@@ -34,5 +34,6 @@
 - When a street shrinks, a centimeter that stands for several old ones takes the date and frequency
   of the one that's overdue first. A late report has to cover all of them to sweep it, so two late
   reports that only touch can leave one centimeter overdue between them.
+- Such a centimeter wasn't missed if the round swept any part of it, so rounding makes no misses.
 - A street that's been joined keeps the junction at its seam, so trips can still turn off there.
 - The id of a street that was joined onto another may be used again.

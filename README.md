@@ -74,7 +74,8 @@ These hold for every call that returns, on any record that was built by these ca
   ones that went into it.
 - No report replaces a newer sweep date.
 - A report only adds or takes away misses of its own day, and a return trip does neither. It only
-  takes them from the curb that it swept, and only adds them near that, on the same side.
+  takes them from centimeters that it swept at least part of, and only adds them near those, on the
+  same side.
 - Setting or clearing a frequency changes just that stretch's frequency, and no date or miss.
 - Forgetting misses drops just those before the given day, and no date or frequency.
 - A call that's refused changes nothing.

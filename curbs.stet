@@ -5,7 +5,7 @@ import crc
 import ./src/diary { MissQuery, MissedSpot, times_spotted }
 import ./src/edit_log { EditLog, Join, Split, is_reach_of, length_before, reaches }
 import ./src/places { JunctionId, Side, StreetId, Stretch, is_covered }
-import ./src/scale { Scale }
+import ./src/scale { Rounding, Scale }
 import ./src/status { Day, Frequency, Status }
 import ./src/street { Crossing, Section, Street, times_listed }
 import ./src/strip { is_worst_of }
@@ -105,11 +105,25 @@ pub spec fn Coverage.length_on_map(self, version: Int, id: StreetId) -> Size? {
 
 // Whether a report is about that centimeter of the current map. Each edit has a claim that this
 // follows the physical curb.
-pub spec fn Coverage.is_reported(self, report: Report, id: StreetId, side: Side, at: Int) -> Bool {
+pub spec fn Coverage.is_reported(
+  self,
+  report: Report,
+  rounding: Rounding,
+  id: StreetId,
+  side: Side,
+  at: Int,
+) -> Bool {
   claim if report.map_version == @map_version() { result == report.stretch.covers(id, side, at) }
 
   0 <= report.map_version <= @map_version()
-    and reaches(@edits.edits[report.map_version..], report.stretch.ascending(), id, side, at)
+    and reaches(
+      @edits.edits[report.map_version..],
+      report.stretch.ascending(),
+      rounding,
+      id,
+      side,
+      at,
+    )
 }
 
 spec fn Coverage.had_curb(self, version: Int, stretch: Stretch) -> Bool {
@@ -167,10 +181,10 @@ export fn Coverage.add_street(
   }
 
   // No report on an earlier map lands on it, even if it has a former street's id.
-  claim every report: Report, street: StreetId, side: Side, at: Int {
+  claim every report: Report, rounding: Rounding, street: StreetId, side: Side, at: Int {
     if succeeds and report.map_version <= (old self).map_version() {
-      @is_reported(report, street, side, at)
-        == (street != id and (old self).is_reported(report, street, side, at))
+      @is_reported(report, rounding, street, side, at)
+        == (street != id and (old self).is_reported(report, rounding, street, side, at))
     }
   }
 
@@ -228,15 +242,15 @@ export fn Coverage.split(edit self, id: StreetId, cut: Int, junction: JunctionId
   }
 
   // The same late reports land on it.
-  claim every report: Report, street: StreetId, side: Side, at: Int {
+  claim every report: Report, rounding: Rounding, street: StreetId, side: Side, at: Int {
     if succeeds
         and report.map_version <= (old self).map_version()
         and (old self).status_at(street, side, at) is not none {
-      (old self).is_reported(report, street, side, at)
+      (old self).is_reported(report, rounding, street, side, at)
         == if street == id and at >= cut {
-          @is_reported(report, new_id, side, at - cut)
+          @is_reported(report, rounding, new_id, side, at - cut)
         } else {
-          @is_reported(report, street, side, at)
+          @is_reported(report, rounding, street, side, at)
         }
     }
   }
@@ -302,15 +316,15 @@ export fn Coverage.join(edit self, id: StreetId, next_id: StreetId) fails Proble
   }
 
   // The same late reports land on it.
-  claim every report: Report, street: StreetId, side: Side, at: Int {
+  claim every report: Report, rounding: Rounding, street: StreetId, side: Side, at: Int {
     if succeeds
         and report.map_version <= (old self).map_version()
         and (old self).status_at(street, side, at) is not none {
-      (old self).is_reported(report, street, side, at)
+      (old self).is_reported(report, rounding, street, side, at)
         == if street == next_id {
-          @is_reported(report, id, side, (old @streets)[id].length() + at)
+          @is_reported(report, rounding, id, side, (old @streets)[id].length() + at)
         } else {
-          @is_reported(report, street, side, at)
+          @is_reported(report, rounding, street, side, at)
         }
     }
   }
@@ -373,15 +387,15 @@ export fn Coverage.reverse(edit self, id: StreetId) fails Problem {
   }
 
   // The same late reports land on it.
-  claim every report: Report, street: StreetId, side: Side, at: Int {
+  claim every report: Report, rounding: Rounding, street: StreetId, side: Side, at: Int {
     if succeeds
         and report.map_version <= (old self).map_version()
         and (old self).status_at(street, side, at) is not none {
-      (old self).is_reported(report, street, side, at)
+      (old self).is_reported(report, rounding, street, side, at)
         == if street == id {
-          @is_reported(report, id, side.opposite(), @streets[id].length() - 1 - at)
+          @is_reported(report, rounding, id, side.opposite(), @streets[id].length() - 1 - at)
         } else {
-          @is_reported(report, street, side, at)
+          @is_reported(report, rounding, street, side, at)
         }
     }
   }
@@ -431,18 +445,22 @@ export fn Coverage.remeasure(edit self, id: StreetId, length: Int) fails Problem
     }
   }
 
-  // A late report only lands on it if it covered all of them, so none that was skipped is cleared.
-  claim every report: Report, street: StreetId, side: Side, at: Int {
+  // A late report lands on it if it covered all of them, or any of them when rounding outward.
+  claim every report: Report, rounding: Rounding, street: StreetId, side: Side, at: Int {
     if succeeds
         and report.map_version <= (old self).map_version()
         and @status_at(street, side, at) is not none {
-      @is_reported(report, street, side, at)
-        == if street == id {
+      @is_reported(report, rounding, street, side, at)
+        == if street == id and rounding is :inward {
           every old_at in scaling.source_from(at)..scaling.source_to(at) {
-            (old self).is_reported(report, id, side, old_at)
+            (old self).is_reported(report, rounding, id, side, old_at)
+          }
+        } else if street == id {
+          any old_at in scaling.source_from(at)..scaling.source_to(at) {
+            (old self).is_reported(report, rounding, id, side, old_at)
           }
         } else {
-          (old self).is_reported(report, street, side, at)
+          (old self).is_reported(report, rounding, street, side, at)
         }
     }
   }
@@ -543,7 +561,7 @@ export fn Coverage.report(edit self, report: Report, today: Day) fails Problem {
     @status_at(id, side, at)
       == if succeeds
           and (old self).status_at(id, side, at) is some(was)
-          and (old self).is_reported(report, id, side, at) {
+          and (old self).is_reported(report, :inward, id, side, at) {
             was.after_sweep(report.day)
           } else {
             (old self).status_at(id, side, at)
@@ -554,7 +572,7 @@ export fn Coverage.report(edit self, report: Report, today: Day) fails Problem {
   claim every day: Day, id: StreetId, side: Side, at: Int {
     if succeeds
         and (old self).is_round(report, day)
-        and (old self).is_reported(report, id, side, at) {
+        and (old self).is_reported(report, :outward, id, side, at) {
       not @has_miss(day, id, side, at)
     } else {
       @has_miss(day, id, side, at) or not (old self).has_miss(day, id, side, at)
@@ -567,7 +585,7 @@ export fn Coverage.report(edit self, report: Report, today: Day) fails Problem {
         and @has_miss(day, id, side, at)
         and not (old self).has_miss(day, id, side, at) {
       (old self).is_round(report, day) and any near in at - @longest_miss..=at + @longest_miss {
-        (old self).is_reported(report, id, side, near)
+        (old self).is_reported(report, :outward, id, side, near)
       }
     }
   }
@@ -575,15 +593,21 @@ export fn Coverage.report(edit self, report: Report, today: Day) fails Problem {
   // No later report could correct such a date, so it would hide the curb until then.
   if report.day > today { fail :future_date }
 
-  // Without the rest of its day's round, curb that was swept beside this would look missed.
-  is_forgotten = @last_forgotten is some(last) and report.day <= last
+  // A centimeter that was partly skipped hasn't been covered.
+  covered = @locate(report.stretch, report.map_version, :inward)
 
-  pieces = @locate(report.stretch, report.map_version)
-  for index, piece in pieces {
+  // But it wasn't missed either, or rounding would put a miss between two reports that touch.
+  round = if @counts_misses(report) {
+    @locate(report.stretch, report.map_version, :outward)
+  } else {
+    List<Stretch>()
+  }
+
+  for index, piece in covered {
     invariant every id: StreetId, side: Side, at: Int {
       if (old self).status_at(id, side, at) is some(was) {
         @status_at(id, side, at)
-          == if is_covered(pieces[..index], id, side, at) {
+          == if is_covered(covered[..index], id, side, at) {
             was.after_sweep(report.day)
           } else {
             was
@@ -592,9 +616,23 @@ export fn Coverage.report(edit self, report: Report, today: Day) fails Problem {
     }
 
     invariant every id: StreetId { @length_of(id) == (old self).length_of(id) }
+    invariant every day: Day, id: StreetId, side: Side, at: Int {
+      @has_miss(day, id, side, at) == (old self).has_miss(day, id, side, at)
+    }
+
+    @streets[piece.street].sweep(piece.side, piece.from, piece.to, report.day)
+  }
+
+  spec dated = self
+  for index, piece in round {
+    invariant every id: StreetId, side: Side, at: Int {
+      @status_at(id, side, at) == dated.status_at(id, side, at)
+    }
+
+    invariant every id: StreetId { @length_of(id) == (old self).length_of(id) }
 
     invariant every day: Day, id: StreetId, side: Side, at: Int {
-      if (old self).is_round(report, day) and is_covered(pieces[..index], id, side, at) {
+      if (old self).is_round(report, day) and is_covered(round[..index], id, side, at) {
         @streets[id].has_sweep(day, side, at)
       } else {
         @has_miss(day, id, side, at) or not (old self).has_miss(day, id, side, at)
@@ -606,30 +644,32 @@ export fn Coverage.report(edit self, report: Report, today: Day) fails Problem {
           and @has_miss(day, id, side, at)
           and not (old self).has_miss(day, id, side, at) {
         (old self).is_round(report, day)
-          and any done in pieces { done.is_near(id, side, at, @longest_miss) }
+          and any done in round { done.is_near(id, side, at, @longest_miss) }
       }
     }
 
-    edit street = @streets[piece.street]
-    street.sweep(piece.side, piece.from, piece.to, report.day)
-    if not report.is_return_trip and not is_forgotten {
-      street.note_round(piece.side, piece.from, piece.to, report.day, @longest_miss)
-    }
+    @streets[piece.street].note_round(piece.side, piece.from, piece.to, report.day, @longest_miss)
   }
 
   prove every id: StreetId, side: Side, at: Int {
-    every piece in pieces {
+    every piece in round {
       if piece.is_near(id, side, at, @longest_miss) {
         any near in at - @longest_miss..=at + @longest_miss {
-          (old self).is_reported(report, id, side, near)
+          (old self).is_reported(report, :outward, id, side, near)
         }
       }
     }
   } by {
     prove if piece.is_near(id, side, at, @longest_miss) {
-      is_covered(pieces, id, side, at.clamp(piece.from, piece.to - 1))
+      is_covered(round, id, side, at.clamp(piece.from, piece.to - 1))
     }
   }
+}
+
+fn Coverage.counts_misses(self, report: Report) -> Bool {
+  // Without the rest of its day's round, curb that was swept beside this would look missed.
+  is_forgotten = @last_forgotten is some(last) and report.day <= last
+  not report.is_return_trip and not is_forgotten
 }
 
 // Whether a report is part of a day's regular round, and that day hasn't been forgotten.
@@ -640,10 +680,11 @@ spec fn Coverage.is_round(self, report: Report, day: Day) -> Bool {
 }
 
 // Checks a stretch against the map that it was measured on, and returns where it lies now.
-fn Coverage.locate(self, stretch: Stretch, version: Int) -> List<Stretch> fails Problem {
+fn Coverage.locate(self, stretch: Stretch, version: Int, rounding: Rounding) -> List<Stretch>
+    fails Problem {
   claim succeeds == @had_curb(version, stretch)
   claim if succeeds {
-    is_reach_of(result, @edits.edits[version..], stretch.ascending())
+    is_reach_of(result, @edits.edits[version..], stretch.ascending(), rounding)
   }
 
   claim if succeeds {
@@ -656,7 +697,7 @@ fn Coverage.locate(self, stretch: Stretch, version: Int) -> List<Stretch> fails 
 
   length_now = @streets.get(stretch.street)?.length()
   length = @edits.length_in(version, stretch.street, length_now) else fail :unknown_street
-  @edits.carry(checked_stretch(stretch, length), version, proof_only(@streets))
+  @edits.carry(checked_stretch(stretch, length), version, rounding, proof_only(@streets))
 }
 
 // Returns a street's length in centimeters.

@@ -102,11 +102,6 @@ pub fn Diary.remeasured(self, scale: Scale) -> Diary {
     any was in scale.source_from(at)..scale.source_to(at) {
       @has_miss(day, side, was) == result.has_miss(day, side, at)
     }
-  } by {
-    (from, to) = (scale.source_from(at), scale.source_to(at))
-    prove result.has_miss(day, side, at)
-      == (@passed.has_all(day, side, from, to) and not @swept.has_all(day, side, from, to))
-    prove if @swept.has_all(day, side, from, to) { not @has_miss(day, side, from) }
   }
 
   Diary { swept: @swept.remeasured(scale), passed: @passed.remeasured(scale) }

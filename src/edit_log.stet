@@ -4,7 +4,7 @@
 part edit_log_lemmas
 
 import ./places { Side, StreetId, Stretch, are_apart, is_covered, merged, one_stretch_covers_all }
-import ./scale { Scale }
+import ./scale { Rounding, Scale }
 import ./street { Street }
 
 // Each length is the street's from before the edit.
@@ -68,6 +68,13 @@ fn Edit.leaves(self, id: StreetId, length: Size?) -> Bool {
 // Some centimeters of one curb.
 pub spec data Origin { street: StreetId, side: Side, from: Int, to: Int }
 
+spec fn Origin.is_in(self, stretch: Stretch, rounding: Rounding) -> Bool {
+  match rounding {
+    :inward => stretch.covers(@street, @side, @from) and stretch.covers(@street, @side, @to - 1)
+    :outward => stretch.from < @to and stretch.covers(@street, @side, max(@from, stretch.from))
+  }
+}
+
 spec fn centimeter(street: StreetId, side: Side, at: Int) -> Origin {
   Origin { street, side, from: at, to: at + 1 }
 }
@@ -99,18 +106,25 @@ pub spec fn Edit.origin(self, street: StreetId, side: Side, at: Int) -> Origin? 
   }
 }
 
-// Whether all that became a centimeter, over these edits, lay in a stretch from before them.
+// Whether what became a centimeter, over these edits, lay in a stretch from before them. That's all
+// of it when rounding inward, and any of it when rounding outward.
 pub spec fn reaches(
   edits: [Edit],
   stretch: Stretch,
+  rounding: Rounding,
   street: StreetId,
   side: Side,
   at: Int,
 ) -> Bool {
   last = edits.last() else return stretch.covers(street, side, at)
   origin = last.origin(street, side, at) else return false
-  every was in origin.from..origin.to {
-    reaches(edits[..edits.size - 1], stretch, origin.street, origin.side, was)
+  match rounding {
+    :inward => every was in origin.from..origin.to {
+      reaches(edits[..edits.size - 1], stretch, rounding, origin.street, origin.side, was)
+    }
+    :outward => any was in origin.from..origin.to {
+      reaches(edits[..edits.size - 1], stretch, rounding, origin.street, origin.side, was)
+    }
   }
 }
 
@@ -128,7 +142,7 @@ spec fn Edit.allows(self, stretch: Stretch) -> Bool {
 }
 
 // Returns where a swept stretch lies after the edit.
-fn Edit.carry(self, stretch: Stretch) -> List<Stretch> {
+fn Edit.carry(self, stretch: Stretch, rounding: Rounding) -> List<Stretch> {
   claim every piece in result {
     (piece.side != stretch.side) == (self is :reversed(id, _) and id == stretch.street)
   }
@@ -141,9 +155,7 @@ fn Edit.carry(self, stretch: Stretch) -> List<Stretch> {
   claim every id: StreetId, curb: Side, at: Int {
     if @allows(stretch) {
       is_covered(result, id, curb, at)
-        == (@origin(id, curb, at) is some(origin)
-          and stretch.covers(origin.street, origin.side, origin.from)
-          and stretch.covers(origin.street, origin.side, origin.to - 1))
+        == (@origin(id, curb, at) is some(origin) and origin.is_in(stretch, rounding))
     }
   }
 
@@ -169,10 +181,10 @@ fn Edit.carry(self, stretch: Stretch) -> List<Stretch> {
     :reversed(id, length) if id == street => [
       Stretch { street, side: side.opposite(), from: length - to, to: length - from },
     ]
-    // This rounds inward, since a centimeter that was partly skipped hasn't been covered.
-    :remeasured(id, scale) if id == street => [
-      Stretch { street, side, from: scale.up(from), to: scale.down(to) },
-    ]
+    :remeasured(id, scale) if id == street => {
+      (new_from, new_to) = scale.ends(from, to, rounding)
+      [Stretch { street, side, from: new_from, to: new_to }]
+    }
     else => [stretch]
   }
 
@@ -181,11 +193,11 @@ fn Edit.carry(self, stretch: Stretch) -> List<Stretch> {
 
 // Returns where the pieces lie after the edit. Those that meet again are merged, or a remeasurement
 // could round a gap between them.
-fn Edit.carry_all(self, pieces: [Stretch]) -> List<Stretch> {
+fn Edit.carry_all(self, pieces: [Stretch], rounding: Rounding) -> List<Stretch> {
   proved require are_apart(pieces) and every piece in pieces { @allows(piece) }
   claim are_apart(result)
   claim every id: StreetId, side: Side, at: Int {
-    is_covered(result, id, side, at) == @lands_on(pieces, id, side, at)
+    is_covered(result, id, side, at) == @lands_on(pieces, rounding, id, side, at)
   }
 
   claim every piece in result {
@@ -198,12 +210,12 @@ fn Edit.carry_all(self, pieces: [Stretch]) -> List<Stretch> {
     }
   }
 
-  carried = pieces.flat_map(piece => @carry(piece))
+  carried = pieces.flat_map(piece => @carry(piece, rounding))
   prove every id: StreetId, side: Side, at: Int {
-    is_covered(carried, id, side, at) == @lands_on(pieces, id, side, at)
+    is_covered(carried, id, side, at) == @lands_on(pieces, rounding, id, side, at)
   } by {
     prove is_covered(carried, id, side, at)
-      == any piece in pieces { is_covered(@carry(piece), id, side, at) }
+      == any piece in pieces { is_covered(@carry(piece, rounding), id, side, at) }
     if @origin(id, side, at) is some(origin) {
       one_stretch_covers_all(pieces, origin.street, origin.side, origin.from, origin.to)
     }
@@ -212,10 +224,24 @@ fn Edit.carry_all(self, pieces: [Stretch]) -> List<Stretch> {
   merged(carried)
 }
 
-// Whether the pieces cover all that the edit turns into a centimeter.
-spec fn Edit.lands_on(self, pieces: [Stretch], street: StreetId, side: Side, at: Int) -> Bool {
+// Whether the pieces cover what the edit turns into a centimeter.
+spec fn Edit.lands_on(
+  self,
+  pieces: [Stretch],
+  rounding: Rounding,
+  street: StreetId,
+  side: Side,
+  at: Int,
+) -> Bool {
   origin = @origin(street, side, at) else return false
-  every was in origin.from..origin.to { is_covered(pieces, origin.street, origin.side, was) }
+  match rounding {
+    :inward => every was in origin.from..origin.to {
+      is_covered(pieces, origin.street, origin.side, was)
+    }
+    :outward => any was in origin.from..origin.to {
+      is_covered(pieces, origin.street, origin.side, was)
+    }
+  }
 }
 
 // Map version n is the map as it was after the first n edits.
@@ -329,29 +355,30 @@ pub fn EditLog.carry(
   self,
   stretch: Stretch,
   measured_in: Size,
+  rounding: Rounding,
   streets: ProofOnly<Map<StreetId, Street>>,
 ) -> List<Stretch> {
   proved require measured_in <= @version() and is_history_of(@edits, streets)
   proved require lie_on_map([stretch], @edits[measured_in..], streets)
   claim if measured_in == @version() { result == [stretch] }
   claim every piece in result { piece.fits(streets.get(piece.street)?.length()) }
-  claim is_reach_of(result, @edits[measured_in..], stretch)
+  claim is_reach_of(result, @edits[measured_in..], stretch, rounding)
 
   var pieces: List<Stretch> = [stretch], version = measured_in
   while pieces.filter_map(piece => @next_edit(piece.street, version)).min() is some(position) {
     // The pieces are where the stretch lies on the map of `version`.
     invariant lie_on_map(pieces, @edits[version..], streets)
-      and is_reach_of(pieces, @edits[measured_in..version], stretch)
+      and is_reach_of(pieces, @edits[measured_in..version], stretch, rounding)
 
-    proof skipped_edits(@edits, streets, stretch, pieces, measured_in, version, position)
+    proof skipped_edits(@edits, streets, stretch, rounding, pieces, measured_in, version, position)
     proof edit_finds_pieces(@edits, streets, pieces, position)
     spec before = pieces
-    pieces = @edits[position].carry_all(pieces)
-    proof one_more_edit(@edits[measured_in..position + 1], stretch, before, pieces)
+    pieces = @edits[position].carry_all(pieces, rounding)
+    proof one_more_edit(@edits[measured_in..position + 1], stretch, rounding, before, pieces)
     version = position + 1
   }
 
-  proof skipped_edits(@edits, streets, stretch, pieces, measured_in, version, @version())
+  proof skipped_edits(@edits, streets, stretch, rounding, pieces, measured_in, version, @version())
   pieces
 }
 
@@ -363,8 +390,13 @@ pub spec fn lie_on_map(pieces: [Stretch], edits: [Edit], streets: Map<StreetId, 
 }
 
 // Whether the pieces cover just what the stretch reaches after these edits.
-pub spec fn is_reach_of(pieces: [Stretch], edits: [Edit], stretch: Stretch) -> Bool {
+pub spec fn is_reach_of(
+  pieces: [Stretch],
+  edits: [Edit],
+  stretch: Stretch,
+  rounding: Rounding,
+) -> Bool {
   every id: StreetId, side: Side, at: Int {
-    is_covered(pieces, id, side, at) == reaches(edits, stretch, id, side, at)
+    is_covered(pieces, id, side, at) == reaches(edits, stretch, rounding, id, side, at)
   }
 }

@@ -23,13 +23,20 @@ proof fn edit_finds_pieces(
 }
 
 // Carrying the pieces through one more edit keeps them equal to what the stretch reaches.
-proof fn one_more_edit(edits: [Edit], stretch: Stretch, before: [Stretch], after: [Stretch]) {
-  require edits.size > 0, is_reach_of(before, edits[..edits.size - 1], stretch)
+proof fn one_more_edit(
+  edits: [Edit],
+  stretch: Stretch,
+  rounding: Rounding,
+  before: [Stretch],
+  after: [Stretch],
+) {
+  require edits.size > 0, is_reach_of(before, edits[..edits.size - 1], stretch, rounding)
   require every id: StreetId, side: Side, at: Int {
-    is_covered(after, id, side, at) == edits[edits.size - 1].lands_on(before, id, side, at)
+    is_covered(after, id, side, at)
+      == edits[edits.size - 1].lands_on(before, rounding, id, side, at)
   }
 
-  claim is_reach_of(after, edits, stretch)
+  claim is_reach_of(after, edits, stretch, rounding)
 }
 
 // Edits of other streets don't move the pieces.
@@ -37,6 +44,7 @@ proof fn skipped_edits(
   edits: [Edit],
   streets: Map<StreetId, Street>,
   stretch: Stretch,
+  rounding: Rounding,
   pieces: [Stretch],
   first: Size,
   from: Size,
@@ -48,16 +56,17 @@ proof fn skipped_edits(
   }
 
   require lie_on_map(pieces, edits[from..], streets),
-    is_reach_of(pieces, edits[first..from], stretch)
+    is_reach_of(pieces, edits[first..from], stretch, rounding)
   decreases to - from
-  claim lie_on_map(pieces, edits[to..], streets) and is_reach_of(pieces, edits[first..to], stretch)
+  claim lie_on_map(pieces, edits[to..], streets)
+    and is_reach_of(pieces, edits[first..to], stretch, rounding)
 
   if from < to {
-    skipped_edits(edits, streets, stretch, pieces, first, from, to - 1)
+    skipped_edits(edits, streets, stretch, rounding, pieces, first, from, to - 1)
     prove every id: StreetId, side: Side, at: Int {
-      is_covered(pieces, id, side, at) == edits[to - 1].lands_on(pieces, id, side, at)
+      is_covered(pieces, id, side, at) == edits[to - 1].lands_on(pieces, rounding, id, side, at)
     }
 
-    one_more_edit(edits[first..to], stretch, pieces, pieces)
+    one_more_edit(edits[first..to], stretch, rounding, pieces, pieces)
   }
 }

@@ -238,19 +238,22 @@ pub fn Marks.reversed(self, length: Size) -> Marks {
   }))
 }
 
-// Rounds inward, so that no gap closes.
+// Rounds outward, so that no gap opens between a mark and one that's added beside it later.
 pub fn Marks.remeasured(self, scale: Scale) -> Marks {
   claim every day: Day, side: Side, at: Size {
-    result.has(day, side, at) == @has_all(day, side, scale.source_from(at), scale.source_to(at))
+    result.has(day, side, at)
+      == any was in scale.source_from(at)..scale.source_to(at) { @has(day, side, was) }
   }
 
-  prove every day: Day, side: Side, at: Size {
-    @has_all(day, side, scale.source_from(at), scale.source_to(at)) == any mark in @items {
-      mark.covers_all(day, side, scale.source_from(at), scale.source_to(at))
+  prove every at: Size {
+    every mark in @items {
+      spec was = max(Int(mark.from), scale.source_from(at))
+      if was < mark.to { @has(mark.day, mark.side, was) }
     }
-  } by {
-    @one_mark_has_all(day, side, scale.source_from(at), scale.source_to(at))
   }
 
-  Marks.of(@items.map(mark => mark.moved_to(scale.up(mark.from), scale.down(mark.to))))
+  Marks.of(@items.map(mark => {
+    (from, to) = scale.ends(mark.from, mark.to, :outward)
+    mark.moved_to(from, to)
+  }))
 }

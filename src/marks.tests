@@ -16,10 +16,15 @@ test "marks that a cut divided become one again" {
   expect marks.between(0, cut).followed_by(marks.between(cut, 10), cut) == marks
 }
 
-test "reversed marks change sides, and shrunken ones stay apart" {
+test "reversed marks change sides" {
   marks = Marks.of([left(1, 0, 54), left(1, 55, 90)])
   expect marks.reversed(100).items == [right(1, 10, 45), right(1, 46, 100)]
-  expect marks.remeasured(Scale { old_length: 100, new_length: 10 }).items
+}
+
+test "shrunken marks stay apart if there's a whole new centimeter between them" {
+  tenth = Scale { old_length: 100, new_length: 10 }
+  expect Marks.of([left(1, 0, 54), left(1, 55, 90)]).remeasured(tenth).items == [left(1, 0, 9)]
+  expect Marks.of([left(1, 0, each(41, 50)), left(1, each(60, 69), 90)]).remeasured(tenth).items
     == [left(1, 0, 5), left(1, 6, 9)]
 }
 

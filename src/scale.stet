@@ -6,6 +6,9 @@
 
 pub data Scale { old_length: Size, new_length: Size } where old_length > 0 and new_length > 0
 
+// Whether a stretch gets a new centimeter only if it had all of the old ones, or if it had any.
+pub type Rounding = inward | outward
+
 // The new centimeter at `at` stands for the old ones in source_from(at)..source_to(at).
 pub spec fn Scale.source_from(self, at: Int) -> Int {
   opaque
@@ -49,4 +52,18 @@ pub fn Scale.up(self, at: Size) -> Size {
   claim if at == @old_length { result == @new_length }
 
   if at == 0 { 0 } else { max(@down(at), @down(at - 1) + 1) }
+}
+
+// Returns the new ends of the old curb in from..to. They may cross if nothing is left of it.
+pub fn Scale.ends(self, from: Size, to: Size, rounding: Rounding) -> (Size, Size) {
+  claim every at: Size {
+    (result.0 <= at < result.1) == match rounding {
+      :inward => from <= @source_from(at) and @source_to(at) <= to
+      :outward => max(from, @source_from(at)) < min(to, @source_to(at))
+    }
+  }
+
+  claim if to <= @old_length { result.1 <= @new_length }
+
+  if rounding is :outward and from < to { (@down(from), @up(to)) } else { (@up(from), @down(to)) }
 }

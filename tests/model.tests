@@ -39,13 +39,18 @@ pub fn Cell.is_overdue(self, today: Int) -> Bool {
   @every_days is some(days) and not (@last_swept is some(last) and today <= last + days)
 }
 
+fn Name.is_inside(self, stretch: Stretch) -> Bool {
+  @street == stretch.street
+    and @side == stretch.side
+    and min(stretch.from, stretch.to) <= @at < max(stretch.from, stretch.to)
+}
+
 fn Cell.is_inside(self, stretch: Stretch, version: Int) -> Bool {
-  names = @names.filter(name => name.version == version)
-  names.all(name => {
-    name.street == stretch.street
-      and name.side == stretch.side
-      and min(stretch.from, stretch.to) <= name.at < max(stretch.from, stretch.to)
-  })
+  @names.all(name => name.version != version or name.is_inside(stretch))
+}
+
+fn Cell.is_partly_inside(self, stretch: Stretch, version: Int) -> Bool {
+  @names.any(name => name.version == version and name.is_inside(stretch))
 }
 
 fn Model.publish_map(edit self) {
@@ -151,8 +156,8 @@ fn shared(a: Cell, b: Cell) -> Cell {
   Cell {
     ..worst_first[0],
     names: Set.of(a.names + b.names).keys(),
-    swept_on: a.swept_on.intersection(b.swept_on),
-    passed_on: a.passed_on.intersection(b.passed_on),
+    swept_on: a.swept_on.union(b.swept_on),
+    passed_on: a.passed_on.union(b.passed_on),
   }
 }
 
@@ -180,7 +185,7 @@ pub fn Model.note_round(edit self, stretch: Stretch, day: Day, version: Int) {
     for side in Side.all {
       edit cells = road.curb(side)
       for at in 0..cells.size {
-        if cells[at].is_inside(stretch, version) { note_sweep(edit cells, at, day) }
+        if cells[at].is_partly_inside(stretch, version) { note_sweep(edit cells, at, day) }
       }
     }
   }
