@@ -322,6 +322,16 @@ test "a late report that fills a gap takes all of its miss away on a street that
   expect city.misses(1) == []
 }
 
+test "a report that's repeated after a split doesn't make a miss of curb that was off its route" {
+  var city = one_street()
+  city.sweep_on_map(1, left(1, 0, 5000), 7)
+  city.split(1, 6000, 15, 2)
+  expect city.misses(1) == []
+
+  city.sweep_on_map(1, left(1, 0, 5000), 7)
+  expect city.misses(1) == []
+}
+
 test "options for misses that make no sense are refused" {
   expect Coverage(each(-1, max_length + 1)) fails :bad_option
   expect one_street().misses(0) fails :bad_option
