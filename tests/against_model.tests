@@ -17,6 +17,7 @@ type Trial {
   model: Model = Model {},
   // The length of each street, in each version of the map.
   maps: List<Map<Int, Int>> = [Map()],
+  reports: List<Report> = [],
 }
 
 fn Trial.any_street(edit self, version: Int) -> (Int, Int) {
@@ -103,7 +104,9 @@ fn Trial.set_frequency(edit self) {
 fn Trial.report(edit self, map_version: Int) {
   (stretch, day) = (@any_stretch(map_version), i32(@rng.below(day_count)))
   is_return_trip = @rng.below(5) == 0
-  @city.report(Report { stretch, day, map_version, is_return_trip }, day_count)
+  report = Report { stretch, day, map_version, is_return_trip }
+  @city.report(report, day_count)
+  @reports.push(report)
   @model.report(stretch, day, map_version)
   if not is_return_trip { @model.note_round(stretch, day, map_version) }
 }
@@ -324,4 +327,15 @@ test "a round that skipped nothing has no misses, however it's reported and edit
 
   expect trial.city.missed_spots(MissQuery { first_day: 0, last_day: day_count, min_times: 1 })
     == []
+}
+
+test "repeating reports changes nothing, whatever has happened since" (seed: u64) {
+  var trial = Trial { rng: random.new(seed), city: Coverage(longest_miss) }
+  trial.add_street()
+  for _ in 0..72 {
+    trial.step()
+    saved = trial.city.save()
+    for report in trial.reports { trial.city.report(report, day_count) }
+    expect trial.city.save() == saved
+  }
 }
