@@ -26,6 +26,7 @@
 - A gap between a sweep and the end of its street is a miss too, if it's short enough.
 - Gaps are judged on the map that's current when the report arrives, and never across two streets.
   A curb that got no sweep at all that day wasn't missed, though it does become overdue.
+- A report that's repeated changes nothing, whatever has been edited since.
 - A spot is missed at most once a day. A late report of that day's round takes the miss away, and
   a return trip doesn't.
 - Once a day's round has been forgotten, a report of that day or an earlier one still dates its

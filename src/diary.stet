@@ -64,7 +64,10 @@ pub fn Diary.add(edit self, sweep: Mark, street_length: Size, longest_miss: Size
     }
   }
 
-  if sweep.from == sweep.to { return }
+  // A repeat isn't judged again, since an edit may have moved the street's ends.
+  claim if (old @swept).has_all(sweep.day, sweep.side, sweep.from, sweep.to) { self == old self }
+
+  if sweep.from == sweep.to or @swept.includes_mark(sweep) { return }
 
   var pass = sweep
   if sweep.from <= longest_miss { pass.from = 0 }

@@ -76,6 +76,17 @@ pub spec fn Marks.fits(self, length: Int) -> Bool {
   every mark in @items { mark.to <= length }
 }
 
+// Whether it has every centimeter of a mark.
+pub fn Marks.includes_mark(self, mark: Mark) -> Bool {
+  require mark.from < mark.to
+  claim result == @has_all(mark.day, mark.side, mark.from, mark.to)
+
+  proof @all_are_apart()
+  proof @one_mark_has_all(mark.day, mark.side, mark.from, mark.to)
+  next = @items.partition_point(item => item.key(item.to) < mark.key(mark.to))
+  @items.get(next) is some(item) and item.key(item.from) <= mark.key(mark.from)
+}
+
 // Whether it has every centimeter that `other` has.
 pub fn Marks.includes(self, other: Marks) -> Bool {
   claim never panics

@@ -184,8 +184,11 @@ pub fn Model.note_round(edit self, stretch: Stretch, day: Day, version: Int) {
   for _, edit road in @roads {
     for side in Side.all {
       edit cells = road.curb(side)
-      for at in 0..cells.size {
-        if cells[at].is_partly_inside(stretch, version) { note_sweep(edit cells, at, day) }
+      is_reported = cells.map(cell => cell.is_partly_inside(stretch, version))
+      places = List.filled_by(cells.size, at => at)
+      for piece in places.split_where(at => not is_reported[at]) {
+        if piece.all(at => cells[at].swept_on.has(day)) { continue }
+        for at in piece { note_sweep(edit cells, at, day) }
       }
     }
   }
