@@ -445,8 +445,10 @@ test "a saved record that's cut short or has a wrong bit is refused" {
 // The fields of a saved record, with nothing to keep them in agreement.
 data Parts is Bytes { longest_miss: Size, streets: Map<StreetId, Street>, edits: EditLog }
 
-fn Parts.saved(self) -> List<u8> {
-  var saved = bytes.encode(self)
+fn Parts.saved(self) -> List<u8> { with_checksum(bytes.encode(self)) }
+
+fn with_checksum(body: [u8]) -> List<u8> {
+  var saved = copy body
   saved.put_le32(crc.crc32(0, saved))
   saved
 }
@@ -457,6 +459,30 @@ test "a saved record whose edits don't lead to its streets is refused" {
   expect Coverage.load(parts.saved()) == city
   expect Coverage.load(Parts { ..parts, streets: one_street().streets }.saved()) fails :unreadable
   expect Coverage.load(Parts { ..parts, streets: Map() }.saved()) fails :unreadable
+}
+
+// Saves the record with some bytes replaced, and a checksum to match.
+fn Coverage.forged(self, real: [u8], fake: [u8]) -> List<u8> {
+  body = bytes.encode(self)
+  expect body.contains(real)
+  with_checksum(body.replace(real, fake))
+}
+
+test "a saved record with a junction beyond the end of its street is refused" {
+  var city = one_street()
+  city.add_junction(1, 4321, 77)
+  at = u16(4321).le_bytes()
+  expect Coverage.load(city.forged(at, u16(10_000).le_bytes())) succeeds
+  expect Coverage.load(city.forged(at, u16(10_001).le_bytes())) fails :unreadable
+}
+
+test "a saved record with a street that is or was too long is refused" {
+  var city = Coverage(longest_miss)
+  city.add_street(1, max_length, 10, 20)
+  if each(false, true) { city.remeasure(1, 500) }
+
+  forged = city.forged(u32(max_length).le_bytes(), u32(max_length + 1).le_bytes())
+  expect Coverage.load(forged) fails :unreadable
 }
 
 test "forgetting old misses keeps the later ones, and every sweep date" {
