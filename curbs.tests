@@ -485,6 +485,40 @@ test "a saved record with a street that is or was too long is refused" {
   expect Coverage.load(forged) fails :unreadable
 }
 
+// Makes each kind of call. Only a report may be refused, since it needn't fit every map.
+fn Coverage.try_every_call(edit self) {
+  for id in @streets.keys() {
+    for version in 0..=@map_version() {
+      @sweep_on_map(version, left(id, 1, 3000), 8) catch _ {}
+    }
+
+    @reverse(id)
+    @remeasure(id, max_length)
+    @set_frequency(left(id, 0, max_length), 7)
+    @split(id, 1, 15, Int.min_value())
+    @join(id, Int.min_value())
+  }
+
+  _ = (@trips(Int.max_value()), @misses(1), @swept_length())
+  @forget_misses_before(8)
+}
+
+test "a record that's damaged behind a good checksum is refused, or else is safe to use" {
+  var original = city_with_history()
+  original.add_street(3, max_length, 10, 30)
+  original.sweep(left(3, 0, 1), 7)
+  body = bytes.encode(original)
+  for at in 0..body.size {
+    for bit in 0..8 {
+      var damaged = copy body
+      damaged[at] ^= u8(1 << bit)
+      var city = Coverage.load(with_checksum(damaged)) catch :unreadable { continue }
+      city.try_every_call()
+      expect Coverage.load(city.save()) == city
+    }
+  }
+}
+
 test "forgetting old misses keeps the later ones, and every sweep date" {
   var city = one_street()
   city.sweep_around(4000, 4500, 7)
