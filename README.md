@@ -107,7 +107,8 @@ That calls don't panic or run forever is only tested too, and so is the C interf
 ## What's checked at run time
 
 `load` checks the checksum, and the rules that the proofs rely on, such as that the logged edits
-lead to the saved streets. It refuses a record that breaks one.
+lead to the saved streets, that no street is too long and that each junction lies on its street. It
+refuses a record that breaks one.
 
 ## What's where
 

@@ -4,15 +4,12 @@ import bytes { Bytes }
 import crc
 import ./src/diary { MissQuery, MissedSpot, times_spotted }
 import ./src/edit_log { EditLog, Join, Split, is_reach_of, length_before, reaches }
-import ./src/places { JunctionId, Side, StreetId, Stretch, is_covered }
+import ./src/places { JunctionId, Side, StreetId, Stretch, is_covered, max_length }
 import ./src/scale { Rounding, Scale }
 import ./src/status { Day, Frequency, Status }
 import ./src/street { Crossing, Section, Street, times_listed }
 import ./src/strip { is_worst_of }
 import ./src/trips { Trip, TripOptions, plan_trips, times_visited }
-
-// The longest street, in centimeters. It's over 21,000 km, and lets a distance fit in 32 bits.
-export const max_length = 2_147_483_647
 
 // Why a call was refused. A call that's refused changes nothing.
 pub table Problem  | description: Str {
@@ -41,6 +38,10 @@ pub type Coverage {
 }
   // Late reports are carried through the log, so it has to end at the map that's here.
   claim @edits.leads_to(@streets)
+  // Scaling a late report by any greater lengths could overflow.
+  claim every change in @edits.edits {
+    if change is :remeasured(_, scale) { max(scale.old_length, scale.new_length) <= max_length }
+  }
   // Only a report or an edit of a street can give curb a sweep date, change one or take one away.
   claim every method except [report, split, join, reverse, remeasure] {
     every id: StreetId, side: Side, at: Int {

@@ -1,5 +1,8 @@
 // How callers name places. Every distance is in whole centimeters from a street's start.
 
+// The longest street, in centimeters. It's over 21,000 km, and lets a distance fit in 32 bits.
+export const max_length = 2_147_483_647
+
 // The caller's own number for a street.
 pub type StreetId = Int
 

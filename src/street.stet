@@ -3,7 +3,7 @@
 import bytes { Bytes }
 import ./diary { Diary, MissQuery, MissedSpot, times_spotted }
 import ./marks { Mark }
-import ./places { JunctionId, Side, StreetId, Stretch, are_apart, is_covered, merged }
+import ./places { JunctionId, Side, StreetId, Stretch, are_apart, is_covered, max_length, merged }
 import ./scale { Scale }
 import ./status { Day, Frequency, Status }
 import ./strip { Strip, is_worst_of }
@@ -18,6 +18,8 @@ pub type Street {
   diary: Diary = Diary.new(),
 }
   claim @left.length == @right.length
+  claim 0 < @left.length <= max_length
+  claim every crossing in @crossings { crossing.at <= @left.length }
   claim @diary.fits(@left.length)
 
 pub Street is Bytes
@@ -34,6 +36,8 @@ pub spec fn times_listed(sections: [Section], id: StreetId, side: Side, at: Int)
 }
 
 pub fn Street.new(length: Size, start: JunctionId, end: JunctionId) -> Street {
+  require 0 < length <= max_length
+
   Street { start, end, left: Strip.blank(length), right: Strip.blank(length) }
 }
 
@@ -69,7 +73,11 @@ pub fn Street.swept_length(self) -> Int {
   @left.swept_length() + @right.swept_length()
 }
 
-pub fn Street.add_crossing(edit self, crossing: Crossing) { @crossings.push_unique(crossing) }
+pub fn Street.add_crossing(edit self, crossing: Crossing) {
+  require crossing.at <= @length()
+
+  @crossings.push_unique(crossing)
+}
 
 // Lists every place at which it can meet another street, including its ends.
 pub fn Street.junctions(self) -> List<Crossing> {
@@ -112,7 +120,7 @@ pub fn Street.forget_misses_before(edit self, first_kept: Day) {
 
 // Returns the parts before and after a junction that lies `at` this distance.
 pub fn Street.split(self, at: Size, junction: JunctionId) -> (Street, Street) {
-  require at <= @length()
+  require 0 < at < @length()
   claim result.0.length() == at
   claim every side: Side { result.0.cells(side) + result.1.cells(side) == @cells(side) }
   claim result.0.swept_cells() + result.1.swept_cells() == @swept_cells()
@@ -124,6 +132,8 @@ pub fn Street.split(self, at: Size, junction: JunctionId) -> (Street, Street) {
 }
 
 fn Street.between(self, from: Size, to: Size) -> Street {
+  require from < to <= @length()
+
   inside = @crossings.filter(crossing => from <= crossing.at <= to)
   Street {
     ..self,
@@ -135,6 +145,7 @@ fn Street.between(self, from: Size, to: Size) -> Street {
 }
 
 pub fn Street.followed_by(self, next: Street) -> Street {
+  require @length() + next.length() <= max_length
   claim every side: Side { result.cells(side) == @cells(side) + next.cells(side) }
   claim result.swept_cells() == @swept_cells() + next.swept_cells()
   claim every day: Day, side: Side, at: Size {
@@ -175,6 +186,7 @@ pub fn Street.reversed(self) -> Street {
 }
 
 pub fn Street.remeasured(self, scale: Scale) -> Street {
+  require scale.old_length == @length() and scale.new_length <= max_length
   claim every side: Side {
     every at, now in result.cells(side) {
       is_worst_of(now, @cells(side), scale.source_from(at), scale.source_to(at))

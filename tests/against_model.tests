@@ -1,9 +1,9 @@
 // Takes the library and the model through the same random history, and compares all their answers.
 
 import random
-import ../curbs { Coverage, Report, max_length }
+import ../curbs { Coverage, Report }
 import ../src/diary { MissQuery }
-import ../src/places { Side, Stretch }
+import ../src/places { Side, Stretch, max_length }
 import ../src/status { Day, Frequency, Status }
 import ../src/street { Section }
 import ../src/trips { TripOptions }
