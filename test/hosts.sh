@@ -18,6 +18,9 @@ dist/tests
 compile large_city
 dist/large_city
 
+compile long_street
+dist/long_street
+
 compile demo
 dist/demo > dist/demo.out
 diff test/demo.expected dist/demo.out

@@ -1,0 +1,52 @@
+// Times calls on one street of 50 km, where any that took quadratic time would take many seconds.
+#include <time.h>
+
+#include "curbs.h"
+#include "expect.h"
+
+enum { STREET = 1, LENGTH = 5000000, LOT = 1000, DRIVEWAY = 300, BLOCK = 2000, CAR = 500 };
+enum { WEEKS = 52, TODAY = 7 * WEEKS };
+
+// Each call needs a few hundredths of a second of the processor.
+#define EXPECT_QUICK(statement) \
+  do { \
+    clock_t start = clock(); \
+    statement; \
+    EXPECT(clock() - start < CLOCKS_PER_SEC); \
+  } while (0)
+
+static curbs_Stretch left(int64_t from, int64_t to) {
+  return (curbs_Stretch){.street = STREET, .side = curbs_Side_left, .from = from, .to = to};
+}
+
+// A car is always parked at the start of each block, and each lot ends in a driveway.
+static void add_street(curbs_Coverage *city) {
+  EXPECT_OK(curbs_Coverage_add_street(city, STREET, LENGTH, 10, 20));
+  for (int32_t day = 7; day <= TODAY; day += 7) {
+    for (int64_t at = 0; at < LENGTH; at += BLOCK) {
+      curbs_Report report = {.stretch = left(at + CAR, at + BLOCK), .day = day, .map_version = 1};
+      EXPECT_OK(curbs_Coverage_report(city, &report, TODAY));
+    }
+  }
+
+  for (int64_t at = 0; at < LENGTH; at += LOT) {
+    curbs_Stretch curb = left(at, at + LOT - DRIVEWAY);
+    EXPECT_OK(curbs_Coverage_set_frequency(city, &curb, 7));
+  }
+}
+
+static void time_queries(const curbs_Coverage *city) {
+  curbs_MissQuery query = {.first_day = 1, .last_day = TODAY, .min_times = WEEKS};
+  curbs_MissedSpotListOrProblem spots;
+  EXPECT_QUICK(spots = curbs_Coverage_missed_spots(city, &query));
+  EXPECT(spots.kind == curbs_MissedSpotListOrProblem_ok && spots.ok.size == LENGTH / BLOCK);
+  curbs_drop_MissedSpotList(&spots.ok);
+}
+
+int main(void) {
+  curbs_CoverageOrProblem city = curbs_Coverage_new(CAR);
+  EXPECT(city.kind == curbs_CoverageOrProblem_ok);
+  add_street(&city.ok);
+  time_queries(&city.ok);
+  curbs_drop_Coverage(&city.ok);
+}
