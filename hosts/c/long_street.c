@@ -1,4 +1,5 @@
-// Times calls on one street of 50 km, where any that took quadratic time would take many seconds.
+// Times calls on one street of 50 km. Any that went through its history once for each of its
+// stretches would take seconds.
 #include <time.h>
 
 #include "curbs.h"
@@ -41,6 +42,35 @@ static void time_queries(const curbs_Coverage *city) {
   EXPECT_QUICK(spots = curbs_Coverage_missed_spots(city, &query));
   EXPECT(spots.kind == curbs_MissedSpotListOrProblem_ok && spots.ok.size == LENGTH / BLOCK);
   curbs_drop_MissedSpotList(&spots.ok);
+
+  curbs_SectionList overdue;
+  EXPECT_QUICK(overdue = curbs_Coverage_overdue(city, TODAY));
+  EXPECT(overdue.size == LENGTH / BLOCK);
+  curbs_drop_SectionList(&overdue);
+
+  curbs_TripOptions options = {.max_gap = BLOCK, .min_length = 0};
+  curbs_TripListOrProblem trips;
+  EXPECT_QUICK(trips = curbs_Coverage_return_trips(city, TODAY, &options));
+  EXPECT(trips.kind == curbs_TripListOrProblem_ok && trips.ok.size == 1);
+  curbs_drop_TripList(&trips.ok);
+}
+
+static void time_edits(curbs_Coverage *city) {
+  EXPECT_QUICK(EXPECT_OK(curbs_Coverage_split(city, STREET, LENGTH / 2, 15, STREET + 1)));
+  EXPECT_QUICK(EXPECT_OK(curbs_Coverage_join(city, STREET, STREET + 1)));
+  EXPECT_QUICK(EXPECT_OK(curbs_Coverage_reverse(city, STREET)));
+  EXPECT_QUICK(EXPECT_OK(curbs_Coverage_remeasure(city, STREET, LENGTH - 1)));
+  EXPECT_QUICK(curbs_Coverage_forget_misses_before(city, TODAY / 2));
+}
+
+static void time_saving(const curbs_Coverage *city) {
+  curbs_U8List saved;
+  curbs_CoverageOrProblem loaded;
+  EXPECT_QUICK(saved = curbs_Coverage_save(city));
+  EXPECT_QUICK(loaded = curbs_Coverage_load((curbs_Bytes){saved.data, saved.size}));
+  EXPECT(loaded.kind == curbs_CoverageOrProblem_ok);
+  curbs_drop_Coverage(&loaded.ok);
+  curbs_drop_U8List(&saved);
 }
 
 int main(void) {
@@ -48,5 +78,7 @@ int main(void) {
   EXPECT(city.kind == curbs_CoverageOrProblem_ok);
   add_street(&city.ok);
   time_queries(&city.ok);
+  time_saving(&city.ok);
+  time_edits(&city.ok);
   curbs_drop_Coverage(&city.ok);
 }
