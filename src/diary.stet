@@ -5,6 +5,7 @@ import ./marks { Mark, Marks }
 import ./places { Side, StreetId, Stretch }
 import ./scale { Scale }
 import ./status { Day }
+import ./strip { Span }
 
 pub type Diary {
   swept: Marks,
@@ -140,20 +141,32 @@ pub spec fn Diary.agrees_with(self, spot: MissedSpot, query: MissQuery) -> Bool 
     }
 }
 
-// Returns the spots inside a stretch of this street that meet the query, in order.
-pub fn Diary.missed_spots(self, within: Stretch, query: MissQuery) -> List<MissedSpot> {
+// How many of the spans say that a centimeter doesn't have to be swept.
+pub spec fn exemptions(spans: [Span], at: Int) -> Int {
+  spans.count(span => span.status.every_days is none and span.from <= at < span.to)
+}
+
+// Returns the spots inside a stretch of this street that meet the query, in order. It leaves out
+// the spans that have no frequency.
+pub fn Diary.missed_spots(
+  self,
+  within: Stretch,
+  spans: [Span],
+  query: MissQuery,
+) -> List<MissedSpot> {
   require query.min_times > 0
   require within.from <= within.to
+  proved require every span in spans { span.from <= span.to }
   claim every spot in result {
     spot.stretch.street == within.street and @agrees_with(spot, query)
   }
 
   claim every id: StreetId, side: Side, at: Int {
     times_spotted(result, id, side, at)
-      == Int(within.covers(id, side, at) and @meets(query, side, at))
+      == Int(within.covers(id, side, at) and exemptions(spans, at) == 0 and @meets(query, side, at))
   }
 
-  steps = @steps(within.side, query)
+  steps = @steps(within.side, spans, query)
   var spots = List<MissedSpot>(), from = within.from, times = 0
   for index, step in steps {
     invariant from
@@ -166,13 +179,19 @@ pub fn Diary.missed_spots(self, within: Stretch, query: MissQuery) -> List<Misse
     }
 
     invariant every id: StreetId, side: Side, at: Int {
-      times_spotted(spots, id, side, at)
-        == Int(within.covers(id, side, at) and at < from and @meets(query, side, at))
+      times_spotted(spots, id, side, at) == Int(
+        within.covers(id, side, at)
+          and at < from
+          and exemptions(spans, at) == 0
+          and @meets(query, side, at)
+      )
     }
 
     to = step.at.clamp(within.from, within.to)
     prove every at in from..to {
-      @times_missed(query.first_day, query.last_day, within.side, at) == times
+      times
+        == @times_missed(query.first_day, query.last_day, within.side, at)
+          - all_days * exemptions(spans, at)
     } by {
       level_between(steps, index, at)
     }
@@ -186,10 +205,13 @@ pub fn Diary.missed_spots(self, within: Stretch, query: MissQuery) -> List<Misse
     times += step.change
   }
 
-  prove every at in from..within.to { not @meets(query, within.side, at) }
+  prove every at in from..within.to { level(steps, at) == 0 }
 
   spots
 }
+
+// The number of dates that there are. Nothing can be missed more often.
+const all_days = 1 << 32
 
 // A point at which the number of misses changes.
 data Step { at: Int, change: Int }
@@ -207,20 +229,24 @@ proof fn level_between(steps: [Step], count: Size, at: Int) {
   claim level(steps, at) == steps[..count].sum(step => step.change)
 }
 
-// A centimeter's misses are its passes minus its sweeps.
-fn Diary.steps(self, side: Side, query: MissQuery) -> List<Step> {
+// A centimeter's misses are its passes minus its sweeps. If it has no frequency, it's let off for
+// all days, so that it meets no query.
+fn Diary.steps(self, side: Side, spans: [Span], query: MissQuery) -> List<Step> {
+  proved require every span in spans { span.from <= span.to }
   claim result.sum(step => step.change) == 0
   claim every later, next in result {
     every step in result[..later] { step.at <= next.at }
   }
 
   claim every at: Int {
-    level(result, at) == @times_missed(query.first_day, query.last_day, side, at)
+    level(result, at)
+      == @times_missed(query.first_day, query.last_day, side, at) - all_days * exemptions(spans, at)
   } by {
     @misses_are_passes_minus_sweeps(query.first_day, query.last_day, side, at)
   }
 
-  steps = steps_of(@passed, 1, side, query) + steps_of(@swept, -1, side, query)
+  steps =
+    steps_of(@passed, 1, side, query) + steps_of(@swept, -1, side, query) + exempt_steps(spans)
   steps.sorted_by(step => step.at)
 }
 
@@ -260,6 +286,26 @@ fn steps_of(marks: Marks, change: Int, side: Side, query: MissQuery) -> List<Ste
     if mark.side == side and query.first_day <= mark.day <= query.last_day {
       steps.push(Step { at: mark.from, change })
       steps.push(Step { at: mark.to, change: -change })
+    }
+  }
+
+  steps
+}
+
+fn exempt_steps(spans: [Span]) -> List<Step> {
+  proved require every span in spans { span.from <= span.to }
+  claim result.sum(step => step.change) == 0
+  claim every at: Int { level(result, at) == -all_days * exemptions(spans, at) }
+
+  var steps = List<Step>()
+  for index, span in spans {
+    invariant every at: Int {
+      level(steps, at) == -all_days * exemptions(spans[..index], at)
+    }
+
+    if span.status.every_days is none {
+      steps.push(Step { at: span.from, change: -all_days })
+      steps.push(Step { at: span.to, change: all_days })
     }
   }
 

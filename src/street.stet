@@ -1,9 +1,9 @@
 // A street's two curbs, and where it lies in the map.
 
 import bytes { Bytes }
-import ./diary { Diary, MissQuery, MissedSpot, times_spotted }
+import ./diary { Diary, MissQuery, MissedSpot, exemptions, times_spotted }
 import ./marks { Mark }
-import ./places { JunctionId, Side, StreetId, Stretch, are_apart, is_covered, max_length, merged }
+import ./places { JunctionId, Side, StreetId, Stretch, max_length }
 import ./scale { Scale }
 import ./status { Day, Frequency, Status }
 import ./strip { Strip, is_worst_of }
@@ -287,40 +287,20 @@ pub fn Street.missed_spots(self, id: StreetId, query: MissQuery) -> List<MissedS
       == Int(street == id and @is_often_missed(query, side, at))
   }
 
-  required = @required_stretches(id)
-  var spots = List<MissedSpot>()
-  for index, stretch in required {
-    invariant every spot in spots { spot.stretch.street == id and @agrees_with_spot(spot, query) }
-    invariant every street: StreetId, side: Side, at: Int {
-      times_spotted(spots, street, side, at)
-        == Int(is_covered(required[..index], street, side, at) and @diary.meets(query, side, at))
-    }
-
-    spots.append(@diary.missed_spots(stretch, query))
-  }
-
-  spots
+  @side_missed_spots(id, :left, query) + @side_missed_spots(id, :right, query)
 }
 
-// Returns the curb that has a frequency.
-fn Street.required_stretches(self, id: StreetId) -> List<Stretch> {
-  claim are_apart(result) and every stretch in result { stretch.street == id }
-  claim every side: Side, at: Int {
-    is_covered(result, id, side, at) == (@cells(side).get(at)?.every_days is not none)
+fn Street.side_missed_spots(self, id: StreetId, side: Side, query: MissQuery) -> List<MissedSpot> {
+  claim every spot in result { spot.stretch.street == id and @agrees_with_spot(spot, query) }
+  claim every street: StreetId, other: Side, at: Int {
+    times_spotted(result, street, other, at)
+      == Int(street == id and other == side and @is_often_missed(query, side, at))
   }
 
-  sections = @sections(id)
-  required = sections.filter(section => section.status.every_days is not none)
-  stretches = required.map(section => section.stretch)
-  prove every side: Side, at: Int {
-    is_covered(stretches, id, side, at) == (@cells(side).get(at)?.every_days is not none)
-  } by {
-    prove is_covered(stretches, id, side, at)
-      == any section in required { section.stretch.covers(id, side, at) }
-    prove every section in sections {
-      if section.stretch.covers(id, side, at) { @cells(side).get(at) == section.status }
-    }
+  spans = @curb(side).spans()
+  prove every at in 0..@length() {
+    (exemptions(spans, at) == 0) == (@cells(side)[at].every_days is not none)
   }
 
-  merged(stretches)
+  @diary.missed_spots(Stretch { street: id, side, from: 0, to: @length() }, spans, query)
 }
