@@ -60,6 +60,8 @@ These hold for every call that returns, on any record that was built by these ca
 **Edits**
 - Splitting, joining or reversing never changes the total swept length. Every centimeter keeps its
   sweep date, its frequency and its misses, on the same physical curb, and no curb is added.
+- Each street's start and end follow its edits, and two streets are only joined if the second starts
+  where the first ends.
 - After a remeasurement, each centimeter has the date and frequency of an old one at the same place
   on the same side, and none of the others there was overdue sooner. So rounding can't clear a
   skipped stretch. It has a miss if all of those had it, and not if none did. Other streets don't

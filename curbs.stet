@@ -62,6 +62,10 @@ pub type Coverage {
   claim every method except [add_street, split, join, reverse, remeasure] {
     identical(@edits, old @edits)
   }
+  // `join` goes by a street's ends to tell which way it runs, so no other call may move them.
+  claim every method except [add_street, split, join, reverse] {
+    every id: StreetId { @ends_of(id) == (old self).ends_of(id) }
+  }
   // Once a version of the map exists, no call changes which streets it had, or their lengths.
   claim every method {
     @map_version() >= (old self).map_version() and every version in 0..=(old self).map_version() {
@@ -95,6 +99,12 @@ pub spec fn Coverage.times_missed(
 }
 
 spec fn Coverage.length_of(self, id: StreetId) -> Int? { @streets.get(id)?.length() }
+
+// The junctions at which a street starts and ends.
+spec fn Coverage.ends_of(self, id: StreetId) -> (JunctionId, JunctionId)? {
+  street = try @streets.get(id)
+  (street.start, street.end)
+}
 
 // A street's length on a version of the map, or none if there's no such version or street.
 pub spec fn Coverage.length_on_map(self, version: Int, id: StreetId) -> Size? {
@@ -170,6 +180,11 @@ export fn Coverage.add_street(
 ) fails Problem {
   claim fails == (old @streets.has(id) or not 1 <= length <= max_length)
   claim if fails { identical(self, old self) }
+
+  claim every street: StreetId {
+    @ends_of(street)
+      == if succeeds and street == id { (start, end) } else { (old self).ends_of(street) }
+  }
 
   // The new curbs are blank, and all others are as they were.
   claim every street: StreetId, side: Side, at: Int {
@@ -270,6 +285,16 @@ export fn Coverage.split(edit self, id: StreetId, cut: Int, junction: JunctionId
     }
   }
 
+  // Both parts run the same way as the whole did.
+  claim if succeeds {
+    @ends_of(id) == ((old @streets)[id].start, junction)
+      and @ends_of(new_id) == (junction, (old @streets)[id].end)
+  }
+
+  claim every other: StreetId {
+    other == id or other == new_id or identical(@streets.get(other), (old @streets).get(other))
+  }
+
   whole = @street(id)
   if not 0 < cut < whole.length() { fail :outside_street }
   if @streets.has(new_id) { fail :street_exists }
@@ -344,6 +369,15 @@ export fn Coverage.join(edit self, id: StreetId, next_id: StreetId) fails Proble
     }
   }
 
+  // The whole runs the same way as both parts did.
+  claim if succeeds {
+    @ends_of(id) == ((old @streets)[id].start, (old @streets)[next_id].end)
+  }
+
+  claim every other: StreetId {
+    other == id or other == next_id or identical(@streets.get(other), (old @streets).get(other))
+  }
+
   first = @street(id)
   next = @street(next_id)
 
@@ -403,6 +437,15 @@ export fn Coverage.reverse(edit self, id: StreetId) fails Problem {
 
   // There's no other curb than that.
   claim every street: StreetId { @length_of(street) == (old self).length_of(street) }
+
+  // Its ends change places, or a later join could attach it backward.
+  claim if succeeds {
+    @ends_of(id) == ((old @streets)[id].end, (old @streets)[id].start)
+  }
+
+  claim every other: StreetId {
+    other == id or identical(@streets.get(other), (old @streets).get(other))
+  }
 
   @streets[id] = @street(id).reversed()
   @edits.push(:reversed(id, @streets[id].length()))
