@@ -79,7 +79,8 @@ These hold for every call that returns, on any record that was built by these ca
   takes them from centimeters that it swept at least part of, and only adds them near those, on the
   same side.
 - Setting or clearing a frequency changes just that stretch's frequency, and no date or miss.
-- Forgetting misses drops just those before the given day, and no date or frequency.
+- Forgetting misses drops just those before the given day, and no date or frequency. A report of a
+  round that was dropped adds no misses.
 - A call that's refused changes nothing.
 
 **Answers**

@@ -87,6 +87,10 @@ pub spec fn Coverage.has_miss(self, day: Day, id: StreetId, side: Side, at: Int)
   @streets.get(id) is some(street) and street.has_miss(day, side, at)
 }
 
+spec fn Coverage.has_sweep(self, day: Day, id: StreetId, side: Side, at: Int) -> Bool {
+  @streets.get(id) is some(street) and street.has_sweep(day, side, at)
+}
+
 // On how many of a query's days a regular round missed that centimeter.
 pub spec fn Coverage.times_missed(
   self,
@@ -718,9 +722,11 @@ fn Coverage.counts_misses(self, report: Report) -> Bool {
 
 // Whether a report is part of a day's regular round, and that day hasn't been forgotten.
 spec fn Coverage.is_round(self, report: Report, day: Day) -> Bool {
-  report.day == day
-    and not report.is_return_trip
-    and not (@last_forgotten is some(last) and day <= last)
+  report.day == day and not report.is_return_trip and not @is_forgotten(day)
+}
+
+spec fn Coverage.is_forgotten(self, day: Day) -> Bool {
+  @last_forgotten is some(last) and day <= last
 }
 
 // Checks a stretch against the map that it was measured on, and returns where it lies now.
@@ -917,11 +923,24 @@ export fn Coverage.forget_misses_before(edit self, day: Day) {
       == (missed_on >= day and (old self).has_miss(missed_on, id, side, at))
   }
 
+  // No round that's dropped counts again, or a repeat of part of it would make misses of the rest.
+  claim every swept_on: Day, id: StreetId, side: Side, at: Int {
+    if swept_on < day and (old self).has_sweep(swept_on, id, side, at) { @is_forgotten(swept_on) }
+  }
+
+  claim every other: Day { @is_forgotten(other) or not (old self).is_forgotten(other) }
+
   // Rounds from that day on still count, unless they were forgotten already.
   claim @last_forgotten == old @last_forgotten or (@last_forgotten is some(last) and last < day)
   claim @longest_miss == old @longest_miss
 
   for _, edit street in @streets {
+    invariant every swept_on: Day, id: StreetId, side: Side, at: Int {
+      if swept_on < day and not _rest.has(id) and (old self).has_sweep(swept_on, id, side, at) {
+        @last_forgotten is some(last) and swept_on <= last
+      }
+    }
+
     if street.last_round_before(day) is some(last) {
       @last_forgotten = max(@last_forgotten else last, last)
     }

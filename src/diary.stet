@@ -78,6 +78,14 @@ pub fn Diary.add(edit self, sweep: Mark, street_length: Size, longest_miss: Size
 }
 
 pub fn Diary.last_round_before(self, day: Day) -> Day? {
+  claim if result is some(last) { last < day }
+  claim every swept_on: Day, side: Side, at: Int {
+    if swept_on < day and @has_sweep(swept_on, side, at) {
+      result is some(last) and swept_on <= last
+    }
+  }
+
+  proof @passed.all_are_apart()
   @passed.items.last_where(mark => mark.day < day)?.day
 }
 
