@@ -215,7 +215,15 @@ fn centimeters(stretch: Stretch) -> List<Stretch> {
   })
 }
 
+// Lists each centimeter, and checks that no section is empty or is cut in two for no reason.
 fn statuses(sections: [Section]) -> List<(Stretch, Status)> {
+  for index, Section { stretch, status } in sections {
+    expect stretch.from < stretch.to
+    if sections.get(index + 1) is some(next) and next.status == status {
+      expect next.stretch != Stretch { ..stretch, from: stretch.to, to: next.stretch.to }
+    }
+  }
+
   sections.flat_map(section => centimeters(section.stretch).map(place => (place, section.status)))
 }
 
@@ -286,7 +294,8 @@ fn Trial.compare_trips(edit self, today: Day) {
   trips = @city.return_trips(today, options)
   expect trips.map(trip => trip.length) == groups.map(group => Int(group.size)).sorted().reversed()
   for group in groups {
-    expect trips.any(trip => Set.of(statuses(trip.sections)) == Set.of(group))
+    in_order = group.sorted_by(((place, _)) => (place.street, Int(place.side), place.from))
+    expect trips.any(trip => statuses(trip.sections) == in_order)
   }
 }
 

@@ -1,4 +1,5 @@
 // Calls the library as the department's program would, to test what crosses between the languages.
+#include <pthread.h>
 #include <string.h>
 
 #include "curbs.h"
@@ -120,6 +121,20 @@ static void test_refusals(curbs_Coverage *city) {
   EXPECT(message.size == strlen(expected) && memcmp(message.data, expected, message.size) == 0);
 }
 
+static void *read_repeatedly(void *city) {
+  for (int i = 0; i < 1000; i++) {
+    EXPECT(is_only_overdue(city, 100, left(1, 4000, 4500)));
+    test_saving(city);
+  }
+  return NULL;
+}
+
+static void test_readers_in_threads(curbs_Coverage *city) {
+  pthread_t readers[4];
+  for (int i = 0; i < 4; i++) EXPECT(pthread_create(&readers[i], NULL, read_repeatedly, city) == 0);
+  for (int i = 0; i < 4; i++) EXPECT(pthread_join(readers[i], NULL) == 0);
+}
+
 static void run(void (*test)(curbs_Coverage *)) {
   curbs_Coverage city;
   make_city(&city);
@@ -134,4 +149,5 @@ int main(void) {
   run(test_trips);
   run(test_saving);
   run(test_refusals);
+  run(test_readers_in_threads);
 }
