@@ -85,7 +85,6 @@ pub fn Diary.last_round_before(self, day: Day) -> Day? {
     }
   }
 
-  proof @passed.all_are_apart()
   @passed.items.last_where(mark => mark.day < day)?.day
 }
 
@@ -179,12 +178,9 @@ pub fn Diary.missed_spots(
   for index, step in steps {
     invariant from
       == if index == 0 { within.from } else { steps[index - 1].at.clamp(within.from, within.to) }
+
+    // This is the level from there to the next step.
     invariant times == steps[..index].sum(done => done.change)
-    invariant every spot in spots {
-      spot.stretch.street == within.street
-        and spot.stretch.side == within.side
-        and @agrees_with(spot, query)
-    }
 
     invariant every id: StreetId, side: Side, at: Int {
       times_spotted(spots, id, side, at) == Int(
@@ -306,11 +302,7 @@ fn exempt_steps(spans: [Span]) -> List<Step> {
   claim every at: Int { level(result, at) == -all_days * exemptions(spans, at) }
 
   var steps = List<Step>()
-  for index, span in spans {
-    invariant every at: Int {
-      level(steps, at) == -all_days * exemptions(spans[..index], at)
-    }
-
+  for span in spans {
     if span.status.every_days is none {
       steps.push(Step { at: span.from, change: -all_days })
       steps.push(Step { at: span.to, change: all_days })

@@ -30,7 +30,7 @@ pub type Marks { pub readonly items: List<Mark> }
   claim every index in 1..@items.size { @items[index - 1].is_before(@items[index]) }
 
 // The type only compares neighbors, since its claims are tested whenever a record is loaded.
-pub proof fn Marks.all_are_apart(self) {
+proof fn Marks.all_are_apart(self) {
   claim every later in 0..@items.size {
     every earlier in 0..later { @items[earlier].is_before(@items[later]) }
   }
@@ -81,7 +81,6 @@ pub fn Marks.includes_mark(self, mark: Mark) -> Bool {
   require mark.from < mark.to
   claim result == @has_all(mark.day, mark.side, mark.from, mark.to)
 
-  proof @all_are_apart()
   proof @one_mark_has_all(mark.day, mark.side, mark.from, mark.to)
   next = @items.partition_point(item => item.key(item.to) < mark.key(mark.to))
   @items.get(next) is some(item) and item.key(item.from) <= mark.key(mark.from)

@@ -104,6 +104,11 @@ pub fn Street.note_round(
   longest_miss: Size,
 ) {
   require from <= to <= @length()
+  claim every swept_on: Day, curb: Side, at: Int {
+    @has_sweep(swept_on, curb, at)
+      == ((swept_on == day and curb == side and from <= at < to)
+        or (old self).has_sweep(swept_on, curb, at))
+  }
 
   @diary.add(Mark { day, side, from: u32(from), to: u32(to) }, @length(), longest_miss)
 }
