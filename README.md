@@ -62,10 +62,10 @@ These hold for every call that returns, on any record that was built by these ca
   sweep date, its frequency and its misses, on the same physical curb, and no curb is added.
 - Each street's start and end follow its edits, and two streets are only joined if the second starts
   where the first ends.
-- After a remeasurement, each centimeter has the date and frequency of an old one at the same place
-  on the same side, and none of the others there was overdue sooner. So rounding can't clear a
-  skipped stretch. It has a miss if all of those had it, and not if none did. Other streets don't
-  change.
+- After a remeasurement, each centimeter has the date and frequency of an old one that overlaps it
+  on the same side. Each old one is rounded down to a new one that's overdue at least as soon. So a
+  skipped stretch can't vanish, but it can move by under a centimeter each time. A new centimeter
+  has a miss if all of its old ones had it, and not if none did. Other streets don't change.
 - A new street is blank, and no earlier report lands on it. Adding a street or a junction changes
   no other date, frequency or miss.
 
@@ -99,9 +99,13 @@ These have examples, and are compared on random histories with a plain model tha
 every centimeter. The histories have every call that changes a record, and refusals of them.
 
 - Which gaps become misses. The proofs would allow a round to add none.
-- Which stretches share a trip, where junctions lie, and that a trip that's long enough is kept.
-- The order of each list, and that neighboring missed centimeters make one spot.
+- Which stretches share a trip, where the junctions partway along a street lie, and that a trip
+  that's long enough is kept.
+- The order of each list, that no section is empty, and that neighboring centimeters make one
+  section or spot where they can.
 - What a remeasurement does where the old centimeters tie, or only some of them had a miss.
+- That a report that's repeated after edits changes nothing, and that a round that skipped nothing
+  has no misses after them.
 - Which `Problem` a refused call returns.
 - That a record loads as it was saved. An example also loads one from the library's first version.
 
@@ -123,5 +127,5 @@ refuses a record that breaks one.
 | src/edit_log.stet, scale.stet, places.stet | Stretches, and carrying them between maps |
 | src/edit_log_lemmas.stet, proofs/ | Lemmas about that, and proofs that took a long search |
 | src/trips.stet | Return trips |
-| tests/ | The model, and the comparison with it |
+| tests/ | The model, and the random histories |
 | hosts/c/, test/hosts.sh | The demo, the tests in C, and the script that runs them |

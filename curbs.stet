@@ -455,8 +455,8 @@ export fn Coverage.reverse(edit self, id: StreetId) fails Problem {
   @edits.push(:reversed(id, @streets[id].length()))
 }
 
-// Gives a street a new length, and scales everything along it in proportion. To remeasure just part
-// of one, split that off, remeasure it and join it again.
+// Gives a street a new length, and scales everything along it in proportion, rounding toward its
+// start. To remeasure just part of one, split that off, remeasure it and join it again.
 export fn Coverage.remeasure(edit self, id: StreetId, length: Int) fails Problem {
   spec was_street = (old @streets)[id]
   spec scaling = Scale { old_length: was_street.length(), new_length: length }
@@ -616,7 +616,7 @@ export fn Coverage.report(edit self, report: Report, today: Day) fails Problem {
           }
   }
 
-  // A miss is only taken away by a late report of that day's round, which covered it.
+  // A miss is only taken away by a late report of that day's round, which covered some of it.
   claim every day: Day, id: StreetId, side: Side, at: Int {
     if succeeds
         and (old self).is_round(report, day)

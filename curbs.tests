@@ -553,3 +553,57 @@ test "forgetting up to a date far in the future doesn't hide the misses to come"
   city.sweep_around(6000, 6500, 8)
   expect city.misses(1) == [(left(1, 6000, 6500), 1)]
 }
+
+// These show what happens today in the cases that NOTES.md puts to the owner.
+
+test "late reports that touch can leave a centimeter overdue, until one report covers it" {
+  var city = one_street()
+  city.remeasure(1, 9900)
+  city.sweep_on_map(1, left(1, 0, 5001), 7)
+  city.sweep_on_map(1, left(1, 5001, 10_000), 7)
+  expect city.overdue_stretches(7) == [left(1, 4950, 4951)]
+
+  city.sweep_on_map(1, left(1, 5000, 5002), 7)
+  expect city.overdue_stretches(7) == []
+}
+
+test "a remeasurement that's undone can move history a centimeter toward the start" {
+  var city = one_street()
+  city.sweep_around(4000, 4500, 7)
+  city.remeasure(1, 10_001)
+  city.remeasure(1, 10_000)
+  expect city.overdue_stretches(7) == [left(1, 3999, 4499)]
+}
+
+test "a gap that became a street before it was reported is overdue, but isn't a miss" {
+  var city = one_street()
+  city.split(1, 4000, 15, 2)
+  city.split(2, 500, 16, 3)
+  city.sweep_on_map(1, left(1, 0, 4000), 7)
+  city.sweep_on_map(1, left(1, 4500, 10_000), 7)
+  expect city.overdue_stretches(7) == [left(2, 0, 500)] and city.misses(1) == []
+}
+
+test "a route's end is a miss if the street was split near it before it was reported" {
+  var city = one_street()
+  city.split(1, 6000, 15, 2)
+  city.sweep_on_map(1, left(1, 0, 5000), 7)
+  expect city.misses(1) == [(left(1, 5000, 6000), 1)]
+}
+
+test "a skipped stretch is overdue by its own frequency, even one that's been relaxed" {
+  var city = one_street()
+  city.sweep(left(1, 0, 10_000), 1)
+  city.sweep_around(4000, 4500, 4)
+  expect city.overdue_stretches(8) == [] and city.overdue_stretches(9) == [left(1, 4000, 4500)]
+
+  city.set_frequency(left(1, 0, 10_000), 14)
+  expect city.overdue_stretches(9) == []
+}
+
+test "a sweep that's reported with a wrong date for today hides its curb until then" {
+  var city = one_street()
+  city.sweep(left(1, 0, 10_000), 7000)
+  city.sweep_around(4000, 4500, 7)
+  expect city.overdue_stretches(100) == []
+}
