@@ -1,30 +1,7 @@
 # Notes
 
 ## Open questions
-- **May rounding leave a swept centimeter overdue?** Shrink a street from 10,000 to 9,900 cm, and
-  report 0 to 5,001 and 5,001 to 10,000 on the old map: 4,950 to 4,951 stays overdue. Rounding the
-  other way would clear a centimeter that really was skipped. To get both right, the record would
-  have to keep partial sweeps for each earlier map. Until then, merge reports that touch.
-- **May remeasuring move history?** Each one rounds toward the street's start by under a centimeter,
-  and that adds up. Going from 10,000 to 10,001 cm and back moves a skipped stretch by 1 cm, and
-  doing that 50 times moves it by 50. Rounding to the nearest would end that bias, but the edits in
-  saved records would have to keep the old rule.
-- **What is a miss?** The C program only reports what was swept, so a miss is inferred: a short gap
-  in one day's sweeping of a curb. The caller says how long such a gap can be. So a longer row of
-  cars, or a block that's parked solid, is never a miss. Reporting planned routes would mend that.
-- **On which map should a late report's gaps be judged?** Here it's the current one. After a split
-  or a join, a late report can lose a miss or gain one, compared with a prompt one. Dates aren't
-  affected. The alternative is to carry that day's other sweeps back to the report's own map.
-- **Should mistakes be undoable?** No report, street or junction can be removed. If a report's day
-  and the caller's `today` are both far ahead, its curb isn't overdue until then, and the only cure
-  is an earlier save. Taking a report back would mean keeping every date that it replaced.
-- **Is a skipped stretch overdue at once?** Here it's overdue when its own frequency runs out, like
-  any other curb. Relaxing or clearing its frequency can also end that.
-- **Which map was a late report measured on?** A street may have been reversed or split since. So
-  each report names a map version, and the C program has to keep that number with its vehicle data.
-- **What are "nearby" and "worthwhile"?** The caller gives both as lengths. A trip has no upper size
-  and no driving order, since the spec says nothing of shifts or one-way streets. With a large
-  `max_gap`, a whole city can be one trip.
+None.
 
 ## Rules that must always hold
 1. Splitting, joining or reversing streets never changes the total swept length, in whole
@@ -32,11 +9,26 @@
 2. No street edit moves history to the opposite physical curb.
 3. A late report never replaces a newer sweep date.
 4. A skipped stretch stays overdue until it's actually covered. Neither a sweep next to it nor the
-   rounding in a remeasurement removes it, though that can move its ends (see above).
+   rounding in a remeasurement removes it, though that can move its ends (see Known limits).
 5. A call that's refused changes nothing.
 6. Curb that a day's round swept is never listed as missed that day.
+7. Every run can be driven as listed: unbroken from the yard back to it, within the limit, never
+   against the traffic, and sweeping only curb that it can reach in that direction.
+8. Every overdue centimeter is in a plan exactly once, in a run or left over, and no other curb is.
+9. No street edit changes which way traffic physically runs.
 
 ## Other rules
+
+### Reports, misses and trips
+- Each report names the map version that it was measured on, so the C program has to keep that
+  number with its vehicle data.
+- A miss is inferred: it's a gap in one day's sweeping of a curb, no longer than the caller says.
+- A late report's gaps are judged on the current map. So after a split or a join, it can lose a miss
+  or gain one, compared with a prompt report. Dates aren't affected.
+- A skipped stretch is overdue when its own frequency runs out, like any other curb. Relaxing or
+  clearing its frequency can also end that.
+- For return trips, the caller gives "nearby" and "worthwhile" as lengths. A trip has no upper size
+  and no driving order, and ignores one-way streets. With a large `max_gap`, it can be a whole city.
 - A report is refused whole if it's dated after today, or runs past the end of its street on the
   map that it names. One whose distances are equal is accepted, and covers nothing.
 - A gap between a sweep and the end of its street is a miss too, if it's short enough.
@@ -53,3 +45,37 @@
 - Such a centimeter wasn't missed if the round swept any part of it, so rounding makes no misses.
 - A street that's been joined keeps the junction at its seam, so trips can still turn off there.
 - The id of a street that was joined onto another may be used again.
+
+### One-way streets
+- A street is two-way until it's set otherwise, as are those in records from before the setting.
+  Setting it makes no new map version.
+- Both parts of a split street keep its setting, and reversing a street turns the setting round. A
+  join is refused if the two settings differ.
+
+### Runs
+- A block is the part of a street between neighboring junctions, including those partway along it.
+  Junctions at the same point of a street are one place, even if a remeasurement brought them there.
+- A sweeper drives whole blocks, and can turn, or turn round, at any junction. On a two-way street
+  it sweeps the curb on its right. On a one-way street it sweeps either, but one each time through.
+- From the yard, and after each sweep, a run goes to the nearest block side whose overdue curb no
+  run has taken, and sweeps all of that curb. Nearest is by driving distance to where it enters the
+  block. Ties go to the lower street id, then the left side, then the lower distance along it.
+- A run only considers a side that it can sweep and still get home within its limit. When there's
+  none, it drives home. It always takes a shortest way, and the same record gives the same plan.
+- Runs are made until one would sweep nothing. Then those with less overdue curb than the least
+  that's worthwhile are dropped, and no other run gets their curb.
+- Runs are listed by the day on which their most overdue curb fell due, earliest first. Never swept
+  is earliest of all, and ties stay in the order made.
+- What's left over is in order of street, side and distance. It's "not worthwhile" if its run was
+  dropped, or else "out of reach". A plan's stretches are the overdue list's, cut at blocks' ends.
+- A plan is refused if the yard is on no street, or either length is negative.
+
+### Known limits
+- Rounding can leave a swept centimeter overdue. Shrink a street from 10,000 to 9,900 cm, and report
+  0 to 5,001 and 5,001 to 10,000 on the old map: 4,950 to 4,951 stays overdue. To avoid that, merge
+  reports that touch.
+- Each remeasurement rounds toward the street's start by under a centimeter, and that adds up. Going
+  from 10,000 to 10,001 cm and back 50 times moves a skipped stretch by 50 cm.
+- A row of cars that's longer than the longest miss, or a block that's parked solid, is never a miss.
+- No report, street or junction can be removed. If a report's day and the caller's `today` are both
+  far ahead, its curb isn't overdue until then, and the only cure is an earlier save.

@@ -554,7 +554,7 @@ test "forgetting up to a date far in the future doesn't hide the misses to come"
   expect city.misses(1) == [(left(1, 6000, 6500), 1)]
 }
 
-// These show what happens today in the cases that NOTES.md puts to the owner.
+// These show the known limits in NOTES.md, and the rules there that may surprise a caller.
 
 test "late reports that touch can leave a centimeter overdue, until one report covers it" {
   var city = one_street()
