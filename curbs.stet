@@ -9,6 +9,7 @@ import ./src/scale { Rounding, Scale }
 import ./src/status { Day, Frequency, Status }
 import ./src/street { Crossing, Section, Street, times_listed }
 import ./src/strip { is_worst_of }
+import ./src/traffic { Traffic }
 import ./src/trips { Trip, TripOptions, plan_trips, times_visited }
 
 // Why a call was refused. A call that's refused changes nothing.
@@ -23,6 +24,7 @@ pub table Problem  | description: Str {
   unknown_version  | "there's no map version with that number"
   bad_option       | "an option is out of range"
   unreadable       | "those bytes aren't a whole saved record"
+  traffic_differs  | "the two streets have to be both two-way, or one-way in the same direction"
 }
 
 // Says what the problem means, in English.
@@ -65,6 +67,10 @@ pub type Coverage {
   // `join` goes by a street's ends to tell which way it runs, so no other call may move them.
   claim every method except [add_street, split, join, reverse] {
     every id: StreetId { @ends_of(id) == (old self).ends_of(id) }
+  }
+  // Traffic only changes when it's set. These edits say how they carry it along.
+  claim every method except [set_traffic, add_street, split, join, reverse] {
+    every id: StreetId { @traffic_of(id) == (old self).traffic_of(id) }
   }
   // Once a version of the map exists, no call changes which streets it had, or their lengths.
   claim every method {
@@ -109,6 +115,8 @@ spec fn Coverage.ends_of(self, id: StreetId) -> (JunctionId, JunctionId)? {
   street = try @streets.get(id)
   (street.start, street.end)
 }
+
+spec fn Coverage.traffic_of(self, id: StreetId) -> Traffic? { @streets.get(id)?.traffic }
 
 // A street's length on a version of the map, or none if there's no such version or street.
 pub spec fn Coverage.length_on_map(self, version: Int, id: StreetId) -> Size? {
@@ -174,7 +182,7 @@ export fn Coverage.new(longest_miss: Int) -> Coverage fails Problem {
 // joined, reversed or remeasured.
 export fn Coverage.map_version(self) -> Int { @edits.version() }
 
-// Adds a street that runs from one junction to another. It hasn't been swept, and has no frequency.
+// Adds a two-way street from one junction to another. It hasn't been swept, and has no frequency.
 export fn Coverage.add_street(
   edit self,
   id: StreetId,
@@ -188,6 +196,11 @@ export fn Coverage.add_street(
   claim every street: StreetId {
     @ends_of(street)
       == if succeeds and street == id { (start, end) } else { (old self).ends_of(street) }
+  }
+
+  claim every street: StreetId {
+    @traffic_of(street)
+      == if succeeds and street == id { Traffic.two_way } else { (old self).traffic_of(street) }
   }
 
   // The new curbs are blank, and all others are as they were.
@@ -224,6 +237,23 @@ export fn Coverage.add_junction(edit self, id: StreetId, at: Int, junction: Junc
 
   if not 0 <= at <= @street_length(id) { fail :outside_street }
   @streets[id].add_crossing(Crossing { junction, at })
+}
+
+// Makes a street one-way, or two-way again. That makes no new version of the map.
+export fn Coverage.set_traffic(edit self, id: StreetId, traffic: Traffic) fails Problem {
+  claim succeeds == old @streets.has(id)
+  claim if fails { identical(self, old self) }
+  claim every street: StreetId {
+    @traffic_of(street)
+      == if succeeds and street == id { traffic } else { (old self).traffic_of(street) }
+  }
+
+  claim every street: StreetId, side: Side, at: Int {
+    @status_at(street, side, at) == (old self).status_at(street, side, at)
+  }
+
+  edit street = @streets.get(id) else fail :unknown_street
+  street.traffic = traffic
 }
 
 // Cuts a street in two at a junction. The part before the cut keeps its id, and the rest becomes
@@ -295,6 +325,11 @@ export fn Coverage.split(edit self, id: StreetId, cut: Int, junction: JunctionId
       and @ends_of(new_id) == (junction, (old @streets)[id].end)
   }
 
+  // So does their traffic.
+  claim if succeeds {
+    @traffic_of(id) == (old self).traffic_of(id) and @traffic_of(new_id) == @traffic_of(id)
+  }
+
   claim every other: StreetId {
     other == id or other == new_id or identical(@streets.get(other), (old @streets).get(other))
   }
@@ -310,13 +345,15 @@ export fn Coverage.split(edit self, id: StreetId, cut: Int, junction: JunctionId
 }
 
 // Extends a street by the street `next_id`, which then no longer exists. That one has to start at
-// the junction where the first ends, so reverse it beforehand if it runs the other way.
+// the junction where the first ends, so reverse it beforehand if it runs the other way. Both
+// have to be two-way, or one-way in the same direction.
 export fn Coverage.join(edit self, id: StreetId, next_id: StreetId) fails Problem {
   claim succeeds
     == old (id != next_id
       and @streets.get(id) is some(first)
       and @streets.get(next_id) is some(next)
       and first.end == next.start
+      and first.traffic == next.traffic
       and first.length() + next.length() <= max_length)
   claim if fails { identical(self, old self) }
   claim @swept_cells() == (old self).swept_cells()
@@ -378,6 +415,12 @@ export fn Coverage.join(edit self, id: StreetId, next_id: StreetId) fails Proble
     @ends_of(id) == ((old @streets)[id].start, (old @streets)[next_id].end)
   }
 
+  // So does its traffic.
+  claim if succeeds {
+    @traffic_of(id) == (old self).traffic_of(id)
+      and @traffic_of(id) == (old self).traffic_of(next_id)
+  }
+
   claim every other: StreetId {
     other == id or other == next_id or identical(@streets.get(other), (old @streets).get(other))
   }
@@ -388,6 +431,7 @@ export fn Coverage.join(edit self, id: StreetId, next_id: StreetId) fails Proble
   // Joining streets that run against each other would swap the curbs of one of them.
   if id == next_id or first.end != next.start { fail :not_end_to_start }
   if first.length() + next.length() > max_length { fail :bad_length }
+  if first.traffic != next.traffic { fail :traffic_differs }
 
   join = Join { id, length: first.length(), next_id, next_length: next.length() }
   @streets[id] = first.followed_by(next)
@@ -445,6 +489,15 @@ export fn Coverage.reverse(edit self, id: StreetId) fails Problem {
   // Its ends change places, or a later join could attach it backward.
   claim if succeeds {
     @ends_of(id) == ((old @streets)[id].end, (old @streets)[id].start)
+  }
+
+  // Whatever could be driven still can, under its new distances, and nothing else.
+  claim every from: Int, to: Int {
+    if succeeds {
+      length = @streets[id].length()
+      @streets[id].traffic.allows(length - from, length - to)
+        == (old @streets)[id].traffic.allows(from, to)
+    }
   }
 
   claim every other: StreetId {

@@ -356,6 +356,49 @@ test "junctions along a street follow its edits" {
   expect city.junctions(1) == [(0, 20), (200, 77), (700, 15), (1000, 10)]
 }
 
+test "a street is two-way until it's set otherwise, which makes no new map" {
+  var city = one_street()
+  expect city.streets[1].traffic == :two_way
+  expect city.set_traffic(99, :start_to_end) fails :unknown_street
+
+  city.set_traffic(1, each(:start_to_end, :end_to_start))
+  expect city != one_street() and city.map_version() == 1
+  expect Coverage.load(city.save()) == city
+
+  city.set_traffic(1, :two_way)
+  expect city == one_street()
+}
+
+test "one-way traffic follows a street's edits" {
+  var city = one_street()
+  city.set_traffic(1, :start_to_end)
+  city.split(1, 3000, 15, 2)
+  expect city.streets[1].traffic == :start_to_end and city.streets[2].traffic == :start_to_end
+
+  city.remeasure(2, 500)
+  city.join(1, 2)
+  expect city.streets[1].traffic == :start_to_end
+
+  city.reverse(1)
+  expect city.streets[1].traffic == :end_to_start
+}
+
+test "streets are only joined if their traffic is the same" {
+  var city = one_street()
+  city.add_street(2, 500, 20, 30)
+  (first, second) = (each(Traffic.all), each(Traffic.all))
+  city.set_traffic(1, first)
+  city.set_traffic(2, second)
+  before = copy city
+  if first == second {
+    city.join(1, 2)
+    expect city.streets[1].traffic == first
+  } else {
+    expect city.join(1, 2) fails :traffic_differs
+    expect city == before
+  }
+}
+
 fn Coverage.trips(self, max_gap: Int, min_length: Int = 0) -> List<List<Stretch>> {
   trips = @return_trips(100, TripOptions { max_gap, min_length })
   trips.map(trip => trip.sections.map(section => section.stretch))

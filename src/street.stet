@@ -7,6 +7,7 @@ import ./places { JunctionId, Side, StreetId, Stretch, max_length }
 import ./scale { Scale }
 import ./status { Day, Frequency, Status }
 import ./strip { Strip, is_worst_of }
+import ./traffic { Traffic }
 
 pub type Street {
   pub readonly start: JunctionId,
@@ -16,6 +17,7 @@ pub type Street {
   left: Strip,
   right: Strip,
   diary: Diary = Diary.new(),
+  pub traffic: Traffic = :two_way,
 }
   claim @left.length == @right.length
   claim 0 < @left.length <= max_length
@@ -150,7 +152,7 @@ fn Street.between(self, from: Size, to: Size) -> Street {
 }
 
 pub fn Street.followed_by(self, next: Street) -> Street {
-  require @length() + next.length() <= max_length
+  require @length() + next.length() <= max_length and @traffic == next.traffic
   claim every side: Side { result.cells(side) == @cells(side) + next.cells(side) }
   claim result.swept_cells() == @swept_cells() + next.swept_cells()
   claim every day: Day, side: Side, at: Size {
@@ -172,6 +174,7 @@ pub fn Street.followed_by(self, next: Street) -> Street {
     left: @left.followed_by(next.left),
     right: @right.followed_by(next.right),
     diary: @diary.followed_by(next.diary, @length()),
+    traffic: @traffic,
   }
 }
 
@@ -187,6 +190,7 @@ pub fn Street.reversed(self) -> Street {
     left: @right.reversed(),
     right: @left.reversed(),
     diary: @diary.reversed(@length()),
+    traffic: @traffic.reversed(),
   }
 }
 

@@ -6,6 +6,7 @@ import ../src/diary { MissQuery }
 import ../src/places { Side, Stretch, max_length }
 import ../src/status { Day, Frequency, Status }
 import ../src/street { Section }
+import ../src/traffic { Traffic }
 import ../src/trips { TripOptions }
 import ./model { Cell, Model, longest_miss }
 
@@ -54,6 +55,13 @@ fn Trial.add_junction(edit self) {
   @model.add_junction(id, at, junction)
 }
 
+fn Trial.set_traffic(edit self) {
+  (id, _) = @any_street(@model.version)
+  traffic = Traffic.all[@rng.below(3)]
+  @city.set_traffic(id, traffic)
+  @model.roads[id].traffic = traffic
+}
+
 fn Trial.edit_street(edit self) {
   (id, length) = @any_street(@model.version)
   match @rng.below(4) {
@@ -67,6 +75,11 @@ fn Trial.edit_street(edit self) {
       next_id = @model.roads.keys().first_where(other => {
         other != id and @model.roads[other].start == @model.roads[id].end
       }) else return
+
+      if @model.roads[id].traffic != @model.roads[next_id].traffic {
+        expect @city.join(id, next_id) fails :traffic_differs
+        @city.set_traffic(next_id, @model.roads[id].traffic)
+      }
 
       @city.join(id, next_id)
       @model.join(id, next_id)
@@ -144,6 +157,7 @@ fn Trial.try_bad_edits(edit self) {
   expect @city.add_street(absent, @outside(1, max_length), 0, 1) fails :bad_length
   expect @city.add_junction(absent, 0, 1) fails :unknown_street
   expect @city.add_junction(id, @outside(0, length), 1) fails :outside_street
+  expect @city.set_traffic(absent, :two_way) fails :unknown_street
   expect @city.split(absent, 1, 1, @unused_id()) fails :unknown_street
   expect @city.split(id, @outside(1, length - 1), 1, absent) fails :outside_street
   if length > 1 { expect @city.split(id, 1, 1, other) fails :street_exists }
@@ -196,7 +210,7 @@ fn Trial.try_bad_calls(edit self) {
 }
 
 fn Trial.step(edit self) {
-  match @rng.below(24) {
+  match @rng.below(25) {
     0 => @add_street()
     1..=5 => @edit_street()
     6..=9 => @set_frequency()
@@ -205,6 +219,7 @@ fn Trial.step(edit self) {
     16 => @add_junction()
     17 => @forget_misses()
     18..=19 => @try_bad_calls()
+    20 => @set_traffic()
     else => @report(@model.version)
   }
 }

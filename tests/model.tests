@@ -2,6 +2,7 @@
 
 import ../src/places { Side, Stretch }
 import ../src/status { Day, Frequency }
+import ../src/traffic { Traffic }
 
 pub const longest_miss = 3
 
@@ -27,6 +28,7 @@ pub data Road {
   junctions: List<Junction>,
   left: List<Cell>,
   right: List<Cell>,
+  traffic: Traffic = :two_way,
 }
 
 pub data Model { roads: Map<Int, Road> = Map(), version: Int = 0, forgotten_days: Set<Day> = Set() }
@@ -79,7 +81,7 @@ pub fn Model.add_junction(edit self, id: Int, at: Int, junction: Int) {
 
 pub fn Model.split(edit self, id: Int, cut: Int, junction: Int, new_id: Int) {
   @roads[id].junctions.push(Junction { id: junction, at: cut })
-  Road { start, end, junctions, left, right } = copy @roads[id]
+  Road { start, end, junctions, left, right, traffic } = copy @roads[id]
   near = junctions.filter(each => each.at <= cut)
   far = junctions.filter(each => each.at >= cut).map(each => Junction { ..each, at: each.at - cut })
   @roads[id] = Road {
@@ -88,6 +90,7 @@ pub fn Model.split(edit self, id: Int, cut: Int, junction: Int, new_id: Int) {
     junctions: near,
     left: left[..cut],
     right: right[..cut],
+    traffic,
   }
 
   @roads[new_id] = Road {
@@ -96,6 +99,7 @@ pub fn Model.split(edit self, id: Int, cut: Int, junction: Int, new_id: Int) {
     junctions: far,
     left: left[cut..],
     right: right[cut..],
+    traffic,
   }
 
   @publish_map()
@@ -116,6 +120,10 @@ pub fn Model.reverse(edit self, id: Int) {
   (road.start, road.end) = (road.end, road.start)
   (road.left, road.right) = (road.right.reversed(), road.left.reversed())
   for edit junction in road.junctions { junction.at = road.left.size - junction.at }
+  if road.traffic is not :two_way {
+    road.traffic = if road.traffic is :start_to_end { :end_to_start } else { :start_to_end }
+  }
+
   @publish_map()
 }
 
