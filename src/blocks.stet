@@ -1,0 +1,163 @@
+// Cuts the streets into blocks, and lists the ways to drive and to sweep those.
+
+import graph { UnionFind }
+import ./places { JunctionId, Side, StreetId, Stretch }
+import ./street { Crossing, Section, Street }
+import ./traffic { Traffic }
+
+// Where blocks meet. Junctions at the same point of a street are one place.
+pub type Place = Size
+
+// One drive through a whole block.
+pub data Leg {
+  street: StreetId,
+  // These are distances along the street, so the first is the greater on a drive toward its start.
+  enters_at: Int,
+  leaves_at: Int,
+  // The overdue stretches that it sweeps, in the order met. They're all on one side.
+  sections: List<Section> = [],
+}
+
+pub fn Leg.distance(self) -> Int { (@leaves_at - @enters_at).abs() }
+
+// A leg, and the places at which it starts and ends.
+pub data Move { leg: Leg, start: Place, end: Place }
+
+// The part of a street between neighboring junctions. It's at the place `start` at `from`.
+data Block { street: StreetId, traffic: Traffic, from: Size, to: Size, start: Place, end: Place }
+
+fn Block.forward(self) -> Move {
+  Move { leg: Leg { street: @street, enters_at: @from, leaves_at: @to }, start: @start, end: @end }
+}
+
+fn Block.backward(self) -> Move {
+  Move { leg: Leg { street: @street, enters_at: @to, leaves_at: @from }, start: @end, end: @start }
+}
+
+// Returns the drive on which a sweeper can reach one side.
+fn Block.drive_along(self, side: Side) -> Move {
+  match @traffic {
+    :two_way => if side is :right { @forward() } else { @backward() }
+    :start_to_end => @forward()
+    :end_to_start => @backward()
+  }
+}
+
+// Streets are in order of id, so that no answer depends on the order that they were added in.
+pub type BlockMap { places: Map<JunctionId, Place>, blocks: Map<StreetId, List<Block>> }
+
+pub fn BlockMap.of(streets: Map<StreetId, Street>) -> BlockMap {
+  ids = streets.keys().sorted()
+  places = number_places(ids.map(id => junctions_in_order(streets[id])))
+  var blocks = Map<StreetId, List<Block>>()
+  for id in ids { blocks[id] = blocks_of(id, streets[id], places) }
+
+  BlockMap { places, blocks }
+}
+
+fn junctions_in_order(street: Street) -> List<Crossing> {
+  street.junctions().sorted_by(crossing => (crossing.at, crossing.junction))
+}
+
+// Takes the junctions of each street, in order along it.
+fn number_places(streets: [List<Crossing>]) -> Map<JunctionId, Place> {
+  var numbers = Map<JunctionId, Place>(), same_place = UnionFind.new()
+  for crossings in streets {
+    for index, crossing in crossings {
+      number: Place = numbers.get_or_insert(crossing.junction, numbers.size)
+      if crossings.get(index - 1) is some(previous) and previous.at == crossing.at {
+        _ = same_place.union(numbers[previous.junction], number)
+      }
+    }
+  }
+
+  for _, edit number in numbers { number = same_place.find(number) }
+
+  numbers
+}
+
+fn blocks_of(id: StreetId, street: Street, places: Map<JunctionId, Place>) -> List<Block> {
+  crossings = junctions_in_order(street)
+  var blocks = List<Block>()
+  for index in 1..crossings.size {
+    (near, far) = (crossings[index - 1], crossings[index])
+    if near.at == far.at { continue }
+
+    (start, end) = (places[near.junction], places[far.junction])
+    blocks.push(Block {
+      street: id,
+      traffic: street.traffic,
+      from: near.at,
+      to: far.at,
+      start,
+      end,
+    })
+  }
+
+  blocks
+}
+
+// Every place has a number below this.
+pub fn BlockMap.place_limit(self) -> Size { @places.size }
+
+pub fn BlockMap.place_of(self, junction: JunctionId) -> Place? { @places.get(junction) }
+
+// Lists each way that a block can be driven without sweeping it.
+pub fn BlockMap.drives(self) -> List<Move> {
+  var drives = List<Move>()
+  for _, blocks in @blocks {
+    for block in blocks {
+      if block.traffic is not :end_to_start { drives.push(block.forward()) }
+      if block.traffic is not :start_to_end { drives.push(block.backward()) }
+    }
+  }
+
+  drives
+}
+
+// Returns a move for each block side that the sections touch, which sweeps its part of them. Both
+// lists are in order of street, side and distance.
+pub fn BlockMap.sweeps(self, sections: [Section]) -> List<Move> {
+  var by_side = Map<Stretch, Move>()
+  for Piece { block, section } in @pieces(sections) {
+    block_side = Stretch { ..section.stretch, from: block.from, to: block.to }
+    edit sweep = by_side.get_or_insert(block_side, block.drive_along(block_side.side))
+    sweep.leg.sections.push(section)
+  }
+
+  var sweeps = by_side.values()
+  for edit sweep in sweeps {
+    if sweep.leg.enters_at > sweep.leg.leaves_at { sweep.leg.sections.reverse() }
+  }
+
+  sweeps
+}
+
+// A section that lies inside one block.
+data Piece { block: Block, section: Section }
+
+// Cuts the sections at the ends of blocks.
+fn BlockMap.pieces(self, sections: [Section]) -> List<Piece> {
+  var pieces = List<Piece>()
+  for Section { stretch, status } in sections {
+    var from = stretch.from
+    while from < stretch.to {
+      block = @block_at(stretch.street, from)
+      to = min(block.to, stretch.to)
+      pieces.push(Piece {
+        block,
+        section: Section { stretch: Stretch { ..stretch, from, to }, status },
+      })
+
+      from = to
+    }
+  }
+
+  pieces
+}
+
+// Returns the block that has the centimeter that begins at `at`.
+fn BlockMap.block_at(self, street: StreetId, at: Size) -> Block {
+  blocks = @blocks[street]
+  blocks[blocks.partition_point(block => block.to <= at)]
+}
