@@ -2,9 +2,11 @@
 
 import bytes { Bytes }
 import crc
+import ./src/blocks { BlockMap }
 import ./src/diary { MissQuery, MissedSpot, times_spotted }
 import ./src/edit_log { EditLog, Join, Split, is_reach_of, length_before, reaches }
 import ./src/places { JunctionId, Side, StreetId, Stretch, is_covered, max_length }
+import ./src/runs { Plan, RunOptions, make_runs }
 import ./src/scale { Rounding, Scale }
 import ./src/status { Day, Frequency, Status }
 import ./src/street { Crossing, Section, Street, times_listed }
@@ -25,6 +27,7 @@ pub table Problem  | description: Str {
   bad_option       | "an option is out of range"
   unreadable       | "those bytes aren't a whole saved record"
   traffic_differs  | "the two streets have to be both two-way, or one-way in the same direction"
+  unknown_junction | "no street has that junction"
 }
 
 // Says what the problem means, in English.
@@ -909,6 +912,18 @@ export fn Coverage.return_trips(self, today: Day, options: TripOptions) -> List<
 
   if options.max_gap < 0 or options.min_length < 0 { fail :bad_option }
   plan_trips(@overdue(today), @streets, options)
+}
+
+// Plans runs from the yard and back. Each keeps going to the nearest block side that has overdue
+// curb, for as long as it can still get home. Neither length can be negative. Planning clears
+// nothing, so report a run once it's driven, as a return trip on the plan's map version.
+export fn Coverage.plan_runs(self, today: Day, options: RunOptions) -> Plan fails Problem {
+  if options.max_distance < 0 or options.min_length < 0 { fail :bad_option }
+
+  map = BlockMap.of(@streets)
+  yard = map.place_of(options.yard) else fail :unknown_junction
+  (runs, left_over) = make_runs(@overdue(today), map, yard, options)
+  Plan { map_version: @map_version(), runs, left_over }
 }
 
 // Returns the spots that have a frequency and that regular rounds missed repeatedly, the worst

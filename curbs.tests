@@ -542,6 +542,14 @@ fn Coverage.try_every_call(edit self) {
     @join(id, Int.min_value())
   }
 
+  for _, street in @streets {
+    _ = @plan_runs(100, RunOptions {
+      yard: street.start,
+      max_distance: Int.max_value(),
+      min_length: 0,
+    })
+  }
+
   _ = (@trips(Int.max_value()), @misses(1), @swept_length())
   @forget_misses_before(8)
 }

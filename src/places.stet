@@ -47,7 +47,7 @@ pub spec fn is_covered(stretches: [Stretch], street: StreetId, side: Side, at: I
 }
 
 // The key that sorts a distance on this stretch's street and side.
-fn Stretch.key(self, at: Int) -> (StreetId, Bool, Int) { (@street, @side is :right, at) }
+pub fn Stretch.key(self, at: Int) -> (StreetId, Bool, Int) { (@street, @side is :right, at) }
 
 // Whether the stretches are in order, and no two overlap or touch.
 pub spec fn are_apart(stretches: [Stretch]) -> Bool {

@@ -70,6 +70,9 @@ pub fn more_urgent(a: Status, b: Status) -> Status {
   if a.urgency() <= b.urgency() { a } else { b }
 }
 
+// The last day on which it isn't overdue. That's before any day if it's due and was never swept.
+pub fn Status.deadline(self) -> Int { @urgency().0 }
+
 // The last day on which it isn't overdue, and the day of its last sweep.
 fn Status.urgency(self) -> (Int, Int) {
   match (@last_swept, @every_days) {

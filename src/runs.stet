@@ -1,0 +1,100 @@
+// Plans runs from the yard and back, which a driver can follow block by block.
+
+import ./blocks { BlockMap, Leg, Move, Place }
+import ./places { JunctionId }
+import ./router { Choice, Router }
+import ./street { Section }
+
+pub data RunOptions {
+  // The junction at which each run starts and ends.
+  yard: JunctionId,
+  // The most that a run may drive, in centimeters.
+  max_distance: Int,
+  // A run is worthwhile if it has at least this many centimeters of overdue curb.
+  min_length: Int,
+}
+
+pub data Run {
+  // How far it drives, in centimeters.
+  distance: Int,
+  // How many centimeters of overdue curb it sweeps.
+  length: Int,
+  // Each block that it drives, in order.
+  legs: List<Leg>,
+}
+
+// Why curb is left over. It's not worthwhile if it was in a run that had too little overdue curb.
+pub type Reason = out_of_reach | not_worthwhile
+
+pub data LeftOver { section: Section, reason: Reason }
+
+pub data Plan {
+  // The version of the map that its distances are on. Give this when you report a run.
+  map_version: Int,
+  // The first has the curb that fell due earliest.
+  runs: List<Run>,
+  // The overdue curb that's in none of the runs, in order of street, side and distance.
+  left_over: List<LeftOver>,
+}
+
+// Returns the worthwhile runs, and the curb that's left over.
+pub fn make_runs(
+  overdue: [Section],
+  map: BlockMap,
+  yard: Place,
+  options: RunOptions,
+) -> (List<Run>, List<LeftOver>) {
+  drives = map.drives()
+  var sweeps = map.sweeps(overdue)
+  var router = Router(map.place_limit(), drives, sweeps, yard, options.max_distance)
+  var runs = List<Run>(), left_over = List<LeftOver>()
+  while router.next_route() is some(route) {
+    run = follow(route, drives, edit sweeps, yard)
+    if run.distance > options.max_distance { panic("a route is within the limit") }
+
+    if run.length >= options.min_length {
+      runs.push(run)
+    } else {
+      for leg in run.legs { left_over.append(leave(leg, :not_worthwhile)) }
+    }
+  }
+
+  for sweep in sweeps { left_over.append(leave(sweep.leg, :out_of_reach)) }
+
+  runs.sort_by_int(run => run.earliest_deadline())
+  left_over.sort_by(left => left.section.stretch.key(left.section.stretch.from))
+  (runs, left_over)
+}
+
+// Makes a run of a route. Its sections are moved out of `sweeps`, so that no other run has them.
+fn follow(route: [Choice], drives: [Move], edit sweeps: [Move], yard: Place) -> Run {
+  var run = Run { distance: 0, length: 0, legs: [] }, place = yard
+  for choice in route {
+    Move { leg, start, end } = match choice {
+      :drive(index) => drives[index]
+      :sweep(index) => take_sections(edit sweeps[index])
+    }
+
+    if start != place { panic("each move starts where the last one ended") }
+    place = end
+    run.distance += leg.distance()
+    run.length += leg.sections.sum(section => section.stretch.to - section.stretch.from)
+    run.legs.push(leg)
+  }
+
+  if place != yard { panic("a route ends at the yard") }
+  run
+}
+
+fn take_sections(edit sweep: Move) -> Move {
+  replace(edit sweep, Move { ..sweep, leg: Leg { ..sweep.leg, sections: [] } })
+}
+
+fn leave(leg: Leg, reason: Reason) -> List<LeftOver> {
+  leg.sections.map(section => LeftOver { section, reason })
+}
+
+fn Run.earliest_deadline(self) -> Int {
+  deadlines = @legs.flat_map(leg => leg.sections.map(section => section.status.deadline()))
+  deadlines.min() else panic("a run sweeps something")
+}
