@@ -2,13 +2,16 @@
 
 import random
 import ../curbs { Coverage, Report }
+import ../src/blocks { Leg }
 import ../src/diary { MissQuery }
 import ../src/places { Side, Stretch, max_length }
+import ../src/runs { Run, RunOptions }
 import ../src/status { Day, Frequency, Status }
 import ../src/street { Section }
 import ../src/traffic { Traffic }
 import ../src/trips { TripOptions }
 import ./model { Cell, Model, longest_miss }
+import ./run_model { ModelRun, Spot, drive, junction_limit, model_plan }
 
 const day_count = 8
 
@@ -40,9 +43,9 @@ fn Trial.unused_id(self) -> Int {
   id
 }
 
-fn Trial.add_street(edit self) {
+fn Trial.add_street(edit self, junction_count: Int = 4) {
   (id, length) = (@unused_id(), 1 + @rng.below(14))
-  (start, end) = (@rng.below(4), @rng.below(4))
+  (start, end) = (@rng.below(junction_count), @rng.below(junction_count))
   @city.add_street(id, length, start, end)
   @model.add_street(id, length, start, end)
   @remember_map()
@@ -314,6 +317,51 @@ fn Trial.compare_trips(edit self, today: Day) {
   }
 }
 
+// Lists a leg's centimeters in the order met, provided that its sections are in that order.
+fn spots_met(leg: Leg) -> List<Spot> {
+  if leg.enters_at < leg.leaves_at {
+    statuses(leg.sections)
+  } else {
+    statuses(leg.sections.reversed()).reversed()
+  }
+}
+
+fn as_modeled(run: Run) -> ModelRun {
+  sweeping = run.legs.filter(leg => not leg.sections.is_empty())
+  sweeps = sweeping.map(leg => (leg.street, leg.enters_at, leg.leaves_at, spots_met(leg)))
+  ModelRun { distance: run.distance, sweeps }
+}
+
+fn Trial.compare_runs(edit self, today: Day) {
+  (yard, max_distance) = (@rng.below(junction_limit), @rng.below(1 + @rng.below(150)))
+  options = RunOptions { yard, max_distance, min_length: @rng.below(1 + @rng.below(16)) }
+  if not @model.roads.any((_, road) => road.junctions.any(junction => junction.id == yard)) {
+    expect @city.plan_runs(today, options) fails :unknown_junction
+    return
+  }
+
+  plan = @city.plan_runs(today, options)
+  for run in plan.runs { drive(@model, run, options) }
+
+  overdue = @statuses_where(cell => cell.is_overdue(today))
+  left_over =
+    plan.left_over.flat_map(left => statuses([left.section]).map(spot => (spot, left.reason)))
+  expect (plan.runs.map(run => as_modeled(run)), left_over) == model_plan(@model, overdue, options)
+  expect plan.map_version == @model.version
+
+  // A section that's left over only ends where its status or its block does.
+  for left in plan.left_over {
+    Section { stretch, status } = left.section
+    junctions = @model.roads[stretch.street].junctions
+    expect not junctions.any(junction => stretch.from < junction.at < stretch.to)
+    if not junctions.any(junction => junction.at == stretch.to) {
+      expect not overdue.has((Stretch { ..stretch, from: stretch.to, to: stretch.to + 1 }, status))
+    }
+  }
+
+  expect Coverage.load(@city.save()).plan_runs(today, options) == plan
+}
+
 test "the library agrees with the model" (seed: u64) {
   var trial = Trial { rng: random.new(seed), city: Coverage(longest_miss) }
   trial.add_street()
@@ -323,6 +371,21 @@ test "the library agrees with the model" (seed: u64) {
     trial.compare_statuses(today)
     trial.compare_trips(today)
     trial.compare_misses()
+    trial.compare_runs(today)
+  }
+}
+
+// Most histories have too few streets, and too little overdue curb, to give a run much choice.
+test "runs in a tangled town agree with the model" (seed: u64) {
+  var trial = Trial { rng: random.new(seed), city: Coverage(longest_miss) }
+  for _ in 0..12 { trial.add_street(junction_limit) }
+
+  for _ in 0..12 {
+    for _ in 0..4 { trial.set_frequency() }
+    for _ in 0..4 { trial.report(trial.model.version) }
+    trial.set_traffic()
+    trial.step()
+    for _ in 0..3 { trial.compare_runs(day_count) }
   }
 }
 
