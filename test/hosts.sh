@@ -21,6 +21,9 @@ dist/large_city
 compile long_street
 dist/long_street
 
+compile many_runs
+dist/many_runs
+
 compile demo
 dist/demo > dist/demo.out
 diff test/demo.expected dist/demo.out
