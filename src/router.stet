@@ -6,22 +6,37 @@ import ./blocks { Move, Place }
 // One move of a route, as a position in the drives or the sweeps that the Router was given.
 pub type Choice = drive(Size) | sweep(Size)
 
-// A sweep that no route has taken. `to_finish` is the distance through its block and then home.
-data Job { sweep: Size, end: Place, distance: Int, to_finish: Int }
+// A sweep that a route could do by itself, within the limit.
+data Job {
+  sweep: Size,
+  start: Place,
+  end: Place,
+  distance: Int,
+  // The distance from the yard to its start, and from there through its block and home.
+  from_yard: Int,
+  to_finish: Int,
+}
 
-// A job, where it starts and how far away that is.
-data Found { job: Job, start: Place, distance: Int }
+fn Job.round_trip(self) -> Int { @from_yard + @to_finish }
+
+// A job, and how far away it starts.
+data Found { job: Job, distance: Int }
 
 pub type Router {
-  yard: Place,
   max_distance: Int,
   // Its nodes are the places, and its edges are the drives.
   network: Network,
   distances: List<u32>,
-  // The shortest way from each place to the yard. Each path is backward.
+  // The shortest ways from the yard to each place, and back. A homeward path is listed backward.
+  outward: ShortestPaths,
   homeward: ShortestPaths,
   // The jobs that start at each place, in the order of their sweeps.
-  waiting: List<List<Job>>,
+  jobs_at: List<List<Job>>,
+  // These save each route from searching all that earlier ones have swept. The least is last.
+  by_nearness: List<Job>,
+  by_round_trip: List<Job>,
+  // Whether a route has each sweep.
+  is_taken: List<Bool>,
   search: Search,
 }
 
@@ -36,36 +51,62 @@ pub fn Router.new(
   edges = drives.map(drive => (Int(drive.start), Int(drive.end)))
   network = Network.from_edges(place_limit, edges) else panic("each drive joins two places")
   distances = drives.map(drive => u32(drive.leg.distance()))
+  outward = paths_from(yard, network, distances)
+  homeward = paths_from(yard, network.reversed(), distances)
 
-  // allow(slow-guard): there's only one start to test.
-  homeward = network.reversed().shortest_paths([yard], distances)
-
-  var waiting = List.filled(place_limit, List<Job>())
+  var jobs = List<Job>(), jobs_at = List.filled(place_limit, List<Job>())
   for sweep, Move { leg, start, end } in sweeps {
-    way_home = homeward.cost(end) else continue
+    (some(from_yard), some(way_home)) = (outward.cost(start), homeward.cost(end)) else continue
     distance = leg.distance()
-    waiting[start].push(Job { sweep, end, distance, to_finish: distance + way_home })
+    job = Job { sweep, start, end, distance, from_yard, to_finish: distance + way_home }
+    if job.round_trip() > max_distance { continue }
+
+    jobs.push(job)
+    jobs_at[start].push(job)
   }
 
-  Router { yard, max_distance, network, distances, homeward, waiting, search: Search(place_limit) }
+  Router {
+    max_distance,
+    network,
+    distances,
+    outward,
+    homeward,
+    jobs_at,
+    by_nearness: jobs.sorted_by(job => (-job.from_yard, -job.sweep)),
+    by_round_trip: jobs.sorted_by(job => -job.round_trip()),
+    is_taken: List.filled(sweeps.size, false),
+    search: Search(place_limit),
+  }
+}
+
+fn paths_from(yard: Place, network: Network, distances: [u32]) -> ShortestPaths {
+  // allow(slow-guard): there's only one start to test.
+  network.shortest_paths([yard], distances)
 }
 
 // Returns the next run's route from the yard and back, or none if it would sweep nothing.
 pub fn Router.next_route(edit self) -> List<Choice>? {
-  var route = List<Choice>(), place = @yard, range = @max_distance
-  while @nearest_job(place, range) is some(Found { job, start, distance }) {
-    for drive in path_to(start, @search.paths).edges { route.push(:drive(drive)) }
+  var job = try last_untaken(edit @by_nearness, @is_taken)
+  var way = path_to(job.start, @outward), route = List<Choice>(), range = @max_distance
+  loop {
+    for drive in way.edges { route.push(:drive(drive)) }
 
     route.push(:sweep(job.sweep))
-    @waiting[start].retain(other => other.sweep != job.sweep)
-    range -= distance + job.distance
-    place = job.end
+    @is_taken[job.sweep] = true
+    range -= way.cost + job.distance
+    job = @nearest_job(job.end, range) else break
+    way = path_to(job.start, @search.paths)
   }
 
-  if route.is_empty() { return none }
-  for drive in path_to(place, @homeward).edges.reversed() { route.push(:drive(drive)) }
+  for drive in path_to(job.end, @homeward).edges.reversed() { route.push(:drive(drive)) }
 
   route
+}
+
+// Drops the taken jobs from the end of the list.
+fn last_untaken(edit jobs: List<Job>, is_taken: [Bool]) -> Job? {
+  while jobs.last() is some(last) and is_taken[last.sweep] { _ = jobs.pop() }
+  jobs.last()
 }
 
 fn path_to(place: Place, paths: ShortestPaths) -> ShortestPath {
@@ -73,7 +114,8 @@ fn path_to(place: Place, paths: ShortestPaths) -> ShortestPath {
 }
 
 // Finds the nearest job that can be done on the way home, if `range` is all that's left to drive.
-fn Router.nearest_job(edit self, from: Place, range: Int) -> Found? {
+fn Router.nearest_job(edit self, from: Place, range: Int) -> Job? {
+  least_round_trip = (try last_untaken(edit @by_round_trip, @is_taken)).round_trip()
   var nearest: Found? = none
 
   // allow(slow-guard): there's only one start to test.
@@ -81,16 +123,25 @@ fn Router.nearest_job(edit self, from: Place, range: Int) -> Found? {
   while @search.next() is some((place, distance)) {
     if nearest is some(found) and distance > found.distance { break }
 
-    if @waiting[place].first_where(job => job.to_finish <= range - distance) is some(job)
+    // If a job could be done from here, then coming here from the yard would make a round trip of
+    // it.
+    from_yard = @outward.cost(place) else panic("the route came from the yard")
+    if range - distance < least_round_trip - from_yard { continue }
+
+    if @first_job_at(place, range - distance) is some(job)
         and (nearest is none or nearest is some(found) and job.sweep < found.job.sweep) {
-      nearest = Found { job, start: place, distance }
+      nearest = Found { job, distance }
     }
 
     // No block is empty, so any other place that's this near has been reached already.
     if nearest is none { @search_onward(place, range - distance) }
   }
 
-  nearest
+  nearest?.job
+}
+
+fn Router.first_job_at(self, place: Place, range: Int) -> Job? {
+  @jobs_at[place].first_where(job => not @is_taken[job.sweep] and job.to_finish <= range)
 }
 
 // Leaves out the places from which home is out of range, since no job beyond them can be done.

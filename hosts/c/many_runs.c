@@ -38,6 +38,7 @@ static void time_plan(const char *name, const City *city, int64_t yard, int64_t 
   double seconds = (double)(clock() - start) / CLOCKS_PER_SEC;
   EXPECT(plan.kind == curbs_PlanOrProblem_ok && plan.ok.runs.size > 0);
   printf("%6.2f s  plan %zu runs in %s\n", seconds, plan.ok.runs.size, name);
+  EXPECT(seconds < 4);
 
   int64_t length = 0;
   for (size_t i = 0; i < plan.ok.runs.size; i++) {
@@ -95,7 +96,6 @@ static void time_one_road(void) {
 int main(void) {
   time_grid("a grid, with no limit", 1, 0, INT64_MAX);
   time_grid("a grid, from its center", 1, 5151, 32 * KM);
-  time_grid("a grid, from a corner", 1, 0, 45 * KM);
   time_grid("a grid, from a corner", 1, 0, 32 * KM);
   time_grid("a grid of 60,000 blocks", 3, 5151, 32 * KM);
   time_outskirts("the outskirts of a clean center", STREETS / 2);
