@@ -5,9 +5,9 @@
 
 #include "curbs.h"
 
-enum { METER = 100, WEEK = 7, TODAY = 22 };
-enum { ELM, OAK, NORTH_OAK };
-static const char *const street_names[] = {"Elm", "Oak", "North Oak"};
+enum { METER = 100, WEEK = 7, TODAY = 22, YARD = 1 };
+enum { ELM, OAK, NORTH_OAK, PINE };
+static const char *const street_names[] = {"Elm", "Oak", "North Oak", "Pine"};
 
 static void stop(curbs_Problem problem) {
   curbs_Str message = curbs_Problem_message(problem);
@@ -90,13 +90,42 @@ static void print_missed_spots(const curbs_Coverage *city) {
   curbs_drop_MissedSpotList(&spots.ok);
 }
 
+static void print_run(size_t number, curbs_Run run) {
+  printf("Run %zu drives %.2f m, and sweeps %.2f m of curb:\n", number,
+         (double)run.distance / METER, (double)run.length / METER);
+  for (size_t i = 0; i < run.legs.size; i++) {
+    curbs_Leg leg = run.legs.data[i];
+    printf("%zu. Drive %s from %.2f to %.2f m%s\n", i + 1, street_names[leg.street],
+           (double)leg.enters_at / METER, (double)leg.leaves_at / METER,
+           leg.sections.size > 0 ? ", and sweep" : "");
+    print_sections(leg.sections);
+  }
+}
+
+static void print_drivers_sheet(const curbs_Coverage *city) {
+  curbs_RunOptions options = {.yard = YARD, .max_distance = 600 * METER, .min_length = 10 * METER};
+  curbs_PlanOrProblem plan = curbs_Coverage_plan_runs(city, TODAY, &options);
+  if (plan.kind == curbs_PlanOrProblem_failed) stop(plan.failed);
+
+  printf("\nDriver's sheet for day %d, on map %" PRId64 "\n", TODAY, plan.ok.map_version);
+  for (size_t i = 0; i < plan.ok.runs.size; i++) print_run(i + 1, plan.ok.runs.data[i]);
+
+  if (plan.ok.left_over.size > 0) printf("Left over:\n");
+  for (size_t i = 0; i < plan.ok.left_over.size; i++) {
+    curbs_LeftOver left = plan.ok.left_over.data[i];
+    print_stretch(left.section.stretch);
+    printf(": %s\n", left.reason == curbs_Reason_out_of_reach ? "out of reach" : "not worthwhile");
+  }
+  curbs_drop_Plan(&plan.ok);
+}
+
 int main(void) {
   curbs_CoverageOrProblem made = curbs_Coverage_new(20 * METER);
   if (made.kind == curbs_CoverageOrProblem_failed) stop(made.failed);
   curbs_Coverage *city = &made.ok;
 
-  // Elm ends at junction 2, where Oak starts.
-  add_street(city, ELM, 1, 2);
+  // Elm runs from the yard to junction 2, where Oak starts.
+  add_street(city, ELM, YARD, 2);
   add_street(city, OAK, 2, 3);
   int64_t sweepers_map = curbs_Coverage_map_version(city);
   report_round(city, 7, sweepers_map, 120);
@@ -107,8 +136,13 @@ int main(void) {
   check(curbs_Coverage_split(city, OAK, 50 * METER, 4, NORTH_OAK));
   report_round(city, 21, sweepers_map, 43);
 
+  // Pine is a new one-way street, from the cut in Oak back to the yard.
+  check(curbs_Coverage_add_street(city, PINE, 150 * METER, 4, YARD));
+  check(curbs_Coverage_set_traffic(city, PINE, curbs_Traffic_start_to_end));
+
   print_overdue(city);
   print_trips(city);
   print_missed_spots(city);
+  print_drivers_sheet(city);
   curbs_drop_Coverage(city);
 }

@@ -68,6 +68,15 @@ static void check_answers(const curbs_Coverage *city) {
   curbs_drop_TripList(&trips.ok);
   print_time("list what's overdue, and plan trips");
 
+  curbs_RunOptions limits = {.yard = 0, .max_distance = 500 * 2 * LENGTH, .min_length = 0};
+  curbs_PlanOrProblem plan = curbs_Coverage_plan_runs(city, TODAY + 1, &limits);
+  EXPECT(plan.kind == curbs_PlanOrProblem_ok && plan.ok.left_over.size == 0);
+  int64_t length = 0;
+  for (size_t i = 0; i < plan.ok.runs.size; i++) length += plan.ok.runs.data[i].length;
+  EXPECT(length == CURBS * 2 * CAR * 2);
+  curbs_drop_Plan(&plan.ok);
+  print_time("plan runs");
+
   curbs_MissQuery query = {.first_day = 1, .last_day = TODAY, .min_times = WEEKS};
   curbs_MissedSpotListOrProblem spots = curbs_Coverage_missed_spots(city, &query);
   EXPECT(spots.kind == curbs_MissedSpotListOrProblem_ok && spots.ok.size == CURBS);

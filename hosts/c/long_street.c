@@ -55,6 +55,18 @@ static void time_queries(const curbs_Coverage *city) {
   curbs_drop_TripList(&trips.ok);
 }
 
+static void time_runs(curbs_Coverage *city) {
+  for (int64_t at = LOT; at < LENGTH; at += LOT) {
+    EXPECT_OK(curbs_Coverage_add_junction(city, STREET, at, at));
+  }
+
+  curbs_RunOptions options = {.yard = 10, .max_distance = 2 * LENGTH, .min_length = 0};
+  curbs_PlanOrProblem plan;
+  EXPECT_QUICK(plan = curbs_Coverage_plan_runs(city, TODAY, &options));
+  EXPECT(plan.kind == curbs_PlanOrProblem_ok && plan.ok.left_over.size == 0);
+  curbs_drop_Plan(&plan.ok);
+}
+
 static void time_edits(curbs_Coverage *city) {
   EXPECT_QUICK(EXPECT_OK(curbs_Coverage_split(city, STREET, LENGTH / 2, 15, STREET + 1)));
   EXPECT_QUICK(EXPECT_OK(curbs_Coverage_join(city, STREET, STREET + 1)));
@@ -78,6 +90,7 @@ int main(void) {
   EXPECT(city.kind == curbs_CoverageOrProblem_ok);
   add_street(&city.ok);
   time_queries(&city.ok);
+  time_runs(&city.ok);
   time_saving(&city.ok);
   time_edits(&city.ok);
   curbs_drop_Coverage(&city.ok);

@@ -99,6 +99,36 @@ static void test_trips(curbs_Coverage *city) {
   curbs_drop_TripList(&trips.ok);
 }
 
+static void test_runs(curbs_Coverage *city) {
+  curbs_RunOptions options = {.yard = 10, .max_distance = 20000, .min_length = 500};
+  curbs_PlanOrProblem plan = curbs_Coverage_plan_runs(city, 100, &options);
+  EXPECT(plan.kind == curbs_PlanOrProblem_ok && plan.ok.map_version == 1);
+  EXPECT(plan.ok.runs.size == 1 && plan.ok.left_over.size == 0);
+
+  curbs_Run only = plan.ok.runs.data[0];
+  EXPECT(only.distance == 20000 && only.length == 500 && only.legs.size == 2);
+  curbs_Leg out = only.legs.data[0], back = only.legs.data[1];
+  EXPECT(out.street == 1 && out.enters_at == 0 && out.leaves_at == 10000 && out.sections.size == 0);
+  EXPECT(back.enters_at == 10000 && back.leaves_at == 0 && back.sections.size == 1);
+  EXPECT(is_same(back.sections.data[0].stretch, left(1, 4000, 4500)));
+  curbs_drop_Plan(&plan.ok);
+}
+
+static bool is_only_left_over(const curbs_Coverage *city, int64_t min_length, curbs_Reason reason) {
+  curbs_RunOptions options = {.yard = 10, .max_distance = INT64_MAX, .min_length = min_length};
+  curbs_PlanOrProblem plan = curbs_Coverage_plan_runs(city, 100, &options);
+  EXPECT(plan.kind == curbs_PlanOrProblem_ok);
+  bool is_only = plan.ok.left_over.size == 1 && plan.ok.left_over.data[0].reason == reason;
+  curbs_drop_Plan(&plan.ok);
+  return is_only;
+}
+
+static void test_left_over(curbs_Coverage *city) {
+  EXPECT(is_only_left_over(city, 501, curbs_Reason_not_worthwhile));
+  EXPECT_OK(curbs_Coverage_set_traffic(city, 1, curbs_Traffic_start_to_end));
+  EXPECT(is_only_left_over(city, 0, curbs_Reason_out_of_reach));
+}
+
 static void test_saving(curbs_Coverage *city) {
   curbs_U8List saved = curbs_Coverage_save(city);
   curbs_CoverageOrProblem loaded = curbs_Coverage_load((curbs_Bytes){saved.data, saved.size});
@@ -116,6 +146,10 @@ static void test_refusals(curbs_Coverage *city) {
   EXPECT(is_refused(sweep(city, left(1, INT64_MIN, INT64_MAX), 100), curbs_Problem_outside_street));
   EXPECT(is_refused(curbs_Coverage_add_street(city, 2, INT64_MAX, 1, 2), curbs_Problem_bad_length));
 
+  curbs_RunOptions options = {.yard = 99};
+  curbs_PlanOrProblem plan = curbs_Coverage_plan_runs(city, 100, &options);
+  EXPECT(plan.kind == curbs_PlanOrProblem_failed && plan.failed == curbs_Problem_unknown_junction);
+
   const char *expected = "there's no street with that id";
   curbs_Str message = curbs_Problem_message(curbs_Problem_unknown_street);
   EXPECT(message.size == strlen(expected) && memcmp(message.data, expected, message.size) == 0);
@@ -124,6 +158,7 @@ static void test_refusals(curbs_Coverage *city) {
 static void *read_repeatedly(void *city) {
   for (int i = 0; i < 1000; i++) {
     EXPECT(is_only_overdue(city, 100, left(1, 4000, 4500)));
+    test_runs(city);
     test_saving(city);
   }
   return NULL;
@@ -147,6 +182,8 @@ int main(void) {
   run(test_edits);
   run(test_missed_spots);
   run(test_trips);
+  run(test_runs);
+  run(test_left_over);
   run(test_saving);
   run(test_refusals);
   run(test_readers_in_threads);
