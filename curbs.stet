@@ -6,7 +6,7 @@ import ./src/blocks { BlockMap }
 import ./src/diary { MissQuery, MissedSpot, times_spotted }
 import ./src/edit_log { EditLog, Join, Split, is_reach_of, length_before, reaches }
 import ./src/places { JunctionId, Side, StreetId, Stretch, is_covered, max_length }
-import ./src/runs { Plan, RunOptions, make_runs }
+import ./src/runs { Plan, RunOptions, make_runs, times_in_runs, times_left_over }
 import ./src/scale { Rounding, Scale }
 import ./src/status { Day, Frequency, Status }
 import ./src/street { Crossing, Section, Street, times_listed }
@@ -918,6 +918,16 @@ export fn Coverage.return_trips(self, today: Day, options: TripOptions) -> List<
 // curb, for as long as it can still get home. Neither length can be negative. Planning clears
 // nothing, so report a run once it's driven, as a return trip on the plan's map version.
 export fn Coverage.plan_runs(self, today: Day, options: RunOptions) -> Plan fails Problem {
+  claim if succeeds { result.map_version == @map_version() }
+
+  // Every overdue centimeter is in the plan exactly once, and no other curb is.
+  claim every id: StreetId, side: Side, at: Int {
+    if succeeds {
+      times_in_runs(result.runs, id, side, at) + times_left_over(result.left_over, id, side, at)
+        == Int(@status_at(id, side, at) is some(status) and status.is_overdue(today))
+    }
+  }
+
   if options.max_distance < 0 or options.min_length < 0 { fail :bad_option }
 
   map = BlockMap.of(@streets)

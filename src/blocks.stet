@@ -2,7 +2,7 @@
 
 import graph { UnionFind }
 import ./places { JunctionId, Side, StreetId, Stretch }
-import ./street { Crossing, Section, Street }
+import ./street { Crossing, Section, Street, times_listed }
 import ./traffic { Traffic }
 
 // Where blocks meet. Junctions at the same point of a street are one place.
@@ -22,6 +22,11 @@ pub fn Leg.distance(self) -> Int { (@leaves_at - @enters_at).abs() }
 
 // A leg, and the places at which it starts and ends.
 pub data Move { leg: Leg, start: Place, end: Place }
+
+// How many of the moves' sections include a centimeter.
+pub spec fn times_swept(moves: [Move], id: StreetId, side: Side, at: Int) -> Int {
+  moves.sum(move => times_listed(move.leg.sections, id, side, at))
+}
 
 // The part of a street between neighboring junctions. It's at the place `start` at `from`.
 data Block { street: StreetId, traffic: Traffic, from: Size, to: Size, start: Place, end: Place }
@@ -104,6 +109,8 @@ pub fn BlockMap.place_of(self, junction: JunctionId) -> Place? { @places.get(jun
 
 // Lists each way that a block can be driven without sweeping it.
 pub fn BlockMap.drives(self) -> List<Move> {
+  claim every drive in result { drive.leg.sections.is_empty() }
+
   var drives = List<Move>()
   for _, blocks in @blocks {
     for block in blocks {
@@ -118,8 +125,18 @@ pub fn BlockMap.drives(self) -> List<Move> {
 // Returns a move for each block side that the sections touch, which sweeps its part of them. Both
 // lists are in order of street, side and distance.
 pub fn BlockMap.sweeps(self, sections: [Section]) -> List<Move> {
+  proved require every section in sections { section.stretch.from <= section.stretch.to }
+  claim every id: StreetId, side: Side, at: Int {
+    times_swept(result, id, side, at) == times_listed(sections, id, side, at)
+  }
+
+  pieces = @pieces(sections)
   var by_side = Map<Stretch, Move>()
-  for Piece { block, section } in @pieces(sections) {
+  for index, Piece { block, section } in pieces {
+    invariant every id: StreetId, side: Side, at: Int {
+      times_swept(by_side.values(), id, side, at) == times_cut(pieces[..index], id, side, at)
+    }
+
     block_side = Stretch { ..section.stretch, from: block.from, to: block.to }
     edit sweep = by_side.get_or_insert(block_side, block.drive_along(block_side.side))
     sweep.leg.sections.push(section)
@@ -127,6 +144,10 @@ pub fn BlockMap.sweeps(self, sections: [Section]) -> List<Move> {
 
   var sweeps = by_side.values()
   for edit sweep in sweeps {
+    invariant every id: StreetId, side: Side, at: Int {
+      times_swept(sweeps, id, side, at) == times_listed(sections, id, side, at)
+    }
+
     if sweep.leg.enters_at > sweep.leg.leaves_at { sweep.leg.sections.reverse() }
   }
 
@@ -136,12 +157,32 @@ pub fn BlockMap.sweeps(self, sections: [Section]) -> List<Move> {
 // A section that lies inside one block.
 data Piece { block: Block, section: Section }
 
+spec fn times_cut(pieces: [Piece], id: StreetId, side: Side, at: Int) -> Int {
+  pieces.count(piece => piece.section.stretch.covers(id, side, at))
+}
+
 // Cuts the sections at the ends of blocks.
 fn BlockMap.pieces(self, sections: [Section]) -> List<Piece> {
+  proved require every section in sections { section.stretch.from <= section.stretch.to }
+  claim every id: StreetId, side: Side, at: Int {
+    times_cut(result, id, side, at) == times_listed(sections, id, side, at)
+  }
+
   var pieces = List<Piece>()
-  for Section { stretch, status } in sections {
+  for index, Section { stretch, status } in sections {
+    invariant every id: StreetId, side: Side, at: Int {
+      times_cut(pieces, id, side, at) == times_listed(sections[..index], id, side, at)
+    }
+
     var from = stretch.from
     while from < stretch.to {
+      invariant stretch.from <= from <= stretch.to
+      invariant every id: StreetId, side: Side, at: Int {
+        times_cut(pieces, id, side, at)
+          == times_listed(sections[..index], id, side, at)
+            + Int(Stretch { ..stretch, to: from }.covers(id, side, at))
+      }
+
       block = @block_at(stretch.street, from)
       to = min(block.to, stretch.to)
       pieces.push(Piece {

@@ -1,9 +1,9 @@
 // Plans runs from the yard and back, which a driver can follow block by block.
 
-import ./blocks { BlockMap, Leg, Move, Place }
-import ./places { JunctionId }
+import ./blocks { BlockMap, Leg, Move, Place, times_swept }
+import ./places { JunctionId, Side, StreetId }
 import ./router { Choice, Router }
-import ./street { Section }
+import ./street { Section, times_listed }
 
 pub data RunOptions {
   // The junction at which each run starts and ends.
@@ -37,6 +37,20 @@ pub data Plan {
   left_over: List<LeftOver>,
 }
 
+// These count the sections that include a centimeter.
+
+spec fn Run.times_listed(self, id: StreetId, side: Side, at: Int) -> Int {
+  @legs.sum(leg => times_listed(leg.sections, id, side, at))
+}
+
+pub spec fn times_in_runs(runs: [Run], id: StreetId, side: Side, at: Int) -> Int {
+  runs.sum(run => run.times_listed(id, side, at))
+}
+
+pub spec fn times_left_over(left_over: [LeftOver], id: StreetId, side: Side, at: Int) -> Int {
+  left_over.count(left => left.section.stretch.covers(id, side, at))
+}
+
 // Returns the worthwhile runs, and the curb that's left over.
 pub fn make_runs(
   overdue: [Section],
@@ -44,23 +58,35 @@ pub fn make_runs(
   yard: Place,
   options: RunOptions,
 ) -> (List<Run>, List<LeftOver>) {
+  proved require every section in overdue { section.stretch.from <= section.stretch.to }
+  claim every id: StreetId, side: Side, at: Int {
+    times_in_runs(result.0, id, side, at) + times_left_over(result.1, id, side, at)
+      == times_listed(overdue, id, side, at)
+  }
+
   drives = map.drives()
   var sweeps = map.sweeps(overdue)
   var router = Router(map.place_limit(), drives, sweeps, yard, options.max_distance)
   var runs = List<Run>(), left_over = List<LeftOver>()
   while router.next_route() is some(route) {
+    invariant every id: StreetId, side: Side, at: Int {
+      times_in_runs(runs, id, side, at)
+          + times_left_over(left_over, id, side, at)
+          + times_swept(sweeps, id, side, at)
+        == times_listed(overdue, id, side, at)
+    }
+
     run = follow(route, drives, edit sweeps, yard)
     if run.distance > options.max_distance { panic("a route is within the limit") }
 
     if run.length >= options.min_length {
       runs.push(run)
     } else {
-      for leg in run.legs { left_over.append(leave(leg, :not_worthwhile)) }
+      left_over.append(leave(run.legs, :not_worthwhile))
     }
   }
 
-  for sweep in sweeps { left_over.append(leave(sweep.leg, :out_of_reach)) }
-
+  left_over.append(leave(sweeps.map(sweep => sweep.leg), :out_of_reach))
   runs.sort_by_int(run => run.earliest_deadline())
   left_over.sort_by(left => left.section.stretch.key(left.section.stretch.from))
   (runs, left_over)
@@ -68,8 +94,19 @@ pub fn make_runs(
 
 // Makes a run of a route. Its sections are moved out of `sweeps`, so that no other run has them.
 fn follow(route: [Choice], drives: [Move], edit sweeps: [Move], yard: Place) -> Run {
+  proved require every drive in drives { drive.leg.sections.is_empty() }
+  claim every id: StreetId, side: Side, at: Int {
+    result.times_listed(id, side, at) + times_swept(sweeps, id, side, at)
+      == times_swept(old sweeps, id, side, at)
+  }
+
   var run = Run { distance: 0, length: 0, legs: [] }, place = yard
   for choice in route {
+    invariant every id: StreetId, side: Side, at: Int {
+      run.times_listed(id, side, at) + times_swept(sweeps, id, side, at)
+        == times_swept(old sweeps, id, side, at)
+    }
+
     Move { leg, start, end } = match choice {
       :drive(index) => drives[index]
       :sweep(index) => take_sections(edit sweeps[index])
@@ -90,8 +127,13 @@ fn take_sections(edit sweep: Move) -> Move {
   replace(edit sweep, Move { ..sweep, leg: Leg { ..sweep.leg, sections: [] } })
 }
 
-fn leave(leg: Leg, reason: Reason) -> List<LeftOver> {
-  leg.sections.map(section => LeftOver { section, reason })
+fn leave(legs: [Leg], reason: Reason) -> List<LeftOver> {
+  claim every id: StreetId, side: Side, at: Int {
+    times_left_over(result, id, side, at)
+      == legs.sum(leg => times_listed(leg.sections, id, side, at))
+  }
+
+  legs.flat_map(leg => leg.sections.map(section => LeftOver { section, reason }))
 }
 
 fn Run.earliest_deadline(self) -> Int {
