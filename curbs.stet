@@ -920,6 +920,29 @@ export fn Coverage.return_trips(self, today: Day, options: TripOptions) -> List<
 export fn Coverage.plan_runs(self, today: Day, options: RunOptions) -> Plan fails Problem {
   claim if succeeds { result.map_version == @map_version() }
 
+  // Each leg is a whole block, goes with the traffic, and only sweeps curb that it can reach.
+  claim if succeeds {
+    every run in result.runs {
+      every leg in run.legs { leg.can_be_driven(@streets) }
+    }
+  }
+
+  // A run's totals are those of its legs, it's within the limit, and it's worthwhile.
+  claim if succeeds {
+    every run in result.runs {
+      run.adds_up() and run.distance <= options.max_distance and run.length >= options.min_length
+    }
+  }
+
+  // Each stretch has its true date and frequency.
+  claim if succeeds {
+    (every left in result.left_over { @agrees_with(left.section) }) and every run in result.runs {
+      every leg in run.legs {
+        every section in leg.sections { @agrees_with(section) }
+      }
+    }
+  }
+
   // Every overdue centimeter is in the plan exactly once, and no other curb is.
   claim every id: StreetId, side: Side, at: Int {
     if succeeds {

@@ -20,6 +20,30 @@ pub data Leg {
 
 pub fn Leg.distance(self) -> Int { (@leaves_at - @enters_at).abs() }
 
+// Whether it's one whole block, goes with the traffic, and only sweeps curb that it can reach.
+pub spec fn Leg.can_be_driven(self, streets: Map<StreetId, Street>) -> Bool {
+  street = streets.get(@street) else return false
+  (low, high) = (min(@enters_at, @leaves_at), max(@enters_at, @leaves_at))
+  on_its_right: Side = if @enters_at < @leaves_at { :right } else { :left }
+  street.has_block(low, high)
+    and street.traffic.allows(@enters_at, @leaves_at)
+    and every section in @sections {
+      section.stretch.street == @street
+        and low <= section.stretch.from < section.stretch.to <= high
+        and (section.stretch.side == on_its_right or street.traffic is not :two_way)
+        and every other in @sections { other.stretch.side == section.stretch.side }
+    }
+}
+
+// Whether all of the section lies on its street, and has the status that it gives.
+pub spec fn is_true_of(section: Section, streets: Map<StreetId, Street>) -> Bool {
+  streets.get(section.stretch.street) is some(street) and street.agrees_with(section)
+}
+
+pub spec fn Leg.is_sound(self, streets: Map<StreetId, Street>) -> Bool {
+  @can_be_driven(streets) and every section in @sections { is_true_of(section, streets) }
+}
+
 // A leg, and the places at which it starts and ends.
 pub data Move { leg: Leg, start: Place, end: Place }
 
@@ -30,6 +54,19 @@ pub spec fn times_swept(moves: [Move], id: StreetId, side: Side, at: Int) -> Int
 
 // The part of a street between neighboring junctions. It's at the place `start` at `from`.
 data Block { street: StreetId, traffic: Traffic, from: Size, to: Size, start: Place, end: Place }
+
+spec fn Block.lies_on(self, street: Street) -> Bool {
+  street.has_block(@from, @to) and @traffic == street.traffic
+}
+
+// Whether they're blocks of that street, and run end to end from its start.
+spec fn are_blocks_of(blocks: [Block], id: StreetId, street: Street) -> Bool {
+  every index, block in blocks {
+    block.street == id
+      and block.lies_on(street)
+      and block.from == if index == 0 { 0 } else { blocks[index - 1].to }
+  }
+}
 
 fn Block.forward(self) -> Move {
   Move { leg: Leg { street: @street, enters_at: @from, leaves_at: @to }, start: @start, end: @end }
@@ -49,15 +86,24 @@ fn Block.drive_along(self, side: Side) -> Move {
 }
 
 // Streets are in order of id, so that no answer depends on the order that they were added in.
-pub type BlockMap { places: Map<JunctionId, Place>, blocks: Map<StreetId, List<Block>> }
+pub type BlockMap {
+  places: Map<JunctionId, Place>,
+  blocks: Map<StreetId, List<Block>>,
+  pub readonly streets: ProofOnly<Map<StreetId, Street>>,
+}
+  claim every id, blocks in @blocks {
+    @streets.get(id) is some(street) and are_blocks_of(blocks, id, street)
+  }
 
 pub fn BlockMap.of(streets: Map<StreetId, Street>) -> BlockMap {
+  claim identical(result.streets, streets)
+
   ids = streets.keys().sorted()
   places = number_places(ids.map(id => junctions_in_order(streets[id])))
   var blocks = Map<StreetId, List<Block>>()
   for id in ids { blocks[id] = blocks_of(id, streets[id], places) }
 
-  BlockMap { places, blocks }
+  BlockMap { places, blocks, streets: proof_only(streets) }
 }
 
 fn junctions_in_order(street: Street) -> List<Crossing> {
@@ -82,9 +128,14 @@ fn number_places(streets: [List<Crossing>]) -> Map<JunctionId, Place> {
 }
 
 fn blocks_of(id: StreetId, street: Street, places: Map<JunctionId, Place>) -> List<Block> {
+  claim are_blocks_of(result, id, street)
+
   crossings = junctions_in_order(street)
   var blocks = List<Block>()
   for index in 1..crossings.size {
+    invariant are_blocks_of(blocks, id, street)
+    invariant crossings[index - 1].at == (blocks.last()?.to else 0)
+
     (near, far) = (crossings[index - 1], crossings[index])
     if near.at == far.at { continue }
 
@@ -109,7 +160,9 @@ pub fn BlockMap.place_of(self, junction: JunctionId) -> Place? { @places.get(jun
 
 // Lists each way that a block can be driven without sweeping it.
 pub fn BlockMap.drives(self) -> List<Move> {
-  claim every drive in result { drive.leg.sections.is_empty() }
+  claim every drive in result {
+    drive.leg.sections.is_empty() and drive.leg.is_sound(@streets)
+  }
 
   var drives = List<Move>()
   for _, blocks in @blocks {
@@ -125,7 +178,8 @@ pub fn BlockMap.drives(self) -> List<Move> {
 // Returns a move for each block side that the sections touch, which sweeps its part of them. Both
 // lists are in order of street, side and distance.
 pub fn BlockMap.sweeps(self, sections: [Section]) -> List<Move> {
-  proved require every section in sections { section.stretch.from <= section.stretch.to }
+  proved require every section in sections { is_true_of(section, @streets) }
+  claim every sweep in result { sweep.leg.is_sound(@streets) }
   claim every id: StreetId, side: Side, at: Int {
     times_swept(result, id, side, at) == times_listed(sections, id, side, at)
   }
@@ -133,6 +187,10 @@ pub fn BlockMap.sweeps(self, sections: [Section]) -> List<Move> {
   pieces = @pieces(sections)
   var by_side = Map<Stretch, Move>()
   for index, Piece { block, section } in pieces {
+    invariant every block_side, sweep in by_side {
+      sweep.leg.is_sound(@streets) and sweep.leg.is_along(block_side, @streets)
+    }
+
     invariant every id: StreetId, side: Side, at: Int {
       times_swept(by_side.values(), id, side, at) == times_cut(pieces[..index], id, side, at)
     }
@@ -154,8 +212,26 @@ pub fn BlockMap.sweeps(self, sections: [Section]) -> List<Move> {
   sweeps
 }
 
+// Whether it's the drive for that side of a block.
+spec fn Leg.is_along(self, curb: Stretch, streets: Map<StreetId, Street>) -> Bool {
+  @street == curb.street
+    and min(@enters_at, @leaves_at) == curb.from
+    and max(@enters_at, @leaves_at) == curb.to
+    and (streets.get(@street)?.traffic != :two_way
+      or (curb.side is :right) == (@enters_at < @leaves_at))
+    and every section in @sections { section.stretch.side == curb.side }
+}
+
 // A section that lies inside one block.
 data Piece { block: Block, section: Section }
+
+spec fn Piece.is_sound(self, streets: Map<StreetId, Street>) -> Bool {
+  Stretch { street, from, to, .. } = @section.stretch
+  is_true_of(@section, streets)
+    and @block.street == street
+    and @block.lies_on(streets[street])
+    and @block.from <= from < to <= @block.to
+}
 
 spec fn times_cut(pieces: [Piece], id: StreetId, side: Side, at: Int) -> Int {
   pieces.count(piece => piece.section.stretch.covers(id, side, at))
@@ -163,7 +239,8 @@ spec fn times_cut(pieces: [Piece], id: StreetId, side: Side, at: Int) -> Int {
 
 // Cuts the sections at the ends of blocks.
 fn BlockMap.pieces(self, sections: [Section]) -> List<Piece> {
-  proved require every section in sections { section.stretch.from <= section.stretch.to }
+  proved require every section in sections { is_true_of(section, @streets) }
+  claim every piece in result { piece.is_sound(@streets) }
   claim every id: StreetId, side: Side, at: Int {
     times_cut(result, id, side, at) == times_listed(sections, id, side, at)
   }
@@ -199,6 +276,9 @@ fn BlockMap.pieces(self, sections: [Section]) -> List<Piece> {
 
 // Returns the block that has the centimeter that begins at `at`.
 fn BlockMap.block_at(self, street: StreetId, at: Size) -> Block {
+  claim result.street == street and result.from <= at < result.to
+  claim @streets.get(street) is some(whole) and result.lies_on(whole)
+
   blocks = @blocks[street]
   blocks[blocks.partition_point(block => block.to <= at)]
 }

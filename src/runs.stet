@@ -1,9 +1,9 @@
 // Plans runs from the yard and back, which a driver can follow block by block.
 
-import ./blocks { BlockMap, Leg, Move, Place, times_swept }
+import ./blocks { BlockMap, Leg, Move, Place, is_true_of, times_swept }
 import ./places { JunctionId, Side, StreetId }
 import ./router { Choice, Router }
-import ./street { Section, times_listed }
+import ./street { Section, Street, times_listed }
 
 pub data RunOptions {
   // The junction at which each run starts and ends.
@@ -21,6 +21,12 @@ pub data Run {
   length: Int,
   // Each block that it drives, in order.
   legs: List<Leg>,
+}
+
+pub spec fn Run.adds_up(self) -> Bool {
+  @distance == @legs.sum(leg => max(leg.leaves_at - leg.enters_at, leg.enters_at - leg.leaves_at))
+    and @length
+      == @legs.sum(leg => leg.sections.sum(section => section.stretch.to - section.stretch.from))
 }
 
 // Why curb is left over. It's not worthwhile if it was in a run that had too little overdue curb.
@@ -58,7 +64,15 @@ pub fn make_runs(
   yard: Place,
   options: RunOptions,
 ) -> (List<Run>, List<LeftOver>) {
-  proved require every section in overdue { section.stretch.from <= section.stretch.to }
+  proved require every section in overdue { is_true_of(section, map.streets) }
+  claim every run in result.0 {
+    run.adds_up()
+      and run.distance <= options.max_distance
+      and run.length >= options.min_length
+      and every leg in run.legs { leg.is_sound(map.streets) }
+  }
+
+  claim every left in result.1 { is_true_of(left.section, map.streets) }
   claim every id: StreetId, side: Side, at: Int {
     times_in_runs(result.0, id, side, at) + times_left_over(result.1, id, side, at)
       == times_listed(overdue, id, side, at)
@@ -69,6 +83,7 @@ pub fn make_runs(
   var router = Router(map.place_limit(), drives, sweeps, yard, options.max_distance)
   var runs = List<Run>(), left_over = List<LeftOver>()
   while router.next_route() is some(route) {
+    invariant every left in left_over { is_true_of(left.section, map.streets) }
     invariant every id: StreetId, side: Side, at: Int {
       times_in_runs(runs, id, side, at)
           + times_left_over(left_over, id, side, at)
@@ -76,7 +91,7 @@ pub fn make_runs(
         == times_listed(overdue, id, side, at)
     }
 
-    run = follow(route, drives, edit sweeps, yard)
+    run = follow(route, drives, edit sweeps, yard, map.streets)
     if run.distance > options.max_distance { panic("a route is within the limit") }
 
     if run.length >= options.min_length {
@@ -93,8 +108,20 @@ pub fn make_runs(
 }
 
 // Makes a run of a route. Its sections are moved out of `sweeps`, so that no other run has them.
-fn follow(route: [Choice], drives: [Move], edit sweeps: [Move], yard: Place) -> Run {
-  proved require every drive in drives { drive.leg.sections.is_empty() }
+fn follow(
+  route: [Choice],
+  drives: [Move],
+  edit sweeps: [Move],
+  yard: Place,
+  streets: ProofOnly<Map<StreetId, Street>>,
+) -> Run {
+  proved require every drive in drives {
+    drive.leg.sections.is_empty() and drive.leg.is_sound(streets)
+  }
+
+  proved require every sweep in sweeps { sweep.leg.is_sound(streets) }
+  claim result.adds_up() and every leg in result.legs { leg.is_sound(streets) }
+  claim every sweep in sweeps { sweep.leg.is_sound(streets) }
   claim every id: StreetId, side: Side, at: Int {
     result.times_listed(id, side, at) + times_swept(sweeps, id, side, at)
       == times_swept(old sweeps, id, side, at)
@@ -128,6 +155,10 @@ fn take_sections(edit sweep: Move) -> Move {
 }
 
 fn leave(legs: [Leg], reason: Reason) -> List<LeftOver> {
+  claim every left in result {
+    any leg in legs { leg.sections.has(left.section) }
+  }
+
   claim every id: StreetId, side: Side, at: Int {
     times_left_over(result, id, side, at)
       == legs.sum(leg => times_listed(leg.sections, id, side, at))

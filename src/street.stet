@@ -81,6 +81,18 @@ pub fn Street.add_crossing(edit self, crossing: Crossing) {
   @crossings.push_unique(crossing)
 }
 
+pub spec fn Street.has_junction_at(self, at: Int) -> Bool {
+  at == 0 or at == @length() or any crossing in @crossings { crossing.at == at }
+}
+
+// Whether there's a junction at both distances, and none between them.
+pub spec fn Street.has_block(self, from: Int, to: Int) -> Bool {
+  from < to
+    and @has_junction_at(from)
+    and @has_junction_at(to)
+    and every crossing in @crossings { not from < crossing.at < to }
+}
+
 // Lists every place at which it can meet another street, including its ends.
 pub fn Street.junctions(self) -> List<Crossing> {
   @crossings + [Crossing { junction: @start, at: 0 }, Crossing { junction: @end, at: @length() }]
