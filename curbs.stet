@@ -918,6 +918,10 @@ export fn Coverage.return_trips(self, today: Day, options: TripOptions) -> List<
 // curb, for as long as it can still get home. Neither length can be negative. Planning clears
 // nothing, so report a run once it's driven, as a return trip on the plan's map version.
 export fn Coverage.plan_runs(self, today: Day, options: RunOptions) -> Plan fails Problem {
+  claim succeeds
+    == (options.max_distance >= 0
+      and options.min_length >= 0
+      and any _, street in @streets { street.has_junction(options.yard) })
   claim if succeeds { result.map_version == @map_version() }
 
   // Each leg is a whole block, goes with the traffic, and only sweeps curb that it can reach.

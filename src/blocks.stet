@@ -97,9 +97,24 @@ pub type BlockMap {
 
 pub fn BlockMap.of(streets: Map<StreetId, Street>) -> BlockMap {
   claim identical(result.streets, streets)
+  claim every junction: JunctionId {
+    (result.place_of(junction) is not none)
+      == any _, street in streets { street.has_junction(junction) }
+  }
 
   ids = streets.keys().sorted()
-  places = number_places(ids.map(id => junctions_in_order(streets[id])))
+  junctions = ids.map(id => junctions_in_order(streets[id]))
+  places = number_places(junctions)
+  prove every junction: JunctionId {
+    every index, id in ids {
+      if streets[id].has_junction(junction) { places.has(junction) }
+    }
+  } by {
+    prove if streets[id].has_junction(junction) {
+      any crossing in junctions[index] { crossing.junction == junction }
+    }
+  }
+
   var blocks = Map<StreetId, List<Block>>()
   for id in ids { blocks[id] = blocks_of(id, streets[id], places) }
 
@@ -107,11 +122,21 @@ pub fn BlockMap.of(streets: Map<StreetId, Street>) -> BlockMap {
 }
 
 fn junctions_in_order(street: Street) -> List<Crossing> {
+  claim every junction: JunctionId {
+    street.has_junction(junction) == any crossing in result { crossing.junction == junction }
+  }
+
   street.junctions().sorted_by(crossing => (crossing.at, crossing.junction))
 }
 
 // Takes the junctions of each street, in order along it.
 fn number_places(streets: [List<Crossing>]) -> Map<JunctionId, Place> {
+  claim every junction: JunctionId {
+    result.has(junction) == any crossings in streets {
+      any crossing in crossings { crossing.junction == junction }
+    }
+  }
+
   var numbers = Map<JunctionId, Place>(), same_place = UnionFind.new()
   for crossings in streets {
     for index, crossing in crossings {

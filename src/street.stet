@@ -81,6 +81,12 @@ pub fn Street.add_crossing(edit self, crossing: Crossing) {
   @crossings.push_unique(crossing)
 }
 
+pub spec fn Street.has_junction(self, junction: JunctionId) -> Bool {
+  junction == @start
+    or junction == @end
+    or any crossing in @crossings { crossing.junction == junction }
+}
+
 pub spec fn Street.has_junction_at(self, at: Int) -> Bool {
   at == 0 or at == @length() or any crossing in @crossings { crossing.at == at }
 }
