@@ -959,7 +959,15 @@ export fn Coverage.plan_runs(self, today: Day, options: RunOptions) -> Plan fail
 
   map = BlockMap.of(@streets)
   yard = map.place_of(options.yard) else fail :unknown_junction
-  (runs, left_over) = make_runs(@overdue(today), map, yard, options)
+  overdue = @overdue(today)
+
+  // The plan has what this list has, and that's each overdue centimeter once.
+  prove every id: StreetId, side: Side, at: Int {
+    times_listed(overdue, id, side, at)
+      == Int(@status_at(id, side, at) is some(status) and status.is_overdue(today))
+  }
+
+  (runs, left_over) = make_runs(overdue, map, yard, options)
   Plan { map_version: @map_version(), runs, left_over }
 }
 

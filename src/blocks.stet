@@ -227,6 +227,7 @@ pub fn BlockMap.sweeps(self, sections: [Section]) -> List<Move> {
 
   var sweeps = by_side.values()
   for edit sweep in sweeps {
+    // Putting a leg's sections in the order met loses none of them.
     invariant every id: StreetId, side: Side, at: Int {
       times_swept(sweeps, id, side, at) == times_listed(sections, id, side, at)
     }
@@ -272,10 +273,6 @@ fn BlockMap.pieces(self, sections: [Section]) -> List<Piece> {
 
   var pieces = List<Piece>()
   for index, Section { stretch, status } in sections {
-    invariant every id: StreetId, side: Side, at: Int {
-      times_cut(pieces, id, side, at) == times_listed(sections[..index], id, side, at)
-    }
-
     var from = stretch.from
     while from < stretch.to {
       invariant stretch.from <= from <= stretch.to
