@@ -2,7 +2,8 @@
 
 A library for C that records when each centimeter of curb was last swept, and keeps that record
 right as streets are split, joined, reversed and remeasured. It lists overdue stretches, joins
-nearby ones into return trips, and finds the spots that sweepers keep missing.
+nearby ones into return trips, plans runs that a driver can follow, and finds the spots that
+sweepers keep missing.
 
 ## Build it, and run the demo
 
@@ -20,6 +21,17 @@ Return trip for 18.00 m of curb:
   North Oak, right side, 2.00 to 5.00 m: last swept on day 14
 Missed repeatedly:
   Elm, left side, 24.00 to 30.00 m: 3 times
+
+Driver's sheet for day 22, on map 5
+Run 1 drives 400.00 m, and sweeps 13.00 m of curb:
+1. Drive Elm from 200.00 to 0.00 m, and sweep
+  Elm, left side, 24.00 to 30.00 m: never swept
+2. Drive Oak from 0.00 to 50.00 m, and sweep
+  Oak, right side, 43.00 to 50.00 m: last swept on day 7
+3. Drive Pine from 0.00 to 150.00 m
+Left over:
+  North Oak, right side, 0.00 to 2.00 m: out of reach
+  North Oak, right side, 2.00 to 5.00 m: out of reach
 ```
 
 Start your own caller from [hosts/c/demo.c](hosts/c/demo.c). out/curbs.h documents every call.
@@ -29,11 +41,12 @@ Start your own caller from [hosts/c/demo.c](hosts/c/demo.c). out/curbs.h documen
 | To | Call `curbs_Coverage_…` |
 |-|-|
 | Start a record, or keep it between runs | `new`, `save`, `load` |
-| Describe the map | `add_street`, `add_junction`, `map_version` |
+| Describe the map | `add_street`, `add_junction`, `set_traffic`, `map_version` |
 | Edit it | `split`, `join`, `reverse`, `remeasure` |
 | Say how often curb has to be swept | `set_frequency`, `clear_frequency` |
 | Record a sweep | `report` |
 | Find work | `overdue`, `return_trips`, `missed_spots` |
+| Plan runs from the yard and back | `plan_runs` |
 | Read the record | `sections`, `street_length`, `swept_length` |
 | Keep it small | `forget_misses_before` |
 
@@ -45,13 +58,17 @@ Start your own caller from [hosts/c/demo.c](hosts/c/demo.c). out/curbs.h documen
   map to the vehicles. Their reports then reach the right curb, whatever has been edited since.
 - **A miss** is a short gap in one day's sweeping of a curb, and you tell `new` how short. Set
   `is_return_trip` on a return trip's reports, so that the clean curb it passes isn't a miss.
+- **A street is two-way** until `set_traffic` makes it one-way. Runs obey that, and trips ignore it.
+- **A run** keeps going to the nearest block side that has overdue curb, for as long as it can still
+  get home within your limit. NOTES.md has the exact rules. Once it's driven, report its stretches
+  as a return trip, on the plan's `map_version`.
 - **A call that's refused** returns a `curbs_Problem`, which `curbs_Problem_message` explains. A
-  side that's neither left nor right, or running out of memory, aborts the program.
-- **Free** the record and each list that you get with its `curbs_drop_…` function. While a call
-  changes a record, no other thread may use it.
+  side or a traffic setting that's outside its enum, or running out of memory, aborts the program.
+- **Free** the record and each list or plan that you get with its `curbs_drop_…` function. While a
+  call changes a record, no other thread may use it.
 
-For 20,000 streets, a year's 6 million reports take about 4 seconds, and each query under one. That
-run peaks at about 320 MB, including a save and a load.
+For 20,000 streets, a year's 6 million reports take about 4 seconds, and each query or plan under
+one. That test peaks at about 320 MB, including a save and a load.
 
 ## What's proved
 
@@ -62,6 +79,9 @@ These hold for every call that returns, on any record that was built by these ca
   sweep date, its frequency and its misses, on the same physical curb, and no curb is added.
 - Each street's start and end follow its edits, and two streets are only joined if the second starts
   where the first ends.
+- No edit changes which way traffic physically runs, and two streets are only joined if theirs is
+  the same. A new street is two-way. `set_traffic` changes just that street's setting, and no date,
+  frequency, miss or map version.
 - After a remeasurement, each centimeter has the date and frequency of an old one that overlaps it
   on the same side. Each old one is rounded down to a new one that's overdue at least as soon. So a
   skipped stretch can't vanish, but it can move by under a centimeter each time. A new centimeter
@@ -93,6 +113,15 @@ These hold for every call that returns, on any record that was built by these ca
 - A trip has only overdue curb, no centimeter is counted twice, and its length is right and is at
   least `min_length`. If that's 0, no overdue curb is left out.
 
+**Plans**
+- A plan is refused exactly when no street has the yard's junction, or a length is negative. It
+  gives the current map version.
+- Every overdue centimeter is in it exactly once, in a run or left over, and no other curb is. Each
+  stretch has its true date and frequency.
+- Each leg is one whole block, and never goes against the traffic. It only sweeps curb of that
+  block, all on one side, and on a two-way street that's the side on its right.
+- A run's distance and length are the totals of its legs, and its length is at least `min_length`.
+
 ## What's only tested
 
 These have examples, and are compared on random histories with a plain model that keeps a record for
@@ -101,6 +130,8 @@ every centimeter. The histories have every call that changes a record, and refus
 - Which gaps become misses. The proofs would allow a round to add none.
 - Which stretches share a trip, where the junctions partway along a street lie, and that a trip
   that's long enough is kept.
+- Which junctions are one place, which sides a run sweeps and in what order, that it takes shortest
+  ways, and why curb is left over. The proofs would allow a plan to leave everything over.
 - The order of each list, that no section is empty, and that neighboring centimeters make one
   section or spot where they can.
 - What a remeasurement does where the old centimeters tie, or only some of them had a miss.
@@ -117,6 +148,9 @@ That calls don't panic or run forever is only tested too, and so is the C interf
 lead to the saved streets, that no street is too long and that each junction lies on its street. It
 refuses a record that breaks one.
 
+`plan_runs` checks that each run is unbroken from the yard back to it, and within its limit. Only a
+bug in the library could break that, and it would abort the program.
+
 ## What's where
 
 | Path | What it has |
@@ -127,5 +161,7 @@ refuses a record that breaks one.
 | src/edit_log.stet, scale.stet, places.stet | Stretches, and carrying them between maps |
 | src/edit_log_lemmas.stet, proofs/ | Lemmas about that, and proofs that took a long search |
 | src/trips.stet | Return trips |
-| tests/ | The model, and the random histories |
+| src/traffic.stet, blocks.stet | One-way streets, and the ways to drive and sweep each block |
+| src/router.stet, runs.stet | Choosing each run's route, and making a plan of those |
+| tests/ | The model, the random histories, and examples of runs |
 | hosts/c/, test/hosts.sh | The demo, the tests in C, and the script that runs them |
