@@ -177,3 +177,17 @@ test "the longest streets can be planned, with no limit to speak of" {
   expect left_over(plan(city, distance - 1)) == [(far, :out_of_reach)]
   expect left_over(plan(city, distance, min_length: Int.max_value())) == [(far, :not_worthwhile)]
 }
+
+test "never swept comes before the earliest day, and runs that tie stay in the order made" {
+  var city = Coverage(0)
+  for street in 0..900 {
+    city.add_street(street, 100, 1, 2 + street)
+    curb = Stretch { street, side: :right, from: 0, to: 100 }
+    city.set_frequency(curb, 1)
+    if street % 3 == 0 { sweep(edit city, curb, 7) }
+    if street % 3 == 1 { sweep(edit city, curb, i32.min_value()) }
+  }
+
+  expect plan(city, 200).runs.map(run => run.legs[0].street)
+    == [2, 1, 0].flat_map(first => List.filled_by(300, index => Int(first + 3 * index)))
+}
