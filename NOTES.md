@@ -76,6 +76,6 @@ None.
   reports that touch.
 - Each remeasurement rounds toward the street's start by under a centimeter, and that adds up. Going
   from 10,000 to 10,001 cm and back 50 times moves a skipped stretch by 50 cm.
-- A row of cars that's longer than the longest miss, or a block that's parked solid, is never a miss.
+- A row of cars that's longer than the longest miss is never a miss, nor is a block parked solid.
 - No report, street or junction can be removed. If a report's day and the caller's `today` are both
   far ahead, its curb isn't overdue until then, and the only cure is an earlier save.
