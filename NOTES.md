@@ -1,7 +1,9 @@
 # Notes
 
 ## Open questions
-None.
+- Should a run sweep a sliver across the street from it? The ticket on slivers has a run sweep
+  "that block's slivers" whenever it drives through, but by rule 7 a run has to be one that can be
+  driven. So for now a leg only sweeps a side that it can reach, and one side at most (see Slivers).
 
 ## Rules that must always hold
 1. Splitting, joining or reversing streets never changes the total swept length, in whole
@@ -16,6 +18,8 @@ None.
    against the traffic, and sweeping only curb that it can reach in that direction.
 8. Every overdue centimeter is in a plan exactly once, in a run or left over, and no other curb is.
 9. No street edit changes which way traffic physically runs.
+10. A sliver never makes a run drive any farther.
+11. With a visit length of 0, nothing is a sliver, so a plan is just what the rules under Runs give.
 
 ## Other rules
 
@@ -66,9 +70,21 @@ None.
   that's worthwhile are dropped, and no other run gets their curb.
 - Runs are listed by the day on which their most overdue curb fell due, earliest first. Never swept
   is earliest of all, and ties stay in the order made.
-- What's left over is in order of street, side and distance. It's "not worthwhile" if its run was
-  dropped, or else "out of reach". A plan's stretches are the overdue list's, cut at blocks' ends.
-- A plan is refused if the yard is on no street, or either length is negative.
+- What's left over is in order of street, side and distance. It's "too short" if it's a sliver,
+  whether or not a run could reach it, "not worthwhile" if its run was dropped, or else "out of
+  reach". A plan's stretches are the overdue list's, cut at blocks' ends.
+- A plan is refused if the yard is on no street, or any of its three lengths is negative.
+
+### Slivers
+- If all of a block side's overdue curb adds up to less than the caller's visit length, its
+  stretches are slivers. Only a plan treats them differently from other overdue curb.
+- Runs are routed, dropped and put in order as if the slivers weren't overdue.
+- A run that's kept then sweeps the slivers that it drives past. They're listed on that leg, and
+  count toward the run's length. Each goes to the first listed run that can sweep it, on the first
+  leg that can.
+- A leg still sweeps one side at most. On a two-way street, it only takes the slivers on its right.
+  On a one-way street, it takes none if it's there to sweep the other side, and if both sides have
+  slivers, it takes the left. The rest wait for another time through, or are left over.
 
 ### Known limits
 - Rounding can leave a swept centimeter overdue. Shrink a street from 10,000 to 9,900 cm, and report
