@@ -914,13 +914,14 @@ export fn Coverage.return_trips(self, today: Day, options: TripOptions) -> List<
   plan_trips(@overdue(today), @streets, options)
 }
 
-// Plans runs from the yard and back. Each keeps going to the nearest block side that has overdue
-// curb, for as long as it can still get home. Neither length can be negative. Planning clears
-// nothing, so report a run once it's driven, as a return trip on the plan's map version.
+// Plans runs from the yard and back. Each keeps going to the nearest block side that's worth a
+// visit, for as long as it can still get home. No length can be negative. Planning clears nothing,
+// so report a run once it's driven, as a return trip on the plan's map version.
 export fn Coverage.plan_runs(self, today: Day, options: RunOptions) -> Plan fails Problem {
   claim succeeds
     == (options.max_distance >= 0
       and options.min_length >= 0
+      and options.min_visit_length >= 0
       and any _, street in @streets { street.has_junction(options.yard) })
   claim if succeeds { result.map_version == @map_version() }
 
@@ -955,7 +956,9 @@ export fn Coverage.plan_runs(self, today: Day, options: RunOptions) -> Plan fail
     }
   }
 
-  if options.max_distance < 0 or options.min_length < 0 { fail :bad_option }
+  if options.max_distance < 0 or options.min_length < 0 or options.min_visit_length < 0 {
+    fail :bad_option
+  }
 
   map = BlockMap.of(@streets)
   yard = map.place_of(options.yard) else fail :unknown_junction

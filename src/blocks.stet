@@ -20,6 +20,11 @@ pub data Leg {
 
 pub fn Leg.distance(self) -> Int { (@leaves_at - @enters_at).abs() }
 
+// How many centimeters of curb it sweeps.
+pub fn Leg.length(self) -> Int {
+  @sections.sum(section => section.stretch.to - section.stretch.from)
+}
+
 // Whether it's one whole block, goes with the traffic, and only sweeps curb that it can reach.
 pub spec fn Leg.can_be_driven(self, streets: Map<StreetId, Street>) -> Bool {
   street = streets.get(@street) else return false

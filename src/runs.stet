@@ -12,6 +12,9 @@ pub data RunOptions {
   max_distance: Int,
   // A run is worthwhile if it has at least this many centimeters of overdue curb.
   min_length: Int,
+  // A block side is worth a visit if it has at least this many centimeters of overdue curb. If it
+  // has less, its stretches are slivers, and no run goes out of its way for them.
+  min_visit_length: Int = 0,
 }
 
 pub data Run {
@@ -30,7 +33,8 @@ pub spec fn Run.adds_up(self) -> Bool {
 }
 
 // Why curb is left over. It's not worthwhile if it was in a run that had too little overdue curb.
-pub type Reason = out_of_reach | not_worthwhile
+// It's too short if it's a sliver, whether or not a run could reach it.
+pub type Reason = out_of_reach | not_worthwhile | too_short
 
 pub data LeftOver { section: Section, reason: Reason }
 
@@ -80,6 +84,9 @@ pub fn make_runs(
 
   drives = map.drives()
   var sweeps = map.sweeps(overdue)
+  slivers = sweeps.filter(sweep => sweep.leg.length() < options.min_visit_length)
+  sweeps.retain(sweep => sweep.leg.length() >= options.min_visit_length)
+
   var router = Router(map.place_limit(), drives, sweeps, yard, options.max_distance)
   var runs = List<Run>(), left_over = List<LeftOver>()
   while router.next_route() is some(route) {
@@ -88,6 +95,7 @@ pub fn make_runs(
       times_in_runs(runs, id, side, at)
           + times_left_over(left_over, id, side, at)
           + times_swept(sweeps, id, side, at)
+          + times_swept(slivers, id, side, at)
         == times_listed(overdue, id, side, at)
     }
 
@@ -103,6 +111,7 @@ pub fn make_runs(
 
   left_over.append(leave(sweeps.map(sweep => sweep.leg), :out_of_reach))
   runs.sort_by_int(run => run.earliest_deadline())
+  left_over.append(leave(slivers.map(sliver => sliver.leg), :too_short))
   left_over.sort_by(left => left.section.stretch.key(left.section.stretch.from))
   (runs, left_over)
 }
@@ -142,7 +151,7 @@ fn follow(
     if start != place { panic("each move starts where the last one ended") }
     place = end
     run.distance += leg.distance()
-    run.length += leg.sections.sum(section => section.stretch.to - section.stretch.from)
+    run.length += leg.length()
     run.legs.push(leg)
   }
 

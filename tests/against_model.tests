@@ -5,13 +5,13 @@ import ../curbs { Coverage, Report }
 import ../src/blocks { Leg }
 import ../src/diary { MissQuery }
 import ../src/places { Side, Stretch, max_length }
-import ../src/runs { Run, RunOptions }
+import ../src/runs { Plan, Run, RunOptions }
 import ../src/status { Day, Frequency, Status }
 import ../src/street { Section }
 import ../src/traffic { Traffic }
 import ../src/trips { TripOptions }
 import ./model { Cell, Model, longest_miss }
-import ./run_model { ModelRun, Spot, drive, junction_limit, model_plan }
+import ./run_model { ModelRun, Spot, drive, junction_limit, model_plan, sliver_spots }
 
 const day_count = 8
 
@@ -332,9 +332,20 @@ fn as_modeled(run: Run) -> ModelRun {
   ModelRun { distance: run.distance, sweeps }
 }
 
+// Each run's distance, and the blocks that it drives.
+fn routes(plan: Plan) -> List<(Int, List<Leg>)> {
+  plan.runs.map(run => (run.distance, run.legs.map(leg => Leg { ..leg, sections: [] })))
+}
+
 fn Trial.compare_runs(edit self, today: Day) {
   (yard, max_distance) = (@rng.below(junction_limit), @rng.below(1 + @rng.below(150)))
   options = RunOptions { yard, max_distance, min_length: @rng.below(1 + @rng.below(16)) }
+  @compare_plan(today, options)
+  @compare_plan(today, RunOptions { ..options, min_visit_length: 1 + @rng.below(7) })
+}
+
+fn Trial.compare_plan(self, today: Day, options: RunOptions) {
+  yard = options.yard
   if not @model.roads.any((_, road) => road.junctions.any(junction => junction.id == yard)) {
     expect @city.plan_runs(today, options) fails :unknown_junction
     return
@@ -360,6 +371,12 @@ fn Trial.compare_runs(edit self, today: Day) {
   }
 
   expect Coverage.load(@city.save()).plan_runs(today, options) == plan
+
+  // The runs drive just as they would if the slivers weren't overdue.
+  var without = copy @city
+  for (curb, _) in sliver_spots(@model, overdue, options) { without.clear_frequency(curb) }
+  plain = without.plan_runs(today, RunOptions { ..options, min_visit_length: 0 })
+  expect routes(plan) == routes(plain)
 }
 
 test "the library agrees with the model" (seed: u64) {

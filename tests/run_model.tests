@@ -88,6 +88,14 @@ fn sides_to_sweep(model: Model, overdue: [Spot]) -> List<Pass> {
   sides
 }
 
+fn slivers(model: Model, overdue: [Spot], options: RunOptions) -> List<Pass> {
+  sides_to_sweep(model, overdue).filter(side => side.spots.size < options.min_visit_length)
+}
+
+pub fn sliver_spots(model: Model, overdue: [Spot], options: RunOptions) -> List<Spot> {
+  slivers(model, overdue, options).flat_map(side => side.spots)
+}
+
 fn ModelRun.spots(self) -> List<Spot> { @sweeps.flat_map(sweep => sweep.3) }
 
 // The tests' days are all 0 or more.
@@ -101,7 +109,9 @@ pub fn model_plan(
   options: RunOptions,
 ) -> (List<ModelRun>, List<(Spot, Reason)>) {
   ways = distances(model)
-  var untaken = sides_to_sweep(model, overdue), made = List<ModelRun>()
+  in_slivers = sliver_spots(model, overdue, options)
+  var untaken = sides_to_sweep(model, overdue.filter(spot => not in_slivers.has(spot)))
+  var made = List<ModelRun>()
   loop {
     var run = ModelRun { distance: 0, sweeps: [] }, here = options.yard
     loop {
@@ -128,6 +138,7 @@ pub fn model_plan(
   kept = made.filter(run => run.spots().size >= options.min_length)
   (in_kept, in_made) = (kept.flat_map(run => run.spots()), made.flat_map(run => run.spots()))
   left_over = overdue.filter(spot => not in_kept.has(spot)).map(spot => {
+    if in_slivers.has(spot) { return (spot, Reason.too_short) }
     (spot, if in_made.has(spot) { Reason.not_worthwhile } else { Reason.out_of_reach })
   })
 

@@ -5,12 +5,12 @@ import ../src/places { Side, Stretch, max_length }
 import ../src/runs { Plan, Reason, Run, RunOptions }
 import ../src/status { Day, Status }
 
-const today = 15
+pub const today = 15
 const a = Stretch { street: 1, side: :right, from: 2000, to: 2600 }
 const b = Stretch { street: 1, side: :left, from: 7000, to: 7500 }
 const c = Stretch { street: 2, side: :right, from: 4000, to: 5000 }
 
-fn sweep(edit city: Coverage, stretch: Stretch, day: Day) {
+pub fn sweep(edit city: Coverage, stretch: Stretch, day: Day) {
   city.report(Report { stretch, day, map_version: city.map_version() }, today)
 }
 
@@ -46,20 +46,20 @@ fn plan(city: Coverage, max_distance: Int, min_length: Int = 0, yard: Int = 1) -
   city.plan_runs(today, RunOptions { yard, max_distance, min_length })
 }
 
-fn legs(run: Run) -> List<(Int, Int, Int, List<Stretch>)> {
+pub fn legs(run: Run) -> List<(Int, Int, Int, List<Stretch>)> {
   run.legs.map(leg => {
     (leg.street, leg.enters_at, leg.leaves_at, leg.sections.map(section => section.stretch))
   })
 }
 
-fn swept(run: Run) -> List<Stretch> { legs(run).flat_map(leg => leg.3) }
+pub fn swept(run: Run) -> List<Stretch> { legs(run).flat_map(leg => leg.3) }
 
 // Each run's distance, its length of curb and what it sweeps.
-fn runs(planned: Plan) -> List<(Int, Int, List<Stretch>)> {
+pub fn runs(planned: Plan) -> List<(Int, Int, List<Stretch>)> {
   planned.runs.map(run => (run.distance, run.length, swept(run)))
 }
 
-fn left_over(planned: Plan) -> List<(Stretch, Reason)> {
+pub fn left_over(planned: Plan) -> List<(Stretch, Reason)> {
   planned.left_over.map(left => (left.section.stretch, left.reason))
 }
 
