@@ -20,6 +20,9 @@ pub data Leg {
 
 pub fn Leg.distance(self) -> Int { (@leaves_at - @enters_at).abs() }
 
+// Two legs have the same course if they drive the same block in the same direction.
+pub fn Leg.course(self) -> (StreetId, Int, Int) { (@street, @enters_at, @leaves_at) }
+
 // How many centimeters of curb it sweeps.
 pub fn Leg.length(self) -> Int {
   @sections.sum(section => section.stretch.to - section.stretch.from)

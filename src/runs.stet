@@ -10,17 +10,17 @@ pub data RunOptions {
   yard: JunctionId,
   // The most that a run may drive, in centimeters.
   max_distance: Int,
-  // A run is worthwhile if it has at least this many centimeters of overdue curb.
+  // A run is worthwhile if it has at least this many centimeters of overdue curb, besides slivers.
   min_length: Int,
   // A block side is worth a visit if it has at least this many centimeters of overdue curb. If it
-  // has less, its stretches are slivers, and no run goes out of its way for them.
+  // has less, its stretches are slivers, and a run only sweeps them if it's passing anyway.
   min_visit_length: Int = 0,
 }
 
 pub data Run {
   // How far it drives, in centimeters.
   distance: Int,
-  // How many centimeters of overdue curb it sweeps.
+  // How many centimeters of overdue curb it sweeps, including slivers.
   length: Int,
   // Each block that it drives, in order.
   legs: List<Leg>,
@@ -33,7 +33,7 @@ pub spec fn Run.adds_up(self) -> Bool {
 }
 
 // Why curb is left over. It's not worthwhile if it was in a run that had too little overdue curb.
-// It's too short if it's a sliver, whether or not a run could reach it.
+// It's too short if it's a sliver that no run sweeps, whether or not one could reach it.
 pub type Reason = out_of_reach | not_worthwhile | too_short
 
 pub data LeftOver { section: Section, reason: Reason }
@@ -41,7 +41,7 @@ pub data LeftOver { section: Section, reason: Reason }
 pub data Plan {
   // The version of the map that its distances are on. Give this when you report a run.
   map_version: Int,
-  // The first has the curb that fell due earliest.
+  // The first has the curb that fell due earliest, leaving slivers aside.
   runs: List<Run>,
   // The overdue curb that's in none of the runs, in order of street, side and distance.
   left_over: List<LeftOver>,
@@ -84,7 +84,7 @@ pub fn make_runs(
 
   drives = map.drives()
   var sweeps = map.sweeps(overdue)
-  slivers = sweeps.filter(sweep => sweep.leg.length() < options.min_visit_length)
+  var slivers = sweeps.filter(sweep => sweep.leg.length() < options.min_visit_length)
   sweeps.retain(sweep => sweep.leg.length() >= options.min_visit_length)
 
   var router = Router(map.place_limit(), drives, sweeps, yard, options.max_distance)
@@ -111,6 +111,9 @@ pub fn make_runs(
 
   left_over.append(leave(sweeps.map(sweep => sweep.leg), :out_of_reach))
   runs.sort_by_int(run => run.earliest_deadline())
+
+  // This comes after the runs are settled, so slivers have no say in them.
+  sweep_in_passing(edit runs, edit slivers)
   left_over.append(leave(slivers.map(sliver => sliver.leg), :too_short))
   left_over.sort_by(left => left.section.stretch.key(left.section.stretch.from))
   (runs, left_over)
@@ -157,6 +160,24 @@ fn follow(
 
   if place != yard { panic("a route ends at the yard") }
   run
+}
+
+// Moves slivers onto the first leg that can sweep them. A leg sweeps one side at most, so that's a
+// leg on their course that has no other curb.
+fn sweep_in_passing(edit runs: [Run], edit slivers: [Move]) {
+  var on_course = Map<(StreetId, Int, Int), List<Size>>()
+  for index, sliver in slivers { on_course.get_or_insert(sliver.leg.course(), []).push(index) }
+
+  for edit run in runs {
+    for edit leg in run.legs {
+      if not leg.sections.is_empty() { continue }
+
+      sides = on_course.get(leg.course()) else continue
+      side = sides.first_where(index => not slivers[index].leg.sections.is_empty()) else continue
+      leg.sections = take_sections(edit slivers[side]).leg.sections
+      run.length += leg.length()
+    }
+  }
 }
 
 fn take_sections(edit sweep: Move) -> Move {

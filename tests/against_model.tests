@@ -357,7 +357,8 @@ fn Trial.compare_plan(self, today: Day, options: RunOptions) {
   overdue = @statuses_where(cell => cell.is_overdue(today))
   left_over =
     plan.left_over.flat_map(left => statuses([left.section]).map(spot => (spot, left.reason)))
-  expect (plan.runs.map(run => as_modeled(run)), left_over) == model_plan(@model, overdue, options)
+  expect (plan.runs.map(run => as_modeled(run)), left_over)
+    == model_plan(@model, overdue, options, routes(plan).map(((_, legs)) => legs))
   expect plan.map_version == @model.version
 
   // A section that's left over only ends where its status or its block does.

@@ -103,10 +103,33 @@ fn fell_due(status: Status) -> Int {
   if (status.last_swept, status.every_days) is (some(last), some(days)) { last + days } else { -1 }
 }
 
+// Follows a run's legs, and adds the slivers that it passes while it isn't sweeping anything else.
+fn ModelRun.with_slivers(self, legs: [Leg], edit unswept: List<Pass>) -> ModelRun {
+  var run = ModelRun { distance: @distance, sweeps: [] }, to_come = @sweeps.reversed()
+  for Leg { street, enters_at, leaves_at, .. } in legs {
+    driven = (street, enters_at, leaves_at)
+    if to_come.last() is some(next) and (next.0, next.1, next.2) == driven {
+      run.sweeps.push(next)
+      _ = to_come.pop()
+      continue
+    }
+
+    passed = unswept.filter(side => (side.street, side.enters_at, side.leaves_at) == driven)
+    sliver = passed.min_by(side => side.spots[0].0.side is :right) else continue
+    run.sweeps.push((street, enters_at, leaves_at, sliver.spots))
+    unswept.retain(side => side != sliver)
+  }
+
+  expect to_come.is_empty()
+  run
+}
+
+// Any shortest way will do, so `routes` says which blocks the library's runs drive.
 pub fn model_plan(
   model: Model,
   overdue: [Spot],
   options: RunOptions,
+  routes: [List<Leg>],
 ) -> (List<ModelRun>, List<(Spot, Reason)>) {
   ways = distances(model)
   in_slivers = sliver_spots(model, overdue, options)
@@ -135,14 +158,20 @@ pub fn model_plan(
     made.push(ModelRun { ..run, distance: run.distance + ways[here][options.yard] })
   }
 
-  kept = made.filter(run => run.spots().size >= options.min_length)
+  var kept = made.filter(run => run.spots().size >= options.min_length)
+  kept.sort_by(run => run.spots().map(((_, status)) => fell_due(status)).sorted()[0])
+  expect routes.size == kept.size
+
+  var unswept = slivers(model, overdue, options)
+  for index, edit run in kept { run = run.with_slivers(routes[index], edit unswept) }
+
   (in_kept, in_made) = (kept.flat_map(run => run.spots()), made.flat_map(run => run.spots()))
   left_over = overdue.filter(spot => not in_kept.has(spot)).map(spot => {
     if in_slivers.has(spot) { return (spot, Reason.too_short) }
     (spot, if in_made.has(spot) { Reason.not_worthwhile } else { Reason.out_of_reach })
   })
 
-  (kept.sorted_by(run => run.spots().map(((_, status)) => fell_due(status)).sorted()[0]), left_over)
+  (kept, left_over)
 }
 
 // Checks that a driver can follow the run, without asking how it was chosen.
