@@ -6,8 +6,13 @@
 #include "curbs.h"
 
 enum { METER = 100, WEEK = 7, TODAY = 22, YARD = 1 };
-enum { ELM, OAK, NORTH_OAK, PINE };
-static const char *const street_names[] = {"Elm", "Oak", "North Oak", "Pine"};
+enum { ELM, OAK, NORTH_OAK, PINE, ASH };
+static const char *const street_names[] = {"Elm", "Oak", "North Oak", "Pine", "Ash"};
+static const char *const reasons[] = {
+  [curbs_Reason_out_of_reach] = "out of reach",
+  [curbs_Reason_not_worthwhile] = "not worthwhile",
+  [curbs_Reason_too_short] = "too short",
+};
 
 static void stop(curbs_Problem problem) {
   curbs_Str message = curbs_Problem_message(problem);
@@ -103,7 +108,9 @@ static void print_run(size_t number, curbs_Run run) {
 }
 
 static void print_drivers_sheet(const curbs_Coverage *city) {
-  curbs_RunOptions options = {.yard = YARD, .max_distance = 600 * METER, .min_length = 10 * METER};
+  curbs_RunOptions options = {
+    .yard = YARD, .max_distance = 600 * METER, .min_length = 10 * METER, .min_visit_length = METER,
+  };
   curbs_PlanOrProblem plan = curbs_Coverage_plan_runs(city, TODAY, &options);
   if (plan.kind == curbs_PlanOrProblem_failed) stop(plan.failed);
 
@@ -114,7 +121,7 @@ static void print_drivers_sheet(const curbs_Coverage *city) {
   for (size_t i = 0; i < plan.ok.left_over.size; i++) {
     curbs_LeftOver left = plan.ok.left_over.data[i];
     print_stretch(left.section.stretch);
-    printf(": %s\n", left.reason == curbs_Reason_out_of_reach ? "out of reach" : "not worthwhile");
+    printf(": %s\n", reasons[left.reason]);
   }
   curbs_drop_Plan(&plan.ok);
 }
@@ -139,6 +146,14 @@ int main(void) {
   // Pine is a new one-way street, from the cut in Oak back to the yard.
   check(curbs_Coverage_add_street(city, PINE, 150 * METER, 4, YARD));
   check(curbs_Coverage_set_traffic(city, PINE, curbs_Traffic_start_to_end));
+
+  // Ash is a new dead end by the yard. Its sweeper started logging 30 cm late.
+  add_street(city, ASH, YARD, 5);
+  curbs_Report late_start = {
+    .stretch = right_curb(ASH, 0, 200), .day = 21, .map_version = curbs_Coverage_map_version(city),
+  };
+  late_start.stretch.from = 30;
+  check(curbs_Coverage_report(city, &late_start, TODAY));
 
   print_overdue(city);
   print_trips(city);

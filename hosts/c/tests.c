@@ -129,6 +129,26 @@ static void test_left_over(curbs_Coverage *city) {
   EXPECT(is_only_left_over(city, 0, curbs_Reason_out_of_reach));
 }
 
+static void test_slivers(curbs_Coverage *city) {
+  curbs_RunOptions options = {.yard = 10, .max_distance = 20000, .min_visit_length = 501};
+  curbs_PlanOrProblem plan = curbs_Coverage_plan_runs(city, 100, &options);
+  EXPECT(plan.kind == curbs_PlanOrProblem_ok && plan.ok.runs.size == 0);
+  EXPECT(plan.ok.left_over.size == 1 && plan.ok.left_over.data[0].reason == curbs_Reason_too_short);
+  curbs_drop_Plan(&plan.ok);
+
+  // A run goes out for the right curb, and sweeps the sliver on its way home.
+  curbs_Stretch right = {.street = 1, .side = curbs_Side_right, .from = 0, .to = 501};
+  EXPECT_OK(curbs_Coverage_set_frequency(city, &right, 7));
+  plan = curbs_Coverage_plan_runs(city, 100, &options);
+  EXPECT(plan.kind == curbs_PlanOrProblem_ok && plan.ok.left_over.size == 0);
+  EXPECT(plan.ok.runs.size == 1 && plan.ok.runs.data[0].length == 1001);
+  curbs_drop_Plan(&plan.ok);
+
+  options.min_visit_length = -1;
+  plan = curbs_Coverage_plan_runs(city, 100, &options);
+  EXPECT(plan.kind == curbs_PlanOrProblem_failed && plan.failed == curbs_Problem_bad_option);
+}
+
 static void test_saving(curbs_Coverage *city) {
   curbs_U8List saved = curbs_Coverage_save(city);
   curbs_CoverageOrProblem loaded = curbs_Coverage_load((curbs_Bytes){saved.data, saved.size});
@@ -184,6 +204,7 @@ int main(void) {
   run(test_trips);
   run(test_runs);
   run(test_left_over);
+  run(test_slivers);
   run(test_saving);
   run(test_refusals);
   run(test_readers_in_threads);
