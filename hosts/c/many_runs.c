@@ -31,8 +31,11 @@ static int64_t add_street(City *city, int64_t length, int64_t start, int64_t end
   return street;
 }
 
-static void time_plan(const char *name, const City *city, int64_t yard, int64_t max_distance) {
-  curbs_RunOptions options = {.yard = yard, .max_distance = max_distance, .min_length = 0};
+static void time_plan(const char *name, const City *city, int64_t yard, int64_t max_distance,
+                      int64_t min_visit_length) {
+  curbs_RunOptions options = {
+    .yard = yard, .max_distance = max_distance, .min_visit_length = min_visit_length,
+  };
   clock_t start = clock();
   curbs_PlanOrProblem plan = curbs_Coverage_plan_runs(&city->record, TODAY, &options);
   double seconds = (double)(clock() - start) / CLOCKS_PER_SEC;
@@ -54,7 +57,8 @@ static void time_plan(const char *name, const City *city, int64_t yard, int64_t 
 }
 
 // Two thirds of its avenues are one-way, and a street may have several blocks.
-static void time_grid(const char *name, int blocks, int64_t yard, int64_t max_distance) {
+static void time_grid(const char *name, int blocks, int64_t yard, int64_t max_distance,
+                      int64_t min_visit_length) {
   const curbs_Traffic traffic[] = {
     curbs_Traffic_two_way, curbs_Traffic_start_to_end, curbs_Traffic_end_to_start,
   };
@@ -69,36 +73,39 @@ static void time_grid(const char *name, int blocks, int64_t yard, int64_t max_di
       EXPECT_OK(curbs_Coverage_add_junction(&city.record, street, length * cut / blocks, junction));
     }
   }
-  time_plan(name, &city, yard, max_distance);
+  time_plan(name, &city, yard, max_distance, min_visit_length);
   curbs_drop_Coverage(&city.record);
 }
 
-// Every run crosses a clean center to sweep one long road, and has no range for a second.
-static void time_outskirts(const char *name, int center_streets) {
+// Every run crosses the center to sweep one long road, and has no range for a second. The center
+// is either clean, or all slivers.
+static void time_outskirts(const char *name, int center_streets, bool has_slivers) {
   City city = new_city();
   for (int64_t i = 0; i < center_streets; i++) {
-    add_street(&city, BLOCK + rand() % 1000, i / 2, i / 2 + (i % 2 ? 70 : 1), false);
+    add_street(&city, BLOCK + rand() % 1000, i / 2, i / 2 + (i % 2 ? 70 : 1), has_slivers);
   }
   for (int64_t i = center_streets; i < STREETS; i++) {
     add_street(&city, 50 * KM, rand() % (center_streets / 2 + 1), -1 - i, true);
   }
-  time_plan(name, &city, 0, 199 * KM);
+  time_plan(name, &city, 0, 199 * KM, has_slivers ? KM : 0);
   curbs_drop_Coverage(&city.record);
 }
 
 static void time_one_road(void) {
   City city = new_city();
   for (int64_t i = 0; i < STREETS; i++) add_street(&city, BLOCK, i, i + 1, true);
-  time_plan("one long road", &city, STREETS / 2, INT64_MAX);
+  time_plan("one long road", &city, STREETS / 2, INT64_MAX, 0);
   curbs_drop_Coverage(&city.record);
 }
 
 int main(void) {
-  time_grid("a grid, with no limit", 1, 0, INT64_MAX);
-  time_grid("a grid, from its center", 1, 5151, 32 * KM);
-  time_grid("a grid, from a corner", 1, 0, 32 * KM);
-  time_grid("a grid of 60,000 blocks", 3, 5151, 32 * KM);
-  time_outskirts("the outskirts of a clean center", STREETS / 2);
-  time_outskirts("a star", 0);
+  time_grid("a grid, with no limit", 1, 0, INT64_MAX, 0);
+  time_grid("a grid, from its center", 1, 5151, 32 * KM, 0);
+  time_grid("a grid, from a corner", 1, 0, 32 * KM, 0);
+  time_grid("a grid of 60,000 blocks", 3, 5151, 32 * KM, 0);
+  time_grid("a grid of 60,000 blocks, half of them slivers", 3, 5151, 32 * KM, (BLOCK + 500) / 3);
+  time_outskirts("the outskirts of a clean center", STREETS / 2, false);
+  time_outskirts("the outskirts of a center of slivers", STREETS / 2, true);
+  time_outskirts("a star", 0, false);
   time_one_road();
 }
