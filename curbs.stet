@@ -948,6 +948,11 @@ export fn Coverage.plan_runs(self, today: Day, options: RunOptions) -> Plan fail
     }
   }
 
+  // A stretch that's marked too short is shorter than the visit length. So if that's 0, none is.
+  claim if succeeds {
+    every left in result.left_over { left.is_marked_fairly(options) }
+  }
+
   // Every overdue centimeter is in the plan exactly once, and no other curb is.
   claim every id: StreetId, side: Side, at: Int {
     if succeeds {

@@ -20,8 +20,10 @@ pub data Leg {
 
 pub fn Leg.distance(self) -> Int { (@leaves_at - @enters_at).abs() }
 
-// Two legs have the same course if they drive the same block in the same direction.
-pub fn Leg.course(self) -> (StreetId, Int, Int) { (@street, @enters_at, @leaves_at) }
+// A block and a direction, as a street and the distances at which a leg enters and leaves it.
+pub type Course = (StreetId, Int, Int)
+
+pub fn Leg.course(self) -> Course { (@street, @enters_at, @leaves_at) }
 
 // How many centimeters of curb it sweeps.
 pub fn Leg.length(self) -> Int {
