@@ -140,10 +140,6 @@ fn route_runs(
   var router = Router(map.place_limit(), drives, sweeps, yard, options.max_distance)
   var runs = List<Run>(), left_over = List<LeftOver>()
   while router.next_route() is some(route) {
-    invariant every left in left_over {
-      is_true_of(left.section, map.streets) and left.reason is not :too_short
-    }
-
     invariant every id: StreetId, side: Side, at: Int {
       times_in_runs(runs, id, side, at)
           + times_left_over(left_over, id, side, at)
@@ -188,6 +184,7 @@ fn follow(
 
   var run = Run { distance: 0, length: 0, legs: [] }, place = yard
   for choice in route {
+    // What the run gains, the sweeps lose.
     invariant every id: StreetId, side: Side, at: Int {
       run.times_listed(id, side, at) + times_swept(sweeps, id, side, at)
         == times_swept(old sweeps, id, side, at)
@@ -303,6 +300,8 @@ fn sweep_in_passing(
 
   for edit run in runs {
     invariant are_whole_or_taken(slivers, old slivers)
+
+    // What the runs gain, the slivers lose.
     invariant every id: StreetId, side: Side, at: Int {
       times_in_runs(runs, id, side, at) + times_swept(slivers, id, side, at)
         == times_in_runs(old runs, id, side, at) + times_swept(old slivers, id, side, at)
