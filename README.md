@@ -13,7 +13,7 @@ cc -O2 -iquote out hosts/c/demo.c out/curbs_rt.c out/libcurbs.a -pthread -o out/
 out/demo
 ```
 ```text
-4 stretches are overdue.
+5 stretches are overdue.
 Return trip for 18.00 m of curb:
   Elm, left side, 24.00 to 30.00 m: never swept
   Oak, right side, 43.00 to 50.00 m: last swept on day 7
@@ -22,7 +22,7 @@ Return trip for 18.00 m of curb:
 Missed repeatedly:
   Elm, left side, 24.00 to 30.00 m: 3 times
 
-Driver's sheet for day 22, on map 5
+Driver's sheet for day 22, on map 6
 Run 1 drives 400.00 m, and sweeps 13.00 m of curb:
 1. Drive Elm from 200.00 to 0.00 m, and sweep
   Elm, left side, 24.00 to 30.00 m: never swept
@@ -32,6 +32,7 @@ Run 1 drives 400.00 m, and sweeps 13.00 m of curb:
 Left over:
   North Oak, right side, 0.00 to 2.00 m: out of reach
   North Oak, right side, 2.00 to 5.00 m: out of reach
+  Ash, right side, 0.00 to 0.30 m: too short
 ```
 
 Start your own caller from [hosts/c/demo.c](hosts/c/demo.c). out/curbs.h documents every call.
@@ -59,9 +60,12 @@ Start your own caller from [hosts/c/demo.c](hosts/c/demo.c). out/curbs.h documen
 - **A miss** is a short gap in one day's sweeping of a curb, and you tell `new` how short. Set
   `is_return_trip` on a return trip's reports, so that the clean curb it passes isn't a miss.
 - **A street is two-way** until `set_traffic` makes it one-way. Runs obey that, and trips ignore it.
-- **A run** keeps going to the nearest block side that has overdue curb, for as long as it can still
+- **A run** keeps going to the nearest block side that's worth a visit, for as long as it can still
   get home within your limit. NOTES.md has the exact rules. Once it's driven, report its stretches
   as a return trip, on the plan's `map_version`.
+- **A sliver** is overdue curb on a block side that has less of it than your `min_visit_length`. A
+  run only sweeps one that it's passing anyway, on a side that it can reach. The rest are left over
+  as `too_short`. With a length of 0, there are none.
 - **A call that's refused** returns a `curbs_Problem`, which `curbs_Problem_message` explains. A
   side or a traffic setting that's outside its enum, or running out of memory, aborts the program.
 - **Free** the record and each list or plan that you get with its `curbs_drop_…` function. While a
@@ -121,6 +125,9 @@ These hold for every call that returns, on any record that was built by these ca
 - Each leg is one whole block, and never goes against the traffic. It only sweeps curb of that
   block, all on one side, and on a two-way street that's the side on its right.
 - A run's distance and length are the totals of its legs, and its length is at least `min_length`.
+- Slivers are added to the runs last. That changes no run's blocks, its distance or its place in the
+  list, and takes no other curb from it.
+- A stretch that's marked too short is shorter than `min_visit_length`. So if that's 0, none is.
 
 ## What's only tested
 
@@ -132,6 +139,10 @@ every centimeter. The histories have every call that changes a record, and refus
   that's long enough is kept.
 - Which junctions are one place, which sides a run sweeps and in what order, that it takes shortest
   ways, and why curb is left over. The proofs would allow a plan to leave everything over.
+- That runs are routed, dropped and ordered just as if the slivers weren't overdue, and so that a
+  visit length of 0 changes no plan.
+- Which leg sweeps each sliver, and that the rest are marked too short. The proofs would allow a run
+  to pass them all by.
 - The order of each list, that no section is empty, and that neighboring centimeters make one
   section or spot where they can.
 - What a remeasurement does where the old centimeters tie, or only some of them had a miss.
@@ -163,5 +174,5 @@ bug in the library could break that, and it would abort the program.
 | src/trips.stet | Return trips |
 | src/traffic.stet, blocks.stet | One-way streets, and the ways to drive and sweep each block |
 | src/router.stet, runs.stet | Choosing each run's route, and making a plan of those |
-| tests/ | The model, the random histories, and examples of runs |
+| tests/ | The model, the random histories, and examples of runs and slivers |
 | hosts/c/, test/hosts.sh | The demo, the tests in C, and the script that runs them |
