@@ -86,10 +86,11 @@ These hold for every call that returns, on any record that was built by these ca
 - No edit changes which way traffic physically runs, and two streets are only joined if theirs is
   the same. A new street is two-way. `set_traffic` changes just that street's setting, and no date,
   frequency, miss or map version.
-- After a remeasurement, each centimeter has the date and frequency of an old one that overlaps it
-  on the same side. Each old one is rounded down to a new one that's overdue at least as soon. So a
-  skipped stretch can't vanish, but it can move by under a centimeter each time. A new centimeter
-  has a miss if all of its old ones had it, and not if none did. Other streets don't change.
+- Remeasuring a street can't make overdue curb vanish, but can move it by under a centimeter each
+  time. Other streets don't change.
+- Each remeasured centimeter stands for one or more old ones, at the same place on the same side. It
+  takes the date and frequency of the one that's overdue first. It has a miss if all of them had it,
+  and not if none did.
 - A new street is blank, and no earlier report lands on it. Adding a street or a junction changes
   no other date, frequency or miss.
 
@@ -100,20 +101,20 @@ These hold for every call that returns, on any record that was built by these ca
   ones that went into it.
 - No report replaces a newer sweep date.
 - A report only adds or takes away misses of its own day, and a return trip does neither. It only
-  takes them from centimeters that it swept at least part of, and only adds them near those, on the
-  same side.
+  takes them from centimeters that it swept at least part of. It only adds them on the same side,
+  and no farther from those than the `longest_miss` that you gave `new`.
 - Setting or clearing a frequency changes just that stretch's frequency, and no date or miss.
 - Forgetting misses drops just those before the given day, and no date or frequency. A report of a
   round that was dropped adds no misses.
 - A call that's refused changes nothing.
 
 **Answers**
-- Curb with a frequency of n days is overdue unless it was swept in the last n. Waiting never clears
-  it, and nor does a sweep that's older than that.
+- Curb with a frequency of n days is overdue exactly when it was never swept, or was last swept more
+  than n days ago. Waiting never clears it, and nor does reporting a sweep that old.
 - `overdue` lists each overdue centimeter once, and no other. `sections` lists each centimeter of a
   street once. Both give its true date and frequency.
 - `missed_spots` lists each centimeter that has a frequency and enough recorded misses once, and no
-  other. A spot's number is that of its worst centimeter.
+  other. A spot's `times` is how often its worst centimeter was missed.
 - A trip has only overdue curb, no centimeter is counted twice, and its length is right and is at
   least `min_length`. If that's 0, no overdue curb is left out.
 
@@ -124,10 +125,13 @@ These hold for every call that returns, on any record that was built by these ca
   stretch has its true date and frequency.
 - Each leg is one whole block, and never goes against the traffic. It only sweeps curb of that
   block, all on one side, and on a two-way street that's the side on its right.
-- A run's distance and length are the totals of its legs, and its length is at least `min_length`.
-- Slivers are added to the runs last. That changes no run's blocks, its distance or its place in the
-  list, and takes no other curb from it.
+- A run's distance driven and length of curb are the totals of its legs. That length, which includes
+  slivers, is at least `min_length`.
+- A sliver never makes a run drive any farther. The proved part is that adding slivers to finished
+  runs doesn't change their routes or order, or take other curb from them. That those routes were
+  chosen without regard to slivers is only tested.
 - A stretch that's marked too short is shorter than `min_visit_length`. So if that's 0, none is.
+  That all of its block side's overdue curb adds up to less than that is only tested.
 
 ## What's only tested
 
@@ -135,12 +139,13 @@ These have examples, and are compared on random histories with a plain model tha
 every centimeter. The histories have every call that changes a record, and refusals of them.
 
 - Which gaps become misses. The proofs would allow a round to add none.
-- Which stretches share a trip, where the junctions partway along a street lie, and that a trip
-  that's long enough is kept.
+- That a junction partway along a street is where you put it, and follows the street's edits. What's
+  proved of a plan's blocks and yard takes the recorded junctions as right.
+- Which stretches share a trip, and that a trip that's long enough is kept.
 - Which junctions are one place, which sides a run sweeps and in what order, that it takes shortest
   ways, and why curb is left over. The proofs would allow a plan to leave everything over.
 - That runs are routed, dropped and ordered just as if the slivers weren't overdue, and so that a
-  visit length of 0 changes no plan.
+  visit length of 0 changes no plan. The proofs would allow a run to go out for a sliver.
 - Which leg sweeps each sliver, and that the rest are marked too short. The proofs would allow a run
   to pass them all by.
 - The order of each list, that no section is empty, and that neighboring centimeters make one
