@@ -21,6 +21,9 @@ dist/large_city
 compile long_street
 dist/long_street
 
+compile avenue
+dist/avenue
+
 compile many_runs
 dist/many_runs
 
