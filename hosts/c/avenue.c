@@ -13,6 +13,10 @@ typedef struct {
   int64_t lot;
   // How many reports a block's sweeping comes in.
   int64_t pieces;
+  // Whether the cars park somewhere else each day, which leaves many dates along the curb.
+  bool do_cars_move;
+  // Whether the streets have shrunk since the map that the reports are on.
+  bool is_remeasured;
 } Work;
 
 // The avenue, as a number of streets that are all the same length.
@@ -43,6 +47,10 @@ static Avenue new_avenue(Work work, int64_t streets) {
       EXPECT_OK(curbs_Coverage_set_frequency(&avenue.city, &curb, 1));
     }
   }
+
+  for (int64_t id = 0; work.is_remeasured && id < streets; id++) {
+    EXPECT_OK(curbs_Coverage_remeasure(&avenue.city, id, LENGTH / streets * 99 / 100));
+  }
   return avenue;
 }
 
@@ -50,7 +58,9 @@ static Avenue new_avenue(Work work, int64_t streets) {
 static void sweep_block(Avenue *avenue, Work work, int64_t number) {
   int64_t start = number % (LENGTH / BLOCK) * BLOCK, round = number / (LENGTH / BLOCK);
   int64_t piece = (BLOCK - CAR) / work.pieces;
-  for (int64_t at = start + CAR; at < start + BLOCK; at += piece) {
+  int64_t car = work.do_cars_move ? number * 7919 % 1009 % work.pieces : 0;
+  for (int64_t i = 0; i < work.pieces; i++) {
+    int64_t at = start + i * piece + (i < car ? 0 : CAR);
     curbs_Report report = {
       .stretch = stretch(avenue, round % 2, at, at + piece),
       .day = 1 + round / 2,
@@ -60,8 +70,9 @@ static void sweep_block(Avenue *avenue, Work work, int64_t number) {
   }
 }
 
-// The two records take turns, so that a busy machine slows both of them alike.
-static void compare_with_short_streets(Work work) {
+// The two records take turns, so that a busy machine slows both of them alike. Returns the swept
+// length, which has to be the same in both.
+static int64_t compare_with_short_streets(Work work) {
   Avenue avenues[] = {new_avenue(work, 1), new_avenue(work, SHORT_STREETS)};
   double times[] = {0, 0};
   int64_t turn = 2 * LENGTH / BLOCK;
@@ -77,13 +88,27 @@ static void compare_with_short_streets(Work work) {
   }
 
   printf("%6.2f s  on one street, and %.2f s on short ones\n", times[0], times[1]);
-  for (int i = 0; i < 2; i++) {
-    EXPECT(curbs_Coverage_swept_length(&avenues[i].city) == 1800000);
-    curbs_drop_Coverage(&avenues[i].city);
-  }
+  int64_t swept_length = curbs_Coverage_swept_length(&avenues[0].city);
+  EXPECT(curbs_Coverage_swept_length(&avenues[1].city) == swept_length);
+  for (int i = 0; i < 2; i++) curbs_drop_Coverage(&avenues[i].city);
+  return swept_length;
+}
+
+// Draws a job of about 300,000 reports.
+static Work any_work(void) {
+  int64_t lots[] = {1000, 2500, 10000}, pieces[] = {1, 3, 9, 18};
+  Work work = {.lot = lots[rand() % 3]};
+  work.pieces = pieces[rand() % 4];
+  work.days = 750 / work.pieces;
+  work.do_cars_move = rand() % 2;
+  work.is_remeasured = rand() % 2;
+  return work;
 }
 
 int main(void) {
+  // However the curb is swept, it shouldn't matter much that it's all one street.
+  for (int i = 0; i < 12; i++) compare_with_short_streets(any_work());
+
   // A vehicle logs once a second for five years, and there's a driveway every 10 m.
-  compare_with_short_streets((Work){.days = 1825, .lot = 1000, .pieces = 18});
+  EXPECT(compare_with_short_streets((Work){.days = 1825, .lot = 1000, .pieces = 18}) == 1800000);
 }
