@@ -105,13 +105,11 @@ pub fn Street.junctions(self) -> List<Crossing> {
 }
 
 pub fn Street.set_frequency(edit self, side: Side, from: Size, to: Size, every_days: Frequency?) {
-  edit curb = @curb(side)
-  curb = curb.changed(from, to, status => Status { ..status, every_days })
+  @curb(side).update(from, to, status => Status { ..status, every_days })
 }
 
 pub fn Street.sweep(edit self, side: Side, from: Size, to: Size, day: Day) {
-  edit curb = @curb(side)
-  curb = curb.changed(from, to, status => status.after_sweep(day))
+  @curb(side).update(from, to, status => status.after_sweep(day))
 }
 
 // Notes a sweep on a regular round, whose short gaps count as misses.
@@ -128,6 +126,16 @@ pub fn Street.note_round(
     @has_sweep(swept_on, curb, at)
       == ((swept_on == day and curb == side and from <= at < to)
         or (old self).has_sweep(swept_on, curb, at))
+  }
+
+  // It only takes away the misses that it covers, and only adds them near it.
+  claim every missed_on: Day, curb: Side, at: Int {
+    spec is_same_round = missed_on == day and curb == side
+    if (old self).has_miss(missed_on, curb, at) {
+      @has_miss(missed_on, curb, at) != (is_same_round and from <= at < to)
+    } else if @has_miss(missed_on, curb, at) and 0 <= at < @length() {
+      is_same_round and from < to and from - longest_miss <= at < to + longest_miss
+    }
   }
 
   @diary.add(Mark { day, side, from: u32(from), to: u32(to) }, @length(), longest_miss)
@@ -287,7 +295,8 @@ fn Street.side_sections(self, id: StreetId, side: Side) -> List<Section> {
     times_listed(result, street, other, at) <= Int(street == id and other == side)
   }
 
-  @curb(side).spans().map(span => Section {
+  proof @curb(side).spans_describe_cells()
+  @curb(side).spans.map(span => Section {
     stretch: Stretch { street: id, side, from: span.from, to: span.to },
     status: span.status,
   })
@@ -324,7 +333,8 @@ fn Street.side_missed_spots(self, id: StreetId, side: Side, query: MissQuery) ->
       == Int(street == id and other == side and @is_often_missed(query, side, at))
   }
 
-  spans = @curb(side).spans()
+  spans = @curb(side).spans
+  proof @curb(side).spans_describe_cells()
   prove every at in 0..@length() {
     (exemptions(spans, at) == 0) == (@cells(side)[at].every_days is not none)
   }

@@ -1,28 +1,94 @@
-// The status of every centimeter along a curb, stored as runs of equal ones.
+// The status of every centimeter along a curb, stored as spans of equal ones.
 
 import bytes { Bytes }
 import ./scale { Scale }
 import ./status { Status, more_urgent }
 
-pub data Run { length: Size, status: Status } where length > 0
+pub data Span { from: Size, to: Size, status: Status }
 
-pub type Strip { pub readonly runs: List<Run> = [], pub readonly length: Size = 0 }
-  claim @length == @runs.sum(run => run.length)
+pub type Strip { pub readonly spans: List<Span> = [], pub readonly length: Size = 0 }
+  claim is_chain(@spans, 0, @length)
 
-pub Strip is Bytes
+// Whether the spans run from one distance to the other with no gap, and none is empty.
+spec fn is_chain(spans: [Span], from: Int, to: Int) -> Bool {
+  to == reach(spans, spans.size, from) and every index, span in spans {
+    span.from == reach(spans, index, from) and span.from < span.to
+  }
+}
+
+// Where the first `count` spans end, in a chain that begins at `from`.
+spec fn reach(spans: [Span], count: Int, from: Int) -> Int {
+  if spans.get(count - 1) is some(last) { last.to } else { from }
+}
+
+// A span is saved as just its length.
+data Run { length: Size, status: Status } where length > 0
+data SavedStrip { runs: List<Run> = [], length: Size = 0 }
+
+pub SavedStrip is Bytes
+
+pub Strip is StandIn {
+  fn stand_in(self) -> SavedStrip {
+    runs = @spans.map(span => Run { length: span.to - span.from, status: span.status })
+    SavedStrip { runs, length: @length }
+  }
+
+  fn from_stand_in(take saved: SavedStrip) -> Strip? {
+    var strip = Strip {}
+    for run in saved.runs {
+      if run.length > saved.length - strip.length { return none }
+      strip.push(run.status, run.length)
+    }
+
+    if strip.length == saved.length { strip } else { none }
+  }
+}
 
 // The strip written out, with an item for each centimeter. The claims are in terms of this.
 pub spec fn Strip.cells(self) -> [Status] {
+  opaque
+
   claim result.size == @length
 
-  cells_of(@runs)
+  cells_of_chain(@spans, 0, @length)
+  cells_of(@spans)
 }
 
-spec fn cells_of(runs: [Run]) -> [Status] {
-  claim result.size == runs.sum(run => run.length)
+pub proof fn Strip.spans_describe_cells(self) {
+  claim describes(@spans, @cells())
+  claim every at: Int { @spans.count(span => span.from <= at < span.to) <= 1 }
 
-  last = runs.last() else return []
-  cells_of(runs[..runs.size - 1]) + repeated(last.status, last.length)
+  cells_of_chain(@spans, 0, @length)
+}
+
+spec fn cells_of(spans: [Span]) -> [Status] {
+  last = spans.last() else return []
+  cells_of(spans[..spans.size - 1]) + repeated(last.status, last.to - last.from)
+}
+
+// Each centimeter of a chain is in just one span, and has that span's status.
+proof fn cells_of_chain(spans: [Span], from: Int, to: Int) {
+  require is_chain(spans, from, to)
+  claim cells_of(spans).size == to - from
+  claim every at: Int {
+    spans.count(span => span.from <= at < span.to) == Int(from <= at < to)
+  }
+
+  claim every span in spans {
+    from <= span.from
+      and span.to <= to
+      and every at in span.from..span.to { cells_of(spans)[at - from] == span.status }
+  }
+
+  claim every later, next in spans {
+    every span in spans[..later] { span.to <= next.from }
+  }
+
+  if spans.last() is some(last) { cells_of_chain(spans[..spans.size - 1], from, last.from) }
+}
+
+proof fn cells_of_joined(first: [Span], second: [Span]) {
+  claim cells_of(first + second) == cells_of(first) + cells_of(second)
 }
 
 pub spec fn repeated(status: Status, count: Int) -> [Status] {
@@ -44,38 +110,81 @@ pub fn Strip.blank(length: Size) -> Strip {
 fn Strip.push(edit self, status: Status, length: Size) {
   claim @cells() == (old self).cells() + repeated(status, length)
 
-  if length == 0 { return }
+  push_span(edit @spans, Span { from: @length, to: @length + length, status })
   @length += length
-  if @runs.last() is some(last) and last.status == status {
-    @runs[@runs.size - 1].length += length
+}
+
+// Adds a span that begins where the last one ends, and makes one of them if they're alike.
+fn push_span(edit spans: List<Span>, span: Span) {
+  proved require span.from <= span.to
+  proved require if spans.last() is some(last) { last.from <= last.to == span.from }
+  claim cells_of(spans) == cells_of(old spans) + repeated(span.status, span.to - span.from)
+  claim every from: Size {
+    if is_chain(old spans, from, span.from) { is_chain(spans, from, span.to) }
+  }
+
+  if span.from == span.to { return }
+  if spans.last() is some(last) and last.status == span.status {
+    spans[spans.size - 1].to = span.to
   } else {
-    @runs.push(Run { length, status })
+    spans.push(span)
   }
 }
 
-// Returns a copy in which `change` has been applied to the centimeters in from..to.
-pub fn Strip.changed(self, from: Size, to: Size, change: pure fn(Status) -> Status) -> Strip {
+// Applies `change` to the centimeters in from..to. A curb can have thousands of spans, so this
+// only rebuilds those that the stretch overlaps or touches.
+pub fn Strip.update(edit self, from: Size, to: Size, change: pure fn(Status) -> Status) {
   require from <= to
-  claim result.length == @length
-  claim every at, cell in @cells() {
-    result.cells()[at] == if from <= at < to { change(cell) } else { cell }
+  claim @length == old @length
+  claim every at, cell in (old self).cells() {
+    @cells()[at] == if from <= at < to { change(cell) } else { cell }
   }
 
-  var strip = Strip {}
-  for index, run in @runs {
-    invariant strip.length == cells_of(@runs[..index]).size
-    invariant every at, cell in cells_of(@runs[..index]) {
-      strip.cells()[at] == if from <= at < to { change(cell) } else { cell }
+  proof cells_of_chain(@spans, 0, @length)
+  first = @spans.partition_point(span => span.to < from)
+  end = @spans.partition_point(span => span.from <= to)
+  spec (start, stop) = (reach(@spans, first, 0), reach(@spans, end, 0))
+  spec was = @cells()
+
+  var changed = List<Span>()
+  for index, span in @spans[first..end] {
+    invariant is_chain(changed, start, reach(@spans, first + index, 0))
+    invariant cells_of(changed).size == reach(@spans, first + index, 0) - start
+    invariant every at in start..reach(@spans, first + index, 0) {
+      cells_of(changed)[at - start] == if from <= at < to { change(was[at]) } else { was[at] }
     }
 
-    (start, end) = (strip.length, strip.length + run.length)
-    (inside_from, inside_to) = (from.clamp(start, end), to.clamp(start, end))
-    strip.push(run.status, inside_from - start)
-    strip.push(change(run.status), inside_to - inside_from)
-    strip.push(run.status, end - inside_to)
+    prove every at in span.from..span.to { was[at] == span.status }
+    (inside_from, inside_to) = (from.clamp(span.from, span.to), to.clamp(span.from, span.to))
+    push_span(edit changed, Span { ..span, to: inside_from })
+    push_span(edit changed, Span { from: inside_from, to: inside_to, status: change(span.status) })
+    push_span(edit changed, Span { ..span, from: inside_to })
   }
 
-  strip
+  prove start == 0 or start < from
+  prove stop == @length or to < stop
+  proof replacing_spans(@spans, @length, first, end, changed)
+  @spans.replace_range(first, end, changed)
+}
+
+// Part of a chain can be replaced by another that has the same ends.
+proof fn replacing_spans(spans: [Span], length: Int, first: Size, end: Size, part: [Span]) {
+  spec (start, stop) = (reach(spans, first, 0), reach(spans, end, 0))
+  spec replaced = spans[..first] + part + spans[end..]
+
+  require first <= end <= spans.size, is_chain(spans, 0, length), is_chain(part, start, stop)
+
+  claim is_chain(replaced, 0, length)
+  claim 0 <= start <= stop <= cells_of(spans).size
+  claim cells_of(replaced) == cells_of(spans)[..start] + cells_of(part) + cells_of(spans)[stop..]
+
+  cells_of_chain(spans[..first], 0, start)
+  cells_of_chain(spans[..end], 0, stop)
+  cells_of_chain(part, start, stop)
+  cells_of_joined(spans[..first], spans[first..])
+  cells_of_joined(spans[..end], spans[end..])
+  cells_of_joined(spans[..first], part)
+  cells_of_joined(spans[..first] + part, spans[end..])
 }
 
 // Returns the centimeters in from..to.
@@ -83,14 +192,12 @@ pub fn Strip.between(self, from: Size, to: Size) -> Strip {
   require from <= to <= @length
   claim result.cells() == @cells()[from..to]
 
-  var strip = Strip {}, end = 0
-  for index, run in @runs {
-    invariant end == cells_of(@runs[..index]).size
-    invariant strip.cells() == cells_of(@runs[..index])[min(from, end)..min(to, end)]
+  proof @spans_describe_cells()
+  var strip = Strip {}
+  for index, span in @spans {
+    invariant strip.cells() == @cells()[from..reach(@spans, index, 0).clamp(from, to)]
 
-    start = end
-    end += run.length
-    strip.push(run.status, end.clamp(from, to) - start.clamp(from, to))
+    strip.push(span.status, span.to.clamp(from, to) - span.from.clamp(from, to))
   }
 
   strip
@@ -100,7 +207,7 @@ pub fn Strip.followed_by(self, next: Strip) -> Strip {
   claim result.cells() == @cells() + next.cells()
 
   var strip = self
-  for run in next.runs { strip.push(run.status, run.length) }
+  for span in next.spans { strip.push(span.status, span.to - span.from) }
 
   strip
 }
@@ -108,22 +215,15 @@ pub fn Strip.followed_by(self, next: Strip) -> Strip {
 pub fn Strip.reversed(self) -> Strip {
   claim result.cells() == @cells().reversed()
 
-  proof cells_of_reversed(@runs)
-  Strip { runs: @runs.reversed(), length: @length }
-}
+  proof @spans_describe_cells()
+  var strip = Strip {}
+  for index, span in reverse @spans {
+    invariant strip.cells() == @cells()[reach(@spans, index, 0)..].reversed()
 
-proof fn cells_of_reversed(runs: [Run]) {
-  claim cells_of(runs.reversed()) == cells_of(runs).reversed()
-
-  if runs.last() is some(last) {
-    cells_of_reversed(runs[..runs.size - 1])
-    prove runs.reversed() == [last] + runs[..runs.size - 1].reversed()
-    cells_of_joined([last], runs[..runs.size - 1].reversed())
+    strip.push(span.status, span.to - span.from)
   }
-}
 
-proof fn cells_of_joined(first: [Run], second: [Run]) {
-  claim cells_of(first + second) == cells_of(first) + cells_of(second)
+  strip
 }
 
 // Stretches or shrinks the strip evenly. A centimeter that stands for several old ones gets the
@@ -139,25 +239,28 @@ pub fn Strip.remeasured(self, scale: Scale) -> Strip {
     is_worst_of(now, @cells(), scale.source_from(at), scale.source_to(at))
   }
 
-  var strip = Strip {}, from: Size = 0
-  for index, run in @runs {
-    invariant from == cells_of(@runs[..index]).size and strip.length == scale.up(from)
+  proof @spans_describe_cells()
+  var strip = Strip {}
+  for index, span in @spans {
+    invariant strip.length == scale.up(reach(@spans, index, 0))
     invariant every at, now in strip.cells() {
-      is_worst_of(now, @cells(), scale.source_from(at), min(scale.source_to(at), from))
+      is_worst_of(
+        now,
+        @cells(),
+        scale.source_from(at),
+        min(scale.source_to(at), reach(@spans, index, 0)),
+      )
     }
 
-    proof cells_of_joined(@runs[..index + 1], @runs[index + 1..])
-    prove every at in from..from + run.length { @cells()[at] == run.status }
-    strip.push_overlapping(run.status, scale.down(from), scale.up(from + run.length))
+    prove every at in span.from..span.to { @cells()[at] == span.status }
+    strip.push_overlapping(span.status, scale.down(span.from), scale.up(span.to))
     prove every at, now in strip.cells() {
-      is_worst_of(now, @cells(), scale.source_from(at), min(scale.source_to(at), from + run.length))
+      is_worst_of(now, @cells(), scale.source_from(at), min(scale.source_to(at), span.to))
     } by {
-      if at >= scale.down(from) {
-        prove @cells()[max(from, scale.source_from(at))] == run.status
+      if at >= scale.down(span.from) {
+        prove @cells()[max(span.from, scale.source_from(at))] == span.status
       }
     }
-
-    from += run.length
   }
 
   prove every at, cell in @cells() {
@@ -199,28 +302,10 @@ fn Strip.pop_centimeter(edit self) -> Status {
   require @length > 0
   claim @cells() + [result] == (old self).cells()
 
-  last = @runs.pop() else panic("a strip that has a length has a run")
-  @length -= last.length
-  @push(last.status, last.length - 1)
+  last = @spans.pop() else panic("a strip that has a length has a span")
+  @length = last.from
+  @push(last.status, last.to - last.from - 1)
   last.status
-}
-
-pub data Span { from: Size, to: Size, status: Status }
-
-// Returns the runs, with where each begins and ends.
-pub fn Strip.spans(self) -> List<Span> {
-  claim describes(result, @cells())
-  claim every at: Int { result.count(span => span.from <= at < span.to) <= 1 }
-
-  var spans = List<Span>(), from: Size = 0
-  for index, run in @runs {
-    invariant from == cells_of(@runs[..index]).size and describes(spans, cells_of(@runs[..index]))
-
-    spans.push(Span { from, to: from + run.length, status: run.status })
-    from += run.length
-  }
-
-  spans
 }
 
 // Whether each span is true of the cells, and each cell is in a span.
@@ -239,5 +324,5 @@ pub spec fn describes(spans: [Span], cells: [Status]) -> Bool {
 pub fn Strip.swept_length(self) -> Int {
   claim result == @cells().count(cell => cell.is_swept())
 
-  @runs.sum(run => if run.status.is_swept() { run.length } else { 0 })
+  @spans.sum(span => if span.status.is_swept() { span.to - span.from } else { 0 })
 }

@@ -1,9 +1,21 @@
-fn Strip.lengths(self) -> List<Int> { @runs.map(run => Int(run.length)) }
+fn Strip.lengths(self) -> List<Int> { @spans.map(span => span.to - span.from) }
 
-test "a change cuts a run, and equal neighbors merge again" {
-  middle = Strip.blank(10).changed(3, 7, status => status.after_sweep(1))
-  expect middle.lengths() == [3, 4, 3] and middle.swept_length() == 4
+test "a change cuts a span, and equal neighbors merge again" {
+  var strip = Strip.blank(10)
+  strip.update(3, 7, status => status.after_sweep(1))
+  expect strip.lengths() == [3, 4, 3] and strip.swept_length() == 4
 
-  whole = middle.changed(0, 10, status => status.after_sweep(1))
+  var whole = copy strip
+  whole.update(0, 10, status => status.after_sweep(1))
   expect whole.lengths() == [10] and whole.swept_length() == 10
+
+  // The neighbors are outside the change this time.
+  strip.update(3, 7, _ => Status {})
+  expect strip == Strip.blank(10)
+}
+
+test "a saved strip is refused unless its runs add up to its length" {
+  runs: List<Run> = [Run { length: 4, status: Status {} }, Run { length: 6, status: Status {} }]
+  expect Strip.from_stand_in(SavedStrip { runs, length: 10 }) == Strip.blank(10)
+  expect Strip.from_stand_in(SavedStrip { runs, length: each(0, 9, 11) }) is none
 }
