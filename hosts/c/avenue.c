@@ -1,10 +1,13 @@
-// Times years of reports on an avenue of 10 km, against the same curb as 100 short streets.
+// Times years of reports on an avenue of 10 km, in different orders, and against the same curb as
+// 100 short streets.
+#include <string.h>
 #include <time.h>
 
 #include "curbs.h"
 #include "expect.h"
 
 enum { LENGTH = 1000000, SHORT_STREETS = 100, BLOCK = 5000, CAR = 500, LONGEST_MISS = 600 };
+enum { BLOCKS = LENGTH / BLOCK };
 
 // How the avenue is swept. Each day, both sides are swept apart from a car in each block.
 typedef struct {
@@ -56,7 +59,7 @@ static Avenue new_avenue(Work work, int64_t streets) {
 
 // Blocks are numbered by day, then by side, and then along the avenue.
 static void sweep_block(Avenue *avenue, Work work, int64_t number) {
-  int64_t start = number % (LENGTH / BLOCK) * BLOCK, round = number / (LENGTH / BLOCK);
+  int64_t start = number % BLOCKS * BLOCK, round = number / BLOCKS;
   int64_t piece = (BLOCK - CAR) / work.pieces;
   int64_t car = work.do_cars_move ? number * 7919 % 1009 % work.pieces : 0;
   for (int64_t i = 0; i < work.pieces; i++) {
@@ -75,7 +78,7 @@ static void sweep_block(Avenue *avenue, Work work, int64_t number) {
 static int64_t compare_with_short_streets(Work work) {
   Avenue avenues[] = {new_avenue(work, 1), new_avenue(work, SHORT_STREETS)};
   double times[] = {0, 0};
-  int64_t turn = 2 * LENGTH / BLOCK;
+  int64_t turn = 2 * BLOCKS;
   for (int64_t first = 0; first < work.days * turn; first += turn) {
     for (int i = 0; i < 2; i++) {
       double start = seconds();
@@ -105,7 +108,59 @@ static Work any_work(void) {
   return work;
 }
 
+enum { DAYS = 1825, REPORTS = DAYS * 2 * BLOCKS };
+
+// Each order gives the number of the block that's reported at a place in it.
+typedef int64_t Order(int64_t place);
+
+static int64_t oldest_first(int64_t place) { return place; }
+
+static int64_t newest_first(int64_t place) {
+  return (DAYS - 1 - place / (2 * BLOCKS)) * 2 * BLOCKS + place % (2 * BLOCKS);
+}
+
+static int64_t days_shuffled(int64_t place) {
+  return place / (2 * BLOCKS) * 1009 % DAYS * 2 * BLOCKS + place % (2 * BLOCKS);
+}
+
+static int64_t left_side_first(int64_t place) {
+  return (place / BLOCKS % DAYS * 2 + place / BLOCKS / DAYS) * BLOCKS + place % BLOCKS;
+}
+
+// Reports five years of blocks, one report to each, and returns the saved record.
+static curbs_U8List save_in_order(Order *order) {
+  Work work = {.days = DAYS, .lot = LENGTH, .pieces = 1};
+  Avenue avenue = new_avenue(work, 1);
+  double start = seconds();
+  for (int64_t place = 0; place < REPORTS; place++) {
+    sweep_block(&avenue, work, order(place));
+    if (place % 1000 == 0) EXPECT(seconds() - start < 10);
+  }
+
+  printf("%6.2f s  for 730,000 reports\n", seconds() - start);
+  EXPECT(curbs_Coverage_swept_length(&avenue.city) == 1800000);
+  curbs_U8List saved = curbs_Coverage_save(&avenue.city);
+  curbs_drop_Coverage(&avenue.city);
+  return saved;
+}
+
+static void compare_with_oldest_first(Order *order, curbs_U8List expected) {
+  curbs_U8List saved = save_in_order(order);
+  EXPECT(saved.size == expected.size && memcmp(saved.data, expected.data, saved.size) == 0);
+  curbs_drop_U8List(&saved);
+}
+
+static void compare_orders(void) {
+  curbs_U8List expected = save_in_order(oldest_first);
+  compare_with_oldest_first(newest_first, expected);
+  compare_with_oldest_first(days_shuffled, expected);
+  compare_with_oldest_first(left_side_first, expected);
+  curbs_drop_U8List(&expected);
+}
+
 int main(void) {
+  compare_orders();
+
   // However the curb is swept, it shouldn't matter much that it's all one street.
   for (int i = 0; i < 12; i++) compare_with_short_streets(any_work());
 
