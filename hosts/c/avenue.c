@@ -127,6 +127,22 @@ static int64_t left_side_first(int64_t place) {
   return (place / BLOCKS % DAYS * 2 + place / BLOCKS / DAYS) * BLOCKS + place % BLOCKS;
 }
 
+static int64_t drawn_order[REPORTS];
+
+static int64_t as_drawn(int64_t place) { return drawn_order[place]; }
+
+// Cuts the reports into batches, and shuffles those. Each is then given forward or backward.
+static void draw_order(int64_t batch) {
+  for (int64_t first = 0; first < REPORTS; first += batch) {
+    int64_t other = rand() % (first / batch + 1) * batch;
+    bool is_backward = rand() % 2;
+    for (int64_t i = 0; i < batch; i++) {
+      drawn_order[first + i] = drawn_order[other + i];
+      drawn_order[other + i] = first + (is_backward ? batch - 1 - i : i);
+    }
+  }
+}
+
 // Reports five years of blocks, one report to each, and returns the saved record.
 static curbs_U8List save_in_order(Order *order) {
   Work work = {.days = DAYS, .lot = LENGTH, .pieces = 1};
@@ -152,6 +168,12 @@ static void compare_with_oldest_first(Order *order, curbs_U8List expected) {
 
 static void compare_orders(void) {
   curbs_U8List expected = save_in_order(oldest_first);
+  int64_t batches[] = {1, 20, BLOCKS, REPORTS / 5};
+  for (int i = 0; i < 4; i++) {
+    draw_order(batches[i]);
+    compare_with_oldest_first(as_drawn, expected);
+  }
+
   compare_with_oldest_first(newest_first, expected);
   compare_with_oldest_first(days_shuffled, expected);
   compare_with_oldest_first(left_side_first, expected);
