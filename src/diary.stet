@@ -1,29 +1,24 @@
-// Where the regular sweepers went on one street each day, and so which spots they missed.
+// The regular rounds of one street, day by day, and the spots that they keep missing.
+
+part saved_diary
 
 import bytes { Bytes }
 import ./marks { Mark, Marks }
 import ./places { Side, StreetId, Stretch }
+import ./round { Round }
 import ./scale { Scale }
 import ./status { Day }
 import ./strip { Span }
 
-pub type Diary {
-  swept: Marks,
-  // All that was swept, and also the gaps in it that are short enough to be misses. Those are
-  // judged when they're reported, so that a later split or join can't turn one into the other.
-  passed: Marks,
-}
-  // Misses are counted as passes minus sweeps, which relies on this.
-  claim @passed.includes(@swept)
-
-pub Diary is Bytes
+// Each day is kept apart, so that what a report costs doesn't depend on the other days.
+pub type Diary { rounds: Map<Day, Round> = Map() }
 
 pub spec fn Diary.has_sweep(self, day: Day, side: Side, at: Int) -> Bool {
-  @swept.has(day, side, at)
+  @rounds.get(day) is some(round) and round.swept.has(side, at)
 }
 
 pub spec fn Diary.has_miss(self, day: Day, side: Side, at: Int) -> Bool {
-  @passed.has(day, side, at) and not @swept.has(day, side, at)
+  @rounds.get(day) is some(round) and round.has_miss(side, at)
 }
 
 // On how many of the days from `first` to `last` a centimeter was missed.
@@ -31,50 +26,18 @@ pub spec fn Diary.times_missed(self, first: Day, last: Day, side: Side, at: Int)
   range_list(first, last + 1).count(day => @has_miss(i32(day), side, at))
 }
 
-pub spec fn Diary.fits(self, length: Int) -> Bool { @swept.fits(length) and @passed.fits(length) }
+pub spec fn Diary.fits(self, length: Int) -> Bool {
+  every _, round in @rounds { round.fits(length) }
+}
 
-pub fn Diary.new() -> Diary { Diary { swept: Marks.new(), passed: Marks.new() } }
+pub fn Diary.new() -> Diary { Diary {} }
 
-pub fn Diary.add(edit self, sweep: Mark, street_length: Size, longest_miss: Size) {
+pub fn Diary.add(edit self, day: Day, sweep: Mark, street_length: Size, longest_miss: Size) {
   require sweep.from <= sweep.to <= street_length
   claim if (old self).fits(street_length) { @fits(street_length) }
 
-  claim every day: Day, side: Side, at: Int {
-    @has_sweep(day, side, at)
-      == (sweep.covers(day, side, at) or (old self).has_sweep(day, side, at))
-  }
-
-  // What's swept wasn't missed, and no other miss is taken away.
-  claim every day: Day, side: Side, at: Int {
-    if sweep.covers(day, side, at) {
-      not @has_miss(day, side, at)
-    } else {
-      @has_miss(day, side, at) or not (old self).has_miss(day, side, at)
-    }
-  }
-
-  // A new miss is on the sweep's own day and side, and near it.
-  claim every day: Day, side: Side, at: Int {
-    if 0 <= at < street_length
-        and @has_miss(day, side, at)
-        and not (old self).has_miss(day, side, at) {
-      sweep.from < sweep.to
-        and day == sweep.day
-        and side == sweep.side
-        and sweep.from - longest_miss <= at < sweep.to + longest_miss
-    }
-  }
-
-  // A repeat isn't judged again, since an edit may have moved the street's ends.
-  claim if (old @swept).has_all(sweep.day, sweep.side, sweep.from, sweep.to) { self == old self }
-
-  if sweep.from == sweep.to or @swept.includes_mark(sweep) { return }
-
-  var pass = sweep
-  if sweep.from <= longest_miss { pass.from = 0 }
-  if street_length - sweep.to <= longest_miss { pass.to = u32(street_length) }
-  @passed.add(pass, longest_miss)
-  @swept.add(sweep, 0)
+  if sweep.from == sweep.to { return }
+  @rounds.get_or_insert(day, Round()).add(sweep, street_length, longest_miss)
 }
 
 pub fn Diary.last_round_before(self, day: Day) -> Day? {
@@ -85,37 +48,99 @@ pub fn Diary.last_round_before(self, day: Day) -> Day? {
     }
   }
 
-  @passed.items.last_where(mark => mark.day < day)?.day
+  @rounds.keys().filter(other => other < day).max()
 }
 
-pub fn Diary.forget_before(edit self, day: Day) {
-  @swept.forget_before(day)
-  @passed.forget_before(day)
+pub fn Diary.forget_before(edit self, first_kept: Day) {
+  @rounds.retain((day, _) => day >= first_kept)
 }
 
 pub fn Diary.between(self, from: Size, to: Size) -> Diary {
-  Diary { swept: @swept.between(from, to), passed: @passed.between(from, to) }
+  require from <= to
+  claim result.fits(to - from)
+  claim every day: Day, side: Side, at: Size {
+    result.has_miss(day, side, at) == (from + at < to and @has_miss(day, side, from + at))
+  }
+
+  var rounds = Map<Day, Round>()
+  for day, round in @rounds {
+    invariant every done: Day, side: Side, at: Size {
+      (rounds.get(done) is some(part) and part.has_miss(side, at))
+        == (not _rest.has(done) and from + at < to and @has_miss(done, side, from + at))
+    }
+
+    inside = round.between(from, to)
+    if not inside.is_empty() { rounds[day] = inside }
+  }
+
+  Diary { rounds }
 }
 
 pub fn Diary.followed_by(self, next: Diary, offset: Size) -> Diary {
-  Diary {
-    swept: @swept.followed_by(next.swept, offset),
-    passed: @passed.followed_by(next.passed, offset),
+  proved require @fits(offset)
+  claim every length: Size {
+    if next.fits(length) { result.fits(offset + length) }
   }
+
+  claim every day: Day, side: Side, at: Size {
+    result.has_miss(day, side, at)
+      == if at < offset { @has_miss(day, side, at) } else { next.has_miss(day, side, at - offset) }
+  }
+
+  var rounds = @rounds.filter((day, _) => not next.rounds.has(day))
+  for day, round in next.rounds {
+    invariant every done: Day, side: Side, at: Size {
+      (rounds.get(done) is some(whole) and whole.has_miss(side, at))
+        == (not _rest.has(done)
+          and if at < offset {
+            @has_miss(done, side, at)
+          } else {
+            next.has_miss(done, side, at - offset)
+          })
+    }
+
+    rounds[day] = (@rounds.get(day) else Round()).followed_by(round, offset)
+  }
+
+  Diary { rounds }
 }
 
 pub fn Diary.reversed(self, length: Size) -> Diary {
-  Diary { swept: @swept.reversed(length), passed: @passed.reversed(length) }
+  claim result.fits(length)
+  claim every day: Day, side: Side, at: Size {
+    result.has_miss(day, side, at) == @has_miss(day, side.opposite(), length - 1 - at)
+  }
+
+  var rounds = Map<Day, Round>()
+  for day, round in @rounds { rounds[day] = round.reversed(length) }
+
+  Diary { rounds }
 }
 
 pub fn Diary.remeasured(self, scale: Scale) -> Diary {
+  claim if @fits(scale.old_length) { result.fits(scale.new_length) }
   claim every day: Day, side: Side, at: Size {
     any was in scale.source_from(at)..scale.source_to(at) {
       @has_miss(day, side, was) == result.has_miss(day, side, at)
     }
   }
 
-  Diary { swept: @swept.remeasured(scale), passed: @passed.remeasured(scale) }
+  var rounds = Map<Day, Round>()
+  for day, round in @rounds {
+    invariant every done: Day, side: Side, at: Size {
+      if @rounds.has(done) and not _rest.has(done) {
+        rounds.get(done) is some(scaled) and any was in scale.source_from(at)..scale.source_to(at) {
+          @has_miss(done, side, was) == scaled.has_miss(side, at)
+        }
+      } else {
+        not rounds.has(done)
+      }
+    }
+
+    rounds[day] = round.remeasured(scale)
+  }
+
+  Diary { rounds }
 }
 
 // Asks for the curb that was missed on at least `min_times` of the days from the first to the last.
@@ -245,49 +270,57 @@ fn Diary.steps(self, side: Side, spans: [Span], query: MissQuery) -> List<Step> 
   claim every at: Int {
     level(result, at)
       == @times_missed(query.first_day, query.last_day, side, at) - all_days * exemptions(spans, at)
-  } by {
-    @misses_are_passes_minus_sweeps(query.first_day, query.last_day, side, at)
   }
 
-  steps =
-    steps_of(@passed, 1, side, query) + steps_of(@swept, -1, side, query) + exempt_steps(spans)
+  days = @rounds.keys().filter(day => query.first_day <= day <= query.last_day)
+  var steps = exempt_steps(spans)
+  for index, day in days {
+    invariant steps.sum(step => step.change) == 0
+    invariant every at: Int {
+      level(steps, at)
+        == days[..index].count(done => @has_miss(done, side, at)) - all_days * exemptions(spans, at)
+    }
+
+    steps += steps_of(@rounds[day].passed, 1, side) + steps_of(@rounds[day].swept, -1, side)
+  }
+
+  prove every at: Int {
+    days.count(day => @has_miss(day, side, at))
+      == @times_missed(query.first_day, query.last_day, side, at)
+  } by {
+    @only_rounds_miss(query.first_day, query.last_day, side, at)
+  }
+
   steps.sorted_by(step => step.at)
 }
 
-proof fn Diary.misses_are_passes_minus_sweeps(self, first: Day, last: Day, side: Side, at: Int) {
-  decreases last - first
-  claim @times_missed(first, last, side, at)
-    == @passed.depth(first, last, side, at) - @swept.depth(first, last, side, at)
+// So to count misses, it's enough to go through the days that had a round.
+proof fn Diary.only_rounds_miss(self, first: Day, last: Day, side: Side, at: Int) {
+  spec days = @rounds.keys()
 
-  @passed.depth_of_one_day(last, side, at)
-  @swept.depth_of_one_day(last, side, at)
-  if first < last {
-    @misses_are_passes_minus_sweeps(first, last - 1, side, at)
-    prove @passed.depth(first, last, side, at)
-      == @passed.depth(first, last - 1, side, at) + @passed.depth(last, last, side, at)
-    prove @swept.depth(first, last, side, at)
-      == @swept.depth(first, last - 1, side, at) + @swept.depth(last, last, side, at)
-  }
+  decreases last - first
+
+  claim @times_missed(first, last, side, at)
+    == days.count(day => first <= day <= last and @has_miss(day, side, at))
+
+  prove days.count(day => day == last and @has_miss(day, side, at))
+    == Int(@has_miss(last, side, at))
+  if first < last { @only_rounds_miss(first, last - 1, side, at) }
 }
 
-fn steps_of(marks: Marks, change: Int, side: Side, query: MissQuery) -> List<Step> {
+fn steps_of(marks: Marks, change: Int, side: Side) -> List<Step> {
   claim result.sum(step => step.change) == 0
-  claim every at: Int {
-    level(result, at) == change * marks.depth(query.first_day, query.last_day, side, at)
+  claim every at: Int { level(result, at) == change * Int(marks.has(side, at)) } by {
+    marks.marks_once(side, at)
   }
 
   var steps = List<Step>()
   for index, mark in marks.items {
     invariant every at: Int {
-      level(steps, at)
-        == change * marks.items[..index].count(
-          done => done.side == side
-            and query.first_day <= done.day <= query.last_day
-            and done.from <= at < done.to
-        )
+      level(steps, at) == change * marks.items[..index].count(done => done.covers(side, at))
     }
 
-    if mark.side == side and query.first_day <= mark.day <= query.last_day {
+    if mark.side == side {
       steps.push(Step { at: mark.from, change })
       steps.push(Step { at: mark.to, change: -change })
     }

@@ -138,7 +138,7 @@ pub fn Street.note_round(
     }
   }
 
-  @diary.add(Mark { day, side, from: u32(from), to: u32(to) }, @length(), longest_miss)
+  @diary.add(day, Mark { side, from: u32(from), to: u32(to) }, @length(), longest_miss)
 }
 
 pub fn Street.last_round_before(self, day: Day) -> Day? { @diary.last_round_before(day) }

@@ -1,10 +1,12 @@
 // The status of every centimeter along a curb, stored as spans of equal ones.
 
 import bytes { Bytes }
+import ./places { max_length }
 import ./scale { Scale }
 import ./status { Status, more_urgent }
 
-pub data Span { from: Size, to: Size, status: Status }
+// Adding a span moves all of the later ones, so their distances are kept in 32 bits.
+pub data Span { from: u32, to: u32, status: Status }
 
 pub type Strip { pub readonly spans: List<Span> = [], pub readonly length: Size = 0 }
   claim is_chain(@spans, 0, @length)
@@ -34,6 +36,8 @@ pub Strip is StandIn {
   }
 
   fn from_stand_in(take saved: SavedStrip) -> Strip? {
+    if saved.length > max_length { return none }
+
     var strip = Strip {}
     for run in saved.runs {
       if run.length > saved.length - strip.length { return none }
@@ -110,7 +114,7 @@ pub fn Strip.blank(length: Size) -> Strip {
 fn Strip.push(edit self, status: Status, length: Size) {
   claim @cells() == (old self).cells() + repeated(status, length)
 
-  push_span(edit @spans, Span { from: @length, to: @length + length, status })
+  push_span(edit @spans, Span { from: u32(@length), to: u32(@length + length), status })
   @length += length
 }
 
@@ -155,7 +159,8 @@ pub fn Strip.update(edit self, from: Size, to: Size, change: pure fn(Status) -> 
     }
 
     prove every at in span.from..span.to { was[at] == span.status }
-    (inside_from, inside_to) = (from.clamp(span.from, span.to), to.clamp(span.from, span.to))
+    inside_from = u32(from.clamp(span.from, span.to))
+    inside_to = u32(to.clamp(span.from, span.to))
     push_span(edit changed, Span { ..span, to: inside_from })
     push_span(edit changed, Span { from: inside_from, to: inside_to, status: change(span.status) })
     push_span(edit changed, Span { ..span, from: inside_to })
@@ -197,7 +202,7 @@ pub fn Strip.between(self, from: Size, to: Size) -> Strip {
   for index, span in @spans {
     invariant strip.cells() == @cells()[from..reach(@spans, index, 0).clamp(from, to)]
 
-    strip.push(span.status, span.to.clamp(from, to) - span.from.clamp(from, to))
+    strip.push(span.status, Int(span.to).clamp(from, to) - Int(span.from).clamp(from, to))
   }
 
   strip
@@ -324,5 +329,5 @@ pub spec fn describes(spans: [Span], cells: [Status]) -> Bool {
 pub fn Strip.swept_length(self) -> Int {
   claim result == @cells().count(cell => cell.is_swept())
 
-  @spans.sum(span => if span.status.is_swept() { span.to - span.from } else { 0 })
+  @spans.sum(span => if span.status.is_swept() { Int(span.to - span.from) } else { 0 })
 }

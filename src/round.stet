@@ -1,0 +1,103 @@
+// Where the regular sweepers went on one street on one day, and so which spots they missed.
+
+import ./marks { Mark, Marks }
+import ./places { Side }
+import ./scale { Scale }
+
+pub type Round {
+  pub readonly swept: Marks = Marks.new(),
+  // All that was swept, and also the gaps in it that are short enough to be misses. Those are
+  // judged when they're reported, so that a later split or join can't turn one into the other.
+  pub readonly passed: Marks = Marks.new(),
+}
+  claim @passed.includes(@swept)
+
+pub spec fn Round.has_miss(self, side: Side, at: Int) -> Bool {
+  @passed.has(side, at) and not @swept.has(side, at)
+}
+
+pub spec fn Round.fits(self, length: Int) -> Bool { @swept.fits(length) and @passed.fits(length) }
+
+pub fn Round.new() -> Round { Round {} }
+
+// Returns none if anything was swept without being passed.
+pub fn Round.of(take swept: Marks, take passed: Marks) -> Round? {
+  if passed.includes(swept) { Round { swept, passed } } else { none }
+}
+
+pub fn Round.is_empty(self) -> Bool {
+  claim every side: Side, at: Int { not (result and @has_miss(side, at)) }
+
+  @passed.items.is_empty()
+}
+
+pub fn Round.add(edit self, sweep: Mark, street_length: Size, longest_miss: Size) {
+  require sweep.from < sweep.to <= street_length
+  claim if (old self).fits(street_length) { @fits(street_length) }
+
+  claim every side: Side, at: Int {
+    @swept.has(side, at) == (sweep.covers(side, at) or (old @swept).has(side, at))
+  }
+
+  // What's swept wasn't missed, and no other miss is taken away.
+  claim every side: Side, at: Int {
+    if sweep.covers(side, at) {
+      not @has_miss(side, at)
+    } else {
+      @has_miss(side, at) or not (old self).has_miss(side, at)
+    }
+  }
+
+  // A new miss is on the sweep's own side, and near it.
+  claim every side: Side, at: Int {
+    if 0 <= at < street_length and @has_miss(side, at) and not (old self).has_miss(side, at) {
+      side == sweep.side and sweep.from - longest_miss <= at < sweep.to + longest_miss
+    }
+  }
+
+  // A repeat isn't judged again, since an edit may have moved the street's ends.
+  claim if (old @swept).has_all(sweep.side, sweep.from, sweep.to) { self == old self }
+
+  if @swept.includes_mark(sweep) { return }
+
+  var pass = sweep
+  if sweep.from <= longest_miss { pass.from = 0 }
+  if street_length - sweep.to <= longest_miss { pass.to = u32(street_length) }
+  @passed.add(pass, longest_miss)
+  @swept.add(sweep, 0)
+}
+
+pub fn Round.between(self, from: Size, to: Size) -> Round {
+  claim every side: Side, at: Size {
+    result.has_miss(side, at) == (from + at < to and @has_miss(side, from + at))
+  }
+
+  Round { swept: @swept.between(from, to), passed: @passed.between(from, to) }
+}
+
+pub fn Round.followed_by(self, next: Round, offset: Size) -> Round {
+  proved require @fits(offset)
+  claim every side: Side, at: Size {
+    result.has_miss(side, at)
+      == if at < offset { @has_miss(side, at) } else { next.has_miss(side, at - offset) }
+  }
+
+  Round {
+    swept: @swept.followed_by(next.swept, offset),
+    passed: @passed.followed_by(next.passed, offset),
+  }
+}
+
+pub fn Round.reversed(self, length: Size) -> Round {
+  Round { swept: @swept.reversed(length), passed: @passed.reversed(length) }
+}
+
+pub fn Round.remeasured(self, scale: Scale) -> Round {
+  claim every side: Side, at: Size {
+    any was in scale.source_from(at)..scale.source_to(at) {
+      @has_miss(side, was) == result.has_miss(side, at)
+    }
+  }
+
+  Round { swept: @swept.remeasured(scale), passed: @passed.remeasured(scale) }
+}
