@@ -100,7 +100,16 @@ spec fn Coverage.has_sweep(self, day: Day, id: StreetId, side: Side, at: Int) ->
   @streets.get(id) is some(street) and street.has_sweep(day, side, at)
 }
 
-// On how many of a query's days a regular round missed that centimeter.
+// Whether that centimeter has a frequency, and no regular round had swept it recently enough to
+// excuse a miss on that day.
+pub spec fn Coverage.was_due(self, day: Day, id: StreetId, side: Side, at: Int) -> Bool {
+  every_days = @status_at(id, side, at)?.every_days else return false
+  every earlier: Day {
+    not (day - every_days < earlier < day and @has_sweep(earlier, id, side, at))
+  }
+}
+
+// On how many of a query's days a regular round missed that centimeter when it was due.
 pub spec fn Coverage.times_missed(
   self,
   query: MissQuery,
@@ -108,7 +117,8 @@ pub spec fn Coverage.times_missed(
   side: Side,
   at: Int,
 ) -> Int {
-  range_list(query.first_day, query.last_day + 1).count(day => @has_miss(i32(day), id, side, at))
+  range_list(query.first_day, query.last_day + 1)
+    .count(day => @has_miss(i32(day), id, side, at) and @was_due(i32(day), id, side, at))
 }
 
 spec fn Coverage.length_of(self, id: StreetId) -> Int? { @streets.get(id)?.length() }

@@ -1,5 +1,8 @@
 // Examples of the rule that a gap only counts as a miss if its curb was due.
 
+import random
+import ../curbs { Coverage }
+import ../src/places { Stretch }
 import ../src/status { Day }
 import ./weekly_street { misses, return_trip, right, round, weekly_street }
 
@@ -55,4 +58,31 @@ test "the longest frequency excuses a gap for just that long, from the earliest 
 
   expect misses(city, Day.min_value(), -2) == []
   expect misses(city, -2, Day.max_value()) == [(right(0, 500), 2)]
+}
+
+fn centimeters(stretches: [Stretch]) -> Set<Int> {
+  Set.of(stretches.flat_map(stretch => List.filled_by(stretch.to - stretch.from, at => {
+    stretch.from + at
+  })))
+}
+
+// This asks the overdue list what was due, and not the model, which restates the rule.
+test "a round has missed just the curb that it leaves overdue for the next day" (seed: u64) {
+  var rng = random.new(seed), city = Coverage(30)
+  city.add_street(1, 30, 10, 20)
+  for _ in 0..4 {
+    city.set_frequency(right(rng.below(31), rng.below(31)), i32(1 + rng.below(7)))
+  }
+
+  var day: Day = 0
+  for _ in 0..20 {
+    day += i32(1 + rng.below(2))
+    for _ in 0..=rng.below(3) {
+      from = rng.below(30)
+      round(edit city, from, from + 1 + rng.below(30 - from), day)
+    }
+
+    expect centimeters(misses(city, day, day).map(spot => spot.0))
+      == centimeters(city.overdue(day + 1).map(section => section.stretch))
+  }
 }

@@ -228,7 +228,11 @@ pub fn Model.forget_misses_before(edit self, first_kept: Day) {
 }
 
 pub fn Cell.times_missed(self, first_day: Day, last_day: Day) -> Int {
-  @passed_on.difference(@swept_on).count(day => first_day <= day <= last_day)
+  every_days = @every_days else return 0
+  @passed_on.difference(@swept_on).count(day => {
+    is_excused = @swept_on.any(earlier => 1 <= day - earlier <= every_days - 1)
+    first_day <= day <= last_day and not is_excused
+  })
 }
 
 // Walks up to this many centimeters from a stretch, and returns each street and distance reached.
