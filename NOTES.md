@@ -20,6 +20,7 @@
 9. No street edit changes which way traffic physically runs.
 10. A sliver never makes a run drive any farther.
 11. With a visit length of 0, nothing is a sliver, so a plan is just what the rules under Runs give.
+12. A short gap in a round is a miss whenever that curb was due.
 
 ## Other rules
 
@@ -27,6 +28,9 @@
 - Each report names the map version that it was measured on, so the C program has to keep that
   number with its vehicle data.
 - A miss is inferred: it's a gap in one day's sweeping of a curb, no longer than the caller says.
+- Where curb's frequency is now n days, a miss doesn't count if a regular round swept that
+  centimeter in the n − 1 days before, even before the days asked about, and whenever it was
+  reported. Return trips and forgotten rounds excuse nothing.
 - A late report's gaps are judged on the current map. So after a split or a join, it can lose a miss
   or gain one, compared with a prompt report. Dates aren't affected.
 - A skipped stretch is overdue when its own frequency runs out, like any other curb. Relaxing or
@@ -47,6 +51,7 @@
 - When a street shrinks, a centimeter that stands for several old ones takes the date and frequency
   of the one that's overdue first. A late report has to cover all of them to sweep it.
 - Such a centimeter wasn't missed if the round swept any part of it, so rounding makes no misses.
+  For the same reason, such a round excuses its later misses.
 - A street that's been joined keeps the junction at its seam, so trips can still turn off there.
 - The id of a street that was joined onto another may be used again.
 

@@ -59,6 +59,11 @@ Start your own caller from [hosts/c/demo.c](hosts/c/demo.c). out/curbs.h documen
   map to the vehicles. Their reports then reach the right curb, whatever has been edited since.
 - **A miss** is a short gap in one day's sweeping of a curb, and you tell `new` how short. Set
   `is_return_trip` on a return trip's reports, so that the clean curb it passes isn't a miss.
+- **A miss only counts if its curb was due.** With a frequency of n days, it wasn't if a regular
+  round swept it in the n − 1 days before. That goes by the frequency that it has now.
+- **Keep enough history.** A round that's forgotten excuses nothing. So to ask about misses from day
+  d on, keep the rounds from day d − (n − 1), where n is your longest frequency. For weekly curb,
+  give `forget_misses_before` no later day than d − 6.
 - **A street is two-way** until `set_traffic` makes it one-way. Runs obey that, and trips ignore it.
 - **A run** keeps going to the nearest block side that's worth a visit, for as long as it can still
   get home within your limit. NOTES.md has the exact rules. Once it's driven, report its stretches
@@ -113,8 +118,9 @@ These hold for every call that returns, on any record that was built by these ca
   than n days ago. Waiting never clears it, and nor does reporting a sweep that old.
 - `overdue` lists each overdue centimeter once, and no other. `sections` lists each centimeter of a
   street once. Both give its true date and frequency.
-- `missed_spots` lists each centimeter that has a frequency and enough recorded misses once, and no
-  other. A spot's `times` is how often its worst centimeter was missed.
+- `missed_spots` lists each centimeter that has enough recorded misses once, and no other. It
+  counts a miss exactly when the centimeter has a frequency of n days, and no round on record swept
+  it in the n − 1 days before. A spot's `times` is the count of its worst centimeter.
 - A trip has only overdue curb, no centimeter is counted twice, and its length is right and is at
   least `min_length`. If that's 0, no overdue curb is left out.
 

@@ -989,8 +989,9 @@ export fn Coverage.plan_runs(self, today: Day, options: RunOptions) -> Plan fail
   Plan { map_version: @map_version(), runs, left_over }
 }
 
-// Returns the spots that have a frequency and that regular rounds missed repeatedly, the worst
-// first. `min_times` has to be at least 1, and the first day can't be after the last.
+// Returns the spots that regular rounds missed repeatedly when they were due, the worst first. Curb
+// whose frequency is now n days wasn't due if a round had swept it in the n - 1 days before.
+// `min_times` has to be at least 1, and the first day can't be after the last.
 export fn Coverage.missed_spots(self, query: MissQuery) -> List<MissedSpot> fails Problem {
   claim succeeds == (query.min_times >= 1 and query.first_day <= query.last_day)
 

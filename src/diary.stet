@@ -7,8 +7,8 @@ import ./marks { Mark, Marks }
 import ./places { Side, StreetId, Stretch }
 import ./round { Round }
 import ./scale { Scale }
-import ./status { Day }
-import ./strip { Span }
+import ./status { Day, Status }
+import ./strip { Strip }
 
 // Each day is kept apart, so that what a report costs doesn't depend on the other days.
 pub type Diary { rounds: Map<Day, Round> = Map() }
@@ -19,11 +19,6 @@ pub spec fn Diary.has_sweep(self, day: Day, side: Side, at: Int) -> Bool {
 
 pub spec fn Diary.has_miss(self, day: Day, side: Side, at: Int) -> Bool {
   @rounds.get(day) is some(round) and round.has_miss(side, at)
-}
-
-// On how many of the days from `first` to `last` a centimeter was missed.
-pub spec fn Diary.times_missed(self, first: Day, last: Day, side: Side, at: Int) -> Int {
-  range_list(first, last + 1).count(day => @has_miss(i32(day), side, at))
 }
 
 pub spec fn Diary.fits(self, length: Int) -> Bool {
@@ -158,89 +153,82 @@ pub spec fn times_spotted(spots: [MissedSpot], id: StreetId, side: Side, at: Int
   spots.count(spot => spot.stretch.covers(id, side, at))
 }
 
-pub spec fn Diary.meets(self, query: MissQuery, side: Side, at: Int) -> Bool {
-  @times_missed(query.first_day, query.last_day, side, at) >= query.min_times
+// Whether a centimeter was missed on a day when it was due, by the frequency that `curb` gives it.
+pub spec fn Diary.counts_miss(self, day: Day, curb: Strip, side: Side, at: Int) -> Bool {
+  every_days = curb.cells().get(at)?.every_days else return false
+  @has_miss(day, side, at) and every earlier: Day {
+    not (day - every_days < earlier < day and @has_sweep(earlier, side, at))
+  }
+}
+
+// On how many of a query's days that happened.
+pub spec fn Diary.times_missed(self, query: MissQuery, curb: Strip, side: Side, at: Int) -> Int {
+  range_list(query.first_day, query.last_day + 1)
+    .count(day => @counts_miss(i32(day), curb, side, at))
 }
 
 // Whether the spot's number is the most times that any of its centimeters was missed.
-pub spec fn Diary.agrees_with(self, spot: MissedSpot, query: MissQuery) -> Bool {
+pub spec fn Diary.agrees_with(self, spot: MissedSpot, query: MissQuery, curb: Strip) -> Bool {
   Stretch { side, from, to, .. } = spot.stretch
-  (any at in from..to {
-    @times_missed(query.first_day, query.last_day, side, at) == spot.times
-  })
-    and every at in from..to {
-      @times_missed(query.first_day, query.last_day, side, at) <= spot.times
-    }
+  (any at in from..to { @times_missed(query, curb, side, at) == spot.times })
+    and every at in from..to { @times_missed(query, curb, side, at) <= spot.times }
 }
 
-// How many of the spans say that a centimeter doesn't have to be swept.
-pub spec fn exemptions(spans: [Span], at: Int) -> Int {
-  spans.count(span => span.status.every_days is none and span.from <= at < span.to)
-}
-
-// Returns the spots inside a stretch of this street that meet the query, in order. It leaves out
-// the spans that have no frequency.
+// Returns the spots on one side of this street that meet the query, in order. `curb` is that side.
 pub fn Diary.missed_spots(
   self,
-  within: Stretch,
-  spans: [Span],
+  street: StreetId,
+  side: Side,
+  curb: Strip,
   query: MissQuery,
 ) -> List<MissedSpot> {
   require query.min_times > 0
-  require within.from <= within.to
-  proved require every span in spans { span.from <= span.to }
+  proved require @fits(curb.length)
   claim every spot in result {
-    spot.stretch.street == within.street and @agrees_with(spot, query)
+    spot.stretch.street == street and spot.stretch.side == side and @agrees_with(spot, query, curb)
   }
 
-  claim every id: StreetId, side: Side, at: Int {
-    times_spotted(result, id, side, at)
-      == Int(within.covers(id, side, at) and exemptions(spans, at) == 0 and @meets(query, side, at))
+  claim every id: StreetId, other: Side, at: Int {
+    times_spotted(result, id, other, at) == Int(
+      id == street and other == side and @times_missed(query, curb, side, at) >= query.min_times
+    )
   }
 
-  steps = @steps(within.side, spans, query)
-  var spots = List<MissedSpot>(), from = within.from, times = 0
+  steps = @steps(side, curb, query)
+  var spots = List<MissedSpot>(), from = Int.min_value(), times = 0
   for index, step in steps {
-    invariant from
-      == if index == 0 { within.from } else { steps[index - 1].at.clamp(within.from, within.to) }
+    invariant from == if index == 0 { Int.min_value() } else { steps[index - 1].at }
 
     // This is the level from there to the next step.
     invariant times == steps[..index].sum(done => done.change)
 
-    invariant every id: StreetId, side: Side, at: Int {
-      times_spotted(spots, id, side, at) == Int(
-        within.covers(id, side, at)
+    invariant every id: StreetId, other: Side, at: Int {
+      times_spotted(spots, id, other, at) == Int(
+        id == street
+          and other == side
           and at < from
-          and exemptions(spans, at) == 0
-          and @meets(query, side, at)
+          and @times_missed(query, curb, side, at) >= query.min_times
       )
     }
 
-    to = step.at.clamp(within.from, within.to)
-    prove every at in from..to {
-      times
-        == @times_missed(query.first_day, query.last_day, within.side, at)
-          - all_days * exemptions(spans, at)
-    } by {
+    to = step.at
+    prove every at in from..to { times == @times_missed(query, curb, side, at) } by {
       level_between(steps, index, at)
     }
 
     if from < to and times >= query.min_times {
-      prove @times_missed(query.first_day, query.last_day, within.side, from) == times
-      add_spot(edit spots, MissedSpot { stretch: Stretch { ..within, from, to }, times })
+      prove @times_missed(query, curb, side, from) == times
+      add_spot(edit spots, MissedSpot { stretch: Stretch { street, side, from, to }, times })
     }
 
     from = to
     times += step.change
   }
 
-  prove every at in from..within.to { level(steps, at) == 0 }
+  prove every at: Int { at < from or level(steps, at) == 0 }
 
   spots
 }
-
-// The number of dates that there are. Nothing can be missed more often.
-const all_days = 1 << 32
 
 // A point at which the number of misses changes.
 data Step { at: Int, change: Int }
@@ -258,91 +246,142 @@ proof fn level_between(steps: [Step], count: Size, at: Int) {
   claim level(steps, at) == steps[..count].sum(step => step.change)
 }
 
-// A centimeter's misses are its passes minus its sweeps. If it has no frequency, it's let off for
-// all days, so that it meets no query.
-fn Diary.steps(self, side: Side, spans: [Span], query: MissQuery) -> List<Step> {
-  proved require every span in spans { span.from <= span.to }
+// Replays the rounds on a curb that nothing else sweeps. Whatever a round passed, and left due,
+// is a miss that counts.
+fn Diary.steps(self, side: Side, curb: Strip, query: MissQuery) -> List<Step> {
+  proved require @fits(curb.length)
   claim result.sum(step => step.change) == 0
   claim every later, next in result {
     every step in result[..later] { step.at <= next.at }
   }
 
-  claim every at: Int {
-    level(result, at)
-      == @times_missed(query.first_day, query.last_day, side, at) - all_days * exemptions(spans, at)
-  }
+  claim every at: Int { level(result, at) == @times_missed(query, curb, side, at) }
 
-  days = @rounds.keys().filter(day => query.first_day <= day <= query.last_day)
-  var steps = exempt_steps(spans)
+  // A round from before the query can still excuse a miss in it.
+  longest_wait = curb.longest_frequency()
+  days =
+    @rounds.keys().filter(day => query.first_day - longest_wait < day <= query.last_day).sorted()
+
+  var replayed = curb, steps = List<Step>()
+  replayed.update(0, curb.length, status => Status { ..status, last_swept: none })
   for index, day in days {
-    invariant steps.sum(step => step.change) == 0
-    invariant every at: Int {
-      level(steps, at)
-        == days[..index].count(done => @has_miss(done, side, at)) - all_days * exemptions(spans, at)
+    invariant replayed.length == curb.length and steps.sum(step => step.change) == 0
+    invariant every at, cell in replayed.cells() {
+      cell.every_days == curb.cells()[at].every_days
+        and @is_last_sweep(cell.last_swept, days[..index], side, at)
     }
 
-    steps += steps_of(@rounds[day].passed, 1, side) + steps_of(@rounds[day].swept, -1, side)
+    invariant every at: Int {
+      level(steps, at) == days[..index].count(
+        done => done >= query.first_day and @counts_miss(done, curb, side, at)
+      )
+    }
+
+    round = @rounds[day]
+    replayed = replayed.after_sweeps(round.swept, side, day)
+    if day < query.first_day { continue }
+
+    prove every at, cell in replayed.cells() {
+      @is_last_sweep(cell.last_swept, days[..index + 1], side, at)
+    }
+
+    prove every at, cell in replayed.cells() {
+      @counts_miss(day, curb, side, at) == (round.passed.has(side, at) and cell.is_due(day))
+    }
+
+    add_steps(edit steps, round.passed, side, replayed, day)
   }
 
-  prove every at: Int {
-    days.count(day => @has_miss(day, side, at))
-      == @times_missed(query.first_day, query.last_day, side, at)
-  } by {
-    @only_rounds_miss(query.first_day, query.last_day, side, at)
+  prove every at: Int { level(steps, at) == @times_missed(query, curb, side, at) } by {
+    @only_rounds_miss(query, curb, side, at)
   }
 
-  steps.sorted_by(step => step.at)
+  steps.sort_by_int(step => step.at)
+  steps
 }
 
-// So to count misses, it's enough to go through the days that had a round.
-proof fn Diary.only_rounds_miss(self, first: Day, last: Day, side: Side, at: Int) {
-  spec days = @rounds.keys()
+// Whether `last` is the latest of these days on which a centimeter was swept.
+spec fn Diary.is_last_sweep(self, last: Day?, days: [Day], side: Side, at: Int) -> Bool {
+  (if last is some(day) { days.has(day) and @has_sweep(day, side, at) }) and every day in days {
+    if @has_sweep(day, side, at) { last is some(latest) and day <= latest }
+  }
+}
+
+// To count misses, it's enough to go through the days that had a round.
+proof fn Diary.only_rounds_miss(self, query: MissQuery, curb: Strip, side: Side, at: Int) {
+  spec (days, first, last) = (@rounds.keys(), query.first_day, query.last_day)
 
   decreases last - first
 
-  claim @times_missed(first, last, side, at)
-    == days.count(day => first <= day <= last and @has_miss(day, side, at))
+  claim @times_missed(query, curb, side, at)
+    == days.count(day => first <= day <= last and @counts_miss(day, curb, side, at))
 
-  prove days.count(day => day == last and @has_miss(day, side, at))
-    == Int(@has_miss(last, side, at))
-  if first < last { @only_rounds_miss(first, last - 1, side, at) }
+  prove days.count(day => day == last and @counts_miss(day, curb, side, at))
+    == Int(@counts_miss(last, curb, side, at))
+  if first < last {
+    @only_rounds_miss(MissQuery { ..query, last_day: last - 1 }, curb, side, at)
+  }
 }
 
-fn steps_of(marks: Marks, change: Int, side: Side) -> List<Step> {
-  claim result.sum(step => step.change) == 0
-  claim every at: Int { level(result, at) == change * Int(marks.has(side, at)) } by {
+// Raises the level by one wherever a side is marked, and is due on that day.
+fn add_steps(edit steps: List<Step>, marks: Marks, side: Side, curb: Strip, day: Day) {
+  proved require marks.fits(curb.length)
+  claim steps.sum(step => step.change) == (old steps).sum(step => step.change)
+  claim every at: Int {
+    level(steps, at)
+      == level(old steps, at) + Int(marks.has(side, at) and curb.cells()[at].is_due(day))
+  } by {
     marks.marks_once(side, at)
   }
 
-  var steps = List<Step>()
   for index, mark in marks.items {
     invariant every at: Int {
-      level(steps, at) == change * marks.items[..index].count(done => done.covers(side, at))
+      level(steps, at)
+        == level(old steps, at)
+          + if curb.cells().get(at) is some(cell) and cell.is_due(day) {
+            marks.items[..index].count(done => done.covers(side, at))
+          } else {
+            0
+          }
     }
 
-    if mark.side == side {
-      steps.push(Step { at: mark.from, change })
-      steps.push(Step { at: mark.to, change: -change })
+    if mark.side != side { continue }
+
+    spec before = steps
+    spans = curb.spans_over(mark.from, mark.to)
+    for count, span in spans {
+      invariant every at: Int {
+        level(steps, at)
+          == level(before, at)
+            + if mark.covers(side, at) and curb.cells()[at].is_due(day) {
+              spans[..count].count(done => done.from <= at < done.to)
+            } else {
+              0
+            }
+      }
+
+      if span.status.is_due(day) {
+        raise(edit steps, max(span.from, mark.from), min(span.to, mark.to))
+      }
     }
   }
-
-  steps
 }
 
-fn exempt_steps(spans: [Span]) -> List<Step> {
-  proved require every span in spans { span.from <= span.to }
-  claim result.sum(step => step.change) == 0
-  claim every at: Int { level(result, at) == -all_days * exemptions(spans, at) }
-
-  var steps = List<Step>()
-  for span in spans {
-    if span.status.every_days is none {
-      steps.push(Step { at: span.from, change: -all_days })
-      steps.push(Step { at: span.to, change: all_days })
-    }
+// Raises the level by one in from..to. Stretches that touch share their steps, for less to sort.
+fn raise(edit steps: List<Step>, from: Int, to: Int) {
+  proved require from <= to
+  claim steps.sum(step => step.change) == (old steps).sum(step => step.change)
+  claim every at: Int {
+    level(steps, at) == level(old steps, at) + Int(from <= at < to)
   }
 
-  steps
+  if steps.last() == Step { at: from, change: -1 } {
+    steps.pop()
+  } else {
+    steps.push(Step { at: from, change: 1 })
+  }
+
+  steps.push(Step { at: to, change: -1 })
 }
 
 // A car never parks in just the same place twice, so neighbors with different counts are one spot.

@@ -26,7 +26,7 @@ pub type Marks { pub readonly items: List<Mark> }
   claim every index in 1..@items.size { @items[index - 1].is_before(@items[index]) }
 
 // The type only compares neighbors, since that's tested whenever a record is loaded.
-proof fn Marks.all_are_apart(self) {
+pub proof fn Marks.all_are_apart(self) {
   claim every later in 0..@items.size {
     every earlier in 0..later { @items[earlier].is_before(@items[later]) }
   }

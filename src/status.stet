@@ -28,6 +28,14 @@ pub fn Status.is_overdue(self, today: Day) -> Bool {
   Int(today) - last_swept > every_days
 }
 
+// Whether it has to be swept on that day, or else be overdue on the next.
+pub fn Status.is_due(self, day: Day) -> Bool {
+  claim result
+    == (@every_days is some(days) and not (@last_swept is some(last) and last > day - days))
+
+  @deadline() <= day
+}
+
 // Waiting never clears overdue curb.
 pub proof fn stays_overdue(status: Status, today: Day, later: Day) {
   require today <= later

@@ -1,7 +1,7 @@
 // A street's two curbs, and where it lies in the map.
 
 import bytes { Bytes }
-import ./diary { Diary, MissQuery, MissedSpot, exemptions, times_spotted }
+import ./diary { Diary, MissQuery, MissedSpot, times_spotted }
 import ./marks { Mark }
 import ./places { JunctionId, Side, StreetId, Stretch, max_length }
 import ./scale { Scale }
@@ -303,19 +303,18 @@ fn Street.side_sections(self, id: StreetId, side: Side) -> List<Section> {
 }
 
 pub spec fn Street.times_missed(self, query: MissQuery, side: Side, at: Int) -> Int {
-  @diary.times_missed(query.first_day, query.last_day, side, at)
+  @diary.times_missed(query, @curb(side), side, at)
 }
 
-// Whether a centimeter has a frequency, and was missed often enough for the query.
 pub spec fn Street.is_often_missed(self, query: MissQuery, side: Side, at: Int) -> Bool {
-  @cells(side).get(at)?.every_days is not none and @diary.meets(query, side, at)
+  @times_missed(query, side, at) >= query.min_times
 }
 
 pub spec fn Street.agrees_with_spot(self, spot: MissedSpot, query: MissQuery) -> Bool {
-  @diary.agrees_with(spot, query)
+  @diary.agrees_with(spot, query, @curb(spot.stretch.side))
 }
 
-// Leaves out curb that has no frequency, such as a driveway, since nobody has to sweep that.
+// Leaves out curb that wasn't due. So it never lists curb with no frequency, such as a driveway.
 pub fn Street.missed_spots(self, id: StreetId, query: MissQuery) -> List<MissedSpot> {
   claim every spot in result { spot.stretch.street == id and @agrees_with_spot(spot, query) }
   claim every street: StreetId, side: Side, at: Int {
@@ -323,21 +322,5 @@ pub fn Street.missed_spots(self, id: StreetId, query: MissQuery) -> List<MissedS
       == Int(street == id and @is_often_missed(query, side, at))
   }
 
-  @side_missed_spots(id, :left, query) + @side_missed_spots(id, :right, query)
-}
-
-fn Street.side_missed_spots(self, id: StreetId, side: Side, query: MissQuery) -> List<MissedSpot> {
-  claim every spot in result { spot.stretch.street == id and @agrees_with_spot(spot, query) }
-  claim every street: StreetId, other: Side, at: Int {
-    times_spotted(result, street, other, at)
-      == Int(street == id and other == side and @is_often_missed(query, side, at))
-  }
-
-  spans = @curb(side).spans
-  proof @curb(side).spans_describe_cells()
-  prove every at in 0..@length() {
-    (exemptions(spans, at) == 0) == (@cells(side)[at].every_days is not none)
-  }
-
-  @diary.missed_spots(Stretch { street: id, side, from: 0, to: @length() }, spans, query)
+  @diary.missed_spots(id, :left, @left, query) + @diary.missed_spots(id, :right, @right, query)
 }

@@ -1,9 +1,10 @@
 // The status of every centimeter along a curb, stored as spans of equal ones.
 
 import bytes { Bytes }
-import ./places { max_length }
+import ./marks { Marks }
+import ./places { Side, max_length }
 import ./scale { Scale }
-import ./status { Status, more_urgent }
+import ./status { Day, Status, more_urgent }
 
 // Adding a span moves all of the later ones, so their distances are kept in 32 bits.
 pub data Span { from: u32, to: u32, status: Status }
@@ -192,19 +193,105 @@ proof fn replacing_spans(spans: [Span], length: Int, first: Size, end: Size, par
   cells_of_joined(spans[..first] + part, spans[end..])
 }
 
+// Returns the spans that overlap from..to.
+pub fn Strip.spans_over(self, from: Size, to: Size) -> [Span] {
+  require from <= to <= @length
+  claim every span in result {
+    span.from < span.to <= @length
+      and every at in span.from..span.to { @cells()[at] == span.status }
+  }
+
+  claim every span in result { span.from < to and from < span.to }
+  claim every at in from..to { result.count(span => span.from <= at < span.to) == 1 }
+  claim if from < to {
+    result.size > 0
+      and result[0].from <= from
+      and to <= result[result.size - 1].to
+      and is_chain(result, result[0].from, result[result.size - 1].to)
+  }
+
+  proof cells_of_chain(@spans, 0, @length)
+  first = @spans.partition_point(span => span.to <= from)
+  end = @spans.partition_point(span => span.from < to)
+  proof if from < to {
+    cells_of_chain(@spans[first..end], @spans[first].from, @spans[end - 1].to)
+  }
+
+  @spans[first..end]
+}
+
+// Adds the centimeters in from..to of another strip, with `change` applied to each.
+fn Strip.push_part(
+  edit self,
+  source: Strip,
+  from: Size,
+  to: Size,
+  change: pure fn(Status) -> Status,
+) {
+  require from <= to <= source.length
+  claim @length == old @length + to - from
+  claim every at, cell in @cells() {
+    cell
+      == if at < old @length {
+        (old self).cells()[at]
+      } else {
+        change(source.cells()[from + at - old @length])
+      }
+  }
+
+  if from == to { return }
+  spans = source.spans_over(from, to)
+  for index, span in spans {
+    invariant @length == old @length + reach(spans, index, from).clamp(from, to) - from
+    invariant every at, cell in @cells() {
+      cell
+        == if at < old @length {
+          (old self).cells()[at]
+        } else {
+          change(source.cells()[from + at - old @length])
+        }
+    }
+
+    @push(change(span.status), min(to, span.to) - max(from, span.from))
+  }
+}
+
+// Returns a copy in which a side's marks have been swept. It takes one pass, however many there
+// are.
+pub fn Strip.after_sweeps(self, marks: Marks, side: Side, day: Day) -> Strip {
+  proved require marks.fits(@length)
+  claim result.length == @length
+  claim every at, cell in @cells() {
+    result.cells()[at] == if marks.has(side, at) { cell.after_sweep(day) } else { cell }
+  }
+
+  proof marks.all_are_apart()
+  var strip = Strip {}
+  strip.spans.reserve(@spans.size + 2 * marks.items.size)
+  for index, mark in marks.items {
+    invariant strip.length <= @length
+    invariant every done in marks.items[..index] { done.side != side or done.to <= strip.length }
+    invariant every next in marks.items[index..] { next.side != side or strip.length <= next.from }
+    invariant every at, cell in strip.cells() {
+      cell == if marks.has(side, at) { @cells()[at].after_sweep(day) } else { @cells()[at] }
+    }
+
+    if mark.side != side { continue }
+    strip.push_part(self, strip.length, mark.from, status => status)
+    strip.push_part(self, mark.from, mark.to, status => status.after_sweep(day))
+  }
+
+  strip.push_part(self, strip.length, @length, status => status)
+  strip
+}
+
 // Returns the centimeters in from..to.
 pub fn Strip.between(self, from: Size, to: Size) -> Strip {
   require from <= to <= @length
   claim result.cells() == @cells()[from..to]
 
-  proof @spans_describe_cells()
   var strip = Strip {}
-  for index, span in @spans {
-    invariant strip.cells() == @cells()[from..reach(@spans, index, 0).clamp(from, to)]
-
-    strip.push(span.status, Int(span.to).clamp(from, to) - Int(span.from).clamp(from, to))
-  }
-
+  strip.push_part(self, from, to, status => status)
   strip
 }
 
@@ -323,6 +410,16 @@ pub spec fn describes(spans: [Span], cells: [Status]) -> Bool {
   are_true and every at in 0..cells.size {
     any span in spans { span.from <= at < span.to }
   }
+}
+
+// The most days that any centimeter may go between sweeps, or 0 if none has a frequency.
+pub fn Strip.longest_frequency(self) -> Int {
+  claim every cell in @cells() {
+    if cell.every_days is some(days) { days <= result }
+  }
+
+  proof @spans_describe_cells()
+  @spans.filter_map(span => span.status.every_days).max() else 0
 }
 
 // Counts the centimeters that have ever been swept.
