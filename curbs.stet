@@ -6,6 +6,7 @@ import ./src/blocks { BlockMap }
 import ./src/diary { MissQuery, MissedSpot, times_spotted }
 import ./src/edit_log { EditLog, Join, Split, is_reach_of, length_before, reaches }
 import ./src/places { JunctionId, Side, StreetId, Stretch, is_covered, max_length }
+import ./src/round { Outcome }
 import ./src/runs { Plan, RunOptions, make_runs, times_in_runs, times_left_over }
 import ./src/scale { Rounding, Scale }
 import ./src/status { Day, Frequency, Status }
@@ -53,10 +54,10 @@ pub type Coverage {
       @status_at(id, side, at)?.last_swept == (old self).status_at(id, side, at)?.last_swept
     }
   }
-  // The same goes for misses, which can also be forgotten.
+  // The same goes for what each round swept and missed, which can also be forgotten.
   claim every method except [report, split, join, reverse, remeasure, forget_misses_before] {
     every day: Day, id: StreetId, side: Side, at: Int {
-      @has_miss(day, id, side, at) == (old self).has_miss(day, id, side, at)
+      @outcome(day, id, side, at) == (old self).outcome(day, id, side, at)
     }
   }
   // No other call changes which gaps can be misses.
@@ -98,6 +99,11 @@ pub spec fn Coverage.has_miss(self, day: Day, id: StreetId, side: Side, at: Int)
 
 spec fn Coverage.has_sweep(self, day: Day, id: StreetId, side: Side, at: Int) -> Bool {
   @streets.get(id) is some(street) and street.has_sweep(day, side, at)
+}
+
+// Whether that day's round swept that centimeter, missed it or didn't pass it.
+pub spec fn Coverage.outcome(self, day: Day, id: StreetId, side: Side, at: Int) -> Outcome {
+  @streets.get(id)?.outcome(day, side, at) else :not_passed
 }
 
 // Whether that centimeter has a frequency, and no regular round had swept it recently enough to
@@ -292,14 +298,14 @@ export fn Coverage.split(edit self, id: StreetId, cut: Int, junction: JunctionId
     }
   }
 
-  // It keeps its misses too.
+  // It keeps its misses too, and the sweeps that excuse them.
   claim every day: Day, street: StreetId, side: Side, at: Int {
     if succeeds and (old self).status_at(street, side, at) is not none {
-      (old self).has_miss(day, street, side, at)
+      (old self).outcome(day, street, side, at)
         == if street == id and at >= cut {
-          @has_miss(day, new_id, side, at - cut)
+          @outcome(day, new_id, side, at - cut)
         } else {
-          @has_miss(day, street, side, at)
+          @outcome(day, street, side, at)
         }
     }
   }
@@ -383,14 +389,14 @@ export fn Coverage.join(edit self, id: StreetId, next_id: StreetId) fails Proble
     }
   }
 
-  // It keeps its misses too.
+  // It keeps its misses too, and the sweeps that excuse them.
   claim every day: Day, street: StreetId, side: Side, at: Int {
     if succeeds and (old self).status_at(street, side, at) is not none {
-      (old self).has_miss(day, street, side, at)
+      (old self).outcome(day, street, side, at)
         == if street == next_id {
-          @has_miss(day, id, side, (old @streets)[id].length() + at)
+          @outcome(day, id, side, (old @streets)[id].length() + at)
         } else {
-          @has_miss(day, street, side, at)
+          @outcome(day, street, side, at)
         }
     }
   }
@@ -470,14 +476,14 @@ export fn Coverage.reverse(edit self, id: StreetId) fails Problem {
     }
   }
 
-  // It keeps its misses too.
+  // It keeps its misses too, and the sweeps that excuse them.
   claim every day: Day, street: StreetId, side: Side, at: Int {
     if succeeds and (old self).status_at(street, side, at) is not none {
-      (old self).has_miss(day, street, side, at)
+      (old self).outcome(day, street, side, at)
         == if street == id {
-          @has_miss(day, id, side.opposite(), @streets[id].length() - 1 - at)
+          @outcome(day, id, side.opposite(), @streets[id].length() - 1 - at)
         } else {
-          @has_miss(day, street, side, at)
+          @outcome(day, street, side, at)
         }
     }
   }
@@ -550,11 +556,11 @@ export fn Coverage.remeasure(edit self, id: StreetId, length: Int) fails Problem
     }
   }
 
-  // It has a miss if all of those had it, and not if none did.
+  // A round swept it or missed it if it did so to all of those, and not if it did to none.
   claim every day: Day, side: Side, at: Int {
     if succeeds and 0 <= at < length {
       any old_at in scaling.source_from(at)..scaling.source_to(at) {
-        @has_miss(day, id, side, at) == (old self).has_miss(day, id, side, old_at)
+        @outcome(day, id, side, at) == (old self).outcome(day, id, side, old_at)
       }
     }
   }
@@ -682,6 +688,15 @@ export fn Coverage.report(edit self, report: Report, today: Day) fails Problem {
           }
   }
 
+  // Only a regular round is recorded as a sweep, and so can excuse a later miss.
+  claim every day: Day, id: StreetId, side: Side, at: Int {
+    @has_sweep(day, id, side, at)
+      == ((old self).has_sweep(day, id, side, at)
+        or (succeeds
+          and (old self).is_round(report, day)
+          and (old self).is_reported(report, :outward, id, side, at)))
+  }
+
   // A miss is only taken away by a late report of that day's round, which covered some of it.
   claim every day: Day, id: StreetId, side: Side, at: Int {
     if succeeds
@@ -731,7 +746,7 @@ export fn Coverage.report(edit self, report: Report, today: Day) fails Problem {
 
     invariant every id: StreetId { @length_of(id) == (old self).length_of(id) }
     invariant every day: Day, id: StreetId, side: Side, at: Int {
-      @has_miss(day, id, side, at) == (old self).has_miss(day, id, side, at)
+      @outcome(day, id, side, at) == (old self).outcome(day, id, side, at)
     }
 
     @streets[piece.street].sweep(piece.side, piece.from, piece.to, report.day)
@@ -747,9 +762,10 @@ export fn Coverage.report(edit self, report: Report, today: Day) fails Problem {
 
     invariant every day: Day, id: StreetId, side: Side, at: Int {
       if (old self).is_round(report, day) and is_covered(round[..index], id, side, at) {
-        @streets[id].has_sweep(day, side, at)
+        @has_sweep(day, id, side, at)
       } else {
-        @has_miss(day, id, side, at) or not (old self).has_miss(day, id, side, at)
+        @has_sweep(day, id, side, at) == (old self).has_sweep(day, id, side, at)
+          and (@has_miss(day, id, side, at) or not (old self).has_miss(day, id, side, at))
       }
     }
 
@@ -1049,10 +1065,10 @@ export fn Coverage.forget_misses_before(edit self, day: Day) {
     @status_at(id, side, at) == (old self).status_at(id, side, at)
   }
 
-  // So is every miss from that day on, and no other.
-  claim every missed_on: Day, id: StreetId, side: Side, at: Int {
-    @has_miss(missed_on, id, side, at)
-      == (missed_on >= day and (old self).has_miss(missed_on, id, side, at))
+  // So is every round from that day on, and no other.
+  claim every swept_on: Day, id: StreetId, side: Side, at: Int {
+    @outcome(swept_on, id, side, at)
+      == if swept_on >= day { (old self).outcome(swept_on, id, side, at) } else { :not_passed }
   }
 
   // No round that's dropped counts again, or a repeat of part of it would make misses of the rest.

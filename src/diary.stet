@@ -5,7 +5,7 @@ part saved_diary
 import bytes { Bytes }
 import ./marks { Mark, Marks }
 import ./places { Side, StreetId, Stretch }
-import ./round { Round }
+import ./round { Outcome, Round }
 import ./scale { Scale }
 import ./status { Day, Status }
 import ./strip { Strip }
@@ -19,6 +19,10 @@ pub spec fn Diary.has_sweep(self, day: Day, side: Side, at: Int) -> Bool {
 
 pub spec fn Diary.has_miss(self, day: Day, side: Side, at: Int) -> Bool {
   @rounds.get(day) is some(round) and round.has_miss(side, at)
+}
+
+pub spec fn Diary.outcome(self, day: Day, side: Side, at: Int) -> Outcome {
+  @rounds.get(day)?.outcome(side, at) else :not_passed
 }
 
 pub spec fn Diary.fits(self, length: Int) -> Bool {
@@ -54,14 +58,19 @@ pub fn Diary.between(self, from: Size, to: Size) -> Diary {
   require from <= to
   claim result.fits(to - from)
   claim every day: Day, side: Side, at: Size {
-    result.has_miss(day, side, at) == (from + at < to and @has_miss(day, side, from + at))
+    result.outcome(day, side, at)
+      == if from + at < to { @outcome(day, side, from + at) } else { :not_passed }
   }
 
   var rounds = Map<Day, Round>()
   for day, round in @rounds {
     invariant every done: Day, side: Side, at: Size {
-      (rounds.get(done) is some(part) and part.has_miss(side, at))
-        == (not _rest.has(done) and from + at < to and @has_miss(done, side, from + at))
+      Diary { rounds }.outcome(done, side, at)
+        == if from + at < to and not _rest.has(done) {
+          @outcome(done, side, from + at)
+        } else {
+          :not_passed
+        }
     }
 
     inside = round.between(from, to)
@@ -78,20 +87,21 @@ pub fn Diary.followed_by(self, next: Diary, offset: Size) -> Diary {
   }
 
   claim every day: Day, side: Side, at: Size {
-    result.has_miss(day, side, at)
-      == if at < offset { @has_miss(day, side, at) } else { next.has_miss(day, side, at - offset) }
+    result.outcome(day, side, at)
+      == if at < offset { @outcome(day, side, at) } else { next.outcome(day, side, at - offset) }
   }
 
   var rounds = @rounds.filter((day, _) => not next.rounds.has(day))
   for day, round in next.rounds {
     invariant every done: Day, side: Side, at: Size {
-      (rounds.get(done) is some(whole) and whole.has_miss(side, at))
-        == (not _rest.has(done)
-          and if at < offset {
-            @has_miss(done, side, at)
-          } else {
-            next.has_miss(done, side, at - offset)
-          })
+      Diary { rounds }.outcome(done, side, at)
+        == if _rest.has(done) {
+          :not_passed
+        } else if at < offset {
+          @outcome(done, side, at)
+        } else {
+          next.outcome(done, side, at - offset)
+        }
     }
 
     rounds[day] = (@rounds.get(day) else Round()).followed_by(round, offset)
@@ -103,7 +113,7 @@ pub fn Diary.followed_by(self, next: Diary, offset: Size) -> Diary {
 pub fn Diary.reversed(self, length: Size) -> Diary {
   claim result.fits(length)
   claim every day: Day, side: Side, at: Size {
-    result.has_miss(day, side, at) == @has_miss(day, side.opposite(), length - 1 - at)
+    result.outcome(day, side, at) == @outcome(day, side.opposite(), length - 1 - at)
   }
 
   var rounds = Map<Day, Round>()
@@ -116,16 +126,21 @@ pub fn Diary.remeasured(self, scale: Scale) -> Diary {
   claim if @fits(scale.old_length) { result.fits(scale.new_length) }
   claim every day: Day, side: Side, at: Size {
     any was in scale.source_from(at)..scale.source_to(at) {
-      @has_miss(day, side, was) == result.has_miss(day, side, at)
+      @outcome(day, side, was) == result.outcome(day, side, at)
     }
+  } by {
+    prove @rounds.has(day)
+      or @outcome(day, side, scale.source_from(at)) == result.outcome(day, side, at)
+    cases @rounds.has(day)
   }
 
   var rounds = Map<Day, Round>()
   for day, round in @rounds {
+    invariant if @fits(scale.old_length) { Diary { rounds }.fits(scale.new_length) }
     invariant every done: Day, side: Side, at: Size {
       if @rounds.has(done) and not _rest.has(done) {
         rounds.get(done) is some(scaled) and any was in scale.source_from(at)..scale.source_to(at) {
-          @has_miss(done, side, was) == scaled.has_miss(side, at)
+          @outcome(done, side, was) == scaled.outcome(side, at)
         }
       } else {
         not rounds.has(done)

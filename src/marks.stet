@@ -234,6 +234,7 @@ pub fn Marks.reversed(self, length: Size) -> Marks {
 
 // Rounds outward, so that no gap opens between a mark and one that's added beside it later.
 pub fn Marks.remeasured(self, scale: Scale) -> Marks {
+  claim if @fits(scale.old_length) { result.fits(scale.new_length) }
   claim every side: Side, at: Size {
     result.has(side, at)
       == any was in scale.source_from(at)..scale.source_to(at) { @has(side, was) }

@@ -16,6 +16,13 @@ pub spec fn Round.has_miss(self, side: Side, at: Int) -> Bool {
   @passed.has(side, at) and not @swept.has(side, at)
 }
 
+// What a round did at one centimeter.
+pub type Outcome = not_passed | missed | swept
+
+pub spec fn Round.outcome(self, side: Side, at: Int) -> Outcome {
+  if @swept.has(side, at) { :swept } else if @passed.has(side, at) { :missed } else { :not_passed }
+}
+
 pub spec fn Round.fits(self, length: Int) -> Bool { @swept.fits(length) and @passed.fits(length) }
 
 pub fn Round.new() -> Round { Round {} }
@@ -26,7 +33,7 @@ pub fn Round.of(take swept: Marks, take passed: Marks) -> Round? {
 }
 
 pub fn Round.is_empty(self) -> Bool {
-  claim every side: Side, at: Int { not (result and @has_miss(side, at)) }
+  claim every side: Side, at: Int { not result or @outcome(side, at) is :not_passed }
 
   @passed.items.is_empty()
 }
@@ -69,7 +76,7 @@ pub fn Round.add(edit self, sweep: Mark, street_length: Size, longest_miss: Size
 
 pub fn Round.between(self, from: Size, to: Size) -> Round {
   claim every side: Side, at: Size {
-    result.has_miss(side, at) == (from + at < to and @has_miss(side, from + at))
+    result.outcome(side, at) == if from + at < to { @outcome(side, from + at) } else { :not_passed }
   }
 
   Round { swept: @swept.between(from, to), passed: @passed.between(from, to) }
@@ -78,8 +85,8 @@ pub fn Round.between(self, from: Size, to: Size) -> Round {
 pub fn Round.followed_by(self, next: Round, offset: Size) -> Round {
   proved require @fits(offset)
   claim every side: Side, at: Size {
-    result.has_miss(side, at)
-      == if at < offset { @has_miss(side, at) } else { next.has_miss(side, at - offset) }
+    result.outcome(side, at)
+      == if at < offset { @outcome(side, at) } else { next.outcome(side, at - offset) }
   }
 
   Round {
@@ -93,9 +100,15 @@ pub fn Round.reversed(self, length: Size) -> Round {
 }
 
 pub fn Round.remeasured(self, scale: Scale) -> Round {
+  claim if @fits(scale.old_length) { result.fits(scale.new_length) }
   claim every side: Side, at: Size {
     any was in scale.source_from(at)..scale.source_to(at) {
-      @has_miss(side, was) == result.has_miss(side, at)
+      @outcome(side, was) == result.outcome(side, at)
+    }
+  } by {
+    cases result.outcome(side, at)
+    prove if result.outcome(side, at) is :not_passed {
+      @outcome(side, scale.source_from(at)) is :not_passed
     }
   }
 

@@ -4,6 +4,7 @@ import bytes { Bytes }
 import ./diary { Diary, MissQuery, MissedSpot, times_spotted }
 import ./marks { Mark }
 import ./places { JunctionId, Side, StreetId, Stretch, max_length }
+import ./round { Outcome }
 import ./scale { Scale }
 import ./status { Day, Frequency, Status }
 import ./strip { Strip, is_worst_of }
@@ -62,6 +63,10 @@ pub spec fn Street.has_miss(self, day: Day, side: Side, at: Int) -> Bool {
 
 pub spec fn Street.has_sweep(self, day: Day, side: Side, at: Int) -> Bool {
   @diary.has_sweep(day, side, at)
+}
+
+pub spec fn Street.outcome(self, day: Day, side: Side, at: Int) -> Outcome {
+  @diary.outcome(day, side, at)
 }
 
 // How many centimeters of its curbs have ever been swept.
@@ -145,7 +150,8 @@ pub fn Street.last_round_before(self, day: Day) -> Day? { @diary.last_round_befo
 
 pub fn Street.forget_misses_before(edit self, first_kept: Day) {
   claim every day: Day, side: Side, at: Int {
-    @has_miss(day, side, at) == (day >= first_kept and (old self).has_miss(day, side, at))
+    @outcome(day, side, at)
+      == if day >= first_kept { (old self).outcome(day, side, at) } else { :not_passed }
   }
 
   @diary.forget_before(first_kept)
@@ -182,11 +188,11 @@ pub fn Street.followed_by(self, next: Street) -> Street {
   claim every side: Side { result.cells(side) == @cells(side) + next.cells(side) }
   claim result.swept_cells() == @swept_cells() + next.swept_cells()
   claim every day: Day, side: Side, at: Size {
-    result.has_miss(day, side, at)
+    result.outcome(day, side, at)
       == if at < @length() {
-        @has_miss(day, side, at)
+        @outcome(day, side, at)
       } else {
-        next.has_miss(day, side, at - @length())
+        next.outcome(day, side, at - @length())
       }
   }
 
@@ -230,7 +236,7 @@ pub fn Street.remeasured(self, scale: Scale) -> Street {
 
   claim every day: Day, side: Side, at: Size {
     (any was in scale.source_from(at)..scale.source_to(at) {
-      @has_miss(day, side, was) == result.has_miss(day, side, at)
+      @outcome(day, side, was) == result.outcome(day, side, at)
     })
   }
 
