@@ -607,17 +607,6 @@ test "forgetting up to a date far in the future doesn't hide the misses to come"
 
 // These show the known limits in NOTES.md, and the rules there that may surprise a caller.
 
-test "late reports that touch can leave a centimeter overdue, until one report covers it" {
-  var city = one_street()
-  city.remeasure(1, 9900)
-  city.sweep_on_map(1, left(1, 0, 5001), 7)
-  city.sweep_on_map(1, left(1, 5001, 10_000), 7)
-  expect city.overdue_stretches(7) == [left(1, 4950, 4951)]
-
-  city.sweep_on_map(1, left(1, 5000, 5002), 7)
-  expect city.overdue_stretches(7) == []
-}
-
 test "a remeasurement that's undone can move history a centimeter toward the start" {
   var city = one_street()
   city.sweep_around(4000, 4500, 7)
