@@ -434,6 +434,47 @@ test "a round that skipped nothing has no misses, however it's reported and edit
     == []
 }
 
+// Most histories have too little curb with a frequency, and too few late reports, to test this.
+test "late reports on streets that keep changing agree with the model" (seed: u64) {
+  var trial = Trial { rng: random.new(seed), city: Coverage(longest_miss) }
+  trial.add_street()
+  for _ in 0..8 { trial.set_frequency() }
+
+  for _ in 0..20 {
+    trial.edit_street()
+    trial.set_frequency()
+    for _ in 0..6 {
+      trial.report(1 + trial.rng.below(trial.model.version))
+      trial.compare_statuses(day_count)
+    }
+  }
+}
+
+// This doesn't ask the model either. Prompt reports leave overdue just what was skipped, so the
+// late ones can neither clear that nor add to it.
+test "the same curb is overdue whether reports come before edits or after them" (seed: u64) {
+  var prompt = Trial { rng: random.new(seed), city: Coverage(longest_miss) }
+  prompt.add_street()
+  for _ in 0..6 { prompt.city.set_frequency(prompt.any_stretch(1), 2) }
+
+  var late = copy prompt
+  for _ in 0..12 { prompt.report(1) }
+
+  var rng = random.new(seed +% 1)
+  (prompt.rng, late.rng) = (random.new(seed +% 2), random.new(seed +% 2))
+  for report in prompt.reports.reversed() {
+    if rng.below(3) > 0 {
+      prompt.edit_street()
+      late.edit_street()
+    }
+
+    late.city.report(report, day_count)
+  }
+
+  // By then all curb that has a frequency is overdue, and so is listed with its date.
+  expect late.city.overdue(2 * day_count) == prompt.city.overdue(2 * day_count)
+}
+
 test "repeating reports changes nothing, whatever has happened since" (seed: u64) {
   var trial = Trial { rng: random.new(seed), city: Coverage(longest_miss) }
   trial.add_street()

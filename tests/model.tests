@@ -31,7 +31,16 @@ pub data Road {
   traffic: Traffic = :two_way,
 }
 
-pub data Model { roads: Map<Int, Road> = Map(), version: Int = 0, forgotten_days: Set<Day> = Set() }
+// A centimeter that stands for several old ones, and those of them that had a frequency.
+pub data Share { name: Name, parts: List<Cell> }
+
+pub data Model {
+  roads: Map<Int, Road> = Map(),
+  version: Int = 0,
+  forgotten_days: Set<Day> = Set(),
+  // Those whose parts all had the same frequency, oldest first.
+  shares: List<Share> = [],
+}
 
 pub fn Road.curb(self, side: Side) -> edit List<Cell> {
   if side is :left { @left } else { @right }
@@ -133,8 +142,9 @@ pub fn Model.remeasure(edit self, id: Int, length: Int) {
 
   for side in Side.all {
     cells = @roads[id].curb(side)
-    var scaled = List<Cell>()
+    var scaled = List<Cell>(), sources = Map<Int, List<Cell>>()
     for at, cell in cells {
+      sources.get_or_insert(at * length / cells.size, []).push(cell)
       if at * length / cells.size < scaled.size {
         scaled[scaled.size - 1] = shared(scaled[scaled.size - 1], cell)
       } else {
@@ -142,6 +152,13 @@ pub fn Model.remeasure(edit self, id: Int, length: Int) {
       }
 
       while scaled.size < (at + 1) * length / cells.size { scaled.push(cell) }
+    }
+
+    for at, old_cells in sources {
+      parts = old_cells.filter(cell => cell.every_days is not none)
+      if old_cells.size > 1 and Set.of(parts.filter_map(cell => cell.every_days)).size == 1 {
+        @shares.push(Share { name: Name { version: @version + 1, street: id, side, at }, parts })
+      }
     }
 
     @roads[id].curb(side) = scaled
@@ -176,13 +193,32 @@ pub fn Model.set_frequency(edit self, stretch: Stretch, every_days: Frequency?) 
 }
 
 pub fn Model.report(edit self, stretch: Stretch, day: Day, version: Int) {
-  for _, edit road in @roads {
-    for side in Side.all {
-      for edit cell in road.curb(side) {
-        if not cell.is_inside(stretch, version) { continue }
-        if not (cell.last_swept is some(last) and last > day) { cell.last_swept = day }
-      }
+  @sweep(stretch, day, version)
+
+  for index in 0..@shares.size {
+    name = @shares[index].name
+    days = @shares[index].parts.filter_map(part => part.last_swept)
+    if days.size == @shares[index].parts.size and days.min() is some(oldest) {
+      place = Stretch { street: name.street, side: name.side, from: name.at, to: name.at + 1 }
+      @sweep(place, oldest, name.version)
     }
+  }
+}
+
+fn Model.sweep(edit self, stretch: Stretch, day: Day, version: Int) {
+  for _, edit road in @roads {
+    for side in Side.all { sweep_cells(edit road.curb(side), stretch, day, version) }
+  }
+
+  for edit share in @shares {
+    if version < share.name.version { sweep_cells(edit share.parts, stretch, day, version) }
+  }
+}
+
+fn sweep_cells(edit cells: [Cell], stretch: Stretch, day: Day, version: Int) {
+  for edit cell in cells {
+    if not cell.is_inside(stretch, version) { continue }
+    if not (cell.last_swept is some(last) and last > day) { cell.last_swept = day }
   }
 }
 
