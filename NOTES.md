@@ -49,7 +49,12 @@
   curb, but adds no misses. Otherwise the forgotten sweeps beside it would look like gaps.
 - Curb with no frequency is never overdue or listed as missed, but its history is kept.
 - When a street shrinks, a centimeter that stands for several old ones takes the date and frequency
-  of the one that's overdue first. A late report has to cover all of them to sweep it.
+  of the one that's overdue first.
+- If those that had a frequency then all had the same one, it's swept once they all are, by any
+  reports. It takes the oldest of their dates, unless its own is newer. That then counts like a
+  report of it, on the map that the remeasurement made.
+- If their frequencies differed or none had one, a single late report has to cover all of them. So
+  does one across a remeasurement in a record from before former curbs were kept.
 - Such a centimeter wasn't missed if the round swept any part of it, so rounding makes no misses.
   For the same reason, such a round excuses its later misses.
 - A street that's been joined keeps the junction at its seam, so trips can still turn off there.
@@ -92,9 +97,9 @@
   slivers, it takes the left. The rest wait for another time through, or are left over.
 
 ### Known limits
-- Rounding can leave a swept centimeter overdue. Shrink a street from 10,000 to 9,900 cm, and report
-  0 to 5,001 and 5,001 to 10,000 on the old map: 4,950 to 4,951 stays overdue. To avoid that, merge
-  reports that touch.
+- Rounding can leave a swept centimeter overdue where two frequencies meet. Make 0 to 5,001 daily
+  and the rest weekly, shrink the street from 10,000 to 9,900 cm, and report each part on the old
+  map: 4,950 to 4,951 stays overdue, until one report covers it.
 - Each remeasurement rounds toward the street's start by under a centimeter, and that adds up. Going
   from 10,000 to 10,001 cm and back 50 times moves a skipped stretch by 50 cm.
 - A row of cars that's longer than the longest miss is never a miss, nor is a block parked solid.

@@ -85,7 +85,8 @@ These hold for every call that returns, on any record that was built by these ca
 
 **Edits**
 - Splitting, joining or reversing never changes the total swept length. Every centimeter keeps its
-  sweep date, its frequency and its misses, on the same physical curb, and no curb is added.
+  sweep date, its frequency, and the rounds that swept or missed it, on the same physical curb, and
+  no curb is added.
 - Each street's start and end follow its edits, and two streets are only joined if the second starts
   where the first ends.
 - No edit changes which way traffic physically runs, and two streets are only joined if theirs is
@@ -94,20 +95,25 @@ These hold for every call that returns, on any record that was built by these ca
 - Remeasuring a street can't make overdue curb vanish, but can move it by under a centimeter each
   time. Other streets don't change.
 - Each remeasured centimeter stands for one or more old ones, at the same place on the same side. It
-  takes the date and frequency of the one that's overdue first. It has a miss if all of them had it,
-  and not if none did.
+  takes the date and frequency of the one that's overdue first. A round swept it if it swept all of
+  them, and not if it swept none, and the same goes for a miss.
 - A new street is blank, and no earlier report lands on it. Adding a street or a junction changes
   no other date, frequency or miss.
 
 **Reports and frequencies**
 - A report is accepted exactly when it fits the map that it names and isn't dated after today.
 - It sweeps all of the physical curb that it was measured on and nothing else, whatever has been
-  edited since. Where a street has shrunk, it only sweeps a centimeter if it covered all of the old
-  ones that went into it.
+  edited since. Where a street has shrunk, it always sweeps a centimeter if it covered all of the
+  old ones that went into it, and never if it covered none.
+- If it covered some, it can only date that centimeter if all of the old ones that had a frequency
+  are on record as swept that day or later, and never after its own day. That it does so whenever
+  it can is only tested, and so is keeping that record right.
 - No report replaces a newer sweep date.
-- A report only adds or takes away misses of its own day, and a return trip does neither. It only
+- A report only records or takes away misses of its own day, and a return trip does neither. It only
   takes them from centimeters that it swept at least part of. It only adds them on the same side,
   and no farther from those than the `longest_miss` that you gave `new`.
+- Only those centimeters go on record as swept by that day's round, which is what can excuse a later
+  miss. None does for a return trip, or for a round that has been forgotten.
 - Setting or clearing a frequency changes just that stretch's frequency, and no date or miss.
 - Forgetting misses drops just those before the given day, and no date or frequency. A report of a
   round that was dropped adds no misses.
@@ -156,7 +162,9 @@ every centimeter. The histories have every call that changes a record, and refus
   to pass them all by.
 - The order of each list, that no section is empty, and that neighboring centimeters make one
   section or spot where they can.
-- What a remeasurement does where the old centimeters tie, or only some of them had a miss.
+- What a remeasurement does where the old centimeters tie, or a round swept or missed only some.
+- That late reports which together cover a shrunken centimeter sweep it, with their oldest date. The
+  proofs would allow it to stay overdue.
 - That a report that's repeated after edits changes nothing, and that a round that skipped nothing
   has no misses after them.
 - Which `Problem` a refused call returns.
@@ -179,9 +187,11 @@ bug in the library could break that, and it would abort the program.
 |-|-|
 | curbs.stet, curbs.tests | The calls, their claims, and examples of each |
 | src/street.stet, strip.stet, status.stet | Sweep dates and frequencies along a street's curbs |
-| src/diary.stet, marks.stet | Each day's sweeping, and the misses in it |
+| src/diary.stet, round.stet, marks.stet | Each day's sweeping, and the misses in it |
+| src/saved_diary.stet | How that's saved |
 | src/edit_log.stet, scale.stet, places.stet | Stretches, and carrying them between maps |
-| src/edit_log_lemmas.stet, proofs/ | Lemmas about that, and proofs that took a long search |
+| src/former_curbs.stet | Curbs as they were before they shrank, for late reports to finish |
+| src/*_lemmas.stet, proofs/ | Lemmas about those, and proofs that took a long search |
 | src/trips.stet | Return trips |
 | src/traffic.stet, blocks.stet | One-way streets, and the ways to drive and sweep each block |
 | src/router.stet, runs.stet | Choosing each run's route, and making a plan of those |

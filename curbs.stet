@@ -4,7 +4,8 @@ import bytes { Bytes }
 import crc
 import ./src/blocks { BlockMap }
 import ./src/diary { MissQuery, MissedSpot, times_spotted }
-import ./src/edit_log { EditLog, Join, Split, is_reach_of, length_before, reaches }
+import ./src/edit_log { EditLog, Join, Split, length_before, lie_on_map, reaches }
+import ./src/former_curbs { FormerCurbs, Sweep }
 import ./src/places { JunctionId, Side, StreetId, Stretch, is_covered, max_length }
 import ./src/round { Outcome }
 import ./src/runs { Plan, RunOptions, make_runs, times_in_runs, times_left_over }
@@ -41,6 +42,8 @@ pub type Coverage {
   edits: EditLog = EditLog.new(),
   // The day of the latest round that was dropped from the history of misses.
   last_forgotten: Day? = none,
+  // The curbs of each street that shrank, as they were before.
+  former_curbs: FormerCurbs = FormerCurbs.new(),
 }
   // Late reports are carried through the log, so it has to end at the map that's here.
   claim @edits.leads_to(@streets)
@@ -48,14 +51,24 @@ pub type Coverage {
   claim every change in @edits.edits {
     if change is :remeasured(_, scale) { max(scale.old_length, scale.new_length) <= max_length }
   }
+  // Late reports are applied to the former curbs, so those have to be as long as the log says.
+  claim @former_curbs.suits(@edits.edits)
   // Only a report or an edit of a street can give curb a sweep date, change one or take one away.
-  claim every method except [report, split, join, reverse, remeasure] {
+  claim every method except [report, date_curb, split, join, reverse, remeasure] {
     every id: StreetId, side: Side, at: Int {
       @status_at(id, side, at)?.last_swept == (old self).status_at(id, side, at)?.last_swept
     }
   }
   // The same goes for what each round swept and missed, which can also be forgotten.
-  claim every method except [report, split, join, reverse, remeasure, forget_misses_before] {
+  claim every method except [
+    report,
+    note_round,
+    split,
+    join,
+    reverse,
+    remeasure,
+    forget_misses_before,
+  ] {
     every day: Day, id: StreetId, side: Side, at: Int {
       @outcome(day, id, side, at) == (old self).outcome(day, id, side, at)
     }
@@ -565,7 +578,7 @@ export fn Coverage.remeasure(edit self, id: StreetId, length: Int) fails Problem
     }
   }
 
-  // A late report lands on it if it covered all of them, or any of them when rounding outward.
+  // A late report covers it whole if it covered all of them, and touches it if it covered any.
   claim every report: Report, rounding: Rounding, street: StreetId, side: Side, at: Int {
     if succeeds
         and report.map_version <= (old self).map_version()
@@ -591,6 +604,7 @@ export fn Coverage.remeasure(edit self, id: StreetId, length: Int) fails Problem
   }
 
   scale = Scale { old_length: @street(id).length(), new_length: checked_length(length) }
+  if length < scale.old_length { @former_curbs.keep(@map_version(), @streets[id]) }
   @streets[id] = @streets[id].remeasured(scale)
   @edits.push(:remeasured(id, scale))
 }
@@ -676,16 +690,22 @@ export fn Coverage.report(edit self, report: Report, today: Day) fails Problem {
     }
   }
 
-  // On any map, it sweeps all of the curb that it's about, and nothing else.
+  // On any map, it sweeps all of the curb that it covered whole, and none that it didn't touch.
   claim every id: StreetId, side: Side, at: Int {
-    @status_at(id, side, at)
-      == if succeeds
-          and (old self).status_at(id, side, at) is some(was)
-          and (old self).is_reported(report, :inward, id, side, at) {
-            was.after_sweep(report.day)
-          } else {
-            (old self).status_at(id, side, at)
-          }
+    if succeeds
+        and (old self).status_at(id, side, at) is some(was)
+        and (old self).is_reported(report, :inward, id, side, at) {
+      @status_at(id, side, at) == was.after_sweep(report.day)
+    } else if @status_at(id, side, at) != (old self).status_at(id, side, at) {
+      // A centimeter that it only partly covered needs all of its old ones to have been swept.
+      succeeds
+        and (old self).is_reported(report, :outward, id, side, at)
+        and (old self).status_at(id, side, at) is some(was)
+        and @status_at(id, side, at)?.last_swept is some(day)
+        and @status_at(id, side, at) == was.after_sweep(day)
+        and day <= report.day
+        and @former_curbs.justifies(@edits.edits, day, id, side, at)
+    }
   }
 
   // Only a regular round is recorded as a sweep, and so can excuse a later miss.
@@ -722,46 +742,85 @@ export fn Coverage.report(edit self, report: Report, today: Day) fails Problem {
   // No later report could correct such a date, so it would hide the curb until then.
   if report.day > today { fail :future_date }
 
-  // A centimeter that was partly skipped hasn't been covered.
-  covered = @locate(report.stretch, report.map_version, :inward)
-
-  // But it wasn't missed either, or rounding would put a miss between two reports that touch.
-  round = if @counts_misses(report) {
-    @locate(report.stretch, report.map_version, :outward)
-  } else {
-    List<Stretch>()
+  stretch = @checked_on_map(report.stretch, report.map_version)
+  sweep = Sweep { stretch, version: report.map_version, day: report.day }
+  prove every id: StreetId, side: Side, at: Int {
+    @is_reached(sweep, :outward, id, side, at) == @is_reported(report, :outward, id, side, at)
   }
 
-  for index, piece in covered {
-    invariant every id: StreetId, side: Side, at: Int {
-      if (old self).status_at(id, side, at) is some(was) {
-        @status_at(id, side, at)
-          == if is_covered(covered[..index], id, side, at) {
-            was.after_sweep(report.day)
-          } else {
-            was
-          }
+  if @counts_misses(report) { @note_round(sweep) }
+  @date_curb(sweep)
+}
+
+spec fn Coverage.has_map_for(self, sweep: Sweep) -> Bool {
+  sweep.version <= @map_version()
+    and lie_on_map([sweep.stretch], @edits.edits[sweep.version..], @streets)
+}
+
+spec fn Coverage.is_reached(
+  self,
+  sweep: Sweep,
+  rounding: Rounding,
+  id: StreetId,
+  side: Side,
+  at: Int,
+) -> Bool {
+  sweep.version <= @map_version()
+    and reaches(@edits.edits[sweep.version..], sweep.stretch, rounding, id, side, at)
+}
+
+// Adds a sweep to its day's round. A centimeter that it only partly covered wasn't missed, or
+// rounding would put a miss between two reports that touch.
+fn Coverage.note_round(edit self, sweep: Sweep) {
+  proved require @has_map_for(sweep)
+  claim every id: StreetId { @length_of(id) == (old self).length_of(id) }
+  claim every id: StreetId, side: Side, at: Int {
+    @status_at(id, side, at) == (old self).status_at(id, side, at)
+  }
+
+  claim every day: Day, id: StreetId, side: Side, at: Int {
+    if day == sweep.day and (old self).is_reached(sweep, :outward, id, side, at) {
+      @has_sweep(day, id, side, at)
+    } else {
+      @has_sweep(day, id, side, at) == (old self).has_sweep(day, id, side, at)
+        and (@has_miss(day, id, side, at) or not (old self).has_miss(day, id, side, at))
+    }
+  }
+
+  claim every day: Day, id: StreetId, side: Side, at: Int {
+    if @status_at(id, side, at) is not none
+        and @has_miss(day, id, side, at)
+        and not (old self).has_miss(day, id, side, at) {
+      day == sweep.day and any near in at - @longest_miss..=at + @longest_miss {
+        (old self).is_reached(sweep, :outward, id, side, near)
       }
     }
-
-    invariant every id: StreetId { @length_of(id) == (old self).length_of(id) }
-    invariant every day: Day, id: StreetId, side: Side, at: Int {
-      @outcome(day, id, side, at) == (old self).outcome(day, id, side, at)
-    }
-
-    @streets[piece.street].sweep(piece.side, piece.from, piece.to, report.day)
   }
 
-  spec dated = self
+  (round, _) = @edits.carry(sweep.stretch, sweep.version, :outward, proof_only(@streets))
+  prove every id: StreetId, side: Side, at: Int {
+    every piece in round {
+      if piece.is_near(id, side, at, @longest_miss) {
+        any near in at - @longest_miss..=at + @longest_miss {
+          @is_reached(sweep, :outward, id, side, near)
+        }
+      }
+    }
+  } by {
+    prove if piece.is_near(id, side, at, @longest_miss) {
+      is_covered(round, id, side, at.clamp(piece.from, piece.to - 1))
+    }
+  }
+
   for index, piece in round {
     invariant every id: StreetId, side: Side, at: Int {
-      @status_at(id, side, at) == dated.status_at(id, side, at)
+      @status_at(id, side, at) == (old self).status_at(id, side, at)
     }
 
     invariant every id: StreetId { @length_of(id) == (old self).length_of(id) }
 
     invariant every day: Day, id: StreetId, side: Side, at: Int {
-      if (old self).is_round(report, day) and is_covered(round[..index], id, side, at) {
+      if day == sweep.day and is_covered(round[..index], id, side, at) {
         @has_sweep(day, id, side, at)
       } else {
         @has_sweep(day, id, side, at) == (old self).has_sweep(day, id, side, at)
@@ -773,27 +832,66 @@ export fn Coverage.report(edit self, report: Report, today: Day) fails Problem {
       if @status_at(id, side, at) is not none
           and @has_miss(day, id, side, at)
           and not (old self).has_miss(day, id, side, at) {
-        (old self).is_round(report, day)
-          and any done in round { done.is_near(id, side, at, @longest_miss) }
+        day == sweep.day and any done in round { done.is_near(id, side, at, @longest_miss) }
       }
     }
 
-    @streets[piece.street].note_round(piece.side, piece.from, piece.to, report.day, @longest_miss)
+    @streets[piece.street].note_round(piece.side, piece.from, piece.to, sweep.day, @longest_miss)
   }
+}
 
-  prove every id: StreetId, side: Side, at: Int {
-    every piece in round {
-      if piece.is_near(id, side, at, @longest_miss) {
-        any near in at - @longest_miss..=at + @longest_miss {
-          (old self).is_reported(report, :outward, id, side, near)
-        }
+// Dates the curb that a sweep covered. A centimeter that it only partly covered waits for the rest.
+fn Coverage.date_curb(edit self, sweep: Sweep) {
+  proved require @has_map_for(sweep)
+  claim every id: StreetId { @length_of(id) == (old self).length_of(id) }
+  claim every id: StreetId, side: Side, at: Int {
+    if (old self).status_at(id, side, at) is some(was) {
+      if (old self).is_reached(sweep, :inward, id, side, at) {
+        @status_at(id, side, at) == was.after_sweep(sweep.day)
+      } else if @status_at(id, side, at) != was {
+        (old self).is_reached(sweep, :outward, id, side, at)
+          and @status_at(id, side, at)?.last_swept is some(day)
+          and @status_at(id, side, at) == was.after_sweep(day)
+          and day <= sweep.day
+          and @former_curbs.justifies(@edits.edits, day, id, side, at)
       }
     }
-  } by {
-    prove if piece.is_near(id, side, at, @longest_miss) {
-      is_covered(round, id, side, at.clamp(piece.from, piece.to - 1))
-    }
   }
+
+  dated = @former_curbs.follow(sweep, @edits, proof_only(@streets))
+  for index, (piece, swept_on) in dated {
+    invariant every id: StreetId, side: Side, at: Int {
+      if (old self).status_at(id, side, at) is some(was) {
+        @status_at(id, side, at) is some(now)
+          and is_dated_by(now, was, dated[..index], id, side, at)
+      }
+    }
+
+    invariant every id: StreetId { @length_of(id) == (old self).length_of(id) }
+    invariant every day: Day, id: StreetId, side: Side, at: Int {
+      @outcome(day, id, side, at) == (old self).outcome(day, id, side, at)
+    }
+
+    @streets[piece.street].sweep(piece.side, piece.from, piece.to, swept_on)
+  }
+}
+
+// Whether a centimeter has kept its frequency, and has the newest of its own date and those of the
+// pieces that cover it.
+spec fn is_dated_by(
+  now: Status,
+  was: Status,
+  pieces: [(Stretch, Day)],
+  id: StreetId,
+  side: Side,
+  at: Int,
+) -> Bool {
+  (now == was or any (piece, day) in pieces {
+    piece.covers(id, side, at) and now.last_swept == day and now == was.after_sweep(day)
+  })
+    and every (piece, day) in pieces {
+      if piece.covers(id, side, at) { now.last_swept is some(last) and last >= day }
+    }
 }
 
 fn Coverage.counts_misses(self, report: Report) -> Bool {
@@ -811,25 +909,18 @@ spec fn Coverage.is_forgotten(self, day: Day) -> Bool {
   @last_forgotten is some(last) and day <= last
 }
 
-// Checks a stretch against the map that it was measured on, and returns where it lies now.
-fn Coverage.locate(self, stretch: Stretch, version: Int, rounding: Rounding) -> List<Stretch>
-    fails Problem {
+// Checks a stretch against the map that it was measured on, and returns it in ascending order.
+fn Coverage.checked_on_map(self, stretch: Stretch, version: Int) -> Stretch fails Problem {
   claim succeeds == @had_curb(version, stretch)
   claim if succeeds {
-    is_reach_of(result, @edits.edits[version..], stretch.ascending(), rounding)
+    result == stretch.ascending() and lie_on_map([result], @edits.edits[version..], @streets)
   }
-
-  claim if succeeds {
-    every piece in result { @has_curb(piece) and piece.from <= piece.to }
-  }
-
-  claim if succeeds and version == @map_version() { result == [stretch.ascending()] }
 
   if not 0 <= version <= @map_version() { fail :unknown_version }
 
   length_now = @streets.get(stretch.street)?.length()
   length = @edits.length_in(version, stretch.street, length_now) else fail :unknown_street
-  @edits.carry(checked_stretch(stretch, length), version, rounding, proof_only(@streets))
+  checked_stretch(stretch, length)
 }
 
 // Returns a street's length in centimeters.

@@ -471,7 +471,9 @@ const first_saved: List<Text> = [
 
 test "a record that the first version saved still loads" {
   saved = codec.from_hex(first_saved.join("")) else panic("it's written in hex")
-  expect Coverage.load(saved) == city_with_history()
+
+  // That version didn't keep a street's curbs when it shrank.
+  expect Coverage.load(saved) == Coverage { ..city_with_history(), former_curbs: FormerCurbs.new() }
 }
 
 test "a saved record that's cut short or has a wrong bit is refused" {
@@ -486,7 +488,12 @@ test "a saved record that's cut short or has a wrong bit is refused" {
 }
 
 // The fields of a saved record, with nothing to keep them in agreement.
-data Parts is Bytes { longest_miss: Size, streets: Map<StreetId, Street>, edits: EditLog }
+data Parts is Bytes {
+  longest_miss: Size,
+  streets: Map<StreetId, Street>,
+  edits: EditLog,
+  former_curbs: FormerCurbs,
+}
 
 fn Parts.saved(self) -> List<u8> { with_checksum(bytes.encode(self)) }
 
@@ -498,10 +505,24 @@ fn with_checksum(body: [u8]) -> List<u8> {
 
 test "a saved record whose edits don't lead to its streets is refused" {
   city = city_with_history()
-  parts = Parts { longest_miss, streets: city.streets, edits: city.edits }
+  parts = Parts {
+    longest_miss,
+    streets: city.streets,
+    edits: city.edits,
+    former_curbs: city.former_curbs,
+  }
+
   expect Coverage.load(parts.saved()) == city
   expect Coverage.load(Parts { ..parts, streets: one_street().streets }.saved()) fails :unreadable
   expect Coverage.load(Parts { ..parts, streets: Map() }.saved()) fails :unreadable
+}
+
+test "a saved record whose former curbs don't fit its remeasurements is refused" {
+  city = city_with_history()
+  var former_curbs = FormerCurbs.new()
+  former_curbs.keep(each(0..=6), city.streets[1])
+  parts = Parts { longest_miss, streets: city.streets, edits: city.edits, former_curbs }
+  expect Coverage.load(parts.saved()) fails :unreadable
 }
 
 // Saves the record with some bytes replaced, and a checksum to match.
@@ -532,7 +553,9 @@ test "a saved record with a street that is or was too long is refused" {
 fn Coverage.try_every_call(edit self) {
   for id in @streets.keys() {
     for version in 0..=@map_version() {
-      @sweep_on_map(version, left(id, 1, 3000), 8) catch _ {}
+      for to in [3000, 7001] {
+        @sweep_on_map(version, left(id, 1, to), 8) catch _ {}
+      }
     }
 
     @reverse(id)

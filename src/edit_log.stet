@@ -350,28 +350,46 @@ spec fn is_step_of(edits: [Edit], position: Int, streets: Map<StreetId, Street>)
   }
 }
 
-// Returns where a swept stretch of an earlier version lies on the current map, which is `streets`.
+// A piece of a stretch, as it lay on a version of the map whose next edit remeasured its street.
+pub data Passage { piece: Stretch, version: Size, scale: Scale }
+
+// Returns where a swept stretch of an earlier version lies on the current map, which is `streets`,
+// and where it lay before each remeasurement on the way.
 pub fn EditLog.carry(
   self,
   stretch: Stretch,
   measured_in: Size,
   rounding: Rounding,
   streets: ProofOnly<Map<StreetId, Street>>,
-) -> List<Stretch> {
+) -> (List<Stretch>, List<Passage>) {
   proved require measured_in <= @version() and is_history_of(@edits, streets)
   proved require lie_on_map([stretch], @edits[measured_in..], streets)
-  claim if measured_in == @version() { result == [stretch] }
-  claim every piece in result { piece.fits(streets.get(piece.street)?.length()) }
-  claim is_reach_of(result, @edits[measured_in..], stretch, rounding)
+  claim if measured_in == @version() { result.0 == [stretch] }
+  claim every piece in result.0 { piece.fits(streets.get(piece.street)?.length()) }
+  claim is_reach_of(result.0, @edits[measured_in..], stretch, rounding)
+  claim every passage in result.1 { @has_passage(passage, stretch, measured_in, rounding) }
 
-  var pieces: List<Stretch> = [stretch], version = measured_in
+  var pieces: List<Stretch> = [stretch], passages = List<Passage>(), version = measured_in
   while pieces.filter_map(piece => @next_edit(piece.street, version)).min() is some(position) {
     // The pieces are where the stretch lies on the map of `version`.
     invariant lie_on_map(pieces, @edits[version..], streets)
       and is_reach_of(pieces, @edits[measured_in..version], stretch, rounding)
+    invariant every passage in passages { @has_passage(passage, stretch, measured_in, rounding) }
 
     proof skipped_edits(@edits, streets, stretch, rounding, pieces, measured_in, version, position)
     proof edit_finds_pieces(@edits, streets, pieces, position)
+    if @edits[position] is :remeasured(id, scale) {
+      for piece in pieces {
+        invariant every passage in passages {
+          @has_passage(passage, stretch, measured_in, rounding)
+        }
+
+        if piece.street == id and piece.from < piece.to {
+          passages.push(Passage { piece, version: position, scale })
+        }
+      }
+    }
+
     spec before = pieces
     pieces = @edits[position].carry_all(pieces, rounding)
     proof one_more_edit(@edits[measured_in..position + 1], stretch, rounding, before, pieces)
@@ -379,7 +397,24 @@ pub fn EditLog.carry(
   }
 
   proof skipped_edits(@edits, streets, stretch, rounding, pieces, measured_in, version, @version())
-  pieces
+  (pieces, passages)
+}
+
+// Whether a passage is true of the log, and of a stretch that was measured on an earlier map.
+pub spec fn EditLog.has_passage(
+  self,
+  passage: Passage,
+  stretch: Stretch,
+  measured_in: Size,
+  rounding: Rounding,
+) -> Bool {
+  Passage { piece, version, scale } = passage
+  measured_in <= version < @version()
+    and @edits[version] == :remeasured(piece.street, scale)
+    and 0 <= piece.from < piece.to <= scale.old_length
+    and every at in piece.from..piece.to {
+      reaches(@edits[measured_in..version], stretch, rounding, piece.street, piece.side, at)
+    }
 }
 
 // Whether the pieces fit the map that these edits turn into `streets`.

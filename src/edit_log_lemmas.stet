@@ -1,4 +1,4 @@
-// The lemmas for `EditLog.carry`.
+// The lemmas for `EditLog.carry` and its callers.
 
 part of edit_log
 
@@ -68,5 +68,33 @@ proof fn skipped_edits(
     }
 
     one_more_edit(edits[first..to], stretch, rounding, pieces, pieces)
+  }
+}
+
+// If a stretch reaches all of a part on a later map, it reaches all that the part goes on to.
+pub proof fn reaching_onward(
+  edits: [Edit],
+  stretch: Stretch,
+  part: Stretch,
+  first: Size,
+  middle: Size,
+  last: Size,
+) {
+  require first <= middle <= last <= edits.size
+  require every id: StreetId, side: Side, at: Int {
+    if part.covers(id, side, at) {
+      reaches(edits[first..middle], stretch, :outward, id, side, at)
+    }
+  }
+
+  decreases last - middle
+  claim every id: StreetId, side: Side, at: Int {
+    if reaches(edits[middle..last], part, :inward, id, side, at) {
+      reaches(edits[first..last], stretch, :outward, id, side, at)
+    }
+  }
+
+  if middle < last {
+    reaching_onward(edits, stretch, part, first, middle, last - 1)
   }
 }

@@ -31,6 +31,14 @@ pub spec fn Scale.source_to(self, at: Int) -> Int {
   ((at + 1) * @old_length).ceil_div(@new_length)
 }
 
+// Returns the ends of the old curb that the new centimeter at `at` stands for.
+pub fn Scale.sources(self, at: Size) -> (Size, Size) {
+  claim result.0 == @source_from(at) and result.1 == @source_to(at)
+
+  to = ((at + 1) * @old_length).ceil_div(@new_length)
+  (min((at * @old_length).ceil_div(@new_length), to - 1), to)
+}
+
 // No old centimeter disappears.
 pub proof fn Scale.has_a_new_centimeter(self, at: Size) {
   spec new_at = at * @new_length / @old_length

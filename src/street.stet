@@ -50,6 +50,9 @@ fn Street.curb(self, side: Side) -> edit Strip {
   if side is :left { @left } else { @right }
 }
 
+// Returns a copy of one side.
+pub fn Street.strip(self, side: Side) -> Strip { @curb(side) }
+
 // The status of each centimeter of one side.
 pub spec fn Street.cells(self, side: Side) -> [Status] {
   claim result.size == @length()

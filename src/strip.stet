@@ -412,6 +412,46 @@ pub spec fn describes(spans: [Span], cells: [Status]) -> Bool {
   }
 }
 
+// Whether the centimeters in from..to that have a frequency were all swept on that day or later.
+// There has to be at least one, and their frequencies have to be the same.
+pub spec fn Strip.is_swept_since(self, from: Int, to: Int, day: Day) -> Bool {
+  0 <= from <= to <= @length and any first in from..to {
+    @cells()[first].every_days is some(days) and every at in from..to {
+      Status { last_swept, every_days } = @cells()[at]
+      every_days is none or (every_days == days and last_swept is some(last) and last >= day)
+    }
+  }
+}
+
+// Returns the latest day for which that's so, if there is one.
+pub fn Strip.oldest_sweep(self, from: Size, to: Size) -> Day? {
+  require from < to <= @length
+  claim every day: Day {
+    (result is some(oldest) and day <= oldest) == @is_swept_since(from, to, day)
+  }
+
+  spans = @spans_over(from, to)
+  prove every span in spans { @cells()[max(from, span.from)] == span.status }
+  prove every at in from..to {
+    any span in spans { @cells()[at] == span.status }
+  }
+
+  required = spans.map(span => span.status).filter(status => status.every_days is not none)
+  prove every status in required {
+    any at in from..to { @cells()[at] == status }
+  }
+
+  prove every at in from..to {
+    @cells()[at].every_days is none or required.has(@cells()[at])
+  }
+
+  if required.any(status => not status.is_swept() or status.every_days != required[0].every_days) {
+    return none
+  }
+
+  required.filter_map(status => status.last_swept).min()
+}
+
 // The most days that any centimeter may go between sweeps, or 0 if none has a frequency.
 pub fn Strip.longest_frequency(self) -> Int {
   claim every cell in @cells() {

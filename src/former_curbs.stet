@@ -1,0 +1,265 @@
+// Keeps a street's curbs as they were before each time that it shrank. Late reports still date
+// those, so a centimeter that stands for several old ones can be swept a part at a time.
+
+part former_curbs_lemmas
+
+import bytes { Bytes }
+import ./edit_log { Edit, EditLog, Passage, is_history_of, lie_on_map, reaches, reaching_onward }
+import ./places { Side, StreetId, Stretch }
+import ./scale { Scale }
+import ./status { Day }
+import ./street { Street }
+import ./strip { Strip }
+
+// Each is kept under its side, and the version of the map that it was last on.
+pub type FormerCurbs { curbs: Map<(Size, Side), Strip> = Map() }
+
+pub FormerCurbs is Bytes
+
+// A stretch that was swept on a day, as it lay on a version of the map.
+pub data Sweep { stretch: Stretch, version: Size, day: Day }
+
+pub fn FormerCurbs.new() -> FormerCurbs { FormerCurbs {} }
+
+// Whether each curb is as long as the street that was remeasured in its version.
+pub spec fn FormerCurbs.suits(self, edits: [Edit]) -> Bool {
+  every key, curb in @curbs {
+    edits.get(key.0) is some(:remeasured(_, scale)) and scale.old_length == curb.length
+  }
+}
+
+pub fn FormerCurbs.keep(edit self, version: Size, street: Street) {
+  @curbs[(version, :left)] = street.strip(:left)
+  @curbs[(version, :right)] = street.strip(:right)
+}
+
+// Whether a sweep is of one shared centimeter, whose old ones that had a frequency are all on
+// record as swept on its day or later.
+spec fn FormerCurbs.vouches_for(self, shared: Sweep, edits: [Edit]) -> Bool {
+  Stretch { street, side, from, to } = shared.stretch
+  edits.get(shared.version - 1) is some(:remeasured(id, scale))
+    and id == street
+    and 0 <= from
+    and to == from + 1
+    and @curbs.get((shared.version - 1, side)) is some(curb)
+    and curb.is_swept_since(scale.source_from(from), scale.source_to(from), shared.day)
+}
+
+// Whether a centimeter of the current map lies wholly in one that's vouched for on that day.
+pub spec fn FormerCurbs.justifies(
+  self,
+  edits: [Edit],
+  day: Day,
+  id: StreetId,
+  side: Side,
+  at: Int,
+) -> Bool {
+  any shared: Sweep {
+    shared.day == day
+      and @vouches_for(shared, edits)
+      and reaches(edits[shared.version..], shared.stretch, :inward, id, side, at)
+  }
+}
+
+// Dates the former curbs that a sweep crosses, and returns what it dates on the current map, which
+// is `streets`. That includes any shared centimeters that it finishes, which may get an older day.
+pub fn FormerCurbs.follow(
+  edit self,
+  sweep: Sweep,
+  log: EditLog,
+  streets: ProofOnly<Map<StreetId, Street>>,
+) -> List<(Stretch, Day)> {
+  spec since = log.edits[sweep.version..]
+
+  proved require sweep.version <= log.version() and is_history_of(log.edits, streets)
+  proved require lie_on_map([sweep.stretch], since, streets) and @suits(log.edits)
+  claim @suits(log.edits)
+  claim every (piece, day) in result {
+    piece.fits(streets.get(piece.street)?.length()) and day <= sweep.day
+  }
+
+  // Whatever the sweep covered whole gets its day.
+  claim every id: StreetId, side: Side, at: Int {
+    if reaches(since, sweep.stretch, :inward, id, side, at) {
+      any (piece, day) in result { piece.covers(id, side, at) and day == sweep.day }
+    }
+  }
+
+  // Anything else that's dated was partly covered, and none of it is still skipped.
+  claim every (piece, day) in result {
+    every at in piece.from..piece.to {
+      reaches(since, sweep.stretch, :outward, piece.street, piece.side, at)
+        and (reaches(since, sweep.stretch, :inward, piece.street, piece.side, at)
+          or @justifies(log.edits, day, piece.street, piece.side, at))
+    }
+  }
+
+  var pending: List<Sweep> = [sweep], dated = List<(Stretch, Day)>()
+  spec var sources: [Sweep] = []
+  while pending.pop() is some(next) {
+    invariant @suits(log.edits)
+    invariant every other in pending { @follows_from(other, sweep, log, streets) }
+    invariant every other in sources { @follows_from(other, sweep, log, streets) }
+    invariant sources.size == dated.size and every index, (piece, day) in dated {
+      day == sources[index].day
+        and piece.fits(streets.get(piece.street)?.length())
+        and every at in piece.from..piece.to {
+          reaches(
+            log.edits[sources[index].version..],
+            sources[index].stretch,
+            :inward,
+            piece.street,
+            piece.side,
+            at,
+          )
+        }
+    }
+
+    invariant pending == [sweep] or every id: StreetId, side: Side, at: Int {
+      if reaches(since, sweep.stretch, :inward, id, side, at) {
+        any (piece, day) in dated { piece.covers(id, side, at) and day == sweep.day }
+      }
+    }
+
+    (pieces, passages) = log.carry(next.stretch, next.version, :inward, streets)
+    dated += pieces.map(piece => (piece, next.day))
+    spec sources = sources + pieces.map(_ => next)
+
+    for passage in passages {
+      invariant @suits(log.edits)
+      invariant @follows_from(next, sweep, log, streets)
+      invariant every other in pending { @follows_from(other, sweep, log, streets) }
+      invariant every other in sources { @follows_from(other, sweep, log, streets) }
+
+      finished = @sweep(passage, next.day, proof_only(log))
+      prove every shared in finished { @follows_from(shared, sweep, log, streets) } by {
+        reaching_onward(
+          log.edits, sweep.stretch, next.stretch, sweep.version, next.version, passage.version,
+        )
+        finished_is_reached(log, streets, sweep, passage, shared)
+      }
+
+      pending += finished
+    }
+  }
+
+  prove every index, (piece, day) in dated {
+    every at in piece.from..piece.to {
+      reaches(since, sweep.stretch, :outward, piece.street, piece.side, at)
+        and (reaches(since, sweep.stretch, :inward, piece.street, piece.side, at)
+          or @justifies(log.edits, day, piece.street, piece.side, at))
+    }
+  } by {
+    reaching_onward(
+      log.edits,
+      sweep.stretch,
+      sources[index].stretch,
+      sweep.version,
+      sources[index].version,
+      log.version(),
+    )
+  }
+
+  dated
+}
+
+// Sweeps the former curb that a passage lies on, and returns the shared centimeters at its ends
+// that this finishes.
+fn FormerCurbs.sweep(
+  edit self,
+  passage: Passage,
+  day: Day,
+  log: ProofOnly<EditLog>,
+) -> List<Sweep> {
+  proved require @suits(log.edits)
+  proved require log.edits.get(passage.version) == :remeasured(passage.piece.street, passage.scale)
+  proved require 0 <= passage.piece.from < passage.piece.to <= passage.scale.old_length
+  claim @suits(log.edits)
+  claim every shared: Sweep {
+    if (old self).vouches_for(shared, log.edits) { @vouches_for(shared, log.edits) }
+  }
+
+  claim every shared in result {
+    shared.day <= day and shared.is_end_of(passage) and @vouches_for(shared, log.edits)
+  }
+
+  Passage { piece, version, scale } = passage
+
+  // It wasn't kept if the street grew, or if it shrank under an earlier version of the library.
+  edit curb = @curbs.get((version, piece.side)) else return []
+  finished = sweep_old_curb(edit curb, scale, piece.from, piece.to, day)
+  finished.map(((at, oldest)) => Sweep {
+    stretch: Stretch { ..piece, from: at, to: at + 1 },
+    version: version + 1,
+    day: oldest,
+  })
+}
+
+// Sweeps from..to of a curb that then shrank. If that covers only part of a new centimeter, but
+// leaves its old ones with a newer oldest date, it returns that centimeter and date.
+fn sweep_old_curb(
+  edit curb: Strip,
+  scale: Scale,
+  from: Size,
+  to: Size,
+  day: Day,
+) -> List<(Size, Day)> {
+  proved require from < to <= curb.length == scale.old_length
+  claim curb.length == old curb.length
+  claim every at, cell in (old curb).cells() {
+    curb.cells()[at] == if from <= at < to { cell.after_sweep(day) } else { cell }
+  }
+
+  claim every first: Int, end: Int, since: Day {
+    if (old curb).is_swept_since(first, end, since) { curb.is_swept_since(first, end, since) }
+  }
+
+  claim every (at, oldest) in result {
+    at < scale.new_length
+      and max(from, scale.source_from(at)) < min(to, scale.source_to(at))
+      and oldest <= day
+      and curb.is_swept_since(scale.source_from(at), scale.source_to(at), oldest)
+  }
+
+  proof scale.has_a_new_centimeter(from)
+  proof scale.has_a_new_centimeter(to - 1)
+  var shared = List<(Size, Day?)>()
+  for at in [scale.down(from), scale.down(to - 1)] {
+    invariant every (done, before) in shared {
+      done < scale.new_length
+        and max(from, scale.source_from(done)) < min(to, scale.source_to(done))
+        and every since: Day {
+          (before is some(oldest) and since <= oldest)
+            == curb.is_swept_since(scale.source_from(done), scale.source_to(done), since)
+        }
+    }
+
+    (first, end) = scale.sources(at)
+    if first < from or to < end { shared.push_unique((at, curb.oldest_sweep(first, end))) }
+  }
+
+  curb.update(from, to, status => status.after_sweep(day))
+  prove every first: Int, end: Int, since: Day {
+    if (old curb).is_swept_since(first, end, since) { curb.is_swept_since(first, end, since) }
+  }
+
+  prove every first: Int, end: Int, since: Day {
+    if since > day and curb.is_swept_since(first, end, since) {
+      (old curb).is_swept_since(first, end, since)
+    }
+  }
+
+  var finished = List<(Size, Day)>()
+  for (at, before) in shared {
+    (first, end) = scale.sources(at)
+    oldest = curb.oldest_sweep(first, end) else continue
+
+    // If the oldest date is after this sweep's day, then this sweep didn't change it.
+    prove curb.is_swept_since(first, end, oldest)
+    prove if before is some(was) { (old curb).is_swept_since(first, end, was) and was <= oldest }
+    prove oldest <= day or (old curb).is_swept_since(first, end, oldest)
+    if before != oldest { finished.push((at, oldest)) }
+  }
+
+  finished
+}
