@@ -1,0 +1,91 @@
+// Examples of repeated and late reports, in records that earlier versions of the library saved.
+
+import codec
+import ../curbs { Coverage, Report }
+import ./weekly_street { misses, right, round }
+
+// The weekly street, after rounds of 0 to 5,001 on days 7, 14 and 21, as e52f195 saved it.
+const early_unedited: List<Text> = [
+  "84333d326bbc99d6bb61c1c35d01620186241f0655f461877bdb9c3afe1482c5b509f7191027a202c5b5a4cd1989",
+  "138230af71d015071987138230af71d0e0070a6082be66a5e681f609a304610ab815e449b2c519891300c0065507",
+  "19891300c006550e19891300c006551581f609a304610ab815e449b2c519891300c006550719891300c006550e19",
+  "891300c006551582c5b509f7191027a102c5b5a4cd1910278230af71d0e0e019d007e0a882f7aa",
+]
+
+// The same, after it was then remeasured to 9,900 and split at 6,000.
+const early_shrunk: List<Text> = [
+  "84333d326bbc99d6bb63c1c35d01c2b7a701824136077119ac26191027c15baa848c5ad85dc5b595db020119ac26",
+  "197017640186241f0655f461877bdb9c3afe0f82c5b509f7197017a202c5b5a4cd1956138230af71d01507191a04",
+  "8230af71d0e0070a6082be66a5e681f609a304610ab815e449b2c519561300c006550719561300c006550e195613",
+  "00c006551581f609a304610ab815e449b2c519561300c006550719561300c006550e19561300c006551582c5b509",
+  "f7197017a102c5b5a4cd1970178230af71d0e0e00286241f0655f461877bdb9c3afe1482c5b509f7193c0fa102c5",
+  "b5a4cd193c0f8230af71d0e0070f6082be66a5e681f6096081f6096082c5b509f7193c0fa102c5b5a4cd193c0f82",
+  "30af71d0e0e019d007e009668828",
+]
+
+// That record again, as f4cdcfb made and saved it.
+const later_shrunk: List<Text> = [
+  "84333d326bbc99d6bb63c1c35d01c2b7a701824136077119ac26191027c15baa848c5ad85dc5b595db020119ac26",
+  "197017640187241f44330655f461877bdb9c3afe0fc02a8082c5b509f7197017a202c5b5a4cd1956138230af71d0",
+  "1507191a048230af71d0e0070a6082be66a5e681f609a304610ab815e449b2c519571300c006550719571300c006",
+  "550e19571300c006551581f609a304610ab815e449b2c519571300c006550719571300c006550e19571300c00655",
+  "1582c5b509f7197017a102c5b5a4cd1970178230af71d0e0e00287241f44330655f461877bdb9c3afe14c02a8082",
+  "c5b509f7193c0fa102c5b5a4cd193c0f8230af71d0e0070f6082be66a5e681f6096081f6096082c5b509f7193c0f",
+  "a102c5b5a4cd193c0f8230af71d0e0e019d007e076f22dc3",
+]
+
+// The weekly street, after a round of 0 to 9,000 and 9,000 to 10,000 on day 7 was forgotten, as
+// e6a348b saved it.
+const early_forgotten: List<Text> = [
+  "83333d326bbc9961c1c35d01620186241f0655f461877bdb9c3afe1482c5b509f7191027a102c5b5a4cd19102782",
+  "30af71d007070a6082be66a5e681f6096081f6096082c5b509f7191027a102c5b5a4cd1910278230af71d0e0e019",
+  "d0071f9dadf3",
+]
+
+fn load(hex: [Text]) -> Coverage {
+  city = Coverage.load(codec.from_hex(hex.join("")) else panic("it's written in hex"))
+  if each(false, true) { Coverage.load(city.save()) } else { city }
+}
+
+// Sweeps street 1's right curb on the current map, apart from 2,000 to 2,500.
+fn sweep_around_car(edit city: Coverage, day: i32) {
+  for stretch in [right(0, 2000), right(2500, city.street_length(1))] {
+    city.report(Report { stretch, day, map_version: city.map_version() }, day)
+  }
+}
+
+test "a repeat adds no miss to an early record of a street that shrank" {
+  var city = load(early_shrunk)
+  for day in [i32(7), 14, 21] { round(edit city, 0, 5001, day) }
+  expect misses(city) == []
+
+  sweep_around_car(edit city, 28)
+  expect misses(city) == [(right(2000, 2500), 1)]
+}
+
+test "a repeat adds no miss to an early record that had forgotten its round" {
+  var city = load(early_forgotten)
+  round(edit city, 0, 9000, 7)
+  expect misses(city) == []
+
+  sweep_around_car(edit city, 28)
+  expect misses(city) == [(right(2000, 2500), 1)]
+}
+
+test "a late report in such a record dates its curb, and only adds misses after the newest sweep" {
+  var city = load(early_shrunk)
+  city.set_frequency(right(0, 6000), 1)
+  sweep_around_car(edit city, 20)
+  expect misses(city) == []
+  expect city.sections(1).last()?.status.last_swept == 20
+
+  sweep_around_car(edit city, 22)
+  expect misses(city) == [(right(2000, 2500), 1)]
+}
+
+test "a late report still adds misses to a saved record that can tell it from a repeat" {
+  var city = load(each(early_unedited, later_shrunk))
+  for day in [i32(7), 14, 21] { round(edit city, 0, 5001, day) }
+  sweep_around_car(edit city, 0)
+  expect misses(city) == [(right(2000, 2500), 1)]
+}
