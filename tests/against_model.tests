@@ -10,6 +10,7 @@ import ../src/status { Day, Frequency, Status }
 import ../src/street { Section }
 import ../src/traffic { Traffic }
 import ../src/trips { TripOptions }
+import ./first_layout { saved_by_first_version }
 import ./model { Cell, Model, longest_miss }
 import ./run_model { ModelRun, Spot, drive, junction_limit, model_plan, sliver_spots }
 
@@ -484,4 +485,57 @@ test "repeating reports changes nothing, whatever has happened since" (seed: u64
     for report in trial.reports { trial.city.report(report, day_count) }
     expect trial.city.save() == saved
   }
+}
+
+test "a history that goes on from the first version's save agrees with the model" (seed: u64) {
+  var trial = Trial { rng: random.new(seed), city: Coverage(longest_miss) }
+  trial.add_street()
+  for _ in 0..trial.rng.below(40) { trial.step() }
+
+  trial.city = Coverage.load(saved_by_first_version(trial.city, 0))
+  trial.model.load_from_first_version()
+  for _ in 0..40 {
+    trial.step()
+    trial.compare_statuses(day_count)
+    trial.compare_misses()
+  }
+}
+
+// Lists every miss on record, by making all curb daily.
+fn Trial.all_misses(edit self) -> Set<(Day, Stretch)> {
+  for street, length in @maps[@model.version] {
+    for side in Side.all {
+      @city.set_frequency(Stretch { street, side, from: 0, to: length }, 1)
+    }
+  }
+
+  var misses = Set<(Day, Stretch)>()
+  for day in i32(0)..day_count {
+    for spot in @city.missed_spots(MissQuery { first_day: day, last_day: day, min_times: 1 }) {
+      for place in centimeters(spot.stretch) { misses.add((day, place)) }
+    }
+  }
+
+  misses
+}
+
+test "repeating reports adds no miss, whatever an early save has lost" (seed: u64) {
+  var trial = Trial { rng: random.new(seed), city: Coverage(longest_miss) }
+  trial.add_street()
+  for _ in 0..72 { trial.step() }
+
+  // The rule goes by the save's newest sweep, so this keeps that from being rounded away.
+  (street, _) = trial.any_street(trial.model.version)
+  stretch = Stretch { street, side: :left, from: 0, to: 1 }
+  trial.city.report(
+    Report { stretch, day: day_count - 1, map_version: trial.model.version },
+    day_count,
+  )
+
+  trial.city = Coverage.load(saved_by_first_version(trial.city, u32(trial.rng.below(2))))
+  for _ in 0..trial.rng.below(4) { trial.edit_street() }
+
+  before = trial.all_misses()
+  for report in trial.reports { trial.city.report(report, day_count) }
+  expect before.has_all(trial.all_misses())
 }

@@ -40,6 +40,8 @@ pub data Model {
   forgotten_days: Set<Day> = Set(),
   // Those whose parts all had the same frequency, oldest first.
   shares: List<Share> = [],
+  // The newest sweep in the first version's save, if it came from one.
+  newest_early_sweep: Day? = none,
 }
 
 pub fn Road.curb(self, side: Side) -> edit List<Cell> {
@@ -231,6 +233,13 @@ pub fn Model.note_round(edit self, stretch: Stretch, day: Day, version: Int) {
       is_reported = cells.map(cell => cell.is_partly_inside(stretch, version))
       places = List.filled_by(cells.size, at => at)
       for piece in places.split_where(at => not is_reported[at]) {
+        if @newest_early_sweep is some(newest) and day <= newest {
+          for at in piece {
+            cells[at].swept_on.add(day)
+            cells[at].passed_on.add(day)
+          }
+        }
+
         if piece.all(at => cells[at].swept_on.has(day)) { continue }
         for at in piece { note_sweep(edit cells, at, day) }
       }
@@ -261,6 +270,21 @@ pub fn Model.forget_misses_before(edit self, first_kept: Day) {
       }
     }
   }
+}
+
+// Loses what the first version didn't save.
+pub fn Model.load_from_first_version(edit self) {
+  (@forgotten_days, @shares) = (Set(), [])
+  var days = List<Day>()
+  for _, edit road in @roads {
+    road.traffic = :two_way
+    for cell in road.left + road.right {
+      if cell.last_swept is some(day) { days.push(day) }
+      days += cell.passed_on.keys()
+    }
+  }
+
+  @newest_early_sweep = days.max()
 }
 
 pub fn Cell.times_missed(self, first_day: Day, last_day: Day) -> Int {
