@@ -42,11 +42,16 @@
 - A gap between a sweep and the end of its street is a miss too, if it's short enough.
 - Gaps are never judged across two streets. A curb that got no sweep at all that day wasn't missed,
   though it does become overdue.
-- A report that's repeated changes nothing, whatever has been edited since.
+- A report that's repeated changes nothing, whatever has been edited since. In a record from an
+  early save, it may take a miss away.
 - A spot is missed at most once a day. A late report of that day's round takes the miss away, and
   a return trip doesn't.
 - Once a day's round has been forgotten, a report of that day or an earlier one still dates its
   curb, but adds no misses. Otherwise the forgotten sweeps beside it would look like gaps.
+- Some early saves can't tell a repeat from a new report: any from before forgotten rounds were
+  noted, and any from before one-way streets in which a street had shrunk. In a record that came
+  from one, a report dated no later than that save's newest sweep still dates its curb and takes
+  misses away, but adds none.
 - Curb with no frequency is never overdue or listed as missed, but its history is kept.
 - When a street shrinks, a centimeter that stands for several old ones takes the date and frequency
   of the one that's overdue first.

@@ -114,6 +114,8 @@ These hold for every call that returns, on any record that was built by these ca
   and no farther from those than the `longest_miss` that you gave `new`.
 - Only those centimeters go on record as swept by that day's round, which is what can excuse a later
   miss. None does for a return trip, or for a round that has been forgotten.
+- Once `load` has found that an early save can't tell a repeat from a new report, no report up to
+  the day that it noted adds a miss. Finding such saves, and their newest sweep, is only tested.
 - Setting or clearing a frequency changes just that stretch's frequency, and no date or miss.
 - Forgetting misses drops just those before the given day, and no date or frequency. A report of a
   round that was dropped adds no misses.
@@ -168,7 +170,7 @@ every centimeter. The histories have every call that changes a record, and refus
 - That a report that's repeated after edits changes nothing, and that a round that skipped nothing
   has no misses after them.
 - Which `Problem` a refused call returns.
-- That a record loads as it was saved. An example also loads one from the library's first version.
+- That a record loads as it was saved. Examples also load and use saves from earlier versions.
 
 That calls don't panic or run forever is only tested too, and so is the C interface.
 
@@ -188,7 +190,7 @@ bug in the library could break that, and it would abort the program.
 | curbs.stet, curbs.tests | The calls, their claims, and examples of each |
 | src/street.stet, strip.stet, status.stet | Sweep dates and frequencies along a street's curbs |
 | src/diary.stet, round.stet, marks.stet | Each day's sweeping, and the misses in it |
-| src/saved_diary.stet | How that's saved |
+| src/saved_diary.stet, early_saves.stet | How that's saved, and what early saves left out |
 | src/edit_log.stet, scale.stet, places.stet | Stretches, and carrying them between maps |
 | src/former_curbs.stet | Curbs as they were before they shrank, for late reports to finish |
 | src/*_lemmas.stet, proofs/ | Lemmas about those, and proofs that took a long search |

@@ -4,6 +4,7 @@ import bytes { Bytes }
 import crc
 import ./src/blocks { BlockMap }
 import ./src/diary { MissQuery, MissedSpot, times_spotted }
+import ./src/early_saves { cannot_tell_repeats }
 import ./src/edit_log { EditLog, Join, Split, length_before, lie_on_map, reaches }
 import ./src/former_curbs { FormerCurbs, Sweep }
 import ./src/places { JunctionId, Side, StreetId, Stretch, is_covered, max_length }
@@ -44,6 +45,9 @@ pub type Coverage {
   last_forgotten: Day? = none,
   // The curbs of each street that shrank, as they were before.
   former_curbs: FormerCurbs = FormerCurbs.new(),
+  // If it came from an early save that couldn't tell a repeat from a new report, the day of that
+  // save's newest sweep.
+  last_early_sweep: Day? = none,
 }
   // Late reports are carried through the log, so it has to end at the map that's here.
   claim @edits.leads_to(@streets)
@@ -77,6 +81,7 @@ pub type Coverage {
   claim every method except [forget_misses_before] {
     @longest_miss == old @longest_miss and @last_forgotten == old @last_forgotten
   }
+  claim every method { @last_early_sweep == old @last_early_sweep }
   // Only an edit of the map can change where a report lands.
   claim every method except [add_street, split, join, reverse, remeasure] {
     identical(@edits, old @edits)
@@ -604,7 +609,7 @@ export fn Coverage.remeasure(edit self, id: StreetId, length: Int) fails Problem
   }
 
   scale = Scale { old_length: @street(id).length(), new_length: checked_length(length) }
-  if length < scale.old_length { @former_curbs.keep(@map_version(), @streets[id]) }
+  if scale.shrinks() { @former_curbs.keep(@map_version(), @streets[id]) }
   @streets[id] = @streets[id].remeasured(scale)
   @edits.push(:remeasured(id, scale))
 }
@@ -739,6 +744,15 @@ export fn Coverage.report(edit self, report: Report, today: Day) fails Problem {
     }
   }
 
+  // It adds none if it may be a repeat of one that an early save had.
+  claim every day: Day, id: StreetId, side: Side, at: Int {
+    if @last_early_sweep is some(last)
+        and report.day <= last
+        and @status_at(id, side, at) is not none {
+      (old self).has_miss(day, id, side, at) or not @has_miss(day, id, side, at)
+    }
+  }
+
   // No later report could correct such a date, so it would hide the curb until then.
   if report.day > today { fail :future_date }
 
@@ -748,7 +762,11 @@ export fn Coverage.report(edit self, report: Report, today: Day) fails Problem {
     @is_reached(sweep, :outward, id, side, at) == @is_reported(report, :outward, id, side, at)
   }
 
-  if @counts_misses(report) { @note_round(sweep) }
+  may_be_repeat = @last_early_sweep is some(last) and report.day <= last
+  if @counts_misses(report) {
+    @note_round(sweep, if may_be_repeat { 0 } else { @longest_miss })
+  }
+
   @date_curb(sweep)
 }
 
@@ -771,7 +789,7 @@ spec fn Coverage.is_reached(
 
 // Adds a sweep to its day's round. A centimeter that it only partly covered wasn't missed, or
 // rounding would put a miss between two reports that touch.
-fn Coverage.note_round(edit self, sweep: Sweep) {
+fn Coverage.note_round(edit self, sweep: Sweep, longest_miss: Size) {
   proved require @has_map_for(sweep)
   claim every id: StreetId { @length_of(id) == (old self).length_of(id) }
   claim every id: StreetId, side: Side, at: Int {
@@ -791,7 +809,7 @@ fn Coverage.note_round(edit self, sweep: Sweep) {
     if @status_at(id, side, at) is not none
         and @has_miss(day, id, side, at)
         and not (old self).has_miss(day, id, side, at) {
-      day == sweep.day and any near in at - @longest_miss..=at + @longest_miss {
+      day == sweep.day and any near in at - longest_miss..=at + longest_miss {
         (old self).is_reached(sweep, :outward, id, side, near)
       }
     }
@@ -800,14 +818,14 @@ fn Coverage.note_round(edit self, sweep: Sweep) {
   (round, _) = @edits.carry(sweep.stretch, sweep.version, :outward, proof_only(@streets))
   prove every id: StreetId, side: Side, at: Int {
     every piece in round {
-      if piece.is_near(id, side, at, @longest_miss) {
-        any near in at - @longest_miss..=at + @longest_miss {
+      if piece.is_near(id, side, at, longest_miss) {
+        any near in at - longest_miss..=at + longest_miss {
           @is_reached(sweep, :outward, id, side, near)
         }
       }
     }
   } by {
-    prove if piece.is_near(id, side, at, @longest_miss) {
+    prove if piece.is_near(id, side, at, longest_miss) {
       is_covered(round, id, side, at.clamp(piece.from, piece.to - 1))
     }
   }
@@ -832,11 +850,11 @@ fn Coverage.note_round(edit self, sweep: Sweep) {
       if @status_at(id, side, at) is not none
           and @has_miss(day, id, side, at)
           and not (old self).has_miss(day, id, side, at) {
-        day == sweep.day and any done in round { done.is_near(id, side, at, @longest_miss) }
+        day == sweep.day and any done in round { done.is_near(id, side, at, longest_miss) }
       }
     }
 
-    @streets[piece.street].note_round(piece.side, piece.from, piece.to, sweep.day, @longest_miss)
+    @streets[piece.street].note_round(piece.side, piece.from, piece.to, sweep.day, longest_miss)
   }
 }
 
@@ -1201,7 +1219,13 @@ export fn Coverage.save(self) -> List<u8> {
 export fn Coverage.load(saved: [u8]) -> Coverage fails Problem {
   body = saved.slice(0, saved.size - checksum_size) else fail :unreadable
   if saved.le32(body.size) != crc.crc32(0, body) { fail :unreadable }
-  bytes.try_decode<Coverage>(body) else fail :unreadable
+
+  var record = bytes.try_decode<Coverage>(body) else fail :unreadable
+  if cannot_tell_repeats(body, record.edits) {
+    record.last_early_sweep = record.streets.filter_map((_, street) => street.newest_sweep()).max()
+  }
+
+  record
 }
 
 fn Coverage.street(self, id: StreetId) -> read Street fails Problem {

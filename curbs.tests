@@ -472,8 +472,9 @@ const first_saved: List<Text> = [
 test "a record that the first version saved still loads" {
   saved = codec.from_hex(first_saved.join("")) else panic("it's written in hex")
 
-  // That version didn't keep a street's curbs when it shrank.
-  expect Coverage.load(saved) == Coverage { ..city_with_history(), former_curbs: FormerCurbs.new() }
+  // That version didn't keep a street's curbs when it shrank, and couldn't tell a repeat.
+  expect Coverage.load(saved)
+    == Coverage { ..city_with_history(), former_curbs: FormerCurbs.new(), last_early_sweep: 7 }
 }
 
 test "a saved record that's cut short or has a wrong bit is refused" {

@@ -39,6 +39,8 @@ pub fn Diary.add(edit self, day: Day, sweep: Mark, street_length: Size, longest_
   @rounds.get_or_insert(day, Round()).add(sweep, street_length, longest_miss)
 }
 
+pub fn Diary.days(self) -> List<Day> { @rounds.keys() }
+
 pub fn Diary.last_round_before(self, day: Day) -> Day? {
   claim if result is some(last) { last < day }
   claim every swept_on: Day, side: Side, at: Int {

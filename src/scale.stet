@@ -9,6 +9,8 @@ pub data Scale { old_length: Size, new_length: Size } where old_length > 0 and n
 // Whether a stretch gets a new centimeter only if it had all of the old ones, or if it had any.
 pub type Rounding = inward | outward
 
+pub fn Scale.shrinks(self) -> Bool { @new_length < @old_length }
+
 // The new centimeter at `at` stands for the old ones in source_from(at)..source_to(at).
 pub spec fn Scale.source_from(self, at: Int) -> Int {
   opaque

@@ -149,6 +149,12 @@ pub fn Street.note_round(
   @diary.add(day, Mark { side, from: u32(from), to: u32(to) }, @length(), longest_miss)
 }
 
+// The day of its newest sweep. A remeasurement can leave that in the diary, but on no curb.
+pub fn Street.newest_sweep(self) -> Day? {
+  dates = (@left.spans + @right.spans).filter_map(span => span.status.last_swept)
+  (dates + @diary.days()).max()
+}
+
 pub fn Street.last_round_before(self, day: Day) -> Day? { @diary.last_round_before(day) }
 
 pub fn Street.forget_misses_before(edit self, first_kept: Day) {

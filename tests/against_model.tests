@@ -533,6 +533,7 @@ test "repeating reports adds no miss, whatever an early save has lost" (seed: u6
   )
 
   trial.city = Coverage.load(saved_by_first_version(trial.city, u32(trial.rng.below(2))))
+  trial.model.load_from_first_version()
   for _ in 0..trial.rng.below(4) { trial.edit_street() }
 
   before = trial.all_misses()

@@ -26,7 +26,9 @@ FirstStreet is Bytes { removed = ["traffic"] }
 
 data FirstRecord { longest_miss: Size, streets: Map<Int, FirstStreet>, edits: EditLog }
 
-FirstRecord is Bytes { removed = ["last_forgotten", "former_curbs"] }
+FirstRecord is Bytes {
+  removed = ["last_forgotten", "former_curbs", "last_early_sweep"]
+}
 
 // That version also rounded its marks inward, so this can take some centimeters off each end.
 pub fn saved_by_first_version(city: Coverage, rounded_off: u32) -> List<u8> {
