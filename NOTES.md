@@ -1,9 +1,12 @@
 # Notes
 
 ## Open questions
-- Should a run sweep a sliver across the street from it? The ticket on slivers has a run sweep
-  "that block's slivers" whenever it drives through, but by rule 7 a run has to be one that can be
-  driven. So for now a leg only sweeps a side that it can reach, and one side at most (see Slivers).
+- Should a repeat add no miss if an early save was since loaded and saved by a version that has
+  one-way streets? Such a save looks like any other of that version's. Covering it would stop late
+  reports from adding misses in all of those too, so for now it isn't covered.
+- Should a round that swept only part of a shrunken centimeter excuse its later misses? For now it
+  does, or rounding would make misses. So a missed spot can be a centimeter shorter at each end than
+  the overdue curb there.
 
 ## Rules that must always hold
 1. Splitting, joining or reversing streets never changes the total swept length, in whole
@@ -21,6 +24,7 @@
 10. A sliver never makes a run drive any farther.
 11. With a visit length of 0, nothing is a sliver, so a plan is just what the rules under Runs give.
 12. A short gap in a round is a miss whenever that curb was due.
+13. A record that an earlier version could load still loads, with the same dates and frequencies.
 
 ## Other rules
 
@@ -28,9 +32,6 @@
 - Each report names the map version that it was measured on, so the C program has to keep that
   number with its vehicle data.
 - A miss is inferred: it's a gap in one day's sweeping of a curb, no longer than the caller says.
-- Where curb's frequency is now n days, a miss doesn't count if a regular round swept that
-  centimeter in the n − 1 days before, even before the days asked about, and whenever it was
-  reported. Return trips and forgotten rounds excuse nothing.
 - A late report's gaps are judged on the current map. So after a split or a join, it can lose a miss
   or gain one, compared with a prompt report. Dates aren't affected.
 - A skipped stretch is overdue when its own frequency runs out, like any other curb. Relaxing or
@@ -61,7 +62,6 @@
 - If their frequencies differed or none had one, a single late report has to cover all of them. So
   does one across a remeasurement in a record from before former curbs were kept.
 - Such a centimeter wasn't missed if the round swept any part of it, so rounding makes no misses.
-  For the same reason, such a round excuses its later misses.
 - A street that's been joined keeps the junction at its seam, so trips can still turn off there.
 - The id of a street that was joined onto another may be used again.
 
@@ -108,5 +108,4 @@
 - Each remeasurement rounds toward the street's start by under a centimeter, and that adds up. Going
   from 10,000 to 10,001 cm and back 50 times moves a skipped stretch by 50 cm.
 - A row of cars that's longer than the longest miss is never a miss, nor is a block parked solid.
-- No report, street or junction can be removed. If a report's day and the caller's `today` are both
-  far ahead, its curb isn't overdue until then, and the only cure is an earlier save.
+- No report, street or junction can be removed. README.md has the other limits.

@@ -60,7 +60,8 @@ Start your own caller from [hosts/c/demo.c](hosts/c/demo.c). out/curbs.h documen
 - **A miss** is a short gap in one day's sweeping of a curb, and you tell `new` how short. Set
   `is_return_trip` on a return trip's reports, so that the clean curb it passes isn't a miss.
 - **A miss only counts if its curb was due.** With a frequency of n days, it wasn't if a regular
-  round swept it in the n − 1 days before. That goes by the frequency that it has now.
+  round swept it in the n − 1 days before, even before the days that you ask about, and whenever
+  that was reported. This goes by the frequency that it has now. A return trip excuses nothing.
 - **Keep enough history.** A round that's forgotten excuses nothing. So to ask about misses from day
   d on, keep the rounds from day d − (n − 1), where n is your longest frequency. For weekly curb,
   give `forget_misses_before` no later day than d − 6.
@@ -76,8 +77,30 @@ Start your own caller from [hosts/c/demo.c](hosts/c/demo.c). out/curbs.h documen
 - **Free** the record and each list or plan that you get with its `curbs_drop_…` function. While a
   call changes a record, no other thread may use it.
 
-For 20,000 streets, a year's 6 million reports take about 4 seconds, and each query or plan under
-one. That test peaks at about 320 MB, including a save and a load.
+For 20,000 streets, a year's 6 million reports take about 3 seconds, and each query or plan under
+one. That test peaks at about 360 MB, including a save and a load. For one avenue of 10 km, five
+years' 730,000 reports take under a second in any order. As 13 million short ones, with a driveway
+every 10 m, they take about 6 seconds, which is under twice what 100 short streets take.
+
+Each time that a street shrinks, the record keeps a copy of its sections for good, for the sake of
+late reports.
+
+## Limits, and what to do about them
+
+- **After an earlier save is loaded, map versions are used again.** A report on a map that was lost
+  could then sweep the wrong curb. So redo the lost edits, in the same order, before you give any
+  report on those maps or make any other edit. To avoid it, save before you hand out a new map.
+- **A date that's far ahead can't be undone.** Its curb isn't overdue until then, and forgetting
+  past it ends all new misses, on every street. Take `today` from your own clock and not from the
+  vehicle, and such a report is refused. If one got in, don't forget past it. Load a save from
+  before it, and redo the edits and the other reports.
+- **Runs are made nearest first.** So a plan can drop curb that another grouping would have made
+  worthwhile, even curb that a kept run passes. It's left over as `not_worthwhile`. To have it
+  swept, plan again with a lower `min_length`, or add it to a driver's sheet yourself.
+- **A sliver that no run passes waits until the visit length is lowered.** So plan now and then with
+  a lower `min_visit_length`, or 0. Edits can make slivers, as when a remeasurement carries a
+  frequency one centimeter past a junction. Look at a street's `sections` after you remeasure it,
+  and put such a centimeter right with `set_frequency` or `clear_frequency`.
 
 ## What's proved
 
@@ -177,8 +200,8 @@ That calls don't panic or run forever is only tested too, and so is the C interf
 ## What's checked at run time
 
 `load` checks the checksum, and the rules that the proofs rely on, such as that the logged edits
-lead to the saved streets, that no street is too long and that each junction lies on its street. It
-refuses a record that breaks one.
+lead to the saved streets, that no street is too long, that each junction lies on its street, and
+that each former curb has its logged length. It refuses a record that breaks one.
 
 `plan_runs` checks that each run is unbroken from the yard back to it, and within its limit. Only a
 bug in the library could break that, and it would abort the program.
@@ -197,5 +220,5 @@ bug in the library could break that, and it would abort the program.
 | src/trips.stet | Return trips |
 | src/traffic.stet, blocks.stet | One-way streets, and the ways to drive and sweep each block |
 | src/router.stet, runs.stet | Choosing each run's route, and making a plan of those |
-| tests/ | The model, the random histories, and examples of runs and slivers |
+| tests/ | The model, the random histories, and examples of the finer rules |
 | hosts/c/, test/hosts.sh | The demo, the tests in C, and the script that runs them |

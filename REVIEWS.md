@@ -1,5 +1,8 @@
 # Reviews
 
+The three bugs below have since been fixed. So have question 3 of the first review and question 1
+of the second. The owner settled the other questions, and the behavior that they describe stands.
+
 ## 2027-01-08, at 873b958
 One bug, which is about time. No wrong answer, lost data or abort was seen. Lengths are in
 centimeters unless they have a unit.
