@@ -95,6 +95,11 @@ pub fn Diary.followed_by(self, next: Diary, offset: Size) -> Diary {
 
   var rounds = @rounds.filter((day, _) => not next.rounds.has(day))
   for day, round in next.rounds {
+    // The proof passes without this, but only by a long search.
+    invariant every length: Size {
+      if next.fits(length) { Diary { rounds }.fits(offset + length) }
+    }
+
     invariant every done: Day, side: Side, at: Size {
       Diary { rounds }.outcome(done, side, at)
         == if _rest.has(done) {

@@ -374,16 +374,11 @@ pub fn EditLog.carry(
     // The pieces are where the stretch lies on the map of `version`.
     invariant lie_on_map(pieces, @edits[version..], streets)
       and is_reach_of(pieces, @edits[measured_in..version], stretch, rounding)
-    invariant every passage in passages { @has_passage(passage, stretch, measured_in, rounding) }
 
     proof skipped_edits(@edits, streets, stretch, rounding, pieces, measured_in, version, position)
     proof edit_finds_pieces(@edits, streets, pieces, position)
     if @edits[position] is :remeasured(id, scale) {
       for piece in pieces {
-        invariant every passage in passages {
-          @has_passage(passage, stretch, measured_in, rounding)
-        }
-
         if piece.street == id and piece.from < piece.to {
           passages.push(Passage { piece, version: position, scale })
         }

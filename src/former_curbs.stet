@@ -95,9 +95,10 @@ pub fn FormerCurbs.follow(
   }
 
   var pending: List<Sweep> = [sweep], dated = List<(Stretch, Day)>()
+
+  // For each piece that's dated, the sweep that it came from.
   spec var sources: [Sweep] = []
   while pending.pop() is some(next) {
-    invariant @suits(log.edits)
     invariant every other in pending { @follows_from(other, sweep, log, streets) }
     invariant every other in sources { @follows_from(other, sweep, log, streets) }
     invariant sources.size == dated.size and every index, (piece, day) in dated {
@@ -126,7 +127,6 @@ pub fn FormerCurbs.follow(
     spec sources = sources + pieces.map(_ => next)
 
     for passage in passages {
-      invariant @suits(log.edits)
       invariant @follows_from(next, sweep, log, streets)
       invariant every other in pending { @follows_from(other, sweep, log, streets) }
       invariant every other in sources { @follows_from(other, sweep, log, streets) }
@@ -241,12 +241,6 @@ fn sweep_old_curb(
   curb.update(from, to, status => status.after_sweep(day))
   prove every first: Int, end: Int, since: Day {
     if (old curb).is_swept_since(first, end, since) { curb.is_swept_since(first, end, since) }
-  }
-
-  prove every first: Int, end: Int, since: Day {
-    if since > day and curb.is_swept_since(first, end, since) {
-      (old curb).is_swept_since(first, end, since)
-    }
   }
 
   var finished = List<(Size, Day)>()

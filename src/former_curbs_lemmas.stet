@@ -60,6 +60,4 @@ proof fn finished_is_reached(
     piece.side,
     was,
   )
-  prove log.edits[sweep.version..version + 1][..version - sweep.version]
-    == log.edits[sweep.version..version]
 }

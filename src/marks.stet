@@ -173,7 +173,6 @@ pub fn Marks.add(edit self, mark: Mark, bridge: Size) {
   prove every item in @items[end..] { item.key(item.from) > mark.key(mark.to + bridge) }
   var whole = mark
   for index, near in @items[first..end] {
-    invariant whole.side == mark.side
     invariant whole.from == if index == 0 { mark.from } else { min(mark.from, @items[first].from) }
     invariant whole.to
       == if index == 0 { mark.to } else { max(mark.to, @items[first + index - 1].to) }
@@ -188,11 +187,6 @@ pub fn Marks.add(edit self, mark: Mark, bridge: Size) {
   @items.remove_range(first, end)
   @items.insert(first, whole)
   prove @items == (old @items)[..first] + [whole] + (old @items)[end..]
-  prove @items[first] == whole
-  prove every index in 0..first { @items[index] == (old @items)[index] }
-  prove every index in end..(old @items).size {
-    @items[index - end + first + 1] == (old @items)[index]
-  }
 }
 
 // Returns what lies in from..to, measured from `from`.

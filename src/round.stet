@@ -106,7 +106,6 @@ pub fn Round.remeasured(self, scale: Scale) -> Round {
       @outcome(side, was) == result.outcome(side, at)
     }
   } by {
-    cases result.outcome(side, at)
     prove if result.outcome(side, at) is :not_passed {
       @outcome(side, scale.source_from(at)) is :not_passed
     }

@@ -159,7 +159,6 @@ pub fn Strip.update(edit self, from: Size, to: Size, change: pure fn(Status) -> 
       cells_of(changed)[at - start] == if from <= at < to { change(was[at]) } else { was[at] }
     }
 
-    prove every at in span.from..span.to { was[at] == span.status }
     inside_from = u32(from.clamp(span.from, span.to))
     inside_to = u32(to.clamp(span.from, span.to))
     push_span(edit changed, Span { ..span, to: inside_from })
@@ -186,11 +185,9 @@ proof fn replacing_spans(spans: [Span], length: Int, first: Size, end: Size, par
 
   cells_of_chain(spans[..first], 0, start)
   cells_of_chain(spans[..end], 0, stop)
-  cells_of_chain(part, start, stop)
   cells_of_joined(spans[..first], spans[first..])
   cells_of_joined(spans[..end], spans[end..])
   cells_of_joined(spans[..first], part)
-  cells_of_joined(spans[..first] + part, spans[end..])
 }
 
 // Returns the spans that overlap from..to.
@@ -213,10 +210,6 @@ pub fn Strip.spans_over(self, from: Size, to: Size) -> [Span] {
   proof cells_of_chain(@spans, 0, @length)
   first = @spans.partition_point(span => span.to <= from)
   end = @spans.partition_point(span => span.from < to)
-  proof if from < to {
-    cells_of_chain(@spans[first..end], @spans[first].from, @spans[end - 1].to)
-  }
-
   @spans[first..end]
 }
 
@@ -243,21 +236,12 @@ fn Strip.push_part(
   spans = source.spans_over(from, to)
   for index, span in spans {
     invariant @length == old @length + reach(spans, index, from).clamp(from, to) - from
-    invariant every at, cell in @cells() {
-      cell
-        == if at < old @length {
-          (old self).cells()[at]
-        } else {
-          change(source.cells()[from + at - old @length])
-        }
-    }
 
     @push(change(span.status), min(to, span.to) - max(from, span.from))
   }
 }
 
-// Returns a copy in which a side's marks have been swept. It takes one pass, however many there
-// are.
+// Returns a copy in which all of a side's marks have been swept, in one pass.
 pub fn Strip.after_sweeps(self, marks: Marks, side: Side, day: Day) -> Strip {
   proved require marks.fits(@length)
   claim result.length == @length
@@ -268,14 +252,7 @@ pub fn Strip.after_sweeps(self, marks: Marks, side: Side, day: Day) -> Strip {
   proof marks.all_are_apart()
   var strip = Strip {}
   strip.spans.reserve(@spans.size + 2 * marks.items.size)
-  for index, mark in marks.items {
-    invariant strip.length <= @length
-    invariant every done in marks.items[..index] { done.side != side or done.to <= strip.length }
-    invariant every next in marks.items[index..] { next.side != side or strip.length <= next.from }
-    invariant every at, cell in strip.cells() {
-      cell == if marks.has(side, at) { @cells()[at].after_sweep(day) } else { @cells()[at] }
-    }
-
+  for mark in marks.items {
     if mark.side != side { continue }
     strip.push_part(self, strip.length, mark.from, status => status)
     strip.push_part(self, mark.from, mark.to, status => status.after_sweep(day))
@@ -372,7 +349,7 @@ pub spec fn is_worst_of(status: Status, cells: [Status], from: Int, to: Int) -> 
     and every at in from..to { status.is_as_urgent_as(cells[at]) }
 }
 
-// Adds a run over from..to, which may begin on the strip's last centimeter.
+// Adds a span over from..to, which may begin on the strip's last centimeter.
 fn Strip.push_overlapping(edit self, status: Status, from: Size, to: Size) {
   require @length - 1 <= from <= @length <= to
   claim @length == to
