@@ -80,7 +80,8 @@ Start your own caller from [hosts/c/demo.c](hosts/c/demo.c). out/curbs.h documen
 For 20,000 streets, a year's 6 million reports take about 3 seconds, and each query or plan under
 one. That test peaks at about 360 MB, including a save and a load. For one avenue of 10 km, five
 years' 730,000 reports take under a second in any order. As 13 million short ones, with a driveway
-every 10 m, they take about 6 seconds, or about twice what 100 short streets take.
+every 10 m, they take about 6 seconds, or about twice what 100 short streets take. That still
+grows with a curb's sections, to about three times with a driveway every 5 m.
 
 Each time that a street shrinks, the record keeps a copy of its sections for good, for the sake of
 late reports.
