@@ -57,6 +57,9 @@ Start your own caller from [hosts/c/demo.c](hosts/c/demo.c). out/curbs.h documen
   Weekly curb that was swept on day 100 is overdue from day 108, or at once if it was never swept.
 - **Each report names the map version that it was measured on.** Note `map_version` when you give a
   map to the vehicles. Their reports then reach the right curb, whatever has been edited since.
+  Reports may come in any order, and one that's repeated changes nothing.
+- **A shared centimeter** is one that stands for several former ones, because its street was
+  remeasured and shrank.
 - **A miss** is a short gap in one day's sweeping of a curb, and you tell `new` how short. Set
   `is_return_trip` on a return trip's reports, so that the clean curb it passes isn't a miss.
 - **A miss only counts if its curb was due.** With a frequency of n days, it wasn't if a regular
@@ -83,11 +86,10 @@ years' 730,000 reports take under a second in any order. As 13 million short one
 every 10 m, they take about 6 seconds, or about twice what 100 short streets take. That still
 grows with a curb's sections, to about three times with a driveway every 5 m.
 
-Each time that a street shrinks, the record keeps a copy of its sections for good, for the sake of
-late reports.
-
 ## Limits, and what to do about them
 
+**Mistakes**
+- **No report, street or junction can be removed.** To undo one, load a save from before it.
 - **After an earlier save is loaded, map versions are used again.** A report on a map that was lost
   could then sweep the wrong curb. So redo the lost edits, in the same order, before you give any
   report on those maps or make any other edit. To avoid it, save before you hand out a new map.
@@ -95,6 +97,32 @@ late reports.
   past it ends all new misses, on every street. Take `today` from your own clock and not from the
   vehicle, and such a report is refused. If one got in, don't forget past it. Load a save from
   before it, and redo the edits and the other reports.
+- **A side or a traffic setting that's outside its enum aborts the program,** and so does running
+  out of memory. Check such values before you pass them in.
+
+**Remeasured streets**
+- **Each remeasurement rounds toward the street's start by under a centimeter, and that adds up.**
+  Going from 10,000 to 10,001 cm and back 50 times moves a skipped stretch by 50 cm.
+- **Some shared centimeters stay overdue until one report covers them whole.** That's so if their
+  former centimeters had different frequencies or none had one, or if the street shrank before the
+  library kept former curbs. Make 0 to 5,001 daily and the rest weekly, shrink the street from
+  10,000 to 9,900 cm, and report each part on the earlier map. Then 4,950 to 4,951 is still overdue.
+- **A missed spot can be a centimeter shorter at each end than the overdue curb there.** Sweeping
+  part of a shared centimeter is enough to avoid a miss, but not to date it.
+- **Each time that a street shrinks, the record keeps a copy of its sections for good,** for the
+  sake of late reports. So remeasuring every street every day makes the record large and slow.
+
+**Misses**
+- **A row of cars that's longer than the longest miss is never a miss.** Nor is a curb that got no
+  sweep at all that day, as when it's parked solid. Both do become overdue.
+- **A repeated report can add a miss to a record from an early save.** An early save is one from
+  before the library noted forgotten rounds, or one from before one-way streets in which a street
+  had shrunk. It can't tell a repeat from a new report, so `load` stops reports up to its newest
+  sweep from adding misses. A repeat can still add one if it's dated after that sweep, or if a
+  version in between saved the record again, since `load` may then not recognize it. So don't give
+  such a record the reports that it has already had.
+
+**Plans**
 - **Runs are made nearest first.** So a plan can drop curb that another grouping would have made
   worthwhile, even curb that a kept run passes. It's left over as `not_worthwhile`. To have it
   swept, plan again with a lower `min_length`, or add it to a driver's sheet yourself.

@@ -629,7 +629,7 @@ test "forgetting up to a date far in the future doesn't hide the misses to come"
   expect city.misses(1) == [(left(1, 6000, 6500), 1)]
 }
 
-// These show the known limits in NOTES.md, and the rules there that may surprise a caller.
+// These show the limits in README.md, and the rules in NOTES.md that may surprise a caller.
 
 test "a remeasurement that's undone can move history a centimeter toward the start" {
   var city = one_street()
