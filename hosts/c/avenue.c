@@ -1,10 +1,10 @@
 // Times years of reports on an avenue of 10 km, in different orders, and against the same curb as
 // 100 short streets.
 #include <string.h>
-#include <time.h>
 
 #include "curbs.h"
 #include "expect.h"
+#include "timer.h"
 
 enum { LENGTH = 1000000, SHORT_STREETS = 100, BLOCK = 5000, CAR = 500, LONGEST_MISS = 600 };
 enum { BLOCKS = LENGTH / BLOCK };
@@ -27,8 +27,6 @@ typedef struct {
   curbs_Coverage city;
   int64_t streets;
 } Avenue;
-
-static double seconds(void) { return (double)clock() / CLOCKS_PER_SEC; }
 
 // Takes distances along the whole avenue, which have to be on the same street.
 static curbs_Stretch stretch(const Avenue *avenue, curbs_Side side, int64_t from, int64_t to) {

@@ -1,18 +1,18 @@
 // Runs a year of weekly sweeping in a grid of 20,000 streets, checks the totals, and times each part.
 #include <stdio.h>
 #include <stdlib.h>
-#include <time.h>
 
 #include "curbs.h"
 #include "expect.h"
+#include "timer.h"
 
 enum { GRID = 100, STREETS = 2 * GRID * GRID, CURBS = 2 * STREETS };
 enum { LENGTH = 15000, CAR = 500, WEEKS = 52, TODAY = 7 * WEEKS };
 
 static void print_time(const char *part) {
-  static clock_t last;
-  clock_t now = clock();
-  printf("%6.2f s  %s\n", (double)(now - last) / CLOCKS_PER_SEC, part);
+  static double last;
+  double now = seconds();
+  printf("%6.2f s  %s\n", now - last, part);
   last = now;
 }
 

@@ -1,9 +1,8 @@
 // Times calls on one street of 50 km. Any that went through its history once for each of its
 // stretches would take seconds.
-#include <time.h>
-
 #include "curbs.h"
 #include "expect.h"
+#include "timer.h"
 
 enum { STREET = 1, LENGTH = 5000000, LOT = 1000, DRIVEWAY = 300, BLOCK = 2000, CAR = 500 };
 enum { WEEKS = 52, TODAY = 7 * WEEKS };
@@ -11,9 +10,9 @@ enum { WEEKS = 52, TODAY = 7 * WEEKS };
 // Each call needs a few hundredths of a second of the processor.
 #define EXPECT_QUICK(statement) \
   do { \
-    clock_t start = clock(); \
+    double start = seconds(); \
     statement; \
-    EXPECT(clock() - start < CLOCKS_PER_SEC); \
+    EXPECT(seconds() - start < 1); \
   } while (0)
 
 static curbs_Stretch left(int64_t from, int64_t to) {

@@ -1,10 +1,10 @@
 // Times plans for cities of 20,000 streets, in shapes that need many runs or long searches.
 #include <stdio.h>
 #include <stdlib.h>
-#include <time.h>
 
 #include "curbs.h"
 #include "expect.h"
+#include "timer.h"
 
 enum { STREETS = 20000, BLOCK = 15000, KM = 100000, TODAY = 0 };
 
@@ -36,12 +36,12 @@ static void time_plan(const char *name, const City *city, int64_t yard, int64_t 
   curbs_RunOptions options = {
     .yard = yard, .max_distance = max_distance, .min_visit_length = min_visit_length,
   };
-  clock_t start = clock();
+  double start = seconds();
   curbs_PlanOrProblem plan = curbs_Coverage_plan_runs(&city->record, TODAY, &options);
-  double seconds = (double)(clock() - start) / CLOCKS_PER_SEC;
+  double elapsed = seconds() - start;
   EXPECT(plan.kind == curbs_PlanOrProblem_ok && plan.ok.runs.size > 0);
-  printf("%6.2f s  plan %zu runs in %s\n", seconds, plan.ok.runs.size, name);
-  EXPECT(seconds < 4);
+  printf("%6.2f s  plan %zu runs in %s\n", elapsed, plan.ok.runs.size, name);
+  EXPECT(elapsed < 4);
 
   int64_t length = 0;
   for (size_t i = 0; i < plan.ok.runs.size; i++) {
