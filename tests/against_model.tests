@@ -10,9 +10,9 @@ import ../src/status { Day, Frequency, Status }
 import ../src/street { Section }
 import ../src/traffic { Traffic }
 import ../src/trips { TripOptions }
-import ./first_layout { saved_by_first_version }
-import ./model { Cell, Model, longest_miss }
-import ./run_model { ModelRun, Spot, drive, junction_limit, model_plan, sliver_spots }
+import ./helpers/saves { saved_by_first_version }
+import ./helpers/model { Cell, Model, longest_miss }
+import ./helpers/run_model { ModelRun, Spot, drive, junction_limit, model_plan, sliver_spots }
 
 const day_count = 8
 

@@ -1,8 +1,8 @@
 // Examples of repeated and late reports, in records that earlier versions of the library saved.
 
-import codec
-import ../curbs { Coverage, Report }
-import ./weekly_street { misses, right, round }
+import ../curbs { Coverage }
+import ./helpers/examples { misses, right, sweep, sweep_around }
+import ./helpers/saves { from_hex }
 
 // The weekly street, after rounds of 0 to 5,001 on days 7, 14 and 21, as e52f195 saved it.
 const early_unedited: List<Text> = [
@@ -42,50 +42,46 @@ const early_forgotten: List<Text> = [
   "d0071f9dadf3",
 ]
 
+// Each example also runs with the record saved again, which mustn't lose what `load` found out.
 fn load(hex: [Text]) -> Coverage {
-  city = Coverage.load(codec.from_hex(hex.join("")) else panic("it's written in hex"))
+  city = Coverage.load(from_hex(hex))
   if each(false, true) { Coverage.load(city.save()) } else { city }
 }
 
-// Sweeps street 1's right curb on the current map, apart from 2,000 to 2,500.
-fn sweep_around_car(edit city: Coverage, day: i32) {
-  for stretch in [right(0, 2000), right(2500, city.street_length(1))] {
-    city.report(Report { stretch, day, map_version: city.map_version() }, day)
-  }
-}
+const car = right(1, 2000, 2500)
 
 test "a repeat adds no miss to an early record of a street that shrank" {
   var city = load(early_shrunk)
-  for day in [i32(7), 14, 21] { round(edit city, 0, 5001, day) }
+  for day in [i32(7), 14, 21] { sweep(edit city, right(1, 0, 5001), day, on_map: 1) }
   expect misses(city) == []
 
-  sweep_around_car(edit city, 28)
-  expect misses(city) == [(right(2000, 2500), 1)]
+  sweep_around(edit city, car, 28)
+  expect misses(city) == [(car, 1)]
 }
 
 test "a repeat adds no miss to an early record that had forgotten its round" {
   var city = load(early_forgotten)
-  round(edit city, 0, 9000, 7)
+  sweep(edit city, right(1, 0, 9000), 7, on_map: 1)
   expect misses(city) == []
 
-  sweep_around_car(edit city, 28)
-  expect misses(city) == [(right(2000, 2500), 1)]
+  sweep_around(edit city, car, 28)
+  expect misses(city) == [(car, 1)]
 }
 
 test "a late report in such a record dates its curb, and only adds misses after the newest sweep" {
   var city = load(early_shrunk)
-  city.set_frequency(right(0, 6000), 1)
-  sweep_around_car(edit city, 20)
+  city.set_frequency(right(1, 0, 6000), 1)
+  sweep_around(edit city, car, 20)
   expect misses(city) == []
   expect city.sections(1).last()?.status.last_swept == 20
 
-  sweep_around_car(edit city, 22)
-  expect misses(city) == [(right(2000, 2500), 1)]
+  sweep_around(edit city, car, 22)
+  expect misses(city) == [(car, 1)]
 }
 
 test "a late report still adds misses to a saved record that can tell it from a repeat" {
   var city = load(each(early_unedited, later_shrunk))
-  for day in [i32(7), 14, 21] { round(edit city, 0, 5001, day) }
-  sweep_around_car(edit city, 0)
-  expect misses(city) == [(right(2000, 2500), 1)]
+  for day in [i32(7), 14, 21] { sweep(edit city, right(1, 0, 5001), day, on_map: 1) }
+  sweep_around(edit city, car, 0)
+  expect misses(city) == [(car, 1)]
 }

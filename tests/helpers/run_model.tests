@@ -1,9 +1,9 @@
 // Plans runs on the model in the plainest way, and follows a run's legs as a driver would.
 
-import ../src/blocks { Leg }
-import ../src/places { Side, Stretch }
-import ../src/runs { Reason, Run, RunOptions }
-import ../src/status { Status }
+import ../../src/blocks { Leg }
+import ../../src/places { Side, Stretch }
+import ../../src/runs { Reason, Run, RunOptions }
+import ../../src/status { Status }
 import ./model { Model }
 
 // The tests' junctions are numbered below this.

@@ -1,8 +1,8 @@
 // A slow and plain version of the library, which has a record for each centimeter of curb.
 
-import ../src/places { Side, Stretch }
-import ../src/status { Day, Frequency }
-import ../src/traffic { Traffic }
+import ../../src/places { Side, Stretch }
+import ../../src/status { Day, Frequency }
+import ../../src/traffic { Traffic }
 
 pub const longest_miss = 3
 

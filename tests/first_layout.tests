@@ -1,52 +1,0 @@
-// Writes any record as the library's first version would have, which left some things out.
-
-import bytes { Bytes }
-import crc
-import ../curbs { Coverage }
-import ../src/edit_log { EditLog }
-import ../src/places { Side }
-import ../src/status { Day }
-import ../src/street { Crossing }
-import ../src/strip { Strip }
-
-data FirstMark { day: Day, side: Side, from: u32, to: u32 }
-data FirstMarks { items: List<FirstMark> }
-data FirstDiary { swept: FirstMarks, passed: FirstMarks }
-
-data FirstStreet {
-  start: Int,
-  end: Int,
-  crossings: List<Crossing>,
-  left: Strip,
-  right: Strip,
-  diary: FirstDiary,
-}
-
-FirstStreet is Bytes { removed = ["traffic"] }
-
-data FirstRecord { longest_miss: Size, streets: Map<Int, FirstStreet>, edits: EditLog }
-
-FirstRecord is Bytes {
-  removed = ["last_forgotten", "former_curbs", "last_early_sweep"]
-}
-
-// That version also rounded its marks inward, so this can take some centimeters off each end.
-pub fn saved_by_first_version(city: Coverage, rounded_off: u32) -> List<u8> {
-  saved = city.save()
-  var record = bytes.try_decode<FirstRecord>(saved[..saved.size - 4]) else panic("it has them all")
-  for _, edit street in record.streets {
-    street.diary.swept.trim(rounded_off)
-    street.diary.passed.trim(rounded_off)
-  }
-
-  var body = bytes.encode(record)
-  body.put_le32(crc.crc32(0, body))
-  body
-}
-
-fn FirstMarks.trim(edit self, length: u32) {
-  @items.retain(mark => mark.to - mark.from > 2 * length)
-  for edit mark in @items {
-    (mark.from, mark.to) = (mark.from + length, mark.to - length)
-  }
-}

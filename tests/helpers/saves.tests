@@ -1,0 +1,67 @@
+// Takes saves apart, and makes ones that today's library wouldn't write.
+
+import bytes { Bytes }
+import codec
+import crc
+import ../../curbs { Coverage }
+import ../../src/edit_log { EditLog }
+import ../../src/places { Side }
+import ../../src/status { Day }
+import ../../src/street { Crossing }
+import ../../src/strip { Strip }
+
+pub fn from_hex(lines: [Text]) -> List<u8> {
+  codec.from_hex(lines.join("")) else panic("it's written in hex")
+}
+
+pub fn with_checksum(body: [u8]) -> List<u8> {
+  var saved = copy body
+  saved.put_le32(crc.crc32(0, saved))
+  saved
+}
+
+// Returns a record's save without its checksum.
+pub fn saved_body(city: Coverage) -> List<u8> {
+  saved = city.save()
+  saved[..saved.size - 4]
+}
+
+data FirstMark { day: Day, side: Side, from: u32, to: u32 }
+data FirstMarks { items: List<FirstMark> }
+data FirstDiary { swept: FirstMarks, passed: FirstMarks }
+
+data FirstStreet {
+  start: Int,
+  end: Int,
+  crossings: List<Crossing>,
+  left: Strip,
+  right: Strip,
+  diary: FirstDiary,
+}
+
+FirstStreet is Bytes { removed = ["traffic"] }
+
+data FirstRecord { longest_miss: Size, streets: Map<Int, FirstStreet>, edits: EditLog }
+
+FirstRecord is Bytes {
+  removed = ["last_forgotten", "former_curbs", "last_early_sweep"]
+}
+
+// Writes any record as the library's first version would have, which left some things out. That
+// version also rounded its marks inward, so this can take some centimeters off each end.
+pub fn saved_by_first_version(city: Coverage, rounded_off: u32) -> List<u8> {
+  var record = bytes.try_decode<FirstRecord>(saved_body(city)) else panic("it has them all")
+  for _, edit street in record.streets {
+    street.diary.swept.trim(rounded_off)
+    street.diary.passed.trim(rounded_off)
+  }
+
+  with_checksum(bytes.encode(record))
+}
+
+fn FirstMarks.trim(edit self, length: u32) {
+  @items.retain(mark => mark.to - mark.from > 2 * length)
+  for edit mark in @items {
+    (mark.from, mark.to) = (mark.from + length, mark.to - length)
+  }
+}
