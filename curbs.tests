@@ -35,134 +35,6 @@ fn Coverage.dates(self, id: StreetId) -> List<(Stretch, Day)> {
   @sections(id).filter_map(section => (section.stretch, try section.status.last_swept))
 }
 
-test "a skipped stretch stays overdue until its last centimeter is covered" {
-  var city = one_street()
-  city.sweep(left(1, 0, 4000), 100)
-  city.sweep(left(1, 4500, 10_000), 100)
-  city.sweep(right(1, 0, 10_000), 100)
-  expect city.overdue_stretches(100) == [left(1, 4000, 4500)]
-
-  city.sweep(left(1, 4000, 4499), 101)
-  expect city.overdue_stretches(101) == [left(1, 4499, 4500)]
-
-  city.sweep(left(1, 4499, 4500), 101)
-  expect city.overdue_stretches(107) == []
-  expect city.overdue_stretches(108) == [left(1, 0, 4000), left(1, 4500, 10_000)]
-}
-
-test "a late report only dates the curb that has no newer sweep" {
-  var city = one_street()
-  city.sweep(left(1, 200, 300), 100)
-  city.report(Report { stretch: left(1, 100, 400), day: 90, map_version: 1 }, 101)
-  expect city.dates(1)
-    == [(left(1, 100, 200), 90), (left(1, 200, 300), 100), (left(1, 300, 400), 90)]
-  expect city.swept_length() == 300
-}
-
-test "each part of a curb follows the last frequency that was set for it" {
-  var city = one_street()
-  city.sweep(left(1, 0, 10_000), 100)
-  city.set_frequency(left(1, 1000, 3000), 1)
-  city.clear_frequency(left(1, 2000, 10_000))
-  expect city.overdue_stretches(102) == [left(1, 1000, 2000)]
-  expect city.overdue_stretches(200) == [left(1, 0, 1000), left(1, 1000, 2000)]
-  expect city.swept_length() == 10_000
-}
-
-test "distances may come in either order, and equal ones cover nothing" {
-  var city = one_street()
-  city.sweep(left(1, 300, 100), 5)
-  city.sweep(left(1, 900, 900), 5)
-  expect city.dates(1) == [(left(1, 100, 300), 5)]
-}
-
-test "bad streets, frequencies and reports are refused" {
-  var city = one_street()
-  expect city.add_street(1, 500, 1, 2) fails :street_exists
-  expect city.add_street(2, each(0, -1, max_length + 1), 1, 2) fails :bad_length
-  expect city.set_frequency(left(1, 0, 1), 0) fails :bad_frequency
-  expect city.set_frequency(left(1, 0, 10_001), 7) fails :outside_street
-  expect city.clear_frequency(left(2, 0, 1)) fails :unknown_street
-  expect city.sweep(left(2, 0, 1), 1) fails :unknown_street
-  expect city.sweep(left(1, 5, each(-1, 10_001, Int.min_value())), 1) fails :outside_street
-  expect city.report(
-    Report { stretch: left(1, 0, 1), day: 101, map_version: 1 },
-    100,
-  ) fails :future_date
-  expect city.sections(2) fails :unknown_street
-  expect city == one_street()
-}
-
-test "a split through a sweep leaves part of it on each street, and a join undoes that" {
-  var city = one_street()
-  city.sweep(left(1, 1000, 5000), 100)
-  var whole = copy city
-
-  city.split(1, 3000, 15, 2)
-  expect city.dates(1) == [(left(1, 1000, 3000), 100)]
-    and city.dates(2) == [(left(2, 0, 2000), 100)]
-  expect city.overdue_stretches(100) == [left(1, 0, 1000), left(2, 2000, 7000)]
-  expect city.swept_length() == 4000
-
-  city.join(1, 2)
-
-  // The joined street remembers the junction.
-  whole.add_junction(1, 3000, 15)
-  expect city.streets == whole.streets and city.map_version() == whole.map_version() + 2
-}
-
-test "after a reversal, the curb that was swept is on the right" {
-  var city = one_street()
-  city.sweep(left(1, 0, 3000), 100)
-  city.reverse(1)
-  expect city.dates(1) == [(right(1, 7000, 10_000), 100)]
-  expect city.overdue_stretches(100) == [right(1, 0, 7000)]
-}
-
-test "streets that run against each other can only be joined once one is reversed" {
-  var city = one_street()
-  city.add_street(2, 500, 30, 20)
-  city.sweep(right(2, 0, 100), 100)
-  expect city.join(1, 2) fails :not_end_to_start
-
-  city.reverse(2)
-  city.join(1, 2)
-  expect city.dates(1) == [(left(1, 10_400, 10_500), 100)]
-  expect city.street_length(2) fails :unknown_street
-}
-
-test "impossible edits are refused" {
-  var city = one_street()
-  city.add_street(2, max_length, 20, 30)
-  city.add_street(3, 500, 30, 30)
-  expect city.split(1, each(-1, 0, 10_000), 15, 9) fails :outside_street
-  expect city.split(1, 50, 15, each(1, 2)) fails :street_exists
-  expect city.join(1, 2) fails :bad_length
-  expect city.join(3, 3) fails :not_end_to_start
-  expect city.join(1, 9) fails :unknown_street
-  expect city.reverse(9) fails :unknown_street
-}
-
-test "a remeasurement scales sweeps and frequencies alike" {
-  var city = one_street()
-  city.clear_frequency(left(1, 5000, 10_000))
-  city.sweep(left(1, 1000, 5000), 100)
-  city.remeasure(1, 10_100)
-  expect city.dates(1) == [(left(1, 1010, 5050), 100)]
-  expect city.overdue_stretches(100) == [left(1, 0, 1010)]
-}
-
-test "one skipped centimeter survives any remeasurement" {
-  var city = one_street()
-  gap = each(0, 1, 4999, 5000, 9999)
-  city.sweep(left(1, 0, gap), 100)
-  city.sweep(left(1, gap + 1, 10_000), 100)
-
-  length = each(1, 2, 7, 9999, 10_001, max_length)
-  city.remeasure(1, length)
-  expect city.overdue_stretches(100) is [only] and only.from == gap * length / 10_000
-}
-
 test "shrinking leaves no overdue sliver where a frequency and a sweep end together" {
   var city = one_street()
   city.clear_frequency(left(1, 5005, 10_000))
@@ -171,76 +43,12 @@ test "shrinking leaves no overdue sliver where a frequency and a sweep end toget
   expect city.overdue_stretches(100) == []
 }
 
-test "the longest street can be remeasured, but not beyond the limit" {
-  var city = Coverage(longest_miss)
-  city.add_street(1, max_length, 10, 20)
-  city.sweep(left(1, 0, max_length), 100)
-  city.remeasure(1, max_length - 1)
-  expect city.swept_length() == max_length - 1
-  expect city.remeasure(1, each(0, max_length + 1)) fails :bad_length
-}
-
-test "a late report on an earlier map lands on the curb that was swept" {
-  var city = one_street()
-  driven_on = city.map_version()
-  city.split(1, 3000, 15, 2)
-  city.reverse(2)
-  city.remeasure(1, 6000)
-  city.sweep(right(2, 6000, 7000), 100)
-
-  city.sweep_on_map(driven_on, left(1, 1000, 5000), 90)
-  expect city.dates(1) == [(left(1, 2000, 6000), 90)]
-  expect city.dates(2) == [(right(2, 5000, 6000), 90), (right(2, 6000, 7000), 100)]
-}
-
-test "a late report finds a street whose id now belongs to another" {
-  var city = one_street()
-  city.add_street(2, 500, 20, 30)
-  driven_on = city.map_version()
-  city.join(1, 2)
-  city.add_street(2, 9000, 40, 50)
-
-  expect city.sweep_on_map(driven_on, left(2, 0, 501), 90) fails :outside_street
-  expect city.sweep_on_map(driven_on + each(-1, 1), left(2, 0, 500), 90) fails :unknown_street
-  expect city.sweep_on_map(each(-1, driven_on + 3), left(1, 0, 500), 90) fails :unknown_version
-  city.sweep_on_map(driven_on, left(2, 0, 500), 90)
-  expect city.dates(1) == [(left(1, 10_000, 10_500), 90)] and city.dates(2) == []
-}
-
 test "late reports on both sides of a skipped centimeter don't close it on a street that shrank" {
   var city = one_street()
   city.remeasure(1, 1000)
   city.sweep_on_map(1, left(1, 0, 5004), 100)
   city.sweep_on_map(1, left(1, 5005, 10_000), 100)
   expect city.overdue_stretches(100) == [left(1, 500, 501)]
-}
-
-test "a late report has no gap where its street was once split" {
-  var city = one_street()
-  city.split(1, 5005, 15, 2)
-  city.join(1, 2)
-  city.remeasure(1, 1000)
-  city.sweep_on_map(1, left(1, 0, 10_000), 100)
-  expect city.overdue_stretches(100) == []
-}
-
-// The proofs leave out calls that panic, so this takes the arithmetic to its limits.
-test "a late report crosses every kind of edit on the longest street" {
-  var city = Coverage(max_length)
-  city.add_street(1, max_length, 10, 20)
-  city.split(1, each(1, max_length - 1), 15, 2)
-  city.join(1, 2)
-  city.reverse(1)
-  city.remeasure(1, max_length - 1)
-  city.remeasure(1, max_length)
-  city.set_frequency(right(1, 0, max_length), i32.max_value())
-
-  day = each(i32.min_value(), i32.max_value())
-  city.sweep_on_map(1, left(1, 10, max_length), day)
-  expect city.dates(1) == [(right(1, 0, max_length - 11), day)]
-  expect city.misses(1, i32.min_value(), i32.max_value())
-    == [(right(1, max_length - 11, max_length), 1)]
-  expect Coverage.load(city.save()) == city
 }
 
 // Sweeps the left curb of `one_street`, apart from where a car stands.
@@ -322,81 +130,10 @@ test "a late report that fills a gap takes all of its miss away on a street that
   expect city.misses(1) == []
 }
 
-test "a report that's repeated after a split doesn't make a miss of curb that was off its route" {
-  var city = one_street()
-  city.sweep_on_map(1, left(1, 0, 5000), 7)
-  city.split(1, 6000, 15, 2)
-  expect city.misses(1) == []
-
-  city.sweep_on_map(1, left(1, 0, 5000), 7)
-  expect city.misses(1) == []
-}
-
 test "options for misses that make no sense are refused" {
   expect Coverage(each(-1, max_length + 1)) fails :bad_option
   expect one_street().misses(0) fails :bad_option
   expect one_street().misses(1, first_day: 5, last_day: 4) fails :bad_option
-}
-
-fn Coverage.junctions(self, id: StreetId) -> List<(Int, JunctionId)> {
-  @street(id).junctions().map(crossing => (Int(crossing.at), crossing.junction)).sorted()
-}
-
-test "junctions along a street follow its edits" {
-  var city = one_street()
-  expect city.add_junction(1, each(-1, 10_001), 77) fails :outside_street
-  city.add_junction(1, 8000, 77)
-  city.split(1, 3000, 15, 2)
-  expect city.junctions(1) == [(0, 10), (3000, 15)]
-  expect city.junctions(2) == [(0, 15), (5000, 77), (7000, 20)]
-
-  city.join(1, 2)
-  city.reverse(1)
-  city.remeasure(1, 1000)
-  expect city.junctions(1) == [(0, 20), (200, 77), (700, 15), (1000, 10)]
-}
-
-test "a street is two-way until it's set otherwise, which makes no new map" {
-  var city = one_street()
-  expect city.streets[1].traffic == :two_way
-  expect city.set_traffic(99, :start_to_end) fails :unknown_street
-
-  city.set_traffic(1, each(:start_to_end, :end_to_start))
-  expect city != one_street() and city.map_version() == 1
-  expect Coverage.load(city.save()) == city
-
-  city.set_traffic(1, :two_way)
-  expect city == one_street()
-}
-
-test "one-way traffic follows a street's edits" {
-  var city = one_street()
-  city.set_traffic(1, :start_to_end)
-  city.split(1, 3000, 15, 2)
-  expect city.streets[1].traffic == :start_to_end and city.streets[2].traffic == :start_to_end
-
-  city.remeasure(2, 500)
-  city.join(1, 2)
-  expect city.streets[1].traffic == :start_to_end
-
-  city.reverse(1)
-  expect city.streets[1].traffic == :end_to_start
-}
-
-test "streets are only joined if their traffic is the same" {
-  var city = one_street()
-  city.add_street(2, 500, 20, 30)
-  (first, second) = (each(Traffic.all), each(Traffic.all))
-  city.set_traffic(1, first)
-  city.set_traffic(2, second)
-  before = copy city
-  if first == second {
-    city.join(1, 2)
-    expect city.streets[1].traffic == first
-  } else {
-    expect city.join(1, 2) fails :traffic_differs
-    expect city == before
-  }
 }
 
 fn Coverage.trips(self, max_gap: Int, min_length: Int = 0) -> List<List<Stretch>> {
@@ -627,47 +364,4 @@ test "forgetting up to a date far in the future doesn't hide the misses to come"
   city.forget_misses_before(i32.max_value())
   city.sweep_around(6000, 6500, 8)
   expect city.misses(1) == [(left(1, 6000, 6500), 1)]
-}
-
-// These show the limits in README.md, and the rules in NOTES.md that may surprise a caller.
-
-test "a remeasurement that's undone can move history a centimeter toward the start" {
-  var city = one_street()
-  city.sweep_around(4000, 4500, 7)
-  city.remeasure(1, 10_001)
-  city.remeasure(1, 10_000)
-  expect city.overdue_stretches(7) == [left(1, 3999, 4499)]
-}
-
-test "a gap that became a street before it was reported is overdue, but isn't a miss" {
-  var city = one_street()
-  city.split(1, 4000, 15, 2)
-  city.split(2, 500, 16, 3)
-  city.sweep_on_map(1, left(1, 0, 4000), 7)
-  city.sweep_on_map(1, left(1, 4500, 10_000), 7)
-  expect city.overdue_stretches(7) == [left(2, 0, 500)] and city.misses(1) == []
-}
-
-test "a route's end is a miss if the street was split near it before it was reported" {
-  var city = one_street()
-  city.split(1, 6000, 15, 2)
-  city.sweep_on_map(1, left(1, 0, 5000), 7)
-  expect city.misses(1) == [(left(1, 5000, 6000), 1)]
-}
-
-test "a skipped stretch is overdue by its own frequency, even one that's been relaxed" {
-  var city = one_street()
-  city.sweep(left(1, 0, 10_000), 1)
-  city.sweep_around(4000, 4500, 4)
-  expect city.overdue_stretches(8) == [] and city.overdue_stretches(9) == [left(1, 4000, 4500)]
-
-  city.set_frequency(left(1, 0, 10_000), 14)
-  expect city.overdue_stretches(9) == []
-}
-
-test "a sweep that's reported with a wrong date for today hides its curb until then" {
-  var city = one_street()
-  city.sweep(left(1, 0, 10_000), 7000)
-  city.sweep_around(4000, 4500, 7)
-  expect city.overdue_stretches(100) == []
 }

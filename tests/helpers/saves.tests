@@ -5,9 +5,10 @@ import codec
 import crc
 import ../../curbs { Coverage }
 import ../../src/edit_log { EditLog }
-import ../../src/places { Side }
+import ../../src/former_curbs { FormerCurbs }
+import ../../src/places { Side, StreetId }
 import ../../src/status { Day }
-import ../../src/street { Crossing }
+import ../../src/street { Crossing, Street }
 import ../../src/strip { Strip }
 
 pub fn from_hex(lines: [Text]) -> List<u8> {
@@ -24,6 +25,20 @@ pub fn with_checksum(body: [u8]) -> List<u8> {
 pub fn saved_body(city: Coverage) -> List<u8> {
   saved = city.save()
   saved[..saved.size - 4]
+}
+
+// The fields of a record, for a test to read or to change, with nothing to keep them in agreement.
+pub data Parts is Bytes {
+  longest_miss: Size,
+  streets: Map<StreetId, Street>,
+  edits: EditLog,
+  last_forgotten: Day?,
+  former_curbs: FormerCurbs,
+  last_early_sweep: Day?,
+}
+
+pub fn parts_of(city: Coverage) -> Parts {
+  bytes.try_decode<Parts>(saved_body(city)) else panic("a save has just those fields")
 }
 
 data FirstMark { day: Day, side: Side, from: u32, to: u32 }
