@@ -35,22 +35,6 @@ fn Coverage.dates(self, id: StreetId) -> List<(Stretch, Day)> {
   @sections(id).filter_map(section => (section.stretch, try section.status.last_swept))
 }
 
-test "shrinking leaves no overdue sliver where a frequency and a sweep end together" {
-  var city = one_street()
-  city.clear_frequency(left(1, 5005, 10_000))
-  city.sweep(left(1, 0, 5005), 100)
-  city.remeasure(1, 1000)
-  expect city.overdue_stretches(100) == []
-}
-
-test "late reports on both sides of a skipped centimeter don't close it on a street that shrank" {
-  var city = one_street()
-  city.remeasure(1, 1000)
-  city.sweep_on_map(1, left(1, 0, 5004), 100)
-  city.sweep_on_map(1, left(1, 5005, 10_000), 100)
-  expect city.overdue_stretches(100) == [left(1, 500, 501)]
-}
-
 // Sweeps the left curb of `one_street`, apart from where a car stands.
 fn Coverage.sweep_around(edit self, car_from: Int, car_to: Int, day: Day) {
   @sweep(left(1, 0, car_from), day)
@@ -65,121 +49,6 @@ fn Coverage.misses(
 ) -> List<(Stretch, Int)> {
   @missed_spots(MissQuery { first_day, last_day, min_times })
     .map(spot => (spot.stretch, spot.times))
-}
-
-test "a car that parks in about the same place makes one spot, and the worst comes first" {
-  var city = one_street()
-  city.sweep_around(4000, 4500, 7)
-  city.sweep_around(4100, 4600, 14)
-  city.sweep_around(4200, 4700, 21)
-  city.sweep_around(0, 500, 28)
-  city.sweep_around(0, 500, 35)
-  city.sweep_around(0, 500, 35)
-  expect city.misses(2) == [(left(1, 4100, 4600), 3), (left(1, 0, 500), 2)]
-  expect city.misses(3) == [(left(1, 4200, 4500), 3)]
-  expect city.misses(2, first_day: 14, last_day: 28) == [(left(1, 4200, 4600), 2)]
-}
-
-test "a gap isn't a miss if it's long, has no frequency, or is filled by a late report" {
-  var city = one_street()
-  city.sweep_around(3000, 3001 + longest_miss, 7)
-  city.sweep_around(3000, 3000 + longest_miss, 14)
-  expect city.misses(1) == [(left(1, 3000, 5000), 1)]
-
-  city.clear_frequency(left(1, 3000, 4000))
-  city.sweep(left(1, 4500, 5000), 14)
-  expect city.misses(1) == [(left(1, 4000, 4500), 1)]
-}
-
-test "a return trip cleans a spot, and neither adds a miss nor takes one away" {
-  var city = one_street()
-  city.sweep_around(500, 1000, 7)
-  city.report(
-    Report { stretch: left(1, 500, 1000), day: each(7, 8), map_version: 1, is_return_trip: true },
-    8,
-  )
-  expect city.overdue_stretches(8) == [] and city.misses(1) == [(left(1, 500, 1000), 1)]
-}
-
-test "a missed spot survives becoming a street of its own" {
-  var city = one_street()
-  city.sweep_around(4000, 4500, 7)
-  city.split(1, 4000, 15, 2)
-  city.split(2, 500, 16, 3)
-  city.reverse(2)
-  city.remeasure(2, 490)
-  expect city.misses(1) == [(right(2, 0, 490), 1)]
-}
-
-test "late reports that touch leave no missed spot between them on a street that shrank" {
-  var city = one_street()
-  city.remeasure(1, 9900)
-  for day in [i32(7), 14, 21] {
-    city.sweep_on_map(1, left(1, 0, 5001), day)
-    city.sweep_on_map(1, left(1, 5001, 10_000), day)
-  }
-
-  expect city.misses(1) == []
-}
-
-test "a late report that fills a gap takes all of its miss away on a street that shrank" {
-  var city = one_street()
-  city.sweep_around(4001, 4501, 7)
-  city.remeasure(1, 9900)
-  city.sweep_on_map(1, left(1, 4001, 4501), 7)
-  expect city.misses(1) == []
-}
-
-test "options for misses that make no sense are refused" {
-  expect Coverage(each(-1, max_length + 1)) fails :bad_option
-  expect one_street().misses(0) fails :bad_option
-  expect one_street().misses(1, first_day: 5, last_day: 4) fails :bad_option
-}
-
-fn Coverage.trips(self, max_gap: Int, min_length: Int = 0) -> List<List<Stretch>> {
-  trips = @return_trips(100, TripOptions { max_gap, min_length })
-  trips.map(trip => trip.sections.map(section => section.stretch))
-}
-
-// Streets 1 and 3 end at the two ends of street 2, and street 4 meets no other.
-fn city_with_overdue(stretches: [Stretch]) -> Coverage {
-  var city = Coverage(longest_miss)
-  city.add_street(1, 10_000, 10, 20)
-  city.add_street(2, 1000, 20, 30)
-  city.add_street(3, 10_000, 40, 30)
-  city.add_street(4, 10_000, 50, 60)
-  for stretch in stretches { city.set_frequency(stretch, 7) }
-  city
-}
-
-test "stretches on either curb are worth a trip together, but not alone" {
-  stretches: List<Stretch> = [left(1, 0, 500), left(1, 3000, 3500), right(1, 1500, 2000)]
-  city = city_with_overdue(stretches)
-  expect city.trips(1000, min_length: 1500) == [stretches]
-  expect city.trips(1000, min_length: 1501) == []
-  expect city.trips(999, min_length: 501) == []
-  expect city.overdue_stretches(100) == stretches
-}
-
-test "a trip can drive through a clean street, but not to one that isn't connected" {
-  (a, b, apart) = (left(1, 9000, 9900), right(3, 9000, 9800), left(4, 0, 1000))
-  city = city_with_overdue([a, b, apart])
-  expect city.trips(each(1300, Int.max_value())) == [[a, b], [apart]]
-  expect city.trips(1299) == [[apart], [a], [b]]
-}
-
-test "a trip can still turn off where two streets were joined" {
-  var city = city_with_overdue([left(1, 9000, 9900)])
-  city.add_street(5, 1000, 20, 70)
-  city.set_frequency(left(5, 100, 200), 7)
-  city.join(1, 2)
-  expect city.trips(200) == [[left(1, 9000, 9900), left(5, 100, 200)]]
-}
-
-test "a clean city needs no trips, and negative options are refused" {
-  expect Coverage(0).trips(5) == [] and city_with_overdue([]).trips(5) == []
-  expect one_street().trips(-1) fails :bad_option
-  expect one_street().trips(0, min_length: -1) fails :bad_option
 }
 
 fn city_with_history() -> Coverage {
@@ -311,7 +180,8 @@ fn Coverage.try_every_call(edit self) {
     })
   }
 
-  _ = (@trips(Int.max_value()), @misses(1), @swept_length())
+  _ = @return_trips(100, TripOptions { max_gap: Int.max_value(), min_length: 0 })
+  _ = (@misses(1), @swept_length())
   @forget_misses_before(8)
 }
 
@@ -329,39 +199,4 @@ test "a record that's damaged behind a good checksum is refused, or else is safe
       expect Coverage.load(city.save()) == city
     }
   }
-}
-
-test "forgetting old misses keeps the later ones, and every sweep date" {
-  var city = one_street()
-  city.sweep_around(4000, 4500, 7)
-  city.sweep_around(6000, 6500, 8)
-  dates = city.dates(1)
-  city.forget_misses_before(8)
-  expect city.misses(1) == [(left(1, 6000, 6500), 1)] and city.dates(1) == dates
-}
-
-test "a report that's repeated after its day was forgotten doesn't invent a miss" {
-  var city = one_street()
-  city.sweep(left(1, 0, 500), 7)
-  city.sweep(left(1, 500, 10_000), 7)
-  city.forget_misses_before(8)
-  city = Coverage.load(city.save())
-  city.sweep(left(1, 500, 10_000), 7)
-  expect city.misses(1) == []
-}
-
-test "a report of a forgotten day still dates its curb" {
-  var city = one_street()
-  city.sweep(left(1, 0, 500), 7)
-  city.forget_misses_before(8)
-  city.sweep(left(1, 500, 10_000), 7)
-  expect city.dates(1) == [(left(1, 0, 10_000), 7)]
-}
-
-test "forgetting up to a date far in the future doesn't hide the misses to come" {
-  var city = one_street()
-  city.sweep_around(4000, 4500, 7)
-  city.forget_misses_before(i32.max_value())
-  city.sweep_around(6000, 6500, 8)
-  expect city.misses(1) == [(left(1, 6000, 6500), 1)]
 }

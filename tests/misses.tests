@@ -1,9 +1,63 @@
-// Examples of the rule that a gap only counts as a miss if its curb was due.
+// Which gaps in a round are misses, that they only count if the curb was due, and the spots listed.
 
 import random
-import ../curbs { Coverage }
+import ../curbs { Coverage, Report }
+import ../src/places { max_length }
 import ../src/status { Day }
-import ./helpers/examples { centimeters, misses, overdue, return_trip, right, sweep, weekly_street }
+import ./helpers/examples {
+  centimeters, left, longest_miss, misses, overdue, return_trip, right, sweep, sweep_around,
+  weekly_street,
+}
+
+test "a car that parks in about the same place makes one spot, and the worst comes first" {
+  var city = weekly_street()
+  sweep_around(edit city, right(1, 4000, 4500), 7)
+  sweep_around(edit city, right(1, 4100, 4600), 14)
+  sweep_around(edit city, right(1, 4200, 4700), 21)
+  sweep_around(edit city, right(1, 0, 500), 28)
+  sweep_around(edit city, right(1, 0, 500), 35)
+  sweep_around(edit city, right(1, 0, 500), 35)
+  expect misses(city, min_times: 2) == [(right(1, 4100, 4600), 3), (right(1, 0, 500), 2)]
+  expect misses(city, min_times: 3) == [(right(1, 4200, 4500), 3)]
+  expect misses(city, first_day: 14, last_day: 28, min_times: 2) == [(right(1, 4200, 4600), 2)]
+}
+
+test "a gap isn't a miss if it's long, has no frequency, or is filled by a late report" {
+  var city = weekly_street()
+  sweep_around(edit city, right(1, 3000, 3001 + longest_miss), 7)
+  sweep_around(edit city, right(1, 3000, 3000 + longest_miss), 14)
+  expect misses(city) == [(right(1, 3000, 5000), 1)]
+
+  city.clear_frequency(right(1, 3000, 4000))
+  sweep(edit city, right(1, 4500, 5000), 14)
+  expect misses(city) == [(right(1, 4000, 4500), 1)]
+}
+
+test "a return trip cleans a spot, and neither adds a miss nor takes one away" {
+  var city = weekly_street()
+  sweep_around(edit city, right(1, 500, 1000), 7)
+  city.report(
+    Report { stretch: right(1, 500, 1000), day: each(7, 8), map_version: 1, is_return_trip: true },
+    8,
+  )
+  expect overdue(city, 8) == [] and misses(city) == [(right(1, 500, 1000), 1)]
+}
+
+test "a missed spot survives becoming a street of its own" {
+  var city = weekly_street()
+  sweep_around(edit city, right(1, 4000, 4500), 7)
+  city.split(1, 4000, 15, 2)
+  city.split(2, 500, 16, 3)
+  city.reverse(2)
+  city.remeasure(2, 490)
+  expect misses(city) == [(left(2, 0, 490), 1)]
+}
+
+test "options for misses that make no sense are refused" {
+  expect Coverage(each(-1, max_length + 1)) fails :bad_option
+  expect misses(weekly_street(), min_times: 0) fails :bad_option
+  expect misses(weekly_street(), first_day: 5, last_day: 4) fails :bad_option
+}
 
 test "the weekly end of a daily street isn't missed between its rounds" {
   var city = weekly_street()

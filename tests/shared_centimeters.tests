@@ -1,8 +1,8 @@
-// Examples of centimeters that stand for several old ones, and are swept by late reports.
+// Examples of centimeters that stand for several former ones, because their street shrank.
 
 import ../curbs { Coverage }
 import ./helpers/examples {
-  dates, overdue, overdue_dates, return_trip, right, sweep, weekly_street,
+  dates, misses, overdue, overdue_dates, return_trip, right, sweep, sweep_around, weekly_street,
 }
 
 test "a run that's reported in full leaves nothing overdue on a street that shrank" {
@@ -16,7 +16,7 @@ test "a run that's reported in full leaves nothing overdue on a street that shra
     == [(right(1, 0, 4951), 14), (right(1, 4951, 5445), 15), (right(1, 5445, 9900), 14)]
 }
 
-test "an old centimeter that had no frequency needn't be swept" {
+test "a former centimeter that had no frequency needn't be swept" {
   var city = weekly_street()
   city.clear_frequency(right(1, 0, 5001))
   sweep(edit city, right(1, 5501, 10_000), 14, on_map: 1)
@@ -45,7 +45,7 @@ test "late reports that touch leave nothing between them, whatever happens in be
   expect overdue(city, 8) == [] and city.swept_length() == if is_edited { 9700 } else { 9900 }
 }
 
-test "a shared centimeter takes the oldest date of its old ones" {
+test "a shared centimeter takes the oldest date of its former ones" {
   var city = weekly_street()
   city.remeasure(1, 9900)
   sweep(edit city, right(1, 0, 5001), 7, on_map: 1)
@@ -69,7 +69,7 @@ test "a shared centimeter keeps its own date if that's newer" {
     == [(right(1, 0, 4950), 7), (right(1, 4950, 4951), 9), (right(1, 4951, 9900), 7)]
 }
 
-test "where the old frequencies differed or there were none, one report has to cover them all" {
+test "where the former frequencies differed or there were none, one report has to cover them all" {
   var city = weekly_street()
   if each(false, true) {
     city.set_frequency(right(1, 0, 5001), 1)
@@ -85,4 +85,39 @@ test "where the old frequencies differed or there were none, one report has to c
 
   sweep(edit city, right(1, 5000, 5002), 7, on_map: 1)
   expect overdue(city, 7) == []
+}
+
+test "shrinking leaves no overdue sliver where a frequency and a sweep end together" {
+  var city = weekly_street()
+  city.clear_frequency(right(1, 5005, 10_000))
+  sweep(edit city, right(1, 0, 5005), 100)
+  city.remeasure(1, 1000)
+  expect overdue(city, 100) == []
+}
+
+test "late reports on both sides of a skipped centimeter don't close it on a street that shrank" {
+  var city = weekly_street()
+  city.remeasure(1, 1000)
+  sweep(edit city, right(1, 0, 5004), 100, on_map: 1)
+  sweep(edit city, right(1, 5005, 10_000), 100, on_map: 1)
+  expect overdue(city, 100) == [right(1, 500, 501)]
+}
+
+test "late reports that touch leave no missed spot between them on a street that shrank" {
+  var city = weekly_street()
+  city.remeasure(1, 9900)
+  for day in [i32(7), 14, 21] {
+    sweep(edit city, right(1, 0, 5001), day, on_map: 1)
+    sweep(edit city, right(1, 5001, 10_000), day, on_map: 1)
+  }
+
+  expect misses(city) == []
+}
+
+test "a late report that fills a gap takes all of its miss away on a street that shrank" {
+  var city = weekly_street()
+  sweep_around(edit city, right(1, 4001, 4501), 7)
+  city.remeasure(1, 9900)
+  sweep(edit city, right(1, 4001, 4501), 7, on_map: 1)
+  expect misses(city) == []
 }
