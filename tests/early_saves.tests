@@ -1,8 +1,19 @@
-// Examples of repeated and late reports, in records that earlier versions of the library saved.
+// Records that earlier versions of the library saved, and repeated and late reports in those.
 
 import ../curbs { Coverage }
+import ../src/former_curbs { FormerCurbs }
 import ./helpers/examples { misses, right, sweep, sweep_around }
-import ./helpers/saves { from_hex }
+import ./helpers/saves { Parts, city_with_history, from_hex, parts_of }
+
+// What the first version of the library saved for `city_with_history`.
+const first_saved: List<Text> = [
+  "83333d326bbc9965c1c35d01c15baa848c5ad85dc5b595db020119102719b80bc2b7a70282413607711970171958",
+  "1bc14d1984c80b0b3cd85dc5b5197017020119b80bc2294e01192823620186241f0655f461877bdb9c3afe0a82c5",
+  "b509f7192823a302c5b5a4cd196b128230af71d0070719ac018230af71d0e00719110f8230af71d0070714a102ad",
+  "42eb711970170f82be66a5e681f609a204610ab815e449b2c5196b1200c0065507192823191714c006550781f609",
+  "a104610ab815e449b2c519282300c006550782c5b509f7192823a102c5b5a4cd1928238230af71d0e0e019d007b1",
+  "a5f899",
+]
 
 // The weekly street, after rounds of 0 to 5,001 on days 7, 14 and 21, as e52f195 saved it.
 const early_unedited: List<Text> = [
@@ -49,6 +60,18 @@ fn load(hex: [Text]) -> Coverage {
 }
 
 const car = right(1, 2000, 2500)
+
+test "a record that the first version saved still loads" {
+  // That version didn't keep a street's curbs when it shrank, and couldn't tell a repeat.
+  expected = Parts {
+    ..parts_of(city_with_history()),
+    former_curbs: FormerCurbs.new(),
+    last_early_sweep: 7,
+  }
+
+  city = load(first_saved)
+  expect parts_of(city) == expected and city == Coverage.load(expected.saved())
+}
 
 test "a repeat adds no miss to an early record of a street that shrank" {
   var city = load(early_shrunk)

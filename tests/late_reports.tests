@@ -25,18 +25,11 @@ test "a late report finds a street whose id now belongs to another" {
   city.add_street(2, 9000, 40, 50)
 
   expect sweep(edit city, right(2, 0, 501), 90, on_map: driven_on) fails :outside_street
-  expect sweep(
-    edit city,
-    right(2, 0, 500),
-    90,
-    on_map: driven_on + each(-1, 1),
-  ) fails :unknown_street
-  expect sweep(
-    edit city,
-    right(1, 0, 500),
-    90,
-    on_map: each(-1, driven_on + 3),
-  ) fails :unknown_version
+
+  (without_it, no_map) = (driven_on + each(-1, 1), each(-1, driven_on + 3))
+  expect sweep(edit city, right(2, 0, 500), 90, on_map: without_it) fails :unknown_street
+  expect sweep(edit city, right(1, 0, 500), 90, on_map: no_map) fails :unknown_version
+
   sweep(edit city, right(2, 0, 500), 90, on_map: driven_on)
   expect dates(city, 1) == [(right(1, 10_000, 10_500), 90)] and dates(city, 2) == []
 }

@@ -10,6 +10,18 @@ import ../../src/places { Side, StreetId }
 import ../../src/status { Day }
 import ../../src/street { Crossing, Street }
 import ../../src/strip { Strip }
+import ./examples { left, sweep_around, weekly_street }
+
+// It has been through every kind of edit. Some saves in hex are of this, so it mustn't change.
+pub fn city_with_history() -> Coverage {
+  var city = weekly_street(:left)
+  sweep_around(edit city, left(1, 4000, 4500), 7)
+  city.split(1, 3000, 15, 2)
+  city.remeasure(2, 6000)
+  city.join(1, 2)
+  city.reverse(1)
+  city
+}
 
 pub fn from_hex(lines: [Text]) -> List<u8> {
   codec.from_hex(lines.join("")) else panic("it's written in hex")
@@ -40,6 +52,8 @@ pub data Parts is Bytes {
 pub fn parts_of(city: Coverage) -> Parts {
   bytes.try_decode<Parts>(saved_body(city)) else panic("a save has just those fields")
 }
+
+pub fn Parts.saved(self) -> List<u8> { with_checksum(bytes.encode(self)) }
 
 data FirstMark { day: Day, side: Side, from: u32, to: u32 }
 data FirstMarks { items: List<FirstMark> }
