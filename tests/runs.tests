@@ -1,97 +1,53 @@
-// Examples of planned runs, in a town of three streets.
+// Examples of planned runs, on a ring of three streets.
 
-import ../curbs { Coverage, Report }
-import ../src/places { Side, Stretch, max_length }
-import ../src/runs { Plan, Reason, Run, RunOptions }
-import ../src/status { Day, Status }
+import ../curbs { Coverage }
+import ../src/places { Stretch, max_length }
+import ../src/status { Status }
+import ./helpers/examples { return_trip, sweep }
+import ./helpers/town { left_over, legs, plan, runs, swept, today, town }
 
-pub const today = 15
 const a = Stretch { street: 1, side: :right, from: 2000, to: 2600 }
 const b = Stretch { street: 1, side: :left, from: 7000, to: 7500 }
 const c = Stretch { street: 2, side: :right, from: 4000, to: 5000 }
 
-pub fn sweep(edit city: Coverage, stretch: Stretch, day: Day) {
-  city.report(Report { stretch, day, map_version: city.map_version() }, today)
-}
+// Only a, b and c are overdue.
+fn ring() -> Coverage { town([(a, 7), (b, 7), (c, 0)], has_dead_end: false) }
 
-// Three streets of 100 m make a ring. All curb is weekly, and only a, b and c are overdue.
-fn town() -> Coverage {
-  var city = Coverage(2000)
-  for street in 1..=3 {
-    city.add_street(street, 10_000, street, street % 3 + 1)
-    for side in Side.all {
-      curb = Stretch { street, side, from: 0, to: 10_000 }
-      city.set_frequency(curb, 7)
-      if [a, b, c].first_where(each => each.street == street and each.side == side)
-          is some(skipped) {
-        sweep(edit city, skipped, if skipped == c { 0 } else { 7 })
-        sweep(edit city, Stretch { ..curb, to: skipped.from }, 14)
-        sweep(edit city, Stretch { ..curb, from: skipped.to }, 14)
-      } else {
-        sweep(edit city, curb, 14)
-      }
-    }
-  }
-
-  city
-}
-
-fn one_way_town() -> Coverage {
-  var city = town()
+fn one_way_ring() -> Coverage {
+  var city = ring()
   city.set_traffic(1, :start_to_end)
   city
 }
 
-fn plan(city: Coverage, max_distance: Int, min_length: Int = 0, yard: Int = 1) -> Plan {
-  city.plan_runs(today, RunOptions { yard, max_distance, min_length })
-}
-
-pub fn legs(run: Run) -> List<(Int, Int, Int, List<Stretch>)> {
-  run.legs.map(leg => {
-    (leg.street, leg.enters_at, leg.leaves_at, leg.sections.map(section => section.stretch))
-  })
-}
-
-pub fn swept(run: Run) -> List<Stretch> { legs(run).flat_map(leg => leg.3) }
-
-// Each run's distance, its length of curb and what it sweeps.
-pub fn runs(planned: Plan) -> List<(Int, Int, List<Stretch>)> {
-  planned.runs.map(run => (run.distance, run.length, swept(run)))
-}
-
-pub fn left_over(planned: Plan) -> List<(Stretch, Reason)> {
-  planned.left_over.map(left => (left.section.stretch, left.reason))
-}
-
 test "the run with the most overdue curb is listed first, and a higher limit makes one run" {
-  planned = plan(town(), 30_000)
+  planned = plan(ring(), 30_000)
   expect runs(planned) == [(30_000, 1000, [c]), (20_000, 1100, [a, b])] and left_over(planned) == []
   expect legs(planned.runs[0]) == [(1, 0, 10_000, []), (2, 0, 10_000, [c]), (3, 0, 10_000, [])]
   expect legs(planned.runs[1]) == [(1, 0, 10_000, [a]), (1, 10_000, 0, [b])]
   expect planned.runs[0].legs[1].sections[0].status == Status { last_swept: 0, every_days: 7 }
   expect planned.map_version == 3
 
-  expect runs(plan(town(), 50_000)) == [(50_000, 2100, [a, b, c])]
+  expect runs(plan(ring(), 50_000)) == [(50_000, 2100, [a, b, c])]
 }
 
 test "curb is left over if it's out of reach, or its run isn't worthwhile" {
-  short = plan(town(), 29_999)
+  short = plan(ring(), 29_999)
   expect runs(short) == [(20_000, 1100, [a, b])] and left_over(short) == [(c, :out_of_reach)]
 
-  picky = plan(town(), 30_000, min_length: 1001)
+  picky = plan(ring(), 30_000, min_length: 1001)
   expect picky.runs == short.runs and left_over(picky) == [(c, :not_worthwhile)]
-  expect plan(town(), 30_000, min_length: 1000) == plan(town(), 30_000)
+  expect plan(ring(), 30_000, min_length: 1000) == plan(ring(), 30_000)
 }
 
 test "a one-way street is driven once for each curb" {
-  planned = plan(one_way_town(), 60_000)
+  planned = plan(one_way_ring(), 60_000)
   expect runs(planned) == [(60_000, 2100, [b, c, a])]
   expect planned.runs[0].legs.map(leg => leg.street) == [1, 2, 3, 1, 2, 3]
-  expect runs(plan(one_way_town(), 59_999)) == [(30_000, 1500, [b, c]), (30_000, 600, [a])]
+  expect runs(plan(one_way_ring(), 59_999)) == [(30_000, 1500, [b, c]), (30_000, 600, [a])]
 }
 
 test "a one-way street is driven the same way after it's reversed, saved and loaded" {
-  var city = one_way_town()
+  var city = one_way_ring()
   city.reverse(1)
   planned = plan(Coverage.load(city.save()), 60_000)
   first = Stretch { street: 1, side: :left, from: 7400, to: 8000 }
@@ -102,7 +58,7 @@ test "a one-way street is driven the same way after it's reversed, saved and loa
 }
 
 test "a run can turn round at a junction partway along a street" {
-  var city = town()
+  var city = ring()
   city.add_junction(1, 2300, 9)
   planned = plan(city, 4600)
   expect planned.runs.map(run => legs(run))
@@ -112,10 +68,10 @@ test "a run can turn round at a junction partway along a street" {
 }
 
 test "the seam of a one-way street that was split and joined is still a junction" {
-  var city = one_way_town()
-  expect city.map_version() == town().map_version()
+  var city = one_way_ring()
+  expect city.map_version() == ring().map_version()
   expect city.join(1, 2) fails :traffic_differs
-  expect city == one_way_town()
+  expect city == one_way_ring()
 
   city.split(1, 5000, 8, 4)
   city.join(1, 4)
@@ -126,7 +82,7 @@ test "the seam of a one-way street that was split and joined is still a junction
 }
 
 test "a one-way dead end is out of reach, and a run that's reported clears its curb" {
-  var city = town()
+  var city = ring()
   dead_end = Stretch { street: 5, side: :right, from: 0, to: 1000 }
   city.add_street(5, 1000, 3, 7)
   city.set_traffic(5, :start_to_end)
@@ -136,8 +92,7 @@ test "a one-way dead end is out of reach, and a run that's reported clears its c
   expect left_over(planned) == [(dead_end, :out_of_reach)]
 
   for stretch in swept(planned.runs[0]) {
-    map_version = planned.map_version
-    city.report(Report { stretch, day: today, map_version, is_return_trip: true }, today)
+    return_trip(edit city, stretch, today, on_map: planned.map_version)
   }
 
   next = plan(city, 1_000_000)
@@ -145,7 +100,7 @@ test "a one-way dead end is out of reach, and a run that's reported clears its c
 }
 
 test "an unknown yard or a negative length is refused, and a limit of 0 reaches nothing" {
-  var city = town()
+  var city = ring()
   expect plan(city, 30_000, yard: 99) fails :unknown_junction
   expect plan(Coverage(0), 30_000) fails :unknown_junction
   expect plan(city, -1) fails :bad_option
@@ -158,7 +113,7 @@ test "an unknown yard or a negative length is refused, and a limit of 0 reaches 
 }
 
 test "runs are listed by when curb fell due, and not by when it was swept" {
-  var city = town()
+  var city = ring()
   city.set_frequency(c, 14)
   expect plan(city, 30_000).runs.map(run => swept(run)) == [[a, b], [c]]
 
