@@ -1,9 +1,13 @@
 // Records that earlier versions of the library saved, and repeated and late reports in those.
 
-import ../curbs { Coverage }
+import ../curbs { Coverage, Report }
+import ../src/diary { MissQuery }
 import ../src/former_curbs { FormerCurbs }
-import ./helpers/examples { misses, right, sweep, sweep_around }
-import ./helpers/saves { Parts, city_with_history, from_hex, parts_of }
+import ../src/places { Side, Stretch }
+import ../src/status { Day }
+import ./helpers/examples { centimeters, misses, right, sweep, sweep_around }
+import ./helpers/history { History, day_count }
+import ./helpers/saves { Parts, city_with_history, from_hex, parts_of, saved_by_first_version }
 
 // What the first version of the library saved for `city_with_history`.
 const first_saved: List<Text> = [
@@ -107,4 +111,48 @@ test "a late report still adds misses to a saved record that can tell it from a 
   for day in [i32(7), 14, 21] { sweep(edit city, right(1, 0, 5001), day, on_map: 1) }
   sweep_around(edit city, car, 0)
   expect misses(city) == [(car, 1)]
+}
+
+// Lists every miss on record, by making all curb daily.
+fn all_misses(edit history: History) -> Set<(Day, Stretch)> {
+  for street, length in history.maps[history.model.version] {
+    for side in Side.all {
+      history.city.set_frequency(Stretch { street, side, from: 0, to: length }, 1)
+    }
+  }
+
+  var misses = Set<(Day, Stretch)>()
+  for day in i32(0)..day_count {
+    for spot in history.city.missed_spots(MissQuery {
+      first_day: day,
+      last_day: day,
+      min_times: 1,
+    }) {
+      for place in centimeters(spot.stretch) { misses.add((day, place)) }
+    }
+  }
+
+  misses
+}
+
+test "repeating reports adds no miss, whatever an early save has lost" (seed: u64) {
+  var history = History(seed)
+  history.add_street()
+  for _ in 0..72 { history.step() }
+
+  // The rule goes by the save's newest sweep, so this keeps that from being rounded away.
+  (street, _) = history.any_street(history.model.version)
+  stretch = Stretch { street, side: :left, from: 0, to: 1 }
+  history.city.report(
+    Report { stretch, day: day_count - 1, map_version: history.model.version },
+    day_count,
+  )
+
+  history.city = Coverage.load(saved_by_first_version(history.city, u32(history.rng.below(2))))
+  history.model.load_from_first_version()
+  for _ in 0..history.rng.below(4) { history.edit_street() }
+
+  before = all_misses(edit history)
+  for report in history.reports { history.city.report(report, day_count) }
+  expect before.has_all(all_misses(edit history))
 }

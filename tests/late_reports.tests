@@ -1,8 +1,10 @@
-// Examples of reports that were measured on an earlier map, and arrive after it has been edited.
+// Reports that were measured on an earlier map, and arrive after it has been edited.
 
+import random
 import ../curbs { Coverage }
 import ../src/places { max_length }
 import ./helpers/examples { dates, left, misses, overdue, right, sweep, weekly_street }
+import ./helpers/history { History, day_count }
 
 test "a late report on an earlier map lands on the curb that was swept" {
   var city = weekly_street()
@@ -86,4 +88,40 @@ test "a route's end is a miss if the street was split near it before it was repo
   city.split(1, 6000, 15, 2)
   sweep(edit city, right(1, 0, 5000), 7, on_map: 1)
   expect misses(city) == [(right(1, 5000, 6000), 1)]
+}
+
+// Prompt reports leave overdue just what was skipped, so the late ones can neither clear that nor
+// add to it.
+test "the same curb is overdue whether reports come before edits or after them" (seed: u64) {
+  var prompt = History(seed)
+  prompt.add_street()
+  for _ in 0..6 { prompt.city.set_frequency(prompt.any_stretch(1), 2) }
+
+  var late = copy prompt
+  for _ in 0..12 { prompt.report(1) }
+
+  var rng = random.new(seed +% 1)
+  (prompt.rng, late.rng) = (random.new(seed +% 2), random.new(seed +% 2))
+  for report in prompt.reports.reversed() {
+    if rng.below(3) > 0 {
+      prompt.edit_street()
+      late.edit_street()
+    }
+
+    late.city.report(report, day_count)
+  }
+
+  // By then all curb that has a frequency is overdue, and so is listed with its date.
+  expect late.city.overdue(2 * day_count) == prompt.city.overdue(2 * day_count)
+}
+
+test "repeating reports changes nothing, whatever has happened since" (seed: u64) {
+  var history = History(seed)
+  history.add_street()
+  for _ in 0..72 {
+    history.step()
+    saved = history.city.save()
+    for report in history.reports { history.city.report(report, day_count) }
+    expect history.city.save() == saved
+  }
 }

@@ -2,12 +2,14 @@
 
 import random
 import ../curbs { Coverage, Report }
-import ../src/places { max_length }
+import ../src/diary { MissQuery }
+import ../src/places { Stretch, max_length }
 import ../src/status { Day }
 import ./helpers/examples {
   centimeters, left, longest_miss, misses, overdue, return_trip, right, sweep, sweep_around,
   weekly_street,
 }
+import ./helpers/history { History, day_count }
 
 test "a car that parks in about the same place makes one spot, and the worst comes first" {
   var city = weekly_street()
@@ -132,4 +134,31 @@ test "a round has missed just the curb that it leaves overdue for the next day" 
     expect Set.of(misses(city, day, day).flat_map(spot => centimeters(spot.0)))
       == Set.of(overdue(city, day + 1).flat_map(stretch => centimeters(stretch)))
   }
+}
+
+// This doesn't ask the model, which could share a mistake in how distances are rounded.
+test "a round that skipped nothing has no misses, however it's reported and edited" (seed: u64) {
+  var history = History(seed)
+  history.add_street()
+  length = history.city.street_length(0)
+  curb = Stretch { street: 0, side: :left, from: 0, to: length }
+  history.city.set_frequency(curb, 1)
+
+  var reports = List<Report>()
+  for day in 0..day_count {
+    stops = (List.filled_by(3, _ => Int(history.rng.below(length))) + [0, length]).sorted()
+    for index in 1..stops.size {
+      stretch = Stretch { ..curb, from: stops[index - 1], to: stops[index] }
+      reports.push(Report { stretch, day: i32(day), map_version: 1 })
+    }
+  }
+
+  history.rng.shuffle(edit reports)
+  for report in reports {
+    if history.rng.below(3) == 0 { history.edit_street() }
+    history.city.report(report, day_count)
+  }
+
+  expect history.city.missed_spots(MissQuery { first_day: 0, last_day: day_count, min_times: 1 })
+    == []
 }
