@@ -6,8 +6,8 @@ import ../src/diary { MissQuery }
 import ../src/places { Stretch, max_length }
 import ../src/status { Day }
 import ./helpers/examples {
-  centimeters, left, longest_miss, misses, overdue, return_trip, right, sweep, sweep_around,
-  weekly_street,
+  centimeters, city_with_tied_cars, left, longest_miss, misses, overdue, return_trip, right, sweep,
+  sweep_around, tied_cars, weekly_street,
 }
 import ./helpers/history { History, day_count }
 
@@ -161,4 +161,8 @@ test "a round that skipped nothing has no misses, however it's reported and edit
 
   expect history.city.missed_spots(MissQuery { first_day: 0, last_day: day_count, min_times: 1 })
     == []
+}
+
+test "spots that tie are in order of street and side, however they were added and reported" {
+  expect misses(city_with_tied_cars()) == tied_cars.map(car => (car, 1))
 }

@@ -3,7 +3,7 @@
 import ../curbs { Coverage }
 import ../src/places { Stretch, max_length }
 import ../src/status { Status }
-import ./helpers/examples { return_trip, sweep }
+import ./helpers/examples { longest_miss, return_trip, right, sweep }
 import ./helpers/town { left_over, legs, plan, runs, swept, today, town }
 
 const a = Stretch { street: 1, side: :right, from: 2000, to: 2600 }
@@ -145,4 +145,21 @@ test "never swept comes before the earliest day, and runs that tie stay in the o
 
   expect plan(city, 200).runs.map(run => run.legs[0].street)
     == [2, 1, 0].flat_map(first => List.filled_by(300, index => Int(first + 3 * index)))
+}
+
+test "more overdue curb can leave no run worthwhile, since runs are made nearest first" {
+  var city = Coverage(longest_miss)
+  for street in 1..=3 { city.add_street(street, 10_000, 1, 1 + street) }
+
+  (first, second, third) = (right(1, 0, 200), right(2, 0, 600), right(3, 0, 600))
+  for stretch in [second, third] { city.set_frequency(stretch, 7) }
+  expect runs(plan(city, 40_000, min_length: 1000)) == [(40_000, 1200, [second, third])]
+
+  city.set_frequency(first, 7)
+  planned = plan(city, 40_000, min_length: 1000)
+  expect planned.runs == []
+  expect left_over(planned)
+    == [(first, :not_worthwhile), (second, :not_worthwhile), (third, :not_worthwhile)]
+  expect runs(plan(city, 40_000, min_length: 600))
+    == [(40_000, 800, [first, second]), (20_000, 600, [third])]
 }

@@ -121,3 +121,27 @@ test "a late report that fills a gap takes all of its miss away on a street that
   sweep(edit city, right(1, 4001, 4501), 7, on_map: 1)
   expect misses(city) == []
 }
+
+test "a round that swept part of a shared centimeter excuses its misses, but leaves it overdue" {
+  var city = weekly_street()
+  city.remeasure(1, 9900)
+  sweep(edit city, right(1, 0, 5001), 7, on_map: 1)
+  sweep(edit city, right(1, 5501, 10_000), 7, on_map: 1)
+  sweep_around(edit city, right(1, 4950, 5446), 8)
+  expect overdue_dates(city, 8) == [(right(1, 4950, 5446), none)]
+  expect misses(city, 0, 28) == [(right(1, 4951, 5445), 2)]
+}
+
+test "a shared centimeter that's finished counts like one report, through a later shrink" {
+  var city = weekly_street()
+  city.remeasure(1, 5000)
+  city.remeasure(1, 10_000)
+  city.set_frequency(right(1, 0, 5001), 1)
+  city.remeasure(1, 5000)
+  sweep(edit city, right(1, 0, 5001), 7, on_map: 1)
+  expect overdue(city, 7) == [right(1, 2500, 2501), right(1, 2501, 5000)]
+  expect city.overdue(7).map(section => section.status.every_days) == [1, 7]
+
+  sweep(edit city, right(1, 5001, 10_000), 7, on_map: 1)
+  expect overdue(city, 7) == [] and city.swept_length() == 5000
+}

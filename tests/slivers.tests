@@ -1,8 +1,9 @@
 // Examples of plans with slivers, in a town of four streets.
 
+import ../curbs { Coverage }
 import ../src/places { Stretch }
 import ../src/status { Day, Status }
-import ./helpers/examples { return_trip, sweep }
+import ./helpers/examples { longest_miss, return_trip, right, sweep }
 import ./helpers/town { left_over, legs, plan, runs, swept, today, town }
 
 const a = Stretch { street: 1, side: :right, from: 0, to: 40 }
@@ -135,4 +136,20 @@ test "a sliver that two runs pass goes to the first listed, and never to one tha
   picky = plan(city, max_distance: 40_000, min_length: 501, visit: 100)
   expect runs(picky) == [(30_000, 1040, [a, b])]
   expect left_over(picky) == [(dead_end, :not_worthwhile)]
+}
+
+test "a remeasurement can carry a frequency past a junction, and make a sliver there" {
+  var city = Coverage(longest_miss)
+  city.add_street(1, 100_000, 1, 2)
+  city.add_junction(1, 10_001, 3)
+  city.set_frequency(right(1, 0, 10_001), 7)
+  city.remeasure(1, 99_000)
+  (block, sliver) = (right(1, 0, 9900), right(1, 9900, 9901))
+  expect runs(plan(city, 200_000)) == [(198_000, 9901, [block, sliver])]
+
+  planned = plan(city, 200_000, visit: 100)
+  expect runs(planned) == [(19_800, 9900, [block])] and left_over(planned) == [(sliver, :too_short)]
+
+  city.clear_frequency(sliver)
+  expect plan(city, 200_000).runs == planned.runs and left_over(plan(city, 200_000)) == []
 }

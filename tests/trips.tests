@@ -3,7 +3,9 @@
 import ../curbs { Coverage }
 import ../src/places { Stretch }
 import ../src/trips { TripOptions }
-import ./helpers/examples { left, longest_miss, overdue, right, weekly_street }
+import ./helpers/examples {
+  city_with_tied_cars, left, longest_miss, overdue, right, tied_cars, weekly_street,
+}
 
 fn trips(city: Coverage, max_gap: Int, min_length: Int = 0) -> List<List<Stretch>> {
   trips = city.return_trips(100, TripOptions { max_gap, min_length })
@@ -49,4 +51,10 @@ test "a clean city needs no trips, and negative options are refused" {
   expect trips(Coverage(0), 5) == [] and trips(city_with_overdue([]), 5) == []
   expect trips(weekly_street(), -1) fails :bad_option
   expect trips(weekly_street(), 0, min_length: -1) fails :bad_option
+}
+
+test "trips that tie are in order of street and side, however they were added and reported" {
+  tied = city_with_tied_cars().return_trips(7, TripOptions { max_gap: 0, min_length: 0 })
+  expect tied.map(trip => trip.length) == [500, 500, 500, 500]
+  expect tied.flat_map(trip => trip.sections.map(section => section.stretch)) == tied_cars
 }

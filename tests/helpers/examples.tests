@@ -67,3 +67,25 @@ pub fn misses(
   city.missed_spots(MissQuery { first_day, last_day, min_times })
     .map(spot => (spot.stretch, spot.times))
 }
+
+// These are all the same length, and are in order of street and side.
+pub const tied_cars: List<Stretch> = [
+  left(1, 8000, 8500),
+  right(1, 4500, 5000),
+  left(2, 8000, 8500),
+  right(2, 4500, 5000),
+]
+
+// Two streets that don't meet, whose curbs were swept around those cars on day 7. The streets are
+// added and the curbs are reported in the opposite order.
+pub fn city_with_tied_cars() -> Coverage {
+  var city = Coverage(longest_miss)
+  city.add_street(2, 10_000, 30, 40)
+  city.add_street(1, 10_000, 10, 20)
+  for car in tied_cars.reversed() {
+    city.set_frequency(Stretch { ..car, from: 0, to: 10_000 }, 7)
+    sweep_around(edit city, car, 7)
+  }
+
+  city
+}
