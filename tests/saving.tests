@@ -6,10 +6,36 @@ import ../src/places { max_length }
 import ../src/runs { RunOptions }
 import ../src/trips { TripOptions }
 import ./helpers/examples { left, longest_miss, misses, sweep, weekly_street }
-import ./helpers/saves { Parts, city_with_history, parts_of, saved_body, with_checksum }
+import ./helpers/saves { Parts, city_with_history, from_hex, parts_of, saved_body, with_checksum }
 
 test "a saved record loads as it was" {
   expect Coverage.load(city_with_history().save()) == city_with_history()
+}
+
+// This has every field and case that a save can have, so it notices if any of them is renamed.
+const current_layout: List<Text> = [
+  "866716333d326bbc99b9b3d6bb819b06646202c03afe82c5b509f719581ba302c5b5a4cd19e8038230af71d00707",
+  "19f4018230af71d0e007197c158230af71d007076202c0065582c5b509f719581ba102c5b5a4cd19581b8230af71",
+  "d0e0e067c1c35d01c15baa848c5ad85dc5b595db020119102719b80bc2b7a702824136077119701719581bc14d19",
+  "84c80b0b3cd85dc5b5197017020119b80bc2294e01192823c1c35d02c1c35d03660187241f44330655f461877bdb",
+  "9c3afe0ac02a8082c5b509f7192823a302c5b5a4cd196b128230af71d0070719ac018230af71d0e00719110f8230",
+  "af71d0070714a102ad42eb711970170f82be66a5e681f609a204610ab815e449b2c5196b1200c006550719282319",
+  "1714c006550781f609a104610ab815e449b2c519282300c006550782c5b509f7192823a102c5b5a4cd1928238230",
+  "af71d0e0e00287241f44330655f461877bdb9c3afe181ec06d9282c5b509f719f401a102c5b5a4cd19f4018230af",
+  "71d0e0e0146082be66a5e681f6096081f6096082c5b509f719f401a102c5b5a4cd19f4018230af71d0e0e0038724",
+  "1f44330655f461877bdb9c3afe0ac05f0782c5b509f719f401a102c5b5a4cd19f4018230af71d0e0e0181e6082be",
+  "66a5e681f6096081f6096082c5b509f719f401a102c5b5a4cd19f4018230af71d0e0e019d0070302956bde6e",
+]
+
+test "a record is saved as the same bytes as before" {
+  var city = city_with_history()
+  city.add_street(2, 500, 20, 30)
+  city.add_street(3, 500, 30, 10)
+  city.set_traffic(2, :start_to_end)
+  city.set_traffic(3, :end_to_start)
+  city = Coverage.load(Parts { ..parts_of(city), last_forgotten: 2, last_early_sweep: 3 }.saved())
+  expect city.save() == from_hex(current_layout)
+  expect Coverage.load(from_hex(current_layout)) == city
 }
 
 test "a saved record that's cut short or has a wrong bit is refused" {
