@@ -11,8 +11,9 @@ import ./src/blocks { BlockMap }
 import ./src/diary { MissQuery, MissedSpot, times_spotted }
 import ./src/early_saves { cannot_tell_repeats }
 import ./src/edit_log { EditLog, Join, Split, length_before, lie_on_map, reaches }
-import ./src/former_curbs { FormerCurbs, Sweep }
+import ./src/former_curbs { FormerCurbs }
 import ./src/places { JunctionId, Side, StreetId, Stretch, is_covered, max_length }
+import ./src/report { Report }
 import ./src/round { Outcome }
 import ./src/runs { Plan, RunOptions, make_runs, times_in_runs, times_left_over }
 import ./src/scale { Rounding, Scale }

@@ -4,6 +4,7 @@
 part edit_log_lemmas
 
 import ./places { Side, StreetId, Stretch, are_apart, is_covered, merged, one_stretch_covers_all }
+import ./report { Report }
 import ./scale { Rounding, Scale }
 import ./street { Street }
 
@@ -410,6 +411,12 @@ pub spec fn EditLog.has_passage(
     and every at in piece.from..piece.to {
       reaches(@edits[measured_in..version], stretch, rounding, piece.street, piece.side, at)
     }
+}
+
+// Whether a report fits the map that it names, and its distances are in order.
+pub spec fn EditLog.has_map_for(self, report: Report, streets: Map<StreetId, Street>) -> Bool {
+  0 <= report.map_version <= @version()
+    and lie_on_map([report.stretch], @edits[report.map_version..], streets)
 }
 
 // Whether the pieces fit the map that these edits turn into `streets`.

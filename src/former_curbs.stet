@@ -6,6 +6,7 @@ part former_curbs_lemmas
 import bytes { Bytes }
 import ./edit_log { Edit, EditLog, Passage, is_history_of, lie_on_map, reaches, reaching_onward }
 import ./places { Side, StreetId, Stretch }
+import ./report { Report }
 import ./scale { Scale }
 import ./status { Day }
 import ./street { Street }
@@ -15,9 +16,6 @@ import ./strip { Strip }
 pub type FormerCurbs { curbs: Map<(Size, Side), Strip> = Map() }
 
 pub FormerCurbs is Bytes
-
-// A stretch that was swept on a day, as it lay on a version of the map.
-pub data Sweep { stretch: Stretch, version: Size, day: Day }
 
 pub fn FormerCurbs.new() -> FormerCurbs { FormerCurbs {} }
 
@@ -33,15 +31,15 @@ pub fn FormerCurbs.keep(edit self, version: Size, street: Street) {
   @curbs[(version, :right)] = street.strip(:right)
 }
 
-// Whether a sweep is of one shared centimeter, whose old ones that had a frequency are all on
+// Whether a report is of one shared centimeter, whose old ones that had a frequency are all on
 // record as swept on its day or later.
-spec fn FormerCurbs.vouches_for(self, shared: Sweep, edits: [Edit]) -> Bool {
+spec fn FormerCurbs.vouches_for(self, shared: Report, edits: [Edit]) -> Bool {
   Stretch { street, side, from, to } = shared.stretch
-  edits.get(shared.version - 1) is some(:remeasured(id, scale))
+  edits.get(shared.map_version - 1) is some(:remeasured(id, scale))
     and id == street
     and 0 <= from
     and to == from + 1
-    and @curbs.get((shared.version - 1, side)) is some(curb)
+    and @curbs.get((shared.map_version - 1, side)) is some(curb)
     and curb.is_swept_since(scale.source_from(from), scale.source_to(from), shared.day)
 }
 
@@ -54,59 +52,59 @@ pub spec fn FormerCurbs.justifies(
   side: Side,
   at: Int,
 ) -> Bool {
-  any shared: Sweep {
+  any shared: Report {
     shared.day == day
       and @vouches_for(shared, edits)
-      and reaches(edits[shared.version..], shared.stretch, :inward, id, side, at)
+      and reaches(edits[shared.map_version..], shared.stretch, :inward, id, side, at)
   }
 }
 
-// Dates the former curbs that a sweep crosses, and returns what it dates on the current map, which
+// Dates the former curbs that a report crosses, and returns what it dates on the current map, which
 // is `streets`. That includes any shared centimeters that it finishes, which may get an older day.
 pub fn FormerCurbs.follow(
   edit self,
-  sweep: Sweep,
+  report: Report,
   log: EditLog,
   streets: ProofOnly<Map<StreetId, Street>>,
 ) -> List<(Stretch, Day)> {
-  spec since = log.edits[sweep.version..]
+  spec since = log.edits[report.map_version..]
 
-  proved require sweep.version <= log.version() and is_history_of(log.edits, streets)
-  proved require lie_on_map([sweep.stretch], since, streets) and @suits(log.edits)
+  proved require log.has_map_for(report, streets)
+  proved require is_history_of(log.edits, streets) and @suits(log.edits)
   claim @suits(log.edits)
   claim every (piece, day) in result {
-    piece.fits(streets.get(piece.street)?.length()) and day <= sweep.day
+    piece.fits(streets.get(piece.street)?.length()) and day <= report.day
   }
 
-  // Whatever the sweep covered whole gets its day.
+  // Whatever the report covered whole gets its day.
   claim every id: StreetId, side: Side, at: Int {
-    if reaches(since, sweep.stretch, :inward, id, side, at) {
-      any (piece, day) in result { piece.covers(id, side, at) and day == sweep.day }
+    if reaches(since, report.stretch, :inward, id, side, at) {
+      any (piece, day) in result { piece.covers(id, side, at) and day == report.day }
     }
   }
 
   // Anything else that's dated was partly covered, and none of it is still skipped.
   claim every (piece, day) in result {
     every at in piece.from..piece.to {
-      reaches(since, sweep.stretch, :outward, piece.street, piece.side, at)
-        and (reaches(since, sweep.stretch, :inward, piece.street, piece.side, at)
+      reaches(since, report.stretch, :outward, piece.street, piece.side, at)
+        and (reaches(since, report.stretch, :inward, piece.street, piece.side, at)
           or @justifies(log.edits, day, piece.street, piece.side, at))
     }
   }
 
-  var pending: List<Sweep> = [sweep], dated = List<(Stretch, Day)>()
+  var pending: List<Report> = [report], dated = List<(Stretch, Day)>()
 
-  // For each piece that's dated, the sweep that it came from.
-  spec var sources: [Sweep] = []
+  // For each piece that's dated, the report that it came from.
+  spec var sources: [Report] = []
   while pending.pop() is some(next) {
-    invariant every other in pending { @follows_from(other, sweep, log, streets) }
-    invariant every other in sources { @follows_from(other, sweep, log, streets) }
+    invariant every other in pending { @follows_from(other, report, log, streets) }
+    invariant every other in sources { @follows_from(other, report, log, streets) }
     invariant sources.size == dated.size and every index, (piece, day) in dated {
       day == sources[index].day
         and piece.fits(streets.get(piece.street)?.length())
         and every at in piece.from..piece.to {
           reaches(
-            log.edits[sources[index].version..],
+            log.edits[sources[index].map_version..],
             sources[index].stretch,
             :inward,
             piece.street,
@@ -116,27 +114,28 @@ pub fn FormerCurbs.follow(
         }
     }
 
-    invariant pending == [sweep] or every id: StreetId, side: Side, at: Int {
-      if reaches(since, sweep.stretch, :inward, id, side, at) {
-        any (piece, day) in dated { piece.covers(id, side, at) and day == sweep.day }
+    invariant pending == [report] or every id: StreetId, side: Side, at: Int {
+      if reaches(since, report.stretch, :inward, id, side, at) {
+        any (piece, day) in dated { piece.covers(id, side, at) and day == report.day }
       }
     }
 
-    (pieces, passages) = log.carry(next.stretch, next.version, :inward, streets)
+    (pieces, passages) = log.carry(next.stretch, next.map_version, :inward, streets)
     dated += pieces.map(piece => (piece, next.day))
     spec sources = sources + pieces.map(_ => next)
 
     for passage in passages {
-      invariant @follows_from(next, sweep, log, streets)
-      invariant every other in pending { @follows_from(other, sweep, log, streets) }
-      invariant every other in sources { @follows_from(other, sweep, log, streets) }
+      invariant @follows_from(next, report, log, streets)
+      invariant every other in pending { @follows_from(other, report, log, streets) }
+      invariant every other in sources { @follows_from(other, report, log, streets) }
 
       finished = @sweep(passage, next.day, proof_only(log))
-      prove every shared in finished { @follows_from(shared, sweep, log, streets) } by {
+      prove every shared in finished { @follows_from(shared, report, log, streets) } by {
         reaching_onward(
-          log.edits, sweep.stretch, next.stretch, sweep.version, next.version, passage.version,
+          log.edits, report.stretch, next.stretch, report.map_version, next.map_version,
+          passage.version,
         )
-        finished_is_reached(log, streets, sweep, passage, shared)
+        finished_is_reached(log, streets, report, passage, shared)
       }
 
       pending += finished
@@ -145,17 +144,17 @@ pub fn FormerCurbs.follow(
 
   prove every index, (piece, day) in dated {
     every at in piece.from..piece.to {
-      reaches(since, sweep.stretch, :outward, piece.street, piece.side, at)
-        and (reaches(since, sweep.stretch, :inward, piece.street, piece.side, at)
+      reaches(since, report.stretch, :outward, piece.street, piece.side, at)
+        and (reaches(since, report.stretch, :inward, piece.street, piece.side, at)
           or @justifies(log.edits, day, piece.street, piece.side, at))
     }
   } by {
     reaching_onward(
       log.edits,
-      sweep.stretch,
+      report.stretch,
       sources[index].stretch,
-      sweep.version,
-      sources[index].version,
+      report.map_version,
+      sources[index].map_version,
       log.version(),
     )
   }
@@ -170,17 +169,17 @@ fn FormerCurbs.sweep(
   passage: Passage,
   day: Day,
   log: ProofOnly<EditLog>,
-) -> List<Sweep> {
+) -> List<Report> {
   proved require @suits(log.edits)
   proved require log.edits.get(passage.version) == :remeasured(passage.piece.street, passage.scale)
   proved require 0 <= passage.piece.from < passage.piece.to <= passage.scale.old_length
   claim @suits(log.edits)
-  claim every shared: Sweep {
+  claim every shared: Report {
     if (old self).vouches_for(shared, log.edits) { @vouches_for(shared, log.edits) }
   }
 
   claim every shared in result {
-    shared.day <= day and shared.is_end_of(passage) and @vouches_for(shared, log.edits)
+    shared.day <= day and is_end_of(shared, passage) and @vouches_for(shared, log.edits)
   }
 
   Passage { piece, version, scale } = passage
@@ -188,9 +187,9 @@ fn FormerCurbs.sweep(
   // It wasn't kept if the street grew, or if it shrank under an earlier version of the library.
   edit curb = @curbs.get((version, piece.side)) else return []
   finished = sweep_old_curb(edit curb, scale, piece.from, piece.to, day)
-  finished.map(((at, oldest)) => Sweep {
+  finished.map(((at, oldest)) => Report {
     stretch: Stretch { ..piece, from: at, to: at + 1 },
-    version: version + 1,
+    map_version: version + 1,
     day: oldest,
   })
 }
@@ -248,7 +247,7 @@ fn sweep_old_curb(
     (first, end) = scale.sources(at)
     oldest = curb.oldest_sweep(first, end) else continue
 
-    // If the oldest date is after this sweep's day, then this sweep didn't change it.
+    // If the oldest date is after this report's day, then this report didn't change it.
     prove curb.is_swept_since(first, end, oldest)
     prove if before is some(was) { (old curb).is_swept_since(first, end, was) and was <= oldest }
     prove oldest <= day or (old curb).is_swept_since(first, end, oldest)

@@ -2,59 +2,67 @@
 
 part of former_curbs
 
-// Whether `other` is the sweep itself, or a shared centimeter that it touched and finished.
+// Whether `other` is the report itself, or a shared centimeter that it touched and finished.
 spec fn FormerCurbs.follows_from(
   self,
-  other: Sweep,
-  sweep: Sweep,
+  other: Report,
+  report: Report,
   log: EditLog,
   streets: Map<StreetId, Street>,
 ) -> Bool {
-  other == sweep
-    or (other.day <= sweep.day
+  other == report
+    or (other.day <= report.day
       and @vouches_for(other, log.edits)
-      and other.is_reached_by(sweep, log, streets))
+      and is_reached_by(other, report, log, streets))
 }
 
-spec fn Sweep.is_reached_by(
-  self,
-  sweep: Sweep,
+spec fn is_reached_by(
+  shared: Report,
+  report: Report,
   log: EditLog,
   streets: Map<StreetId, Street>,
 ) -> Bool {
-  Stretch { street, side, from, .. } = @stretch
-  sweep.version <= @version <= log.version()
-    and lie_on_map([@stretch], log.edits[@version..], streets)
-    and reaches(log.edits[sweep.version..@version], sweep.stretch, :outward, street, side, from)
+  Stretch { street, side, from, .. } = shared.stretch
+  0 <= report.map_version <= shared.map_version <= log.version()
+    and lie_on_map([shared.stretch], log.edits[shared.map_version..], streets)
+    and reaches(
+      log.edits[report.map_version..shared.map_version],
+      report.stretch,
+      :outward,
+      street,
+      side,
+      from,
+    )
 }
 
-// Whether a sweep is of one centimeter that part of the passage went into.
-spec fn Sweep.is_end_of(self, passage: Passage) -> Bool {
+// Whether a report is of one centimeter that part of the passage went into.
+spec fn is_end_of(shared: Report, passage: Passage) -> Bool {
   Passage { piece, version, scale } = passage
-  at = @stretch.from
-  @version == version + 1
-    and @stretch == Stretch { ..piece, from: at, to: @stretch.to }
+  at = shared.stretch.from
+  shared.map_version == version + 1
+    and shared.stretch == Stretch { ..piece, from: at, to: shared.stretch.to }
     and 0 <= at < scale.new_length
-    and @stretch.to == at + 1
+    and shared.stretch.to == at + 1
     and max(piece.from, scale.source_from(at)) < min(piece.to, scale.source_to(at))
 }
 
 proof fn finished_is_reached(
   log: EditLog,
   streets: Map<StreetId, Street>,
-  sweep: Sweep,
+  report: Report,
   passage: Passage,
-  shared: Sweep,
+  shared: Report,
 ) {
-  require is_history_of(log.edits, streets), shared.is_end_of(passage)
-  require log.has_passage(passage, sweep.stretch, sweep.version, :outward)
-  claim shared.is_reached_by(sweep, log, streets)
+  require is_history_of(log.edits, streets), is_end_of(shared, passage)
+  require report.map_version >= 0
+  require log.has_passage(passage, report.stretch, report.map_version, :outward)
+  claim is_reached_by(shared, report, log, streets)
 
   Passage { piece, version, scale } = passage
   was = max(piece.from, scale.source_from(shared.stretch.from))
   prove reaches(
-    log.edits[sweep.version..version],
-    sweep.stretch,
+    log.edits[report.map_version..version],
+    report.stretch,
     :outward,
     piece.street,
     piece.side,

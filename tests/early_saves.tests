@@ -1,9 +1,10 @@
 // Records that earlier versions of the library saved, and repeated and late reports in those.
 
-import ../curbs { Coverage, Report }
+import ../curbs { Coverage }
 import ../src/diary { MissQuery }
 import ../src/former_curbs { FormerCurbs }
 import ../src/places { Side, Stretch }
+import ../src/report { Report }
 import ../src/status { Day }
 import ./helpers/examples { centimeters, misses, right, sweep, sweep_around }
 import ./helpers/history { History, day_count }

@@ -1,9 +1,10 @@
 // Which gaps in a round are misses, that they only count if the curb was due, and the spots listed.
 
 import random
-import ../curbs { Coverage, Report }
+import ../curbs { Coverage }
 import ../src/diary { MissQuery }
 import ../src/places { Stretch, max_length }
+import ../src/report { Report }
 import ../src/status { Day }
 import ./helpers/examples {
   centimeters, city_with_tied_cars, left, longest_miss, misses, overdue, return_trip, right, sweep,

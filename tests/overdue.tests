@@ -1,7 +1,7 @@
 // Examples of reports and frequencies, and of the curb that they leave overdue.
 
-import ../curbs { Report }
 import ../src/places { max_length }
+import ../src/report { Report }
 import ./helpers/examples { dates, left, overdue, right, sweep, sweep_around, weekly_street }
 
 test "a skipped stretch stays overdue until its last centimeter is covered" {

@@ -2,34 +2,52 @@
 
 part of curbs
 
-spec fn Coverage.has_map_for(self, sweep: Sweep) -> Bool {
-  sweep.version <= @map_version()
-    and lie_on_map([sweep.stretch], @edits.edits[sweep.version..], @streets)
+// Checks a report against today's date and the map that it names, and puts its distances in order.
+fn Coverage.checked_report(self, report: Report, today: Day) -> Report fails Problem {
+  claim succeeds == (report.day <= today and @had_curb(report.map_version, report.stretch))
+  claim if succeeds {
+    result == Report { ..report, stretch: report.stretch.ascending() }
+      and @edits.has_map_for(result, @streets)
+  }
+
+  Report { stretch, day, map_version, .. } = report
+
+  // No later report could correct such a date, so it would hide the curb until then.
+  if day > today { fail :future_date }
+  if not 0 <= map_version <= @map_version() { fail :unknown_version }
+
+  length_now = @streets.get(stretch.street)?.length()
+  length = @edits.length_in(map_version, stretch.street, length_now) else fail :unknown_street
+  Report { ..report, stretch: checked_stretch(stretch, length) }
 }
 
-spec fn Coverage.is_reached(
-  self,
-  sweep: Sweep,
-  rounding: Rounding,
-  id: StreetId,
-  side: Side,
-  at: Int,
-) -> Bool {
-  sweep.version <= @map_version()
-    and reaches(@edits.edits[sweep.version..], sweep.stretch, rounding, id, side, at)
+// What a report does to the record of its day's round. It dates its curb in any case.
+type RoundEffect = nothing | adds_sweep | adds_sweep_and_misses
+
+fn Coverage.effect_on_round(self, report: Report) -> RoundEffect {
+  if report.is_return_trip { return :nothing }
+
+  // Without the rest of its day's round, curb that was swept beside this would look missed.
+  if @last_forgotten is some(last) and report.day <= last { return :nothing }
+
+  // It may repeat a report that an early save lost or rounded. Then the gaps beside it may only be
+  // in the record, or be the work of later edits. What it covered was swept in either case.
+  if @last_early_sweep is some(last) and report.day <= last { return :adds_sweep }
+
+  :adds_sweep_and_misses
 }
 
-// Adds a sweep to its day's round. A centimeter that it only partly covered wasn't missed, or
+// Adds a report to its day's round. A centimeter that it only partly covered wasn't missed, or
 // rounding would put a miss between two reports that touch.
-fn Coverage.note_round(edit self, sweep: Sweep, longest_miss: Size) {
-  proved require @has_map_for(sweep)
+fn Coverage.note_round(edit self, report: Report, longest_miss: Size) {
+  proved require @edits.has_map_for(report, @streets)
   claim every id: StreetId { @length_of(id) == (old self).length_of(id) }
   claim every id: StreetId, side: Side, at: Int {
     @status_at(id, side, at) == (old self).status_at(id, side, at)
   }
 
   claim every day: Day, id: StreetId, side: Side, at: Int {
-    if day == sweep.day and (old self).is_reached(sweep, :outward, id, side, at) {
+    if day == report.day and (old self).is_reported(report, :outward, id, side, at) {
       @has_sweep(day, id, side, at)
     } else {
       @has_sweep(day, id, side, at) == (old self).has_sweep(day, id, side, at)
@@ -41,18 +59,22 @@ fn Coverage.note_round(edit self, sweep: Sweep, longest_miss: Size) {
     if @status_at(id, side, at) is not none
         and @has_miss(day, id, side, at)
         and not (old self).has_miss(day, id, side, at) {
-      day == sweep.day and any near in at - longest_miss..=at + longest_miss {
-        (old self).is_reached(sweep, :outward, id, side, near)
+      day == report.day and any near in at - longest_miss..=at + longest_miss {
+        (old self).is_reported(report, :outward, id, side, near)
       }
     }
   }
 
-  (round, _) = @edits.carry(sweep.stretch, sweep.version, :outward, proof_only(@streets))
+  (round, _) = @edits.carry(report.stretch, report.map_version, :outward, proof_only(@streets))
+  prove every id: StreetId, side: Side, at: Int {
+    is_covered(round, id, side, at) == @is_reported(report, :outward, id, side, at)
+  }
+
   prove every id: StreetId, side: Side, at: Int {
     every piece in round {
       if piece.is_near(id, side, at, longest_miss) {
         any near in at - longest_miss..=at + longest_miss {
-          @is_reached(sweep, :outward, id, side, near)
+          @is_reported(report, :outward, id, side, near)
         }
       }
     }
@@ -70,7 +92,7 @@ fn Coverage.note_round(edit self, sweep: Sweep, longest_miss: Size) {
     invariant every id: StreetId { @length_of(id) == (old self).length_of(id) }
 
     invariant every day: Day, id: StreetId, side: Side, at: Int {
-      if day == sweep.day and is_covered(round[..index], id, side, at) {
+      if day == report.day and is_covered(round[..index], id, side, at) {
         @has_sweep(day, id, side, at)
       } else {
         @has_sweep(day, id, side, at) == (old self).has_sweep(day, id, side, at)
@@ -82,33 +104,34 @@ fn Coverage.note_round(edit self, sweep: Sweep, longest_miss: Size) {
       if @status_at(id, side, at) is not none
           and @has_miss(day, id, side, at)
           and not (old self).has_miss(day, id, side, at) {
-        day == sweep.day and any done in round { done.is_near(id, side, at, longest_miss) }
+        day == report.day and any done in round { done.is_near(id, side, at, longest_miss) }
       }
     }
 
-    @streets[piece.street].note_round(piece.side, piece.from, piece.to, sweep.day, longest_miss)
+    @streets[piece.street].note_round(piece.side, piece.from, piece.to, report.day, longest_miss)
   }
 }
 
-// Dates the curb that a sweep covered. A centimeter that it only partly covered waits for the rest.
-fn Coverage.date_curb(edit self, sweep: Sweep) {
-  proved require @has_map_for(sweep)
+// Dates the curb that a report covered. A centimeter that it only partly covered waits for the
+// rest.
+fn Coverage.date_curb(edit self, report: Report) {
+  proved require @edits.has_map_for(report, @streets)
   claim every id: StreetId { @length_of(id) == (old self).length_of(id) }
   claim every id: StreetId, side: Side, at: Int {
     if (old self).status_at(id, side, at) is some(was) {
-      if (old self).is_reached(sweep, :inward, id, side, at) {
-        @status_at(id, side, at) == was.after_sweep(sweep.day)
+      if (old self).is_reported(report, :inward, id, side, at) {
+        @status_at(id, side, at) == was.after_sweep(report.day)
       } else if @status_at(id, side, at) != was {
-        (old self).is_reached(sweep, :outward, id, side, at)
+        (old self).is_reported(report, :outward, id, side, at)
           and @status_at(id, side, at)?.last_swept is some(day)
           and @status_at(id, side, at) == was.after_sweep(day)
-          and day <= sweep.day
+          and day <= report.day
           and @former_curbs.justifies(@edits.edits, day, id, side, at)
       }
     }
   }
 
-  dated = @former_curbs.follow(sweep, @edits, proof_only(@streets))
+  dated = @former_curbs.follow(report, @edits, proof_only(@streets))
   for index, (piece, swept_on) in dated {
     invariant every id: StreetId, side: Side, at: Int {
       if (old self).status_at(id, side, at) is some(was) {
@@ -142,24 +165,4 @@ spec fn is_dated_by(
     and every (piece, day) in pieces {
       if piece.covers(id, side, at) { now.last_swept is some(last) and last >= day }
     }
-}
-
-fn Coverage.counts_misses(self, report: Report) -> Bool {
-  // Without the rest of its day's round, curb that was swept beside this would look missed.
-  is_forgotten = @last_forgotten is some(last) and report.day <= last
-  not report.is_return_trip and not is_forgotten
-}
-
-// Checks a stretch against the map that it was measured on, and returns it in ascending order.
-fn Coverage.checked_on_map(self, stretch: Stretch, version: Int) -> Stretch fails Problem {
-  claim succeeds == @had_curb(version, stretch)
-  claim if succeeds {
-    result == stretch.ascending() and lie_on_map([result], @edits.edits[version..], @streets)
-  }
-
-  if not 0 <= version <= @map_version() { fail :unknown_version }
-
-  length_now = @streets.get(stretch.street)?.length()
-  length = @edits.length_in(version, stretch.street, length_now) else fail :unknown_street
-  checked_stretch(stretch, length)
 }

@@ -2,16 +2,6 @@
 
 part of curbs
 
-// One stretch that a sweeper covered.
-pub data Report {
-  stretch: Stretch,
-  day: Day,
-  // The version of the map that the stretch was measured on. It's carried through any later edits.
-  map_version: Int,
-  // A return trip only aims at certain spots, so the curb that it leaves out hasn't been missed.
-  is_return_trip: Bool = false,
-}
-
 // Records a sweep. Reports may come in any order, and one that's repeated doesn't count twice.
 export fn Coverage.report(edit self, report: Report, today: Day) fails Problem {
   claim if fails { identical(self, old self) }
@@ -98,21 +88,15 @@ export fn Coverage.report(edit self, report: Report, today: Day) fails Problem {
     }
   }
 
-  // No later report could correct such a date, so it would hide the curb until then.
-  if report.day > today { fail :future_date }
-
-  stretch = @checked_on_map(report.stretch, report.map_version)
-  sweep = Sweep { stretch, version: report.map_version, day: report.day }
-  prove every id: StreetId, side: Side, at: Int {
-    @is_reached(sweep, :outward, id, side, at) == @is_reported(report, :outward, id, side, at)
+  checked = @checked_report(report, today)
+  match @effect_on_round(checked) {
+    :nothing => {}
+    // No gap is as short as 0 cm, so none becomes a miss.
+    :adds_sweep => @note_round(checked, longest_miss: 0)
+    :adds_sweep_and_misses => @note_round(checked, @longest_miss)
   }
 
-  may_be_repeat = @last_early_sweep is some(last) and report.day <= last
-  if @counts_misses(report) {
-    @note_round(sweep, if may_be_repeat { 0 } else { @longest_miss })
-  }
-
-  @date_curb(sweep)
+  @date_curb(checked)
 }
 
 // Drops the day-by-day history that `missed_spots` reads, which otherwise grows with every round.

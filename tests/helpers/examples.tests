@@ -1,8 +1,9 @@
 // The street that most examples start from, and short ways to report sweeps and to read answers.
 
-import ../../curbs { Coverage, Report }
+import ../../curbs { Coverage }
 import ../../src/diary { MissQuery }
 import ../../src/places { Side, StreetId, Stretch }
+import ../../src/report { Report }
 import ../../src/status { Day }
 
 pub const longest_miss = 2000

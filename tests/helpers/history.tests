@@ -1,8 +1,9 @@
 // Draws a random history of calls, and takes the library and the model through it together.
 
 import random
-import ../../curbs { Coverage, Report }
+import ../../curbs { Coverage }
 import ../../src/places { Side, Stretch, max_length }
+import ../../src/report { Report }
 import ../../src/status { Frequency }
 import ../../src/traffic { Traffic }
 import ./model { Model, longest_miss }
