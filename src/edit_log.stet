@@ -1,7 +1,7 @@
 // Remembers each edit to the map, so that a stretch that was measured on an earlier map can be
 // found on the current one.
 
-part edit_log_lemmas
+part carrying, carrying_lemmas
 
 import ./places { Side, StreetId, Stretch, are_apart, is_covered, merged, one_stretch_covers_all }
 import ./report { Report }
@@ -348,92 +348,5 @@ spec fn is_step_of(edits: [Edit], position: Int, streets: Map<StreetId, Street>)
     if change.affects(id) {
       change.leaves(id, length_before(edits[position + 1..], id, streets.get(id)?.length()))
     }
-  }
-}
-
-// A piece of a stretch, as it lay on a version of the map whose next edit remeasured its street.
-pub data Passage { piece: Stretch, version: Size, scale: Scale }
-
-// Returns where a swept stretch of an earlier version lies on the current map, which is `streets`,
-// and where it lay before each remeasurement on the way.
-pub fn EditLog.carry(
-  self,
-  stretch: Stretch,
-  measured_in: Size,
-  rounding: Rounding,
-  streets: ProofOnly<Map<StreetId, Street>>,
-) -> (List<Stretch>, List<Passage>) {
-  proved require measured_in <= @version() and is_history_of(@edits, streets)
-  proved require lie_on_map([stretch], @edits[measured_in..], streets)
-  claim if measured_in == @version() { result.0 == [stretch] }
-  claim every piece in result.0 { piece.fits(streets.get(piece.street)?.length()) }
-  claim is_reach_of(result.0, @edits[measured_in..], stretch, rounding)
-  claim every passage in result.1 { @has_passage(passage, stretch, measured_in, rounding) }
-
-  var pieces: List<Stretch> = [stretch], passages = List<Passage>(), version = measured_in
-  while pieces.filter_map(piece => @next_edit(piece.street, version)).min() is some(position) {
-    // The pieces are where the stretch lies on the map of `version`.
-    invariant lie_on_map(pieces, @edits[version..], streets)
-      and is_reach_of(pieces, @edits[measured_in..version], stretch, rounding)
-
-    proof skipped_edits(@edits, streets, stretch, rounding, pieces, measured_in, version, position)
-    proof edit_finds_pieces(@edits, streets, pieces, position)
-    if @edits[position] is :remeasured(id, scale) {
-      for piece in pieces {
-        if piece.street == id and piece.from < piece.to {
-          passages.push(Passage { piece, version: position, scale })
-        }
-      }
-    }
-
-    spec before = pieces
-    pieces = @edits[position].carry_all(pieces, rounding)
-    proof one_more_edit(@edits[measured_in..position + 1], stretch, rounding, before, pieces)
-    version = position + 1
-  }
-
-  proof skipped_edits(@edits, streets, stretch, rounding, pieces, measured_in, version, @version())
-  (pieces, passages)
-}
-
-// Whether a passage is true of the log, and of a stretch that was measured on an earlier map.
-pub spec fn EditLog.has_passage(
-  self,
-  passage: Passage,
-  stretch: Stretch,
-  measured_in: Size,
-  rounding: Rounding,
-) -> Bool {
-  Passage { piece, version, scale } = passage
-  measured_in <= version < @version()
-    and @edits[version] == :remeasured(piece.street, scale)
-    and 0 <= piece.from < piece.to <= scale.old_length
-    and every at in piece.from..piece.to {
-      reaches(@edits[measured_in..version], stretch, rounding, piece.street, piece.side, at)
-    }
-}
-
-// Whether a report fits the map that it names, and its distances are in order.
-pub spec fn EditLog.has_map_for(self, report: Report, streets: Map<StreetId, Street>) -> Bool {
-  0 <= report.map_version <= @version()
-    and lie_on_map([report.stretch], @edits[report.map_version..], streets)
-}
-
-// Whether the pieces fit the map that these edits turn into `streets`.
-pub spec fn lie_on_map(pieces: [Stretch], edits: [Edit], streets: Map<StreetId, Street>) -> Bool {
-  every piece in pieces {
-    piece.fits(length_before(edits, piece.street, streets.get(piece.street)?.length()))
-  }
-}
-
-// Whether the pieces cover just what the stretch reaches after these edits.
-pub spec fn is_reach_of(
-  pieces: [Stretch],
-  edits: [Edit],
-  stretch: Stretch,
-  rounding: Rounding,
-) -> Bool {
-  every id: StreetId, side: Side, at: Int {
-    is_covered(pieces, id, side, at) == reaches(edits, stretch, rounding, id, side, at)
   }
 }

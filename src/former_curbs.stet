@@ -4,7 +4,9 @@
 part former_curbs_lemmas
 
 import bytes { Bytes }
-import ./edit_log { Edit, EditLog, Passage, is_history_of, lie_on_map, reaches, reaching_onward }
+import ./edit_log {
+  CoveredCurb, Edit, EditLog, Passage, is_history_of, lie_on_map, reaches, reaching_onward,
+}
 import ./places { Side, StreetId, Stretch }
 import ./report { Report }
 import ./scale { Scale }
@@ -120,7 +122,7 @@ pub fn FormerCurbs.follow(
       }
     }
 
-    (pieces, passages) = log.carry(next.stretch, next.map_version, :inward, streets)
+    CoveredCurb { pieces, passages } = log.covered_by(next, streets)
     dated += pieces.map(piece => (piece, next.day))
     spec sources = sources + pieces.map(_ => next)
 

@@ -54,8 +54,7 @@ proof fn finished_is_reached(
   shared: Report,
 ) {
   require is_history_of(log.edits, streets), is_end_of(shared, passage)
-  require report.map_version >= 0
-  require log.has_passage(passage, report.stretch, report.map_version, :outward)
+  require log.has_passage(passage, report, :outward)
   claim is_reached_by(shared, report, log, streets)
 
   Passage { piece, version, scale } = passage

@@ -65,7 +65,7 @@ fn Coverage.note_round(edit self, report: Report, longest_miss: Size) {
     }
   }
 
-  (round, _) = @edits.carry(report.stretch, report.map_version, :outward, proof_only(@streets))
+  round = @edits.touched_by(report, proof_only(@streets))
   prove every id: StreetId, side: Side, at: Int {
     is_covered(round, id, side, at) == @is_reported(report, :outward, id, side, at)
   }

@@ -1,4 +1,4 @@
-// The lemmas for `EditLog.carry` and its callers.
+// The lemmas for carrying a report through the edit log.
 
 part of edit_log
 
@@ -40,34 +40,28 @@ proof fn one_more_edit(
 }
 
 // Edits of other streets don't move the pieces.
-proof fn skipped_edits(
-  edits: [Edit],
-  streets: Map<StreetId, Street>,
-  stretch: Stretch,
+proof fn EditLog.skipping_edits(
+  self,
+  cursor: Cursor,
+  until: Size,
+  report: Report,
   rounding: Rounding,
-  pieces: [Stretch],
-  first: Size,
-  from: Size,
-  to: Size,
+  streets: Map<StreetId, Street>,
 ) {
-  require first <= from <= to <= edits.size
-  require every piece in pieces {
-    every position in from..to { not edits[position].affects(piece.street) }
-  }
+  spec pieces = cursor.pieces
 
-  require lie_on_map(pieces, edits[from..], streets),
-    is_reach_of(pieces, edits[first..from], stretch, rounding)
-  decreases to - from
-  claim lie_on_map(pieces, edits[to..], streets)
-    and is_reach_of(pieces, edits[first..to], stretch, rounding)
+  require @locates(cursor, report, rounding, streets), @leaves_alone(cursor, until)
+  decreases until - cursor.version
 
-  if from < to {
-    skipped_edits(edits, streets, stretch, rounding, pieces, first, from, to - 1)
+  claim @locates(Cursor { ..cursor, version: until }, report, rounding, streets)
+
+  if cursor.version < until {
+    @skipping_edits(cursor, until - 1, report, rounding, streets)
     prove every id: StreetId, side: Side, at: Int {
-      is_covered(pieces, id, side, at) == edits[to - 1].lands_on(pieces, rounding, id, side, at)
+      is_covered(pieces, id, side, at) == @edits[until - 1].lands_on(pieces, rounding, id, side, at)
     }
 
-    one_more_edit(edits[first..to], stretch, rounding, pieces, pieces)
+    one_more_edit(@edits[report.map_version..until], report.stretch, rounding, pieces, pieces)
   }
 }
 
