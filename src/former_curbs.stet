@@ -1,5 +1,9 @@
-// Keeps a street's curbs as they were before each time that it shrank. Late reports still date
-// those, so a centimeter that stands for several old ones can be swept a part at a time.
+// Keeps a street's curbs as they were before each time that it shrank, for late reports to date.
+//
+// When a street shrinks, some of its centimeters are *shared*: they stand for several *former*
+// ones. A late report that ends inside a shared centimeter can't date it, since the rest may have
+// been skipped. So it dates the former curb. A shared centimeter is *finished* once its former ones
+// have all been swept, by any reports, and that counts as a report of it with their oldest date.
 
 part former_curbs_lemmas
 
@@ -29,13 +33,13 @@ pub spec fn FormerCurbs.suits(self, edits: [Edit]) -> Bool {
 }
 
 pub fn FormerCurbs.keep(edit self, version: Size, street: Street) {
-  @curbs[(version, :left)] = street.strip(:left)
-  @curbs[(version, :right)] = street.strip(:right)
+  @curbs[(version, :left)] = street.curb(:left)
+  @curbs[(version, :right)] = street.curb(:right)
 }
 
-// Whether a report is of one shared centimeter, whose old ones that had a frequency are all on
-// record as swept on its day or later.
-spec fn FormerCurbs.vouches_for(self, shared: Report, edits: [Edit]) -> Bool {
+// Whether a report is of one shared centimeter that's finished: its former ones that had a
+// frequency are all on record as swept on the report's day or later.
+spec fn FormerCurbs.has_finished(self, shared: Report, edits: [Edit]) -> Bool {
   Stretch { street, side, from, to } = shared.stretch
   edits.get(shared.map_version - 1) is some(:remeasured(id, scale))
     and id == street
@@ -45,8 +49,8 @@ spec fn FormerCurbs.vouches_for(self, shared: Report, edits: [Edit]) -> Bool {
     and curb.is_swept_since(scale.source_from(from), scale.source_to(from), shared.day)
 }
 
-// Whether a centimeter of the current map lies wholly in one that's vouched for on that day.
-pub spec fn FormerCurbs.justifies(
+// Whether a current centimeter lies wholly in a shared one that's finished as of that day.
+pub spec fn FormerCurbs.is_in_finished(
   self,
   edits: [Edit],
   day: Day,
@@ -56,14 +60,14 @@ pub spec fn FormerCurbs.justifies(
 ) -> Bool {
   any shared: Report {
     shared.day == day
-      and @vouches_for(shared, edits)
+      and @has_finished(shared, edits)
       and reaches(edits[shared.map_version..], shared.stretch, :inward, id, side, at)
   }
 }
 
 // Dates the former curbs that a report crosses, and returns what it dates on the current map, which
 // is `streets`. That includes any shared centimeters that it finishes, which may get an older day.
-pub fn FormerCurbs.follow(
+pub fn FormerCurbs.apply_report(
   edit self,
   report: Report,
   log: EditLog,
@@ -90,17 +94,23 @@ pub fn FormerCurbs.follow(
     every at in piece.from..piece.to {
       reaches(since, report.stretch, :outward, piece.street, piece.side, at)
         and (reaches(since, report.stretch, :inward, piece.street, piece.side, at)
-          or @justifies(log.edits, day, piece.street, piece.side, at))
+          or @is_in_finished(log.edits, day, piece.street, piece.side, at))
     }
   }
 
+  // A shared centimeter that's finished becomes a report of its own, on the map just after its
+  // shrink. That has to be carried to the current map too, and may finish others if the street
+  // shrank again, so those reports wait here for their turn.
+  //
+  // The loop ends because each report adds at most two for each of its passages, and those are on a
+  // later map than its own. One on the current map has no passages.
   var pending: List<Report> = [report], dated = List<(Stretch, Day)>()
 
   // For each piece that's dated, the report that it came from.
   spec var sources: [Report] = []
   while pending.pop() is some(next) {
-    invariant every other in pending { @follows_from(other, report, log, streets) }
-    invariant every other in sources { @follows_from(other, report, log, streets) }
+    invariant every other in pending { @is_or_was_finished_by(other, report, log, streets) }
+    invariant every other in sources { @is_or_was_finished_by(other, report, log, streets) }
     invariant sources.size == dated.size and every index, (piece, day) in dated {
       day == sources[index].day
         and piece.fits(streets.get(piece.street)?.length())
@@ -127,12 +137,12 @@ pub fn FormerCurbs.follow(
     spec sources = sources + pieces.map(_ => next)
 
     for passage in passages {
-      invariant @follows_from(next, report, log, streets)
-      invariant every other in pending { @follows_from(other, report, log, streets) }
-      invariant every other in sources { @follows_from(other, report, log, streets) }
+      invariant @is_or_was_finished_by(next, report, log, streets)
+      invariant every other in pending { @is_or_was_finished_by(other, report, log, streets) }
+      invariant every other in sources { @is_or_was_finished_by(other, report, log, streets) }
 
-      finished = @sweep(passage, next.day, proof_only(log))
-      prove every shared in finished { @follows_from(shared, report, log, streets) } by {
+      finished = @apply_passage(passage, next.day, proof_only(log))
+      prove every shared in finished { @is_or_was_finished_by(shared, report, log, streets) } by {
         reaching_onward(
           log.edits, report.stretch, next.stretch, report.map_version, next.map_version,
           passage.version,
@@ -148,7 +158,7 @@ pub fn FormerCurbs.follow(
     every at in piece.from..piece.to {
       reaches(since, report.stretch, :outward, piece.street, piece.side, at)
         and (reaches(since, report.stretch, :inward, piece.street, piece.side, at)
-          or @justifies(log.edits, day, piece.street, piece.side, at))
+          or @is_in_finished(log.edits, day, piece.street, piece.side, at))
     }
   } by {
     reaching_onward(
@@ -164,9 +174,9 @@ pub fn FormerCurbs.follow(
   dated
 }
 
-// Sweeps the former curb that a passage lies on, and returns the shared centimeters at its ends
-// that this finishes.
-fn FormerCurbs.sweep(
+// Sweeps the former curb that a passage lies on, and returns a report for each shared centimeter
+// that this finishes. Only those at its two ends can be partly covered.
+fn FormerCurbs.apply_passage(
   edit self,
   passage: Passage,
   day: Day,
@@ -177,18 +187,18 @@ fn FormerCurbs.sweep(
   proved require 0 <= passage.piece.from < passage.piece.to <= passage.scale.old_length
   claim @suits(log.edits)
   claim every shared: Report {
-    if (old self).vouches_for(shared, log.edits) { @vouches_for(shared, log.edits) }
+    if (old self).has_finished(shared, log.edits) { @has_finished(shared, log.edits) }
   }
 
   claim every shared in result {
-    shared.day <= day and is_end_of(shared, passage) and @vouches_for(shared, log.edits)
+    shared.day <= day and is_end_of(shared, passage) and @has_finished(shared, log.edits)
   }
 
   Passage { piece, version, scale } = passage
 
   // It wasn't kept if the street grew, or if it shrank under an earlier version of the library.
   edit curb = @curbs.get((version, piece.side)) else return []
-  finished = sweep_old_curb(edit curb, scale, piece.from, piece.to, day)
+  finished = sweep_and_find_finished(edit curb, scale, piece.from, piece.to, day)
   finished.map(((at, oldest)) => Report {
     stretch: Stretch { ..piece, from: at, to: at + 1 },
     map_version: version + 1,
@@ -196,9 +206,9 @@ fn FormerCurbs.sweep(
   })
 }
 
-// Sweeps from..to of a curb that then shrank. If that covers only part of a new centimeter, but
-// leaves its old ones with a newer oldest date, it returns that centimeter and date.
-fn sweep_old_curb(
+// Sweeps from..to of a former curb. Returns each shared centimeter that this covers only part of,
+// but finishes with a newer date than before, along with that date.
+fn sweep_and_find_finished(
   edit curb: Strip,
   scale: Scale,
   from: Size,

@@ -1,9 +1,9 @@
-// The terms and the lemma for `FormerCurbs.follow`.
+// The terms and the lemma for `FormerCurbs.apply_report`.
 
 part of former_curbs
 
 // Whether `other` is the report itself, or a shared centimeter that it touched and finished.
-spec fn FormerCurbs.follows_from(
+spec fn FormerCurbs.is_or_was_finished_by(
   self,
   other: Report,
   report: Report,
@@ -12,7 +12,7 @@ spec fn FormerCurbs.follows_from(
 ) -> Bool {
   other == report
     or (other.day <= report.day
-      and @vouches_for(other, log.edits)
+      and @has_finished(other, log.edits)
       and is_reached_by(other, report, log, streets))
 }
 

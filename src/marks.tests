@@ -21,7 +21,7 @@ test "reversed marks change sides" {
   expect marks.reversed(100).items == [right(10, 45), right(46, 100)]
 }
 
-test "shrunken marks stay apart if there's a whole new centimeter between them" {
+test "marks stay apart as a street shrinks, if there's a whole new centimeter between them" {
   tenth = Scale { old_length: 100, new_length: 10 }
   expect Marks.of([left(0, 54), left(55, 90)]).remeasured(tenth).items == [left(0, 9)]
   expect Marks.of([left(0, each(41, 50)), left(each(60, 69), 90)]).remeasured(tenth).items

@@ -46,12 +46,9 @@ pub fn Street.new(length: Size, start: JunctionId, end: JunctionId) -> Street {
 
 pub fn Street.length(self) -> Size { @left.length }
 
-fn Street.curb(self, side: Side) -> edit Strip {
+pub fn Street.curb(self, side: Side) -> edit Strip {
   if side is :left { @left } else { @right }
 }
-
-// Returns a copy of one side.
-pub fn Street.strip(self, side: Side) -> Strip { @curb(side) }
 
 // The status of each centimeter of one side.
 pub spec fn Street.cells(self, side: Side) -> [Status] {

@@ -295,7 +295,7 @@ pub fn Strip.reversed(self) -> Strip {
   strip
 }
 
-// Stretches or shrinks the strip evenly. A centimeter that stands for several old ones gets the
+// Stretches or shrinks the strip evenly. A centimeter that stands for several former ones gets the
 // status of the most urgent.
 pub fn Strip.remeasured(self, scale: Scale) -> Strip {
   require scale.old_length == @length

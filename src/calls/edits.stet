@@ -275,7 +275,7 @@ export fn Coverage.remeasure(edit self, id: StreetId, length: Int) fails Problem
     }
   }
 
-  // Each new centimeter has the date and frequency of an old one at the same place on the same
+  // Each new centimeter has the date and frequency of a former one at the same place on the same
   // curb, and none of the others there was overdue sooner.
   claim every side: Side, at: Int {
     if succeeds and @status_at(id, side, at) is some(now) {
@@ -286,8 +286,8 @@ export fn Coverage.remeasure(edit self, id: StreetId, length: Int) fails Problem
   // A round swept it or missed it if it did so to all of those, and not if it did to none.
   claim every day: Day, side: Side, at: Int {
     if succeeds and 0 <= at < length {
-      any old_at in scaling.source_from(at)..scaling.source_to(at) {
-        @outcome(day, id, side, at) == (old self).outcome(day, id, side, old_at)
+      any former_at in scaling.source_from(at)..scaling.source_to(at) {
+        @outcome(day, id, side, at) == (old self).outcome(day, id, side, former_at)
       }
     }
   }
@@ -299,12 +299,12 @@ export fn Coverage.remeasure(edit self, id: StreetId, length: Int) fails Problem
         and @status_at(street, side, at) is not none {
       @is_reported(report, rounding, street, side, at)
         == if street == id and rounding is :inward {
-          every old_at in scaling.source_from(at)..scaling.source_to(at) {
-            (old self).is_reported(report, rounding, id, side, old_at)
+          every former_at in scaling.source_from(at)..scaling.source_to(at) {
+            (old self).is_reported(report, rounding, id, side, former_at)
           }
         } else if street == id {
-          any old_at in scaling.source_from(at)..scaling.source_to(at) {
-            (old self).is_reported(report, rounding, id, side, old_at)
+          any former_at in scaling.source_from(at)..scaling.source_to(at) {
+            (old self).is_reported(report, rounding, id, side, former_at)
           }
         } else {
           (old self).is_reported(report, rounding, street, side, at)

@@ -126,12 +126,12 @@ fn Coverage.date_curb(edit self, report: Report) {
           and @status_at(id, side, at)?.last_swept is some(day)
           and @status_at(id, side, at) == was.after_sweep(day)
           and day <= report.day
-          and @former_curbs.justifies(@edits.edits, day, id, side, at)
+          and @former_curbs.is_in_finished(@edits.edits, day, id, side, at)
       }
     }
   }
 
-  dated = @former_curbs.follow(report, @edits, proof_only(@streets))
+  dated = @former_curbs.apply_report(report, @edits, proof_only(@streets))
   for index, (piece, swept_on) in dated {
     invariant every id: StreetId, side: Side, at: Int {
       if (old self).status_at(id, side, at) is some(was) {

@@ -37,14 +37,14 @@ export fn Coverage.report(edit self, report: Report, today: Day) fails Problem {
         and (old self).is_reported(report, :inward, id, side, at) {
       @status_at(id, side, at) == was.after_sweep(report.day)
     } else if @status_at(id, side, at) != (old self).status_at(id, side, at) {
-      // A centimeter that it only partly covered needs all of its old ones to have been swept.
+      // A centimeter that it only partly covered needs all of its former ones to have been swept.
       succeeds
         and (old self).is_reported(report, :outward, id, side, at)
         and (old self).status_at(id, side, at) is some(was)
         and @status_at(id, side, at)?.last_swept is some(day)
         and @status_at(id, side, at) == was.after_sweep(day)
         and day <= report.day
-        and @former_curbs.justifies(@edits.edits, day, id, side, at)
+        and @former_curbs.is_in_finished(@edits.edits, day, id, side, at)
     }
   }
 

@@ -33,7 +33,7 @@ export fn Coverage.add_street(
       }
   }
 
-  // No report on an earlier map lands on it, even if it has a former street's id.
+  // No report on an earlier map lands on it, even if its id was in use there.
   claim every report: Report, rounding: Rounding, street: StreetId, side: Side, at: Int {
     if succeeds and report.map_version <= (old self).map_version() {
       @is_reported(report, rounding, street, side, at)

@@ -31,7 +31,7 @@ pub data Road {
   traffic: Traffic = :two_way,
 }
 
-// A centimeter that stands for several old ones, and those of them that had a frequency.
+// A centimeter that stands for several former ones, and those of them that had a frequency.
 pub data Share { name: Name, parts: List<Cell> }
 
 pub data Model {
@@ -156,9 +156,9 @@ pub fn Model.remeasure(edit self, id: Int, length: Int) {
       while scaled.size < (at + 1) * length / cells.size { scaled.push(cell) }
     }
 
-    for at, old_cells in sources {
-      parts = old_cells.filter(cell => cell.every_days is not none)
-      if old_cells.size > 1 and Set.of(parts.filter_map(cell => cell.every_days)).size == 1 {
+    for at, former_cells in sources {
+      parts = former_cells.filter(cell => cell.every_days is not none)
+      if former_cells.size > 1 and Set.of(parts.filter_map(cell => cell.every_days)).size == 1 {
         @shares.push(Share { name: Name { version: @version + 1, street: id, side, at }, parts })
       }
     }
