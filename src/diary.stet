@@ -13,14 +13,6 @@ import ./strip { Strip }
 // Each day is kept apart, so that what a report costs doesn't depend on the other days.
 pub type Diary { rounds: Map<Day, Round> = Map() }
 
-pub spec fn Diary.has_sweep(self, day: Day, side: Side, at: Int) -> Bool {
-  @rounds.get(day) is some(round) and round.swept.has(side, at)
-}
-
-pub spec fn Diary.has_miss(self, day: Day, side: Side, at: Int) -> Bool {
-  @rounds.get(day) is some(round) and round.has_miss(side, at)
-}
-
 pub spec fn Diary.outcome(self, day: Day, side: Side, at: Int) -> Outcome {
   @rounds.get(day)?.outcome(side, at) else :not_passed
 }
@@ -44,7 +36,7 @@ pub fn Diary.days(self) -> List<Day> { @rounds.keys() }
 pub fn Diary.last_round_before(self, day: Day) -> Day? {
   claim if result is some(last) { last < day }
   claim every swept_on: Day, side: Side, at: Int {
-    if swept_on < day and @has_sweep(swept_on, side, at) {
+    if swept_on < day and @outcome(swept_on, side, at) is :swept {
       result is some(last) and swept_on <= last
     }
   }
@@ -178,8 +170,8 @@ pub spec fn times_spotted(spots: [MissedSpot], id: StreetId, side: Side, at: Int
 // Whether a centimeter was missed on a day when it was due, by the frequency that `curb` gives it.
 pub spec fn Diary.counts_miss(self, day: Day, curb: Strip, side: Side, at: Int) -> Bool {
   every_days = curb.cells().get(at)?.every_days else return false
-  @has_miss(day, side, at) and every earlier: Day {
-    not (day - every_days < earlier < day and @has_sweep(earlier, side, at))
+  @outcome(day, side, at) is :missed and every earlier: Day {
+    not (day - every_days < earlier < day and @outcome(earlier, side, at) is :swept)
   }
 }
 
@@ -324,9 +316,10 @@ fn Diary.steps(self, side: Side, curb: Strip, query: MissQuery) -> List<Step> {
 
 // Whether `last` is the latest of these days on which a centimeter was swept.
 spec fn Diary.is_last_sweep(self, last: Day?, days: [Day], side: Side, at: Int) -> Bool {
-  (if last is some(day) { days.has(day) and @has_sweep(day, side, at) }) and every day in days {
-    if @has_sweep(day, side, at) { last is some(latest) and day <= latest }
-  }
+  (if last is some(day) { days.has(day) and @outcome(day, side, at) is :swept })
+    and every day in days {
+      if @outcome(day, side, at) is :swept { last is some(latest) and day <= latest }
+    }
 }
 
 // To count misses, it's enough to go through the days that had a round.

@@ -12,10 +12,6 @@ pub type Round {
 }
   claim @passed.includes(@swept)
 
-pub spec fn Round.has_miss(self, side: Side, at: Int) -> Bool {
-  @passed.has(side, at) and not @swept.has(side, at)
-}
-
 // What a round did at one centimeter.
 pub type Outcome = not_passed | missed | swept
 
@@ -49,15 +45,17 @@ pub fn Round.add(edit self, sweep: Mark, street_length: Size, longest_miss: Size
   // What's swept wasn't missed, and no other miss is taken away.
   claim every side: Side, at: Int {
     if sweep.covers(side, at) {
-      not @has_miss(side, at)
+      @outcome(side, at) is not :missed
     } else {
-      @has_miss(side, at) or not (old self).has_miss(side, at)
+      @outcome(side, at) is :missed or (old self).outcome(side, at) is not :missed
     }
   }
 
   // A new miss is on the sweep's own side, and near it.
   claim every side: Side, at: Int {
-    if 0 <= at < street_length and @has_miss(side, at) and not (old self).has_miss(side, at) {
+    if 0 <= at < street_length
+        and @outcome(side, at) is :missed
+        and (old self).outcome(side, at) is not :missed {
       side == sweep.side and sweep.from - longest_miss <= at < sweep.to + longest_miss
     }
   }

@@ -57,14 +57,6 @@ pub spec fn Street.cells(self, side: Side) -> [Status] {
   @curb(side).cells()
 }
 
-pub spec fn Street.has_miss(self, day: Day, side: Side, at: Int) -> Bool {
-  @diary.has_miss(day, side, at)
-}
-
-pub spec fn Street.has_sweep(self, day: Day, side: Side, at: Int) -> Bool {
-  @diary.has_sweep(day, side, at)
-}
-
 pub spec fn Street.outcome(self, day: Day, side: Side, at: Int) -> Outcome {
   @diary.outcome(day, side, at)
 }
@@ -127,19 +119,19 @@ pub fn Street.note_round(
   longest_miss: Size,
 ) {
   require from <= to <= @length()
-  claim every swept_on: Day, curb: Side, at: Int {
-    @has_sweep(swept_on, curb, at)
-      == ((swept_on == day and curb == side and from <= at < to)
-        or (old self).has_sweep(swept_on, curb, at))
-  }
 
-  // It only takes away the misses that it covers, and only adds them near it.
-  claim every missed_on: Day, curb: Side, at: Int {
-    spec is_same_round = missed_on == day and curb == side
-    if (old self).has_miss(missed_on, curb, at) {
-      @has_miss(missed_on, curb, at) != (is_same_round and from <= at < to)
-    } else if @has_miss(missed_on, curb, at) and 0 <= at < @length() {
-      is_same_round and from < to and from - longest_miss <= at < to + longest_miss
+  // What it covers is swept. The only other change is a new miss near it.
+  claim every round_day: Day, curb: Side, at: Int {
+    spec (was, now) = ((old self).outcome(round_day, curb, at), @outcome(round_day, curb, at))
+    spec is_same_round = round_day == day and curb == side
+    if is_same_round and from <= at < to {
+      now is :swept
+    } else if now != was {
+      was is :not_passed
+        and now is :missed
+        and if 0 <= at < @length() {
+          is_same_round and from < to and from - longest_miss <= at < to + longest_miss
+        }
     }
   }
 

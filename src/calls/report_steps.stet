@@ -47,18 +47,18 @@ fn Coverage.note_round(edit self, report: Report, longest_miss: Size) {
   }
 
   claim every day: Day, id: StreetId, side: Side, at: Int {
+    spec (was, now) = ((old self).outcome(day, id, side, at), @outcome(day, id, side, at))
     if day == report.day and (old self).is_reported(report, :outward, id, side, at) {
-      @has_sweep(day, id, side, at)
+      now is :swept
     } else {
-      @has_sweep(day, id, side, at) == (old self).has_sweep(day, id, side, at)
-        and (@has_miss(day, id, side, at) or not (old self).has_miss(day, id, side, at))
+      now == was or (was is :not_passed and now is :missed)
     }
   }
 
   claim every day: Day, id: StreetId, side: Side, at: Int {
     if @status_at(id, side, at) is not none
-        and @has_miss(day, id, side, at)
-        and not (old self).has_miss(day, id, side, at) {
+        and @outcome(day, id, side, at) is :missed
+        and (old self).outcome(day, id, side, at) is not :missed {
       day == report.day and any near in at - longest_miss..=at + longest_miss {
         (old self).is_reported(report, :outward, id, side, near)
       }
@@ -92,18 +92,18 @@ fn Coverage.note_round(edit self, report: Report, longest_miss: Size) {
     invariant every id: StreetId { @length_of(id) == (old self).length_of(id) }
 
     invariant every day: Day, id: StreetId, side: Side, at: Int {
+      spec (was, now) = ((old self).outcome(day, id, side, at), @outcome(day, id, side, at))
       if day == report.day and is_covered(round[..index], id, side, at) {
-        @has_sweep(day, id, side, at)
+        now is :swept
       } else {
-        @has_sweep(day, id, side, at) == (old self).has_sweep(day, id, side, at)
-          and (@has_miss(day, id, side, at) or not (old self).has_miss(day, id, side, at))
+        now == was or (was is :not_passed and now is :missed)
       }
     }
 
     invariant every day: Day, id: StreetId, side: Side, at: Int {
       if @status_at(id, side, at) is not none
-          and @has_miss(day, id, side, at)
-          and not (old self).has_miss(day, id, side, at) {
+          and @outcome(day, id, side, at) is :missed
+          and (old self).outcome(day, id, side, at) is not :missed {
         day == report.day and any done in round { done.is_near(id, side, at, longest_miss) }
       }
     }

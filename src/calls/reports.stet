@@ -48,31 +48,24 @@ export fn Coverage.report(edit self, report: Report, today: Day) fails Problem {
     }
   }
 
-  // Only a regular round is recorded as a sweep, and so can excuse a later miss.
+  // Only a regular round is recorded as a sweep, which takes away that day's miss and can excuse a
+  // later one. Anywhere else, the only change can be a new miss.
   claim every day: Day, id: StreetId, side: Side, at: Int {
-    @has_sweep(day, id, side, at)
-      == ((old self).has_sweep(day, id, side, at)
-        or (succeeds
-          and (old self).is_round(report, day)
-          and (old self).is_reported(report, :outward, id, side, at)))
-  }
-
-  // A miss is only taken away by a late report of that day's round, which covered some of it.
-  claim every day: Day, id: StreetId, side: Side, at: Int {
+    spec (was, now) = ((old self).outcome(day, id, side, at), @outcome(day, id, side, at))
     if succeeds
         and (old self).is_round(report, day)
         and (old self).is_reported(report, :outward, id, side, at) {
-      not @has_miss(day, id, side, at)
+      now is :swept
     } else {
-      @has_miss(day, id, side, at) or not (old self).has_miss(day, id, side, at)
+      now == was or (was is :not_passed and now is :missed)
     }
   }
 
   // A miss is only added by that day's round, near what it swept on the same curb.
   claim every day: Day, id: StreetId, side: Side, at: Int {
     if @status_at(id, side, at) is not none
-        and @has_miss(day, id, side, at)
-        and not (old self).has_miss(day, id, side, at) {
+        and @outcome(day, id, side, at) is :missed
+        and (old self).outcome(day, id, side, at) is not :missed {
       (old self).is_round(report, day) and any near in at - @longest_miss..=at + @longest_miss {
         (old self).is_reported(report, :outward, id, side, near)
       }
@@ -84,7 +77,7 @@ export fn Coverage.report(edit self, report: Report, today: Day) fails Problem {
     if @last_early_sweep is some(last)
         and report.day <= last
         and @status_at(id, side, at) is not none {
-      (old self).has_miss(day, id, side, at) or not @has_miss(day, id, side, at)
+      (old self).outcome(day, id, side, at) is :missed or @outcome(day, id, side, at) is not :missed
     }
   }
 
@@ -115,7 +108,9 @@ export fn Coverage.forget_misses_before(edit self, day: Day) {
 
   // No round that's dropped counts again, or a repeat of part of it would make misses of the rest.
   claim every swept_on: Day, id: StreetId, side: Side, at: Int {
-    if swept_on < day and (old self).has_sweep(swept_on, id, side, at) { @is_forgotten(swept_on) }
+    if swept_on < day and (old self).outcome(swept_on, id, side, at) is :swept {
+      @is_forgotten(swept_on)
+    }
   }
 
   claim every other: Day { @is_forgotten(other) or not (old self).is_forgotten(other) }
@@ -126,7 +121,9 @@ export fn Coverage.forget_misses_before(edit self, day: Day) {
 
   for _, edit street in @streets {
     invariant every swept_on: Day, id: StreetId, side: Side, at: Int {
-      if swept_on < day and not _rest.has(id) and (old self).has_sweep(swept_on, id, side, at) {
+      if swept_on < day
+          and not _rest.has(id)
+          and (old self).outcome(swept_on, id, side, at) is :swept {
         @last_forgotten is some(last) and swept_on <= last
       }
     }

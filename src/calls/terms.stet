@@ -7,15 +7,6 @@ pub spec fn Coverage.status_at(self, id: StreetId, side: Side, at: Int) -> Statu
   (try @streets.get(id)).cells(side).get(at)
 }
 
-// Whether a regular round missed that centimeter on that day.
-pub spec fn Coverage.has_miss(self, day: Day, id: StreetId, side: Side, at: Int) -> Bool {
-  @streets.get(id) is some(street) and street.has_miss(day, side, at)
-}
-
-spec fn Coverage.has_sweep(self, day: Day, id: StreetId, side: Side, at: Int) -> Bool {
-  @streets.get(id) is some(street) and street.has_sweep(day, side, at)
-}
-
 // Whether that day's round swept that centimeter, missed it or didn't pass it.
 pub spec fn Coverage.outcome(self, day: Day, id: StreetId, side: Side, at: Int) -> Outcome {
   @streets.get(id)?.outcome(day, side, at) else :not_passed
@@ -26,7 +17,7 @@ pub spec fn Coverage.outcome(self, day: Day, id: StreetId, side: Side, at: Int) 
 pub spec fn Coverage.was_due(self, day: Day, id: StreetId, side: Side, at: Int) -> Bool {
   every_days = @status_at(id, side, at)?.every_days else return false
   every earlier: Day {
-    not (day - every_days < earlier < day and @has_sweep(earlier, id, side, at))
+    not (day - every_days < earlier < day and @outcome(earlier, id, side, at) is :swept)
   }
 }
 
@@ -39,7 +30,7 @@ pub spec fn Coverage.times_missed(
   at: Int,
 ) -> Int {
   range_list(query.first_day, query.last_day + 1)
-    .count(day => @has_miss(i32(day), id, side, at) and @was_due(i32(day), id, side, at))
+    .count(day => @outcome(i32(day), id, side, at) is :missed and @was_due(i32(day), id, side, at))
 }
 
 spec fn Coverage.length_of(self, id: StreetId) -> Int? { @streets.get(id)?.length() }
