@@ -45,13 +45,8 @@ pub spec fn Leg.can_be_driven(self, streets: Map<StreetId, Street>) -> Bool {
     }
 }
 
-// Whether all of the section lies on its street, and has the status that it gives.
-pub spec fn is_true_of(section: Section, streets: Map<StreetId, Street>) -> Bool {
-  streets.get(section.stretch.street) is some(street) and street.agrees_with(section)
-}
-
 pub spec fn Leg.is_sound(self, streets: Map<StreetId, Street>) -> Bool {
-  @can_be_driven(streets) and every section in @sections { is_true_of(section, streets) }
+  @can_be_driven(streets) and every section in @sections { section.is_true_of(streets) }
 }
 
 // A leg, and the places at which it starts and ends.
@@ -213,7 +208,7 @@ pub fn BlockMap.drives(self) -> List<Move> {
 // Returns a move for each block side that the sections touch, which sweeps its part of them. Both
 // lists are in order of street, side and distance.
 pub fn BlockMap.sweeps(self, sections: [Section]) -> List<Move> {
-  proved require every section in sections { is_true_of(section, @streets) }
+  proved require every section in sections { section.is_true_of(@streets) }
   claim every sweep in result { sweep.leg.is_sound(@streets) }
   claim every id: StreetId, side: Side, at: Int {
     times_swept(result, id, side, at) == times_listed(sections, id, side, at)
@@ -263,7 +258,7 @@ data Piece { block: Block, section: Section }
 
 spec fn Piece.is_sound(self, streets: Map<StreetId, Street>) -> Bool {
   Stretch { street, from, to, .. } = @section.stretch
-  is_true_of(@section, streets)
+  @section.is_true_of(streets)
     and @block.street == street
     and @block.lies_on(streets[street])
     and @block.from <= from < to <= @block.to
@@ -275,7 +270,7 @@ spec fn times_cut(pieces: [Piece], id: StreetId, side: Side, at: Int) -> Int {
 
 // Cuts the sections at the ends of blocks.
 fn BlockMap.pieces(self, sections: [Section]) -> List<Piece> {
-  proved require every section in sections { is_true_of(section, @streets) }
+  proved require every section in sections { section.is_true_of(@streets) }
   claim every piece in result { piece.is_sound(@streets) }
   claim every id: StreetId, side: Side, at: Int {
     times_cut(result, id, side, at) == times_listed(sections, id, side, at)

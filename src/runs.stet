@@ -1,6 +1,6 @@
 // Plans runs from the yard and back, which a driver can follow block by block.
 
-import ./blocks { BlockMap, Course, Leg, Move, Place, is_true_of, times_swept }
+import ./blocks { BlockMap, Course, Leg, Move, Place, times_swept }
 import ./places { JunctionId, Side, StreetId, Stretch }
 import ./router { Choice, Router }
 import ./street { Section, Street, times_listed }
@@ -78,7 +78,7 @@ pub fn make_runs(
   yard: Place,
   options: RunOptions,
 ) -> (List<Run>, List<LeftOver>) {
-  proved require every section in overdue { is_true_of(section, map.streets) }
+  proved require every section in overdue { section.is_true_of(map.streets) }
   claim every run in result.0 {
     run.adds_up()
       and run.distance <= options.max_distance
@@ -87,7 +87,7 @@ pub fn make_runs(
   }
 
   claim every left in result.1 {
-    is_true_of(left.section, map.streets) and left.is_marked_fairly(options)
+    left.section.is_true_of(map.streets) and left.is_marked_fairly(options)
   }
 
   claim every id: StreetId, side: Side, at: Int {
@@ -128,7 +128,7 @@ fn route_runs(
   }
 
   claim every left in result.1 {
-    is_true_of(left.section, map.streets) and left.reason is not :too_short
+    left.section.is_true_of(map.streets) and left.reason is not :too_short
   }
 
   claim every id: StreetId, side: Side, at: Int {

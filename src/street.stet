@@ -33,6 +33,11 @@ pub data Crossing { junction: JunctionId, at: Size }
 // A stretch that has the same last sweep and the same frequency all along it.
 pub data Section { stretch: Stretch, status: Status }
 
+// Whether its street is one of these, and agrees with it.
+pub spec fn Section.is_true_of(self, streets: Map<StreetId, Street>) -> Bool {
+  streets.get(@stretch.street) is some(street) and street.agrees_with(self)
+}
+
 // How many of the sections include a centimeter.
 pub spec fn times_listed(sections: [Section], id: StreetId, side: Side, at: Int) -> Int {
   sections.count(section => section.stretch.covers(id, side, at))
@@ -276,14 +281,9 @@ pub fn Street.sections(self, id: StreetId) -> List<Section> {
 pub fn Street.overdue(self, id: StreetId, today: Day) -> List<Section> {
   claim every section in result { section.stretch.street == id and @agrees_with(section) }
   claim every section in result { section.status.is_overdue(today) }
-  claim every side: Side, at: Int {
-    if @cells(side).get(at) is some(status) and status.is_overdue(today) {
-      any section in result { section.stretch.covers(id, side, at) }
-    }
-  }
-
   claim every street: StreetId, side: Side, at: Int {
-    times_listed(result, street, side, at) <= Int(street == id)
+    times_listed(result, street, side, at)
+      == Int(street == id and @cells(side).get(at) is some(status) and status.is_overdue(today))
   }
 
   @sections(id).filter(section => section.status.is_overdue(today))

@@ -13,7 +13,7 @@ export fn Coverage.street_length(self, id: StreetId) -> Int fails Problem {
 export fn Coverage.sections(self, id: StreetId) -> List<Section> fails Problem {
   claim succeeds == @streets.has(id)
   claim if succeeds {
-    every section in result { @agrees_with(section) }
+    every section in result { section.is_true_of(@streets) }
   }
 
   // Each of its centimeters is listed once.
@@ -39,41 +39,27 @@ export fn Coverage.swept_length(self) -> Int {
 // Returns the curb that has a frequency and hasn't been swept within it, in order of street, side
 // and distance.
 export fn Coverage.overdue(self, today: Day) -> List<Section> {
-  // No overdue centimeter is left out, and no other is listed.
+  // Each overdue centimeter is listed once, and no other is.
   claim every id: StreetId, side: Side, at: Int {
-    if @status_at(id, side, at) is some(status) and status.is_overdue(today) {
-      any section in result { section.stretch.covers(id, side, at) }
-    }
+    times_listed(result, id, side, at) == Int(@is_overdue(today, id, side, at))
   }
 
-  claim every section in result { section.status.is_overdue(today) and @agrees_with(section) }
-
-  // None is listed twice.
-  claim every id: StreetId, side: Side, at: Int { times_listed(result, id, side, at) <= 1 }
+  claim every section in result {
+    section.status.is_overdue(today) and section.is_true_of(@streets)
+  }
 
   ids = @streets.keys().sorted()
   var overdue = List<Section>()
   for index, id in ids {
     invariant every done: StreetId, side: Side, at: Int {
-      if ids[..index].has(done)
-          and @status_at(done, side, at) is some(status)
-          and status.is_overdue(today) {
-        any section in overdue { section.stretch.covers(done, side, at) }
-      }
-    }
-
-    invariant every done: StreetId, side: Side, at: Int {
-      times_listed(overdue, done, side, at) <= Int(ids[..index].has(done))
+      times_listed(overdue, done, side, at)
+        == Int(ids[..index].has(done) and @is_overdue(today, done, side, at))
     }
 
     overdue.append(@streets[id].overdue(id, today))
   }
 
   overdue
-}
-
-spec fn Coverage.agrees_with(self, section: Section) -> Bool {
-  @streets.get(section.stretch.street) is some(street) and street.agrees_with(section)
 }
 
 // Joins nearby overdue stretches into trips, and returns the worthwhile ones, the longest first.
@@ -86,7 +72,7 @@ export fn Coverage.return_trips(self, today: Day, options: TripOptions) -> List<
   claim if succeeds {
     every trip in result {
       trip.adds_up() and trip.length >= options.min_length and every section in trip.sections {
-        section.status.is_overdue(today) and @agrees_with(section)
+        section.status.is_overdue(today) and section.is_true_of(@streets)
       }
     }
   }
@@ -98,10 +84,7 @@ export fn Coverage.return_trips(self, today: Day, options: TripOptions) -> List<
 
   // Overdue curb is only left out because its trip is too short.
   claim every id: StreetId, side: Side, at: Int {
-    if succeeds
-        and options.min_length == 0
-        and @status_at(id, side, at) is some(status)
-        and status.is_overdue(today) {
+    if succeeds and options.min_length == 0 and @is_overdue(today, id, side, at) {
       times_visited(result, id, side, at) == 1
     }
   }
@@ -137,11 +120,12 @@ export fn Coverage.plan_runs(self, today: Day, options: RunOptions) -> Plan fail
 
   // Each stretch has its true date and frequency.
   claim if succeeds {
-    (every left in result.left_over { @agrees_with(left.section) }) and every run in result.runs {
-      every leg in run.legs {
-        every section in leg.sections { @agrees_with(section) }
+    (every left in result.left_over { left.section.is_true_of(@streets) })
+      and every run in result.runs {
+        every leg in run.legs {
+          every section in leg.sections { section.is_true_of(@streets) }
+        }
       }
-    }
   }
 
   // A stretch that's marked too short is shorter than the visit length. So if that's 0, none is.
@@ -153,7 +137,7 @@ export fn Coverage.plan_runs(self, today: Day, options: RunOptions) -> Plan fail
   claim every id: StreetId, side: Side, at: Int {
     if succeeds {
       times_in_runs(result.runs, id, side, at) + times_left_over(result.left_over, id, side, at)
-        == Int(@status_at(id, side, at) is some(status) and status.is_overdue(today))
+        == Int(@is_overdue(today, id, side, at))
     }
   }
 
@@ -163,15 +147,7 @@ export fn Coverage.plan_runs(self, today: Day, options: RunOptions) -> Plan fail
 
   map = BlockMap.of(@streets)
   yard = map.place_of(options.yard) else fail :unknown_junction
-  overdue = @overdue(today)
-
-  // The plan has what this list has, and that's each overdue centimeter once.
-  prove every id: StreetId, side: Side, at: Int {
-    times_listed(overdue, id, side, at)
-      == Int(@status_at(id, side, at) is some(status) and status.is_overdue(today))
-  }
-
-  (runs, left_over) = make_runs(overdue, map, yard, options)
+  (runs, left_over) = make_runs(@overdue(today), map, yard, options)
   Plan { map_version: @map_version(), runs, left_over }
 }
 
@@ -181,14 +157,11 @@ export fn Coverage.plan_runs(self, today: Day, options: RunOptions) -> Plan fail
 export fn Coverage.missed_spots(self, query: MissQuery) -> List<MissedSpot> fails Problem {
   claim succeeds == (query.min_times >= 1 and query.first_day <= query.last_day)
 
-  // Each centimeter that has a frequency and was missed often enough is listed once, and no other
-  // is.
+  // Each centimeter that was missed often enough is listed once, and no other is.
   claim every id: StreetId, side: Side, at: Int {
     if succeeds {
-      times_spotted(result, id, side, at) == Int(
-        @status_at(id, side, at)?.every_days is not none
-          and @times_missed(query, id, side, at) >= query.min_times
-      )
+      times_spotted(result, id, side, at)
+        == Int(@times_missed(query, id, side, at) >= query.min_times)
     }
   }
 

@@ -7,6 +7,10 @@ pub spec fn Coverage.status_at(self, id: StreetId, side: Side, at: Int) -> Statu
   (try @streets.get(id)).cells(side).get(at)
 }
 
+pub spec fn Coverage.is_overdue(self, today: Day, id: StreetId, side: Side, at: Int) -> Bool {
+  @status_at(id, side, at) is some(status) and status.is_overdue(today)
+}
+
 // Whether that day's round swept that centimeter, missed it or didn't pass it.
 pub spec fn Coverage.outcome(self, day: Day, id: StreetId, side: Side, at: Int) -> Outcome {
   @streets.get(id)?.outcome(day, side, at) else :not_passed
