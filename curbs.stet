@@ -8,10 +8,10 @@ part src/calls/report_steps, src/calls/terms
 import bytes { Bytes }
 import crc
 import ./src/blocks { BlockMap }
-import ./src/diary { MissQuery, MissedSpot, times_spotted }
 import ./src/early_saves { cannot_tell_repeats }
 import ./src/edit_log { EditLog, Join, Split, length_before, lie_on_map, reaches }
 import ./src/former_curbs { FormerCurbs }
+import ./src/missed_spots { MissQuery, MissedSpot, times_spotted }
 import ./src/places { JunctionId, Side, StreetId, Stretch, is_covered, max_length }
 import ./src/report { Report }
 import ./src/round { Outcome }

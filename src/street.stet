@@ -1,8 +1,11 @@
 // A street's two curbs, and where it lies in the map.
 
 import bytes { Bytes }
-import ./diary { Diary, MissQuery, MissedSpot, times_spotted }
+import ./diary { Diary }
 import ./marks { Mark }
+import ./missed_spots {
+  MissQuery, MissedSpot, find_spots, has_true_count, times_missed, times_spotted,
+}
 import ./places { JunctionId, Side, StreetId, Stretch, max_length }
 import ./round { Outcome }
 import ./scale { Scale }
@@ -307,7 +310,7 @@ fn Street.side_sections(self, id: StreetId, side: Side) -> List<Section> {
 }
 
 pub spec fn Street.times_missed(self, query: MissQuery, side: Side, at: Int) -> Int {
-  @diary.times_missed(query, @curb(side), side, at)
+  times_missed(@diary, query, @curb(side), side, at)
 }
 
 pub spec fn Street.is_often_missed(self, query: MissQuery, side: Side, at: Int) -> Bool {
@@ -315,7 +318,7 @@ pub spec fn Street.is_often_missed(self, query: MissQuery, side: Side, at: Int) 
 }
 
 pub spec fn Street.agrees_with_spot(self, spot: MissedSpot, query: MissQuery) -> Bool {
-  @diary.agrees_with(spot, query, @curb(spot.stretch.side))
+  has_true_count(@diary, spot, query, @curb(spot.stretch.side))
 }
 
 // Leaves out curb that wasn't due. So it never lists curb with no frequency, such as a driveway.
@@ -326,5 +329,5 @@ pub fn Street.missed_spots(self, id: StreetId, query: MissQuery) -> List<MissedS
       == Int(street == id and @is_often_missed(query, side, at))
   }
 
-  @diary.missed_spots(id, :left, @left, query) + @diary.missed_spots(id, :right, @right, query)
+  find_spots(@diary, id, :left, @left, query) + find_spots(@diary, id, :right, @right, query)
 }

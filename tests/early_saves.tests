@@ -1,8 +1,8 @@
 // Records that earlier versions of the library saved, and repeated and late reports in those.
 
 import ../curbs { Coverage }
-import ../src/diary { MissQuery }
 import ../src/former_curbs { FormerCurbs }
+import ../src/missed_spots { MissQuery }
 import ../src/places { Side, Stretch }
 import ../src/report { Report }
 import ../src/status { Day }

@@ -2,7 +2,7 @@
 
 import random
 import ../curbs { Coverage }
-import ../src/diary { MissQuery }
+import ../src/missed_spots { MissQuery }
 import ../src/places { Stretch, max_length }
 import ../src/report { Report }
 import ../src/status { Day }

@@ -2,7 +2,7 @@
 
 import ../../curbs { Coverage }
 import ../../src/blocks { Leg }
-import ../../src/diary { MissQuery }
+import ../../src/missed_spots { MissQuery }
 import ../../src/places { Side, Stretch }
 import ../../src/runs { Plan, Run, RunOptions }
 import ../../src/status { Day, Status }

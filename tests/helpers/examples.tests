@@ -1,7 +1,7 @@
 // The street that most examples start from, and short ways to report sweeps and to read answers.
 
 import ../../curbs { Coverage }
-import ../../src/diary { MissQuery }
+import ../../src/missed_spots { MissQuery }
 import ../../src/places { Side, StreetId, Stretch }
 import ../../src/report { Report }
 import ../../src/status { Day }
