@@ -1,14 +1,20 @@
 // A record of when each stretch of curb was last swept, which survives edits to the street map.
 //
-// This file has the record, and the rules that every call keeps. Its parts have the calls.
+// This file has the record, and the rules that every call keeps. Its parts have the calls. Read
+// src/saving/saved_record.stet before you change the record, or any type inside it.
 
-part src/calls/streets, src/calls/edits, src/calls/reports, src/calls/queries, src/calls/saving
-part src/calls/report_steps, src/calls/terms
+part src/calls/streets
+part src/calls/edits
+part src/calls/reports
+part src/calls/queries
+part src/saving/saved_record
+part src/calls/report_steps
+part src/calls/terms
 
 import bytes { Bytes }
 import crc
 import ./src/blocks { BlockMap }
-import ./src/early_saves { cannot_tell_repeats }
+import ./src/saving/early_saves { is_early_save }
 import ./src/edit_log { EditLog, Join, Split, length_before, lie_on_map, reaches }
 import ./src/former_curbs { FormerCurbs }
 import ./src/missed_spots { MissQuery, MissedSpot, times_spotted }
@@ -108,8 +114,6 @@ pub type Coverage {
       }
     }
   }
-
-Coverage is Bytes { is_saved = true }
 
 // Returns a record with no streets. A gap of up to `longest_miss` centimeters in one day's sweeping
 // of a curb will count as a miss. A longer one is taken to be off that day's route.

@@ -1,6 +1,6 @@
 // The regular rounds of one street, day by day, and how they follow its edits.
 
-part saved_diary
+part saving/saved_diary
 
 import bytes { Bytes }
 import ./marks { Mark, Marks }

@@ -1,7 +1,7 @@
 // Remembers each edit to the map, so that a stretch that was measured on an earlier map can be
 // found on the current one.
 
-part carrying, carrying_lemmas
+part carrying, carrying_lemmas, saving/saved_edit_log
 
 import ./places { Side, StreetId, Stretch, are_apart, is_covered, merged, one_stretch_covers_all }
 import ./report { Report }
@@ -267,17 +267,6 @@ pub type EditLog {
       }
     }
   }
-
-// Only the edits are saved, since the index follows from them.
-pub EditLog is StandIn {
-  fn stand_in(self) -> List<Edit> { copy @edits }
-
-  fn from_stand_in(take edits: List<Edit>) -> EditLog? {
-    var log = EditLog.new()
-    for change in edits { log.push(change) }
-    log
-  }
-}
 
 pub fn EditLog.new() -> EditLog { EditLog {} }
 

@@ -1,5 +1,7 @@
 // The status of every centimeter along a curb, stored as spans of equal ones.
 
+part saving/saved_strip
+
 import bytes { Bytes }
 import ./marks { Marks }
 import ./places { Side, max_length }
@@ -22,31 +24,6 @@ spec fn is_chain(spans: [Span], from: Int, to: Int) -> Bool {
 // Where the first `count` spans end, in a chain that begins at `from`.
 spec fn reach(spans: [Span], count: Int, from: Int) -> Int {
   if spans.get(count - 1) is some(last) { last.to } else { from }
-}
-
-// A span is saved as just its length.
-data Run { length: Size, status: Status } where length > 0
-data SavedStrip { runs: List<Run> = [], length: Size = 0 }
-
-pub SavedStrip is Bytes
-
-pub Strip is StandIn {
-  fn stand_in(self) -> SavedStrip {
-    runs = @spans.map(span => Run { length: span.to - span.from, status: span.status })
-    SavedStrip { runs, length: @length }
-  }
-
-  fn from_stand_in(take saved: SavedStrip) -> Strip? {
-    if saved.length > max_length { return none }
-
-    var strip = Strip {}
-    for run in saved.runs {
-      if run.length > saved.length - strip.length { return none }
-      strip.push(run.status, run.length)
-    }
-
-    if strip.length == saved.length { strip } else { none }
-  }
 }
 
 // The strip written out, with an item for each centimeter. The claims are in terms of this.

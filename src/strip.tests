@@ -14,8 +14,11 @@ test "a change cuts a span, and equal neighbors merge again" {
   expect strip == Strip.blank(10)
 }
 
-test "a saved strip is refused unless its runs add up to its length" {
-  runs: List<Run> = [Run { length: 4, status: Status {} }, Run { length: 6, status: Status {} }]
-  expect Strip.from_stand_in(SavedStrip { runs, length: 10 }) == Strip.blank(10)
-  expect Strip.from_stand_in(SavedStrip { runs, length: each(0, 9, 11) }) is none
+test "a saved strip is refused unless its spans add up to its length" {
+  spans: List<SavedSpan> = [
+    SavedSpan { length: 4, status: Status {} },
+    SavedSpan { length: 6, status: Status {} },
+  ]
+  expect Strip.from_stand_in(SavedStrip { spans, length: 10 }) == Strip.blank(10)
+  expect Strip.from_stand_in(SavedStrip { spans, length: each(0, 9, 11) }) is none
 }
