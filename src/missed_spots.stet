@@ -77,6 +77,9 @@ pub fn find_spots(
     // This is the count from there to the next change.
     invariant times == changes[..index].sum(done => done.amount)
 
+    // The proof passes without this, but only by a long search.
+    invariant every spot in spots { has_true_count(diary, spot, query, curb) }
+
     invariant every id: StreetId, other: Side, at: Int {
       times_spotted(spots, id, other, at) == Int(
         id == street
