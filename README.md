@@ -201,8 +201,8 @@ nothing.
 - A street starts and ends at the right junctions after each edit, and two streets are only joined
   if the second starts where the first ends.
 - No edit changes which way traffic physically runs, and two streets are only joined if theirs is
-  the same. A new street is two-way. Making a street one-way changes no other street, and no date,
-  frequency or miss.
+  the same. A new street is two-way. Making a street one-way changes no other street's traffic, and
+  no date, frequency or miss.
 - Remeasuring a street can't make overdue curb vanish, but can move it by under a centimeter each
   time. Other streets don't change.
 - After a remeasurement, each centimeter stands for one or more former ones, at the same place on
@@ -213,8 +213,8 @@ nothing.
 
 **Sweep dates and frequencies**
 - A report is accepted exactly when it fits the map that it names and isn't dated after today.
-- It sweeps all of the physical curb that it was measured on, whatever has been edited since, and no
-  centimeter that it didn't touch.
+- It lands on the physical curb that it was measured on, whatever has been edited since. It sweeps
+  each centimeter that it covered whole, and none that it didn't touch.
 - A report that covers only part of a shared centimeter can't hide curb that was skipped. It only
   gives that centimeter a date if all of the former ones that had a frequency are on record as swept
   that recently, and the date is never later than the report's.
