@@ -18,6 +18,7 @@ pub fn EditLog.touched_by(
 
   var cursor = Cursor { pieces: [report.stretch], version: report.map_version }
   while @next_edit_of(cursor) is some(position) {
+    // The cursor always has just where the report lies, on the map that it has got to.
     invariant @locates(cursor, report, :outward, streets)
 
     cursor = @carry_past(cursor, position, :outward, proof_only(report), streets)

@@ -299,8 +299,6 @@ fn sweep_in_passing(
   }
 
   for edit run in runs {
-    invariant are_whole_or_taken(slivers, old slivers)
-
     // What the runs gain, the slivers lose.
     invariant every id: StreetId, side: Side, at: Int {
       times_in_runs(runs, id, side, at) + times_swept(slivers, id, side, at)

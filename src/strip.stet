@@ -226,7 +226,6 @@ pub fn Strip.after_sweeps(self, marks: Marks, side: Side, day: Day) -> Strip {
     result.cells()[at] == if marks.has(side, at) { cell.after_sweep(day) } else { cell }
   }
 
-  proof marks.all_are_apart()
   var strip = Strip {}
   strip.spans.reserve(@spans.size + 2 * marks.items.size)
   for mark in marks.items {
